@@ -1,0 +1,39 @@
+# Notes
+
+## Open questions
+- **Is a year of a reign one calendar year?** Here it is: year 1 is the starting year, year 2 the next, and so on. A real regnal year straddled two of our years, and the brief gives no accession days. So two objects that fall in the same calendar year are never put in order.
+- **Does a length count the last, unfinished year?** Here it does. A reign printed as 1279–1213 BCE has a length of 67, and year 68 is the first to be flagged.
+- **Is an order "agreed" if some chronologies don't list one of the rulers?** Here those have no say. The answer names how many chronologies it rests on, and isn't called agreed if it rests on only one.
+- **Can one person be both a cataloger and a researcher?** Here only an admin is both.
+
+## Rules that must always hold
+
+### Who may see and do what
+| | Reader | Cataloger | Researcher | Admin |
+|-|-|-|-|-|
+| See objects, rulers and chronologies, and compare dates | yes | yes | yes | yes |
+| Enter and correct objects | | yes | | yes |
+| Delete an object | | one that they entered | | yes |
+| See and set where an object is kept | | yes | | yes |
+| Add rulers, edit their dynasty and spellings, and remove unused ones | | yes | yes | yes |
+| Enter a chronology | | | yes | yes |
+| Edit or delete a chronology | | | one that they maintain | one that they maintain |
+| Choose a chronology's maintainers | | | one that they maintain | yes, but can't add themselves |
+| Invite people, give roles and load the samples | | | | yes |
+
+Nobody gets in without an invitation, and someone who isn't signed in sees nothing.
+
+### Dates
+- There is no year zero. The year after 1 BCE is 1 CE.
+- An inscribed year beyond a reign's length is flagged, and is never refused, shortened or moved to the next reign. It's counted on from the reign's start like any other.
+- Every object is shown under every chronology. One that doesn't list the ruler says so, and never guesses.
+- An order is called agreed only if every chronology that dates both objects gives that order. If any two differ, it depends on the chronology.
+
+### Records
+- Only someone who maintains a chronology can edit or delete it.
+- A chronology always has a maintainer, and gives each ruler at most one reign.
+- Editing or deleting a chronology never changes what a cataloger recorded.
+- Correcting an object keeps what it said before, with who recorded that and when.
+- No two objects have the same inventory number, and no two rulers share a name or a spelling.
+- A ruler is never renamed, and can't be removed while an object or a chronology names them.
+- Nobody's save overwrites a change that they haven't seen.
