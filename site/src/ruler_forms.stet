@@ -1,0 +1,70 @@
+// The dialogs that add a ruler and edit one.
+import editing { Draft }
+import widgets/combobox
+import widgets/dialog
+import ../../src/rulers { NamedRuler, RulerDetails }
+import ./parts { Field, FormButtons }
+
+pub view NewRulerDialog(on.close) {
+  var draft = Draft<RulerDetails>.blank()
+
+  <dialog.Dialog aria-label="Add a ruler" on.close={on.close()}>
+    <h2>"Add a ruler"</h2>
+    <form
+      edits={edit @draft}
+      key={1}
+      on.submit={
+        await Server.rulers.add(form)
+        on.close()
+      }
+    >
+      <div>
+        <label>
+          "Name"
+          <input name="name" required autofocus autocomplete="off"/>
+          <small>"Objects will be recorded under this name, so it can't be changed later."</small>
+        </label>
+      </div>
+      <RulerFields ruler={edit @draft}/>
+      <FormButtons save="Add ruler" on.cancel={on.close()}/>
+    </form>
+  </dialog.Dialog>
+}
+
+pub view RulerEditor(ruler: NamedRuler, on.close) {
+  var draft = Draft.of(ruler.details)
+
+  <dialog.Dialog aria-label="Edit a ruler" on.close={on.close()}>
+    <h2>{ruler.name}</h2>
+    <form
+      edits={edit @draft}
+      key={ruler.name}
+      on.submit={
+        await Server.rulers.update(ruler.name, form)
+        on.close()
+      }
+    >
+      <RulerFields ruler={edit @draft}/>
+      <FormButtons save="Save" on.cancel={on.close()}/>
+    </form>
+  </dialog.Dialog>
+}
+
+view RulerFields(edit ruler: Draft<RulerDetails>) {
+  live chosen = @ruler.spellings.map(it => combobox.Option { value: it.text(), label: it.text() })
+
+  <Field label="Dynasty or period" value={edit @ruler.dynasty} placeholder="Dynasty 18"/>
+  <div class="field" form-part={edit @ruler.spellings}>
+    <label for="spellings">"Other spellings"</label>
+    <combobox.MultiSelect
+      id="spellings"
+      allows_custom={true}
+      options={[]}
+      chosen={@chosen}
+      on.change={@ruler.spellings.set(value.map(option => option.value))}
+    />
+    <small class="muted">
+      "In any language, with commas between them. A search finds these too."
+    </small>
+  </div>
+}

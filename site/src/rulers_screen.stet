@@ -1,0 +1,88 @@
+// The list of rulers.
+import calls
+import fields
+import icons { Icon }
+import extra/data_table { DataTable }
+import widgets/dialog
+import ../../src/account
+import ../../src/rulers { NamedRuler }
+import ./layout { Shell }
+import ./ruler_forms { NewRulerDialog, RulerEditor }
+
+data RulerRow { name: Text, spellings: Text, dynasty: Text }
+
+RulerRow is fields.Fields
+
+view RulersScreen() at "/" in Shell {
+  live me = await Server.account.me()
+  live listed = await Server.rulers.list()
+  live may_edit = @me.may.has(:edit_rulers)
+  live rows = @listed.map(ruler => RulerRow {
+    name: ruler.name,
+    spellings: ruler.details.spellings.join(", "),
+    dynasty: ruler.details.dynasty,
+  })
+
+  live table = data_table.table(@rows, row => row.name, columns(@may_edit))
+  var is_adding = false
+
+  <title>"Rulers"</title>
+  <header>
+    <hgroup>
+      <h1>"Rulers"</h1>
+      <p>"One list of names, which the catalog and every chronology share."</p>
+    </hgroup>
+    if @may_edit {
+      <button class="primary" on.click={@is_adding = true}>
+        <Icon name={icons.plus}/>"Add a ruler"
+      </button>
+    }
+  </header>
+  <DataTable table={@table} label="Rulers" empty="No rulers have been listed yet.">
+    view cell(row, field) {
+      match field {
+        "name" => <div><strong>{row.name}</strong><small class="under">{row.spellings}</small></div>
+        "actions" => if @listed.first_where(it => it.name == row.name) is some(ruler) {
+          <RulerButtons ruler={ruler}/>
+        }
+        else => "{@table.cell_text(row, field)}"
+      }
+    }
+  </DataTable>
+  if @is_adding { <NewRulerDialog on.close={@is_adding = false}/> }
+}
+
+fn columns(may_edit: Bool) -> List<data_table.Column> {
+  var all: List<data_table.Column> = [
+    data_table.column("name", "Ruler", also_shows: ["spellings"]),
+    data_table.column("dynasty", "Dynasty", filter: true),
+  ]
+
+  if may_edit { all.push(data_table.actions_column("Changes", width: 96)) }
+  all
+}
+
+view RulerButtons(ruler: NamedRuler) {
+  live decision = calls.deciding_on(ruler)
+  var is_editing = false
+
+  <div class="row-buttons">
+    <button class="ghost icon small" aria-label="Edit {ruler.name}" on.click={@is_editing = true}>
+      <Icon name={icons.pencil}/>
+    </button>
+    <button
+      class="ghost icon small"
+      aria-label="Remove {ruler.name}"
+      on.click={
+        if await dialog.confirm("Remove {ruler.name}?", accept: "Remove", is_destructive: true) {
+          await Server.rulers.remove(@decision.seen)
+        }
+      }
+    >
+      <Icon name={icons.trash}/>
+    </button>
+  </div>
+  if @is_editing {
+    <RulerEditor ruler={ruler} on.close={@is_editing = false}/>
+  }
+}

@@ -1,0 +1,72 @@
+// The list of rulers, which catalogers and researchers share so that they mean the same person by a
+// name.
+import calls { Edit, Seen }
+import server/backend { User }
+import ../share/texts { Label, Name }
+import ./access
+import ./names
+import ./state { Ruler, State }
+
+pub data RulerDetails { dynasty: Label = "", spellings: List<Text> = [] }
+  where spellings.size <= 20 and spellings.all(it => it.char_count() <= 100),
+    "Give up to 20 spellings, of up to 100 characters each."
+
+pub data NamedRuler { key name: Text, details: RulerDetails }
+
+fn details_of(saved: Ruler) -> RulerDetails {
+  RulerDetails { dynasty: saved.dynasty, spellings: saved.spellings }
+}
+
+export query list(_: User, db: State) -> List<NamedRuler> {
+  db.rulers.all().map(row => NamedRuler { name: row.key(), details: details_of(row.value()) })
+}
+
+// Returns the name of the ruler who goes by this name or spelling.
+pub fn find(db: State, spelling: Str) -> Text? {
+  db.rulers.find(it => it.spelling, names.key(spelling))?.0
+}
+
+export mutation add(user: User, edit db: State, name: Name, details: RulerDetails) {
+  access.permit(user, :edit_rulers)
+  tidy_name = names.tidy(name) else fail calls.invalid("Enter a name.", field: "name")
+  if find(db, tidy_name) is some(listed) {
+    fail calls.invalid("That ruler is already listed, as {listed}.", field: "name")
+  }
+
+  db.rulers.insert(tidy_name, checked(db, tidy_name, details))
+}
+
+export mutation update(
+  user: User,
+  edit db: State,
+  name: Text,
+  change: Edit<RulerDetails>,
+) -> RulerDetails {
+  access.permit(user, :edit_rulers)
+  saved = db.rulers.get(name) else fail calls.not_found("{name} has been removed from the list.")
+  ruler = checked(db, name, change.over(details_of(saved)))
+  db.rulers.put(name, ruler)
+  details_of(ruler)
+}
+
+export mutation remove(user: User, edit db: State, seen: Seen<NamedRuler>) {
+  access.permit(user, :edit_rulers)
+  name = seen.value.name
+  saved = db.rulers.get(name) else return
+  seen.check_unchanged(NamedRuler { name, details: details_of(saved) })
+  db.rulers.remove(name)
+}
+
+// Drops the spellings that add nothing, and refuses one that's another ruler's.
+fn checked(db: State, name: Str, details: RulerDetails) -> Ruler {
+  var keys = Set.of([names.key(name), ""]), spellings = List<Text>()
+  for spelling in details.spellings {
+    if find(db, spelling) is some(other) and other != name {
+      fail calls.invalid("“{spelling}” already means {other}.")
+    }
+
+    if keys.add(names.key(spelling)) { spellings.push(spelling) }
+  }
+
+  Ruler { dynasty: names.single_spaced(details.dynasty), spellings }
+}

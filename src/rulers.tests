@@ -1,0 +1,79 @@
+import test_tabs { css }
+import server/scenarios { TestClient }
+import ./main { play }
+import ./people { invited }
+
+with scenarios
+
+pub fn add_rulers(client: TestClient, ruler_names: [Str]) {
+  for name in ruler_names { client.send(Server.rulers.add(name, RulerDetails {})) }
+}
+
+test "a cataloger adds a ruler, finds them by another spelling, edits and removes them"
+    with test_tabs {
+  play(() => {
+    mona = invited("mona", :cataloger)
+    add_rulers(mona, ["Ay"])
+    tab = mona.open_tab("/")
+    tab.click("Add a ruler")
+    tab.type(css("[name=name]"), " Ramesses  II")
+    tab.type("Other spellings", "Ramses II, رمسيس الثاني,")
+    tab.click("Add ruler")
+    expect tab.texts(css("tbody strong")) == ["Ay", "Ramesses II"]
+    tab.type("Search", "رمسيس")
+    expect tab.texts(css("tbody strong")) == ["Ramesses II"]
+
+    tab.click("Edit Ramesses II")
+    tab.type("Dynasty or period", "Dynasty 19")
+    tab.click("Save")
+    expect mona.send(Server.rulers.list())[1].details
+      == RulerDetails { dynasty: "Dynasty 19", spellings: ["Ramses II", "رمسيس الثاني"] }
+
+    tab.click("Remove Ramesses II")
+    tab.click("Remove")
+    expect mona.send(Server.rulers.list()).map(it => it.name) == ["Ay"]
+  })
+}
+
+test "a ruler can't be listed twice, under any spelling" {
+  play(() => {
+    mona = invited("mona", :cataloger)
+    mona.send(Server.rulers.add("Seti I", RulerDetails {
+      spellings: ["Sethos I", "sethos i", "Seti I"],
+    }))
+
+    expect mona.send(Server.rulers.list())[0].details.spellings == ["Sethos I"]
+    expect mona.send(Server.rulers.add(each("seti  i", "SETHOS I"), RulerDetails {})) fails e
+      and e.message == "That ruler is already listed, as Seti I."
+    expect mona.send(Server.rulers.add("Seti II", RulerDetails { spellings: ["Sethos I"] })) fails e
+      and e.message == "“Sethos I” already means Seti I."
+  })
+}
+
+test "a ruler isn't edited or removed from a screen that's out of date" {
+  play(() => {
+    mona = invited("mona", :cataloger)
+    add_rulers(mona, ["Ay"])
+    seen = copy mona.send(Server.rulers.list())[0]
+    editing =
+      Server.rulers.update("Ay", Edit.of(seen.details, RulerDetails { dynasty: "Dynasty 19" }))
+    _ = mona.send(Server.rulers.update("Ay", Edit.of(seen.details, RulerDetails {
+      dynasty: "Amarna",
+    })))
+
+    expect mona.send(editing) fails e and e.code == "changed_elsewhere"
+    expect mona.send(Server.rulers.remove(Seen.of(seen))) fails e and e.code == "changed_elsewhere"
+  })
+}
+
+test "a reader sees the rulers, and is neither offered nor allowed a change" with test_tabs {
+  play(() => {
+    add_rulers(invited("mona", :cataloger), ["Ay"])
+    rana = invited("rana")
+    tab = rana.open_tab("/")
+    expect tab.texts(css("tbody strong")) == ["Ay"]
+    expect not tab.is_visible("Add a ruler") and not tab.is_visible("Edit Ay")
+    expect rana.send(Server.rulers.add("Teti", RulerDetails {})) fails e
+      and e.message == "Only catalogers and researchers can change the list of rulers."
+  })
+}
