@@ -1,0 +1,84 @@
+// Whether the chronologies agree about which of two inscribed dates came first.
+import ./calendar { Span }
+import ./dating { InscribedDate, Reigns }
+
+// Where one chronology puts the first date in relation to the second. They're `overlapping` if one
+// has no year, and the other may fall within its reign.
+pub type Order = earlier | later | same_year | overlapping
+
+pub type Verdict =
+  | undated            // No chronology lists both rulers.
+  | one_source(Order)  // Just one does, so it has nobody to agree with.
+  | agreed(Order)
+  | disputed
+
+pub fn order_of(a: Span, b: Span) -> Order {
+  claim (result is :earlier) == calendar.is_earlier(a.last, b.first)
+  claim (result is :later) == calendar.is_earlier(b.last, a.first)
+  claim (result is :same_year) == (a.first == a.last and a == b)
+
+  if a.last.position() < b.first.position() { return :earlier }
+  if b.last.position() < a.first.position() { return :later }
+  if a.first == a.last and a == b { :same_year } else { :overlapping }
+}
+
+// Returns none unless the chronology lists both rulers.
+pub fn order_under(reigns: Reigns, a: InscribedDate, b: InscribedDate) -> Order? {
+  claim if dating.under(reigns, a) is some(first) and dating.under(reigns, b) is some(second) {
+    result == order_of(first.span, second.span)
+  } else {
+    result is none
+  }
+
+  order_of((try dating.under(reigns, a)).span, (try dating.under(reigns, b)).span)
+}
+
+// `orders` has each chronology's answer. One that gives none has no say.
+pub fn verdict_of(orders: [Order?]) -> Verdict {
+  claim (result is :disputed) == (any x in orders {
+    any y in orders { x is not none and y is not none and x != y }
+  })
+
+  claim (result is :undated) == (every given in orders { given is none })
+  claim if result is :agreed(order) {
+    orders.count(it => it == order) >= 2
+      and every given in orders { given is none or given == order }
+  }
+
+  claim if result is :one_source(order) {
+    orders.count(it => it == order) == 1
+      and every given in orders { given is none or given == order }
+  }
+
+  some(some(order)) = orders.first_where(it => it is not none) else return :undated
+  if orders.any(it => it is not none and it != order) { return :disputed }
+  if orders.count(it => it == order) == 1 { :one_source(order) } else { :agreed(order) }
+}
+
+pub fn verdict(chronologies: [Reigns], a: InscribedDate, b: InscribedDate) -> Verdict {
+  // Nobody is told that an order is agreed while some chronology has it otherwise.
+  claim if result is :agreed(order) {
+    every reigns in chronologies {
+      order_under(reigns, a, b) is none or order_under(reigns, a, b) == order
+    }
+  }
+
+  // Nobody is told of a dispute over two years of one reign.
+  claim if a.ruler == b.ruler and a.year is not none and b.year is not none {
+    result is not :disputed
+  }
+
+  verdict_of(chronologies.map(reigns => order_under(reigns, a, b)))
+}
+
+pub table Order.reversed(self) -> Order {
+  :earlier     => :later
+  :later       => :earlier
+  :same_year   => :same_year
+  :overlapping => :overlapping
+}
+
+// It makes no difference which of the two dates is picked first.
+pub proof fn swapping_reverses_the_order(a: Span, b: Span) {
+  claim order_of(b, a) == order_of(a, b).reversed()
+}
