@@ -1,15 +1,17 @@
 // Who may do what. Queries and mutations ask these functions, and don't test the user themselves.
-// Everyone who has been invited may read the rulers.
+// Everyone who has been invited may read the rulers and the chronologies.
 import calls
 import server/backend { User }
 import ../share/roles { Role }
+import ./state { Chronology, State }
 
-pub type Action = edit_rulers | run_storeroom
+pub type Action = edit_rulers | research | run_storeroom
 
 // The first row that matches wins.
-table role_may(role: Role, action: Action) -> Bool {
+pub table role_may(role: Role, action: Action) -> Bool {
   :admin                    | _            => true
   :cataloger or :researcher | :edit_rulers => true
+  :researcher               | :research    => true
   _                         | _            => false
 }
 
@@ -17,6 +19,7 @@ claim every action: Action { not role_may(:reader, action) }
 
 table refusal(action: Action) -> Str {
   :edit_rulers   => "Only catalogers and researchers can change the list of rulers."
+  :research      => "Only researchers can enter or edit a chronology."
   :run_storeroom => "Only an admin can do that."
 }
 
@@ -24,4 +27,25 @@ pub fn may(user: User, action: Action) -> Bool { role_may(roles.with_rank(user.r
 
 pub fn permit(user: User, action: Action) {
   if not may(user, action) { fail calls.forbidden(refusal(action)) }
+}
+
+// ## Chronologies
+
+pub fn chronology(db: State, _: User, id: Str) -> Chronology {
+  db.chronologies.get(id) else fail calls.not_found("That chronology has been deleted.")
+}
+
+// Someone who is no longer a researcher stays on the list, but can't edit.
+pub fn maintains(user: User, saved: Chronology) -> Bool {
+  may(user, :research) and saved.maintainers.has(user.id)
+}
+
+pub fn chronology_to_edit(db: State, user: User, id: Str) -> Chronology {
+  permit(user, :research)
+  saved = chronology(db, user, id)
+  if not maintains(user, saved) {
+    fail calls.forbidden("Only the people who maintain {saved.name} can change it.")
+  }
+
+  saved
 }

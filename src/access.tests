@@ -2,8 +2,12 @@ import server/access_test { Customer }
 import server/scenarios { anonymous }
 import server/two_worlds
 import ./account { signed_in }
+import ../share/dating { Reign }
+import ./chronologies { add_chronology }
+import ./rulers { add_rulers }
 import ./main { play }
 import ./people { id_of, invited }
+import ./reigns
 
 // Everyone works on the same data, so this tests the roles. It finds each export by itself.
 test "each route refuses the roles that it isn't for" with scenarios {
@@ -29,7 +33,12 @@ test "only an admin can tell what a member's email address is" with scenarios {
 // What a role may use comes after `except`, so that a route that's added later is refused too.
 const not_for_readers = """
   /_calls/* except /_calls/account/* /_calls/reset/* /_calls/session /_calls/sign_out
-  /_calls/rulers/list
+  /_calls/rulers/list /_calls/chronologies/list /_calls/chronologies/get /_calls/reigns/list
+  """
+
+const not_for_catalogers = """
+  /_calls/chronologies/* /_calls/reigns/*
+  except /_calls/chronologies/list /_calls/chronologies/get /_calls/reigns/list
   """
 
 // This is called for each of two names, on one server.
@@ -38,10 +47,18 @@ fn set_up_users(name: Str) -> Customer {
   (cataloger, researcher) = (invited(name, :cataloger), invited("dr-{name}", :researcher))
   (reader, leaver) = (invited("reader-{name}"), invited("left-{name}", :cataloger))
   admin.send(Server.people.set_disabled(id_of("left-{name}"), true))
+  add_rulers(cataloger, ["{name} I", "{name} II", "{name} III"])
+  id = add_chronology(researcher, name, [("{name} I", 1300, 10)])
+  _ = researcher.send(Server.chronologies.add(chronologies.Source { name: "{name} 2" }, id))
+  researcher.send(Server.reigns.add(id, "{name} II", Reign { start: 1290, length: 5 }))
   Customer {
-    people: [cataloger, researcher],
+    people: [copy cataloger, researcher],
     staff: [admin],
     staff_only: ["/_calls/people/*"],
-    refused: [(reader, not_for_readers), (leaver, "/_calls/rulers/*")],
+    refused: [
+      (reader, not_for_readers),
+      (cataloger, not_for_catalogers),
+      (leaver, "/_calls/rulers/*"),
+    ],
   }
 }

@@ -26,6 +26,12 @@ pub fn find(db: State, spelling: Str) -> Text? {
   db.rulers.find(it => it.spelling, names.key(spelling))?.0
 }
 
+// Returns the name as it's listed, for an object or a chronology to save.
+pub fn listed_name(db: State, spelling: Str) -> Name {
+  listed = find(db, spelling) else fail calls.invalid("{spelling} isn't on the list of rulers.")
+  Name.of(listed) else panic("`add` only saves a Name")
+}
+
 export mutation add(user: User, edit db: State, name: Name, details: RulerDetails) {
   access.permit(user, :edit_rulers)
   tidy_name = names.tidy(name) else fail calls.invalid("Enter a name.", field: "name")
@@ -54,6 +60,10 @@ export mutation remove(user: User, edit db: State, seen: Seen<NamedRuler>) {
   name = seen.value.name
   saved = db.rulers.get(name) else return
   seen.check_unchanged(NamedRuler { name, details: details_of(saved) })
+  if db.chronologies.all().values().first_where(it => it.reigns.has(name)) is some(chronology) {
+    fail calls.invalid("{name} can't be removed, since {chronology.name} gives them a reign.")
+  }
+
   db.rulers.remove(name)
 }
 

@@ -4,7 +4,7 @@
 // The roles are spelled out here, and not taken from access.stet, so that a slip there is caught.
 import server/saved_state { Tx }
 import ../share/roles { Role }
-import ./state { State }
+import ./state { Chronology, State }
 
 fn role_in(tx: Tx) -> Role { roles.with_rank(tx.role) }
 
@@ -14,4 +14,55 @@ pub fn only_admins_name_others(before: State, after: State, tx: Tx) -> Bool {
 
 pub fn readers_leave_rulers(before: State, after: State, tx: Tx) -> Bool {
   after.rulers.all_changes(before.rulers, (_, _, _) => role_in(tx) is not :reader)
+}
+
+// ## Chronologies
+
+pub fn only_maintainers_edit(before: State, after: State, tx: Tx) -> Bool {
+  after.chronologies.all_changes(before.chronologies, (_, was, now) => match (was, now) {
+    (some(earlier), some(later)) => maintains(tx, earlier) or is_handover(tx, earlier, later)
+    (some(only), none) | (none, some(only)) => maintains(tx, only)
+    (none, none) => true
+  })
+}
+
+fn maintains(tx: Tx, chronology: Chronology) -> Bool {
+  role_in(tx) is :researcher | :admin and chronology.maintainers.has(tx.user_id)
+}
+
+// An admin may put a chronology in other people's hands, as when its maintainer has left.
+fn is_handover(tx: Tx, earlier: Chronology, later: Chronology) -> Bool {
+  role_in(tx) is :admin
+    and not later.maintainers.has(tx.user_id)
+    and later == Chronology { ..earlier, maintainers: later.maintainers }
+}
+
+// A history only grows, in the name of whoever made the change, until its chronology is deleted.
+pub fn amendments_are_recorded(before: State, after: State, tx: Tx) -> Bool {
+  has_grown = after.chronologies.all_changes(before.chronologies, (id, _, now) => {
+    now is none or after.amendments.count_under(id) > before.amendments.count_under(id)
+  })
+
+  is_honest = after.amendments.all_changes(before.amendments, ((id, _), was, now) => {
+    added = now else return not after.chronologies.has(id)
+    was is none and added.author_id == tx.user_id
+  })
+
+  has_grown and is_honest
+}
+
+// ## References
+
+pub fn rulers_are_listed(before: State, after: State) -> Bool {
+  reigns_have_rulers = after.chronologies.all_new_values(
+    before.chronologies,
+    chronology => chronology.reigns.keys(),
+    ruler_names => ruler_names.all(name => after.rulers.has(name)),
+  )
+
+  none_is_missed = after.rulers.all_changes(before.rulers, (name, _, now) => {
+    now is not none or after.chronologies.all().values().all(it => not it.reigns.has(name))
+  })
+
+  reigns_have_rulers and none_is_missed
 }

@@ -3,8 +3,9 @@
 import server/members
 import server/saved_state
 import server/store
+import ../share/dating { Reigns }
 import ../share/roles { Role }
-import ../share/texts { Label, Name }
+import ../share/texts { Label, Name, Paragraph, ShortName }
 import ./names
 import ./rules
 
@@ -21,10 +22,36 @@ pub RulerIndexes is store.Indexes<Text, Ruler> {
   }
 }
 
+pub data Chronology {
+  name: ShortName,
+  citation: Paragraph = "",
+  note: Paragraph = "",
+  maintainers: List<Text>,  // their user ids
+  reigns: Reigns = Map(),
+} where maintainers.size >= 1
+
+pub data ChronologyIndexes { name: store.Index<Text> }
+
+pub ChronologyIndexes is store.Indexes<Text, Chronology> {
+  fn add_keys(edit self, _id: Text, chronology: Chronology) {
+    @name.add_unique(names.key(chronology.name))
+  }
+}
+
+// One line of a chronology's history, which explains why an object's calendar year has moved.
+pub data Amendment { author_id: Text, made_at: Moment, summary: Text }
+
 pub type State {
   // By user id. Show these to others, and not email addresses.
   pub names: store.Table<Text, Name> = store.Table(),
   pub rulers: store.Table<Text, Ruler, store.InMemory, RulerIndexes> = store.Table(),  // by name
+
+  // By id, which puts them in the order that they were entered.
+  pub chronologies: store.Table<Text, Chronology, store.InMemory, ChronologyIndexes> =
+    store.Table(),
+
+  // By the chronology's id, and then the amendment's own.
+  pub amendments: store.Table<(Text, Text), Amendment> = store.Table(),
 }
 
 pub State is store.Tables
@@ -49,7 +76,7 @@ pub State is saved_state.Stored {
   // is saved. Each `proved require` has `stet prove` show that no mutation can break that rule.
   fn rules(before: State, after: State, edit tx: saved_state.Tx) {
     // A new table won't compile until it's listed here, as a reminder to give it a rule.
-    State { names: _, rulers: _ } = after
+    State { names: _, rulers: _, chronologies: _, amendments: _ } = after
 
     tx.guard_rule(
       "only an admin can set someone else's name",
@@ -61,5 +88,21 @@ pub State is saved_state.Stored {
       rules.readers_leave_rulers(before, after, tx),
     )
     proved require kept_rulers
+
+    kept_chronologies = tx.keeps_rule(
+      "only someone who maintains a chronology can edit or delete it",
+      rules.only_maintainers_edit(before, after, tx),
+    )
+    proved require kept_chronologies
+
+    tx.guard_rule(
+      "every change to a chronology is in its history",
+      rules.amendments_are_recorded(before, after, tx),
+    )
+  }
+
+  // This is true of all the rows, so a new release also tests it on those that it starts with.
+  fn invariants(before: State, after: State, edit checks: saved_state.Checks) {
+    checks.guard_rule("every ruler that's named is listed", rules.rulers_are_listed(before, after))
   }
 }

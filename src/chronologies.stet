@@ -1,0 +1,133 @@
+// Entering, describing and deleting chronologies. reigns.stet edits what's in one.
+import calls { Edit, Seen }
+import server/backend { Tx, User }
+import ../share/texts { Paragraph, ShortName }
+import ./access
+import ./account
+import ./names
+import ./state { Amendment, Chronology, State }
+
+pub data Source { name: ShortName, citation: Paragraph = "", note: Paragraph = "" }
+
+pub data ListedChronology {
+  key id: Text,
+  source: Source,
+  maintainer_names: List<Text>,
+  reign_count: Int,
+  may_edit: Bool,
+}
+
+// What someone has seen when they delete a chronology. `revision` goes up with every change to it.
+pub data Edition { id: Text, revision: Int }
+
+pub data HistoryLine { key id: Text, author: Text, made_at: Moment, summary: Text }
+
+// `history` has the latest changes, newest first.
+pub data ChronologyPage { listed: ListedChronology, edition: Edition, history: List<HistoryLine> }
+
+const history_size = 50
+
+export query list(user: User, db: State) -> List<ListedChronology> {
+  db.chronologies.all().map(row => listed(db, user, row.key(), row.value()))
+}
+
+export query get(user: User, db: State, id: Text) -> ChronologyPage {
+  saved = access.chronology(db, user, id)
+  history = db.amendments.all().under(id).reversed().limit(history_size).map(row => {
+    Amendment { author_id, made_at, summary } = row.value()
+    HistoryLine { id: row.key().1, author: account.name_of(db, author_id), made_at, summary }
+  })
+
+  ChronologyPage { listed: listed(db, user, id, saved), edition: edition_of(db, id), history }
+}
+
+// Chronologies often differ in only a few reigns, so a new one may start as a copy of any other.
+export mutation add(
+  user: User,
+  edit db: State,
+  edit tx: Tx,
+  source: Source,
+  copy_of: Text?,
+) -> Text {
+  access.permit(user, :research)
+  id = tx.new_id()
+  check_name_is_free(db, id, source.name)
+  Source { name, citation, note } = source
+  var added = Chronology { name, citation, note, maintainers: [user.id] }
+  var summary = "Entered the chronology"
+  if copy_of is some(original_id) {
+    original = access.chronology(db, user, original_id)
+    added.reigns = original.reigns
+    summary += " as a copy of {original.name}"
+  }
+
+  db.chronologies.insert(id, added)
+  add_to_history(edit db, edit tx, id, summary)
+  id
+}
+
+export mutation update(
+  user: User,
+  edit db: State,
+  edit tx: Tx,
+  id: Text,
+  change: Edit<Source>,
+) -> Source {
+  saved = access.chronology_to_edit(db, user, id)
+  source = change.over(source_of(saved))
+  if source == source_of(saved) { return source }
+  check_name_is_free(db, id, source.name)
+  Source { name, citation, note } = source
+  summary: Text = if name == saved.name {
+    "Edited the citation or the note"
+  } else {
+    "Renamed it from {saved.name} to {name}"
+  }
+
+  save(edit db, edit tx, id, Chronology { ..saved, name, citation, note }, summary)
+  source
+}
+
+export mutation delete(user: User, edit db: State, seen: Seen<Edition>) {
+  id = seen.value.id
+  _ = access.chronology_to_edit(db, user, id)
+  seen.check_unchanged(edition_of(db, id))
+  db.chronologies.remove(id)
+  for key in db.amendments.all().under(id).keys() { db.amendments.remove(key) }
+}
+
+// Saves an edited chronology, with a line in its history.
+pub fn save(edit db: State, edit tx: Tx, id: Str, take chronology: Chronology, summary: Str) {
+  db.chronologies.put(id, chronology)
+  add_to_history(edit db, edit tx, id, summary)
+}
+
+pub fn add_to_history(edit db: State, edit tx: Tx, id: Str, summary: Str) {
+  amendment = Amendment { author_id: tx.user_id, made_at: tx.now, summary }
+  db.amendments.insert((id, tx.new_id()), amendment)
+}
+
+fn check_name_is_free(db: State, id: Str, name: Str) {
+  if db.chronologies.find(it => it.name, names.key(name)) is some((other_id, _))
+      and other_id != id {
+    fail calls.invalid("Another chronology is already called {name}.", field: "name")
+  }
+}
+
+fn source_of(saved: Chronology) -> Source {
+  Source { name: saved.name, citation: saved.citation, note: saved.note }
+}
+
+fn edition_of(db: State, id: Str) -> Edition {
+  Edition { id, revision: db.amendments.count_under(id) }
+}
+
+fn listed(db: State, user: User, id: Str, saved: Chronology) -> ListedChronology {
+  ListedChronology {
+    id,
+    source: source_of(saved),
+    maintainer_names: saved.maintainers.map(user_id => account.name_of(db, user_id)),
+    reign_count: saved.reigns.size,
+    may_edit: access.maintains(user, saved),
+  }
+}

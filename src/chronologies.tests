@@ -1,0 +1,108 @@
+import server/scenarios { TestClient }
+import ../share/dating { Reign, ReignLength, YearNumber }
+import ./account { signed_in }
+import ./main { play }
+import ./people { id_of, invited }
+import ./reigns
+import ./rulers { add_rulers }
+
+with scenarios
+
+// Each reign is a ruler, a starting year BCE and a length. Returns the chronology's id.
+pub fn add_chronology(
+  client: TestClient,
+  name: ShortName,
+  all_reigns: [(Str, YearNumber, ReignLength)],
+) -> Text {
+  id = client.send(Server.chronologies.add(Source { name }, none))
+  for (ruler, start, length) in all_reigns {
+    client.send(Server.reigns.add(id, ruler, Reign { start, length }))
+  }
+
+  id
+}
+
+// Returns the researcher Hana, and the id of her chronology.
+pub fn hanas_chronology() -> (TestClient, Text) {
+  hana = invited("hana", :researcher)
+  add_rulers(hana, ["Ay", "Horemheb", "Seti I"])
+  id = add_chronology(hana, "High", [("Horemheb", 1335, 27), ("Ay", 1339, 4)])
+  (hana, id)
+}
+
+test "nobody but its maintainer can change a chronology, not even an admin" {
+  play(() => {
+    (hana, id) = hanas_chronology()
+    other = invited("omar", each(:reader, :cataloger, :researcher, :admin))
+    (page, ay) =
+      (other.send(Server.chronologies.get(id)), copy other.send(Server.reigns.list(id))[0])
+    expect not page.listed.may_edit and hana.send(Server.chronologies.get(id)).listed.may_edit
+
+    (renaming, reign) =
+      (Edit.of(page.listed.source, Source { name: "Mine" }), Reign { start: 9, length: 9 })
+    replies = [
+      other.post_call(Server.chronologies.update(id, renaming)),
+      other.post_call(Server.chronologies.delete(Seen.of(page.edition))),
+      other.post_call(Server.reigns.add(id, "Seti I", reign)),
+      other.post_call(Server.reigns.update(id, "Ay", Edit.of(ay.reign, reign))),
+      other.post_call(Server.reigns.remove(id, Seen.of(ay))),
+    ]
+
+    expect replies.all(reply => reply.status() == 403)
+    expect other.send(Server.chronologies.get(id)) == page
+  })
+}
+
+test "a maintainer who is no longer a researcher can't edit" {
+  play(() => {
+    (hana, id) = hanas_chronology()
+    signed_in("admin").send(Server.people.set_role(id_of("hana"), :cataloger))
+    expect hana.send(Server.reigns.add(id, "Seti I", Reign { start: 1306, length: 16 })) fails e
+      and e.message == "Only researchers can enter or edit a chronology."
+  })
+}
+
+test "a copy belongs to whoever made it, and leaves the original alone" {
+  play(() => {
+    ((hana, id), omar) = (hanas_chronology(), invited("omar", :researcher))
+    expect omar.send(Server.chronologies.add(Source { name: " high" }, id)) fails e
+      and e.message.starts_with("Another chronology is already called")
+    copy_id = omar.send(Server.chronologies.add(Source { name: "Low" }, id))
+    omar.send(Server.reigns.remove(copy_id, Seen.of(omar.send(Server.reigns.list(copy_id))[0])))
+    listed = hana.send(Server.chronologies.list())
+    expect listed.map(it => it.reign_count) == [2, 1]
+    expect listed.map(it => it.maintainer_names.join(", ")) == ["hana", "omar"]
+  })
+}
+
+test "a chronology gives one reign to a listed ruler, who then can't be removed" {
+  play(() => {
+    (hana, id) = hanas_chronology()
+    reign = Reign { start: 1300, length: 4 }
+    expect hana.send(Server.reigns.add(id, "ay", reign)) fails e
+      and e.message == "Ay already has a reign in this chronology."
+    expect hana.send(Server.reigns.add(id, "Teti", reign)) fails e
+      and e.message == "Teti isn't on the list of rulers."
+    expect hana.send(Server.rulers.remove(Seen.of(hana.send(Server.rulers.list())[0]))) fails e
+      and e.message == "Ay can't be removed, since High gives them a reign."
+  })
+}
+
+test "nothing is changed or deleted from a screen that's out of date" {
+  play(() => {
+    (hana, id) = hanas_chronology()
+    (page, ay) = (hana.send(Server.chronologies.get(id)), copy hana.send(Server.reigns.list(id))[0])
+    _ = hana.send(Server.reigns.update(id, "Ay", Edit.of(ay.reign, Reign {
+      start: 1339,
+      length: 5,
+    })))
+
+    late_edit = Edit.of(ay.reign, Reign { start: 1340, length: 4 })
+    expect hana.send(Server.reigns.update(id, "Ay", late_edit)) fails e
+      and e.code == "changed_elsewhere"
+    expect hana.send(Server.reigns.remove(id, Seen.of(ay))) fails e
+      and e.code == "changed_elsewhere"
+    expect hana.send(Server.chronologies.delete(Seen.of(page.edition))) fails e
+      and e.code == "changed_elsewhere"
+  })
+}
