@@ -23,6 +23,39 @@ h2 { font-size: 1.3rem }
 .field { display: grid; gap: 0.375rem }
 .short-form { max-width: 28rem }
 .row-buttons { display: flex; justify-content: end; gap: 0.125rem }
+.fields { display: grid; grid-template-columns: repeat(auto-fit, minmax(6.5rem, 1fr)); gap: 1rem; align-items: start }
+.prose { max-width: 46rem; white-space: pre-line; overflow-wrap: anywhere }
+.citation { font-family: var(--font-heading); font-size: 1.05rem; font-style: italic; overflow-wrap: anywhere }
+.with-aside { display: grid; grid-template-columns: minmax(0, 1fr) 20rem; gap: 1.5rem; align-items: start }
+section.card { display: grid; gap: 0.75rem }
+@media (max-width: 56rem) { .with-aside { grid-template-columns: minmax(0, 1fr) } }
+
+.history { display: grid; gap: 0.75rem; max-height: 26rem; margin: 0; padding: 0; overflow: auto; list-style: none }
+.history > li { margin: 0; padding-inline-start: 0.75rem; border-inline-start: 2px solid var(--border) }
+.history small { color: var(--muted-foreground) }
+
+/* Each chronology has a pigment: lapis, red ochre, malachite, orpiment, amethyst or turquoise. */
+.ink-1 { --ink: light-dark(#2a55a8, #86a9f0) }
+.ink-2 { --ink: light-dark(#b4482a, #ee9276) }
+.ink-3 { --ink: light-dark(#2c7d55, #6cc79a) }
+.ink-4 { --ink: light-dark(#a87a08, #e3bd55) }
+.ink-5 { --ink: light-dark(#7b4aa3, #c29be6) }
+.ink-6 { --ink: light-dark(#12808f, #5fcbd9) }
+.chronology-name::before {
+  content: "";
+  display: inline-block;
+  width: 0.62em;
+  height: 0.62em;
+  margin-inline-end: 0.45em;
+  border-radius: 50%;
+  background: var(--ink);
+}
+
+.cards { display: grid; grid-template-columns: repeat(auto-fill, minmax(17rem, 1fr)); gap: 1rem; padding: 0; list-style: none }
+.chronology-card { position: relative; display: grid; grid-template-rows: auto 1fr auto; gap: 0.5rem; margin: 0 }
+.chronology-card:hover { border-color: var(--gold) }
+.chronology-card a { color: inherit; text-decoration: none }
+.chronology-card a::after { content: ""; position: absolute; inset: 0 }
 
 /* The bar at its end stands for the knot in a cartouche's rope. */
 .cartouche {

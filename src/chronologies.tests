@@ -1,4 +1,5 @@
-import server/scenarios { TestClient }
+import test_tabs { css }
+import server/scenarios { TestClient, becomes_true }
 import ../share/dating { Reign, ReignLength, YearNumber }
 import ./account { signed_in }
 import ./main { play }
@@ -104,5 +105,69 @@ test "nothing is changed or deleted from a screen that's out of date" {
       and e.code == "changed_elsewhere"
     expect hana.send(Server.chronologies.delete(Seen.of(page.edition))) fails e
       and e.code == "changed_elsewhere"
+  })
+}
+
+// ## Through the page
+
+test "a researcher enters a chronology and a reign that crosses the eras" with test_tabs {
+  play(() => {
+    hana = invited("hana", :researcher)
+    add_rulers(hana, ["Augustus"])
+    tab = hana.open_tab("/chronologies")
+    expect tab.is_visible("There are no chronologies yet. A researcher can enter the first.")
+    tab.click("Enter a chronology")
+    tab.type("Short name", "Roman")
+    tab.click("Create")
+    tab.click("Add a reign")
+    tab.type(css("[name=ruler]"), "aug")
+    tab.press("enter")
+    tab.type("Starting year", "0")
+    tab.type("Length in years", "44")
+    tab.click("Add reign")
+    expect tab.is_visible("Enter a year from 1 to 9999. There is no year 0.")
+
+    tab.type("Starting year", "30")
+    expect tab.is_visible("That's 30 BCE–14 CE. Objects dated after year 44 will be flagged.")
+    tab.click("Add reign")
+    expect tab.texts(css("tbody td")) == ["Augustus", "30 BCE", "14 CE", "44 years", ""]
+    tab.click("Chronologies")
+    expect tab.is_visible("1 reign · Maintained by hana")
+  })
+}
+
+test "each edit shows in the history, and on other people's screens" with test_tabs {
+  play(() => {
+    (hana, id) = hanas_chronology()
+    (tab, readers) =
+      (hana.open_tab("/chronologies/{id}"), invited("rana").open_tab("/chronologies/{id}"))
+    expect readers.texts(css("tbody strong")) == ["Ay", "Horemheb"]
+    expect ["Edit Ay", "Add a reign", "Edit description", "Delete"].all(
+      it => not readers.is_visible(it)
+    )
+
+    tab.click("Edit Horemheb")
+    tab.type("Length in years", "14")
+    tab.click("Save")
+    tab.click("Remove Ay")
+    tab.click("Remove")
+    tab.click("Edit description")
+    tab.type("Short name", "Short")
+    tab.click("Save")
+    expect becomes_true(15s, () => readers.texts(css("h1")) == ["Short"])
+    expect readers.texts(css("tbody td")) == ["Horemheb", "1335 BCE", "1322 BCE", "14 years"]
+    expect readers.texts(css(".history p")) == [
+      "Renamed it from High to Short",
+      "Removed Ay, 1339–1336 BCE",
+      "Changed Horemheb from 1335–1309 BCE to 1335–1322 BCE",
+      "Added Ay, 1339–1336 BCE",
+      "Added Horemheb, 1335–1309 BCE",
+      "Entered the chronology",
+    ]
+
+    tab.click("Delete")
+    tab.click("Delete it")
+    expect tab.address() == "/chronologies" and hana.send(Server.chronologies.list()).is_empty()
+    expect becomes_true(15s, () => readers.is_visible("That chronology has been deleted."))
   })
 }

@@ -3,6 +3,8 @@ import calls { CallError }
 import site
 import ./layout { Doorway }
 import ./account_screen
+import ./chronologies_screen
+import ./chronology_screen
 import ./people_screen
 import ./reset_screens
 import ./rulers_screen

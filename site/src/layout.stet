@@ -36,6 +36,9 @@ pub view Shell(children: view()) in Layout {
         <a href="/" aria-current={if @section == "" { "page" }}>
           <Icon name={icons.crown}/>"Rulers"
         </a>
+        <a href="/chronologies" aria-current={if @section == "chronologies" { "page" }}>
+          <Icon name={icons.book_open}/>"Chronologies"
+        </a>
         if @me.may.has(:run_storeroom) {
           <a href="/people" aria-current={if @section == "people" { "page" }}>
             <Icon name={icons.users}/>"People"

@@ -1,4 +1,5 @@
 // Small views that several screens use.
+import icons { Icon }
 
 // An input and its label. If what's typed is refused, Stet puts the reason after the label, inside
 // the div.
@@ -12,4 +13,23 @@ pub view FormButtons(save: Str, on.cancel) {
     <button class="primary">{save}</button>
     <button type="button" on.click={on.cancel()}>"Cancel"</button>
   </footer>
+}
+
+// The buttons at the end of a table's row.
+pub view RowButtons(name: Str, on.change, on.remove) {
+  <div class="row-buttons">
+    <button class="ghost icon small" aria-label="Edit {name}" on.click={on.change()}>
+      <Icon name={icons.pencil}/>
+    </button>
+    <button class="ghost icon small" aria-label="Remove {name}" on.click={await on.remove()}>
+      <Icon name={icons.trash}/>
+    </button>
+  </div>
+}
+
+// A chronology has the same color on every screen, which goes by its place in the list of them all.
+pub fn ink(place: Int) -> Int { place % 6 + 1 }
+
+pub view ChronologyName(name: Str, place: Int) {
+  <span class="chronology-name ink-{ink(place)}" dir="auto">{name}</span>
 }

@@ -7,6 +7,7 @@ import widgets/dialog
 import ../../src/account
 import ../../src/rulers { NamedRuler }
 import ./layout { Shell }
+import ./parts { RowButtons }
 import ./ruler_forms { NewRulerDialog, RulerEditor }
 
 data RulerRow { name: Text, spellings: Text, dynasty: Text }
@@ -66,22 +67,15 @@ view RulerButtons(ruler: NamedRuler) {
   live decision = calls.deciding_on(ruler)
   var is_editing = false
 
-  <div class="row-buttons">
-    <button class="ghost icon small" aria-label="Edit {ruler.name}" on.click={@is_editing = true}>
-      <Icon name={icons.pencil}/>
-    </button>
-    <button
-      class="ghost icon small"
-      aria-label="Remove {ruler.name}"
-      on.click={
-        if await dialog.confirm("Remove {ruler.name}?", accept: "Remove", is_destructive: true) {
-          await Server.rulers.remove(@decision.seen)
-        }
+  <RowButtons
+    name={ruler.name}
+    on.change={@is_editing = true}
+    on.remove={
+      if await dialog.confirm("Remove {ruler.name}?", accept: "Remove", is_destructive: true) {
+        await Server.rulers.remove(@decision.seen)
       }
-    >
-      <Icon name={icons.trash}/>
-    </button>
-  </div>
+    }
+  />
   if @is_editing {
     <RulerEditor ruler={ruler} on.close={@is_editing = false}/>
   }

@@ -1,0 +1,50 @@
+// The list of chronologies.
+import icons { Icon }
+import ../../src/account
+import ../../src/chronologies { ListedChronology }
+import ./chronology_forms { NewChronologyDialog }
+import ./layout { Shell }
+import ./parts { ChronologyName }
+
+view ChronologiesScreen() at "/chronologies" in Shell {
+  live me = await Server.account.me()
+  live listed = await Server.chronologies.list()
+  var is_adding = false
+
+  <title>"Chronologies"</title>
+  <header>
+    <hgroup>
+      <h1>"Chronologies"</h1>
+      <p>"Each is one published view of when the reigns began and how long they lasted."</p>
+    </hgroup>
+    if @me.may.has(:research) {
+      <button class="primary" on.click={@is_adding = true}>
+        <Icon name={icons.plus}/>"Enter a chronology"
+      </button>
+    }
+  </header>
+  if @listed.is_empty() {
+    <p class="empty">"There are no chronologies yet. A researcher can enter the first."</p>
+  }
+  <ul class="cards">
+    for i, chronology in @listed { <ChronologyCard chronology={chronology} place={i}/> }
+  </ul>
+  if @is_adding {
+    <NewChronologyDialog others={@listed} on.close={@is_adding = false}/>
+  }
+}
+
+view ChronologyCard(chronology: ListedChronology, place: Int) {
+  <li class="card chronology-card">
+    <h2>
+      <a href="/chronologies/{chronology.id}">
+        <ChronologyName name={chronology.source.name} place={place}/>
+      </a>
+    </h2>
+    <p class="citation" dir="auto">{chronology.source.citation}</p>
+    <p class="muted">
+      {chronology.reign_count.with_noun("reign", "reigns")}
+      " · Maintained by {chronology.maintainer_names.join(", ")}"
+    </p>
+  </li>
+}

@@ -1,0 +1,78 @@
+// One chronology, with its reigns and its history.
+import calls
+import icons { Icon }
+import router
+import widgets/dialog
+import widgets/relative_time { RelativeTime }
+import ../../src/chronologies { ChronologyPage, HistoryLine }
+import ../../src/reigns
+import ./chronology_forms { SourceEditor }
+import ./layout { Shell }
+import ./reign_table { ReignTable }
+
+view ChronologyScreen(id: Text) at "/chronologies/{id}" in Shell {
+  live page = await Server.chronologies.get(id)
+  live listed_reigns = await Server.reigns.list(id)
+  live source = @page.listed.source
+
+  <title>{@source.name}</title>
+  <header>
+    <hgroup>
+      <h1 dir="auto">{@source.name}</h1>
+      <p class="citation" dir="auto">{@source.citation}</p>
+    </hgroup>
+    if @page.listed.may_edit { <ChronologyButtons page={@page}/> }
+  </header>
+  if not @source.note.is_blank() { <p class="prose" dir="auto">{@source.note}</p> }
+  <div class="with-aside">
+    <ReignTable id={id} listed={@listed_reigns} may_edit={@page.listed.may_edit}/>
+    <aside class="stack">
+      <History lines={@page.history} total={@page.edition.revision}/>
+    </aside>
+  </div>
+}
+
+view ChronologyButtons(page: ChronologyPage) {
+  live decision = calls.deciding_on(page.edition)
+  var is_editing = false
+
+  <div class="row">
+    <button on.click={@is_editing = true}><Icon name={icons.pencil}/>"Edit description"</button>
+    <button
+      class="ghost"
+      on.click={
+        if await dialog.confirm(
+          "Delete {page.listed.source.name}?",
+          detail: "Its reigns and its history go for good. No object's record changes.",
+          accept: "Delete it",
+          is_destructive: true,
+        ) {
+          await Server.chronologies.delete(@decision.seen)
+          router.push("/chronologies")
+        }
+      }
+    >
+      <Icon name={icons.trash}/>"Delete"
+    </button>
+  </div>
+  if @is_editing {
+    <SourceEditor chronology={page.listed} on.close={@is_editing = false}/>
+  }
+}
+
+view History(lines: [HistoryLine], total: Int) {
+  <section class="card">
+    <h2>"History"</h2>
+    <ol class="history">
+      for line in lines {
+        <li>
+          <p>{line.summary}</p>
+          <small>"{line.author}, " <RelativeTime at={line.made_at} is_past={true}/></small>
+        </li>
+      }
+    </ol>
+    if total > lines.size {
+      <p class="muted">"These are the latest {lines.size} of {total}."</p>
+    }
+  </section>
+}

@@ -1,0 +1,87 @@
+// A chronology's reigns.
+import calls
+import fields
+import icons { Icon }
+import extra/data_table
+import widgets/dialog
+import ../../share/calendar { Year }
+import ../../src/reigns { RulersReign }
+import ./parts { RowButtons }
+import ./reign_forms { NewReignDialog, ReignEditor }
+
+// `first` and `last` are the years' positions, so that their columns sort across the eras.
+data ReignRow { ruler: Text, first: Int, last: Int, length: Int }
+
+ReignRow is fields.Fields
+
+pub view ReignTable(id: Str, listed: [RulersReign], may_edit: Bool) {
+  live rows = listed.map(it => ReignRow {
+    ruler: it.ruler,
+    first: it.reign.span().first.position(),
+    last: it.reign.span().last.position(),
+    length: it.reign.length,
+  })
+
+  live table = data_table.table(@rows, row => row.ruler, columns(may_edit))
+  var is_adding = false
+
+  <div class="stack">
+    <div class="row">
+      <data_table.Search table={@table} label="Find a ruler"/>
+      if may_edit {
+        <button class="primary end" on.click={@is_adding = true}>
+          <Icon name={icons.plus}/>"Add a reign"
+        </button>
+      }
+    </div>
+    <data_table.Table table={@table} label="Reigns" empty="No reigns have been entered yet.">
+      view cell(row, field) {
+        match field {
+          "ruler" => <strong>{row.ruler}</strong>
+          "first" => "{Year.at(row.first).text()}"
+          "last" => "{Year.at(row.last).text()}"
+          "length" => "{row.length.with_noun("year", "years")}"
+          else => if listed.first_where(it => it.ruler == row.ruler) is some(entry) {
+            <ReignButtons id={id} entry={entry}/>
+          }
+        }
+      }
+    </data_table.Table>
+    <data_table.Footer table={@table}/>
+  </div>
+  if @is_adding { <NewReignDialog id={id} on.close={@is_adding = false}/> }
+}
+
+fn columns(may_edit: Bool) -> List<data_table.Column> {
+  var all: List<data_table.Column> = [
+    data_table.column("ruler", "Ruler"),
+    data_table.column("first", "Year 1", searchable: false),
+    data_table.column("last", "Last year", searchable: false),
+    data_table.column("length", "Length", searchable: false),
+  ]
+
+  if may_edit { all.push(data_table.actions_column("Changes", width: 96)) }
+  all
+}
+
+view ReignButtons(id: Str, entry: RulersReign) {
+  live decision = calls.deciding_on(entry)
+  var is_editing = false
+
+  <RowButtons
+    name={entry.ruler}
+    on.change={@is_editing = true}
+    on.remove={
+      if await dialog.confirm(
+        "Remove {entry.ruler} from this chronology?",
+        accept: "Remove",
+        is_destructive: true,
+      ) {
+        await Server.reigns.remove(id, @decision.seen)
+      }
+    }
+  />
+  if @is_editing {
+    <ReignEditor id={id} entry={entry} on.close={@is_editing = false}/>
+  }
+}
