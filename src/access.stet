@@ -49,3 +49,17 @@ pub fn chronology_to_edit(db: State, user: User, id: Str) -> Chronology {
 
   saved
 }
+
+pub fn may_choose_maintainers(user: User, saved: Chronology) -> Bool {
+  maintains(user, saved) or may(user, :run_storeroom)
+}
+
+// Returns a chronology whose maintainers the user may choose.
+pub fn chronology_to_assign(db: State, user: User, id: Str) -> Chronology {
+  saved = chronology(db, user, id)
+  if not may_choose_maintainers(user, saved) {
+    fail calls.forbidden("Only its maintainers or an admin can choose who maintains {saved.name}.")
+  }
+
+  saved
+}

@@ -34,11 +34,13 @@ test "only an admin can tell what a member's email address is" with scenarios {
 const not_for_readers = """
   /_calls/* except /_calls/account/* /_calls/reset/* /_calls/session /_calls/sign_out
   /_calls/rulers/list /_calls/chronologies/list /_calls/chronologies/get /_calls/reigns/list
+  /_calls/maintainers/team
   """
 
 const not_for_catalogers = """
-  /_calls/chronologies/* /_calls/reigns/*
+  /_calls/chronologies/* /_calls/reigns/* /_calls/maintainers/*
   except /_calls/chronologies/list /_calls/chronologies/get /_calls/reigns/list
+  /_calls/maintainers/team
   """
 
 // This is called for each of two names, on one server.

@@ -4,6 +4,7 @@ import server/http
 import ./account
 import ./account_mail
 import ./chronologies
+import ./maintainers
 import ./people
 import ./reigns
 import ./reset
@@ -21,6 +22,7 @@ pub fn config() -> http.Config {
 pub fn add(edit router: backend.Router) {
   account.add_routes(edit router)
   chronologies.add_routes(edit router)
+  maintainers.add_routes(edit router)
   people.add_routes(edit router)
   reigns.add_routes(edit router)
   reset.add_routes(edit router)

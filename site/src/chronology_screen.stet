@@ -5,14 +5,17 @@ import router
 import widgets/dialog
 import widgets/relative_time { RelativeTime }
 import ../../src/chronologies { ChronologyPage, HistoryLine }
+import ../../src/maintainers
 import ../../src/reigns
 import ./chronology_forms { SourceEditor }
 import ./layout { Shell }
+import ./maintainers_card { MaintainersCard }
 import ./reign_table { ReignTable }
 
 view ChronologyScreen(id: Text) at "/chronologies/{id}" in Shell {
   live page = await Server.chronologies.get(id)
   live listed_reigns = await Server.reigns.list(id)
+  live team = await Server.maintainers.team(id)
   live source = @page.listed.source
 
   <title>{@source.name}</title>
@@ -27,6 +30,7 @@ view ChronologyScreen(id: Text) at "/chronologies/{id}" in Shell {
   <div class="with-aside">
     <ReignTable id={id} listed={@listed_reigns} may_edit={@page.listed.may_edit}/>
     <aside class="stack">
+      <MaintainersCard id={id} team={@team}/>
       <History lines={@page.history} total={@page.edition.revision}/>
     </aside>
   </div>
