@@ -1,16 +1,17 @@
 // Who may do what. Queries and mutations ask these functions, and don't test the user themselves.
-// Everyone who has been invited may read the rulers and the chronologies.
+// Everyone who has been invited may read the rulers, the chronologies and the objects.
 import calls
 import server/backend { User }
 import ../share/roles { Role }
-import ./state { Chronology, State }
+import ./state { Chronology, Object, State }
 
-pub type Action = edit_rulers | research | run_storeroom
+pub type Action = edit_rulers | catalog | research | run_storeroom
 
 // The first row that matches wins.
 pub table role_may(role: Role, action: Action) -> Bool {
   :admin                    | _            => true
   :cataloger or :researcher | :edit_rulers => true
+  :cataloger                | :catalog     => true
   :researcher               | :research    => true
   _                         | _            => false
 }
@@ -19,6 +20,7 @@ claim every action: Action { not role_may(:reader, action) }
 
 table refusal(action: Action) -> Str {
   :edit_rulers   => "Only catalogers and researchers can change the list of rulers."
+  :catalog       => "Only catalogers can enter or change an object."
   :research      => "Only researchers can enter or edit a chronology."
   :run_storeroom => "Only an admin can do that."
 }
@@ -59,6 +61,25 @@ pub fn chronology_to_assign(db: State, user: User, id: Str) -> Chronology {
   saved = chronology(db, user, id)
   if not may_choose_maintainers(user, saved) {
     fail calls.forbidden("Only its maintainers or an admin can choose who maintains {saved.name}.")
+  }
+
+  saved
+}
+
+// ## Objects
+
+pub fn object(db: State, _: User, id: Str) -> Object {
+  db.objects.get(id) else fail calls.not_found("That object has been deleted.")
+}
+
+pub fn may_delete(user: User, saved: Object) -> Bool {
+  may(user, :run_storeroom) or (may(user, :catalog) and saved.entered_by() == user.id)
+}
+
+pub fn object_to_delete(db: State, user: User, id: Str) -> Object {
+  saved = object(db, user, id)
+  if not may_delete(user, saved) {
+    fail calls.forbidden("Only the cataloger who entered an object, or an admin, can delete it.")
   }
 
   saved

@@ -6,6 +6,7 @@ import ../share/dating { Reign }
 import ./chronologies { add_chronology }
 import ./rulers { add_rulers }
 import ./main { play }
+import ./objects { stela }
 import ./people { id_of, invited }
 import ./reigns
 
@@ -20,13 +21,16 @@ test "each route refuses the roles that it isn't for" with scenarios {
 test "only an admin can tell what a member's email address is" with scenarios {
   set_time_limit(5m)
   two_worlds.run(play, worlds => {
-    (admin, bo) = (signed_in("admin"), invited("bo", :researcher))
+    (admin, bo) = (signed_in("admin"), invited("bo", :cataloger))
+    add_rulers(bo, ["Ay"])
     _ = worlds.secretly_either(
       owner: admin,
-      outsiders: [bo, anonymous()],
+      outsiders: [copy bo, anonymous()],
       () => admin.post_call(Server.people.invite("Ann", "ann@example.com", :reader)),
       () => admin.post_call(Server.people.invite("Ann", "amy@example.com", :reader)),
     )
+
+    _ = bo.send(Server.objects.add(stela("A1", "Ay", 1)))
   })
 }
 
@@ -34,7 +38,7 @@ test "only an admin can tell what a member's email address is" with scenarios {
 const not_for_readers = """
   /_calls/* except /_calls/account/* /_calls/reset/* /_calls/session /_calls/sign_out
   /_calls/rulers/list /_calls/chronologies/list /_calls/chronologies/get /_calls/reigns/list
-  /_calls/maintainers/team
+  /_calls/maintainers/team /_calls/objects/get
   """
 
 const not_for_catalogers = """
@@ -42,6 +46,8 @@ const not_for_catalogers = """
   except /_calls/chronologies/list /_calls/chronologies/get /_calls/reigns/list
   /_calls/maintainers/team
   """
+
+const not_for_researchers = "/_calls/objects/* except /_calls/objects/get"
 
 // This is called for each of two names, on one server.
 fn set_up_users(name: Str) -> Customer {
@@ -53,13 +59,15 @@ fn set_up_users(name: Str) -> Customer {
   id = add_chronology(researcher, name, [("{name} I", 1300, 10)])
   _ = researcher.send(Server.chronologies.add(chronologies.Source { name: "{name} 2" }, id))
   researcher.send(Server.reigns.add(id, "{name} II", Reign { start: 1290, length: 5 }))
+  _ = cataloger.send(Server.objects.add(stela(name, "{name} I", 3)))
   Customer {
-    people: [copy cataloger, researcher],
+    people: [copy cataloger, copy researcher],
     staff: [admin],
     staff_only: ["/_calls/people/*"],
     refused: [
       (reader, not_for_readers),
       (cataloger, not_for_catalogers),
+      (researcher, not_for_researchers),
       (leaver, "/_calls/rulers/*"),
     ],
   }

@@ -5,6 +5,7 @@ import ./account
 import ./account_mail
 import ./chronologies
 import ./maintainers
+import ./objects
 import ./people
 import ./reigns
 import ./reset
@@ -23,6 +24,7 @@ pub fn add(edit router: backend.Router) {
   account.add_routes(edit router)
   chronologies.add_routes(edit router)
   maintainers.add_routes(edit router)
+  objects.add_routes(edit router)
   people.add_routes(edit router)
   reigns.add_routes(edit router)
   reset.add_routes(edit router)

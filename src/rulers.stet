@@ -60,11 +60,20 @@ export mutation remove(user: User, edit db: State, seen: Seen<NamedRuler>) {
   name = seen.value.name
   saved = db.rulers.get(name) else return
   seen.check_unchanged(NamedRuler { name, details: details_of(saved) })
+  check_is_unused(db, name)
+  db.rulers.remove(name)
+}
+
+fn check_is_unused(db: State, name: Str) {
+  object_count = db.objects.count_by(it => it.ruler, name)
+  if object_count > 0 {
+    objects = object_count.with_noun("object", "objects")
+    fail calls.invalid("{name} can't be removed, since the catalog has {objects} of that reign.")
+  }
+
   if db.chronologies.all().values().first_where(it => it.reigns.has(name)) is some(chronology) {
     fail calls.invalid("{name} can't be removed, since {chronology.name} gives them a reign.")
   }
-
-  db.rulers.remove(name)
 }
 
 // Drops the spellings that add nothing, and refuses one that's another ruler's.

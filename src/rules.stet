@@ -4,7 +4,7 @@
 // The roles are spelled out here, and not taken from access.stet, so that a slip there is caught.
 import server/saved_state { Tx }
 import ../share/roles { Role }
-import ./state { Chronology, State }
+import ./state { Chronology, Entry, State }
 
 fn role_in(tx: Tx) -> Role { roles.with_rank(tx.role) }
 
@@ -51,6 +51,32 @@ pub fn amendments_are_recorded(before: State, after: State, tx: Tx) -> Bool {
   has_grown and is_honest
 }
 
+// ## Objects
+
+// This holds for admins too, who may edit both.
+pub fn chronologies_leave_objects(before: State, after: State) -> Bool {
+  after.chronologies.all_changes(before.chronologies, (_, _, _) => false)
+    or after.objects.all_old_rows(before.objects, _ => false)
+}
+
+pub fn only_catalogers_record(before: State, after: State, tx: Tx) -> Bool {
+  after.objects.all_changes(before.objects, (_, was, now) => {
+    is_in_order = match (was, now) {
+      (none, some(added)) => is_signed(tx, added.current) and added.earlier.is_empty()
+      (some(original), some(corrected)) => is_signed(tx, corrected.current)
+        and corrected.earlier == original.earlier + [original.current]
+      (some(deleted), none) => role_in(tx) is :admin or deleted.entered_by() == tx.user_id
+      (none, none) => true
+    }
+
+    is_in_order and role_in(tx) is :cataloger | :admin
+  })
+}
+
+fn is_signed(tx: Tx, entry: Entry) -> Bool {
+  entry.author_id == tx.user_id and entry.made_at == tx.now
+}
+
 // ## References
 
 pub fn rulers_are_listed(before: State, after: State) -> Bool {
@@ -60,9 +86,17 @@ pub fn rulers_are_listed(before: State, after: State) -> Bool {
     ruler_names => ruler_names.all(name => after.rulers.has(name)),
   )
 
+  objects_have_rulers = after.objects.all_new_values(
+    before.objects,
+    object => object.current.record.date.ruler,
+    name => after.rulers.has(name),
+  )
+
   none_is_missed = after.rulers.all_changes(before.rulers, (name, _, now) => {
-    now is not none or after.chronologies.all().values().all(it => not it.reigns.has(name))
+    now is not none
+      or (after.objects.count_by(it => it.ruler, name) == 0
+        and after.chronologies.all().values().all(it => not it.reigns.has(name)))
   })
 
-  reigns_have_rulers and none_is_missed
+  reigns_have_rulers and objects_have_rulers and none_is_missed
 }

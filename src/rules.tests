@@ -3,9 +3,11 @@
 import server/saved_state
 import ../share/dating { Reign }
 import ../share/roles { Role }
-import ./state { Amendment, Ruler }
+import ./objects { stela }
+import ./state { Amendment, Object, Ruler }
+import ../share/texts
 
-// Hana maintains the chronology "high", which lists Ay.
+// Hana maintains the chronology "high", which lists Ay. Mona has entered a stela of Seti I.
 fn storeroom() -> State {
   var start = State {}
   for name in ["Ay", "Seti I", "Teti"] { start.rulers.insert(name, Ruler {}) }
@@ -13,7 +15,12 @@ fn storeroom() -> State {
   high.reigns["Ay"] = Reign { start: 1339, length: 4 }
   start.chronologies.insert("high", high)
   start.amendments.insert(("high", "1"), amendment_by("hana"))
+  start.objects.insert("stela", Object { current: entry_by("mona", "Seti I") })
   start
+}
+
+fn entry_by(author_id: Str, ruler: texts.Name) -> Entry {
+  Entry { record: stela("A1", ruler, 2), author_id, made_at: Moment.epoch() }
 }
 
 fn amendment_by(author_id: Str) -> Amendment {
@@ -77,5 +84,34 @@ test "every ruler that's named is listed" {
   expect may_amend("hana", :researcher, high => { high.reigns["Seti I"] = reign })
   expect not may_amend("hana", :researcher, high => { high.reigns["Nobody"] = reign })
   expect is_allowed("hana", :researcher, db => db.rulers.remove("Teti"))
-  expect not is_allowed("hana", :researcher, db => db.rulers.remove("Ay"))
+  expect not is_allowed("hana", :researcher, db => db.rulers.remove(each("Ay", "Seti I")))
+  expect not is_allowed("mona", :cataloger, db => correct(edit db, entry_by("mona", "Nobody")))
+}
+
+fn correct(edit db: State, current: Entry) {
+  db.objects.put("stela", Object { current, earlier: [entry_by("mona", "Seti I")] })
+}
+
+test "only catalogers change objects, and a correction keeps what was there" {
+  adels = entry_by("adel", "Ay")
+  expect is_allowed("adel", each(:cataloger, :admin), db => correct(edit db, adels))
+  expect not is_allowed("adel", each(:reader, :researcher), db => correct(edit db, adels))
+  expect not is_allowed("mona", :cataloger, db => correct(edit db, adels))
+  expect not is_allowed("adel", :cataloger, db => db.objects.put("stela", Object {
+    current: adels,
+  }))
+
+  expect is_allowed("mona", :cataloger, db => db.objects.remove("stela"))
+  expect not is_allowed("adel", :cataloger, db => db.objects.remove("stela"))
+}
+
+test "editing a chronology never changes what a cataloger recorded" {
+  expect not is_allowed("hana", :admin, db => {
+    db.chronologies.remove("high")
+    if each(true, false) {
+      correct(edit db, entry_by("hana", "Ay"))
+    } else {
+      db.objects.remove("stela")
+    }
+  })
 }

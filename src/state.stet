@@ -4,6 +4,7 @@ import server/members
 import server/saved_state
 import server/store
 import ../share/dating { Reigns }
+import ../share/record { Record }
 import ../share/roles { Role }
 import ../share/texts { Label, Name, Paragraph, ShortName }
 import ./names
@@ -41,6 +42,22 @@ pub ChronologyIndexes is store.Indexes<Text, Chronology> {
 // One line of a chronology's history, which explains why an object's calendar year has moved.
 pub data Amendment { author_id: Text, made_at: Moment, summary: Text }
 
+pub data Entry { record: Record, author_id: Text, made_at: Moment }
+
+// `earlier` has the entries that have since been corrected, oldest first.
+pub data Object { current: Entry, earlier: List<Entry> = [] }
+
+pub fn Object.entered_by(self) -> Text { @earlier.first()?.author_id else @current.author_id }
+
+pub data ObjectIndexes { number: store.Index<Text>, ruler: store.Index<Text> }
+
+pub ObjectIndexes is store.Indexes<Text, Object> {
+  fn add_keys(edit self, _id: Text, object: Object) {
+    @number.add_unique(names.key(object.current.record.number))
+    @ruler.add(object.current.record.date.ruler)
+  }
+}
+
 pub type State {
   // By user id. Show these to others, and not email addresses.
   pub names: store.Table<Text, Name> = store.Table(),
@@ -52,6 +69,7 @@ pub type State {
 
   // By the chronology's id, and then the amendment's own.
   pub amendments: store.Table<(Text, Text), Amendment> = store.Table(),
+  pub objects: store.Table<Text, Object, store.InMemory, ObjectIndexes> = store.Table(),  // by id
 }
 
 pub State is store.Tables
@@ -76,7 +94,7 @@ pub State is saved_state.Stored {
   // is saved. Each `proved require` has `stet prove` show that no mutation can break that rule.
   fn rules(before: State, after: State, edit tx: saved_state.Tx) {
     // A new table won't compile until it's listed here, as a reminder to give it a rule.
-    State { names: _, rulers: _, chronologies: _, amendments: _ } = after
+    State { names: _, rulers: _, chronologies: _, amendments: _, objects: _ } = after
 
     tx.guard_rule(
       "only an admin can set someone else's name",
@@ -99,6 +117,18 @@ pub State is saved_state.Stored {
       "every change to a chronology is in its history",
       rules.amendments_are_recorded(before, after, tx),
     )
+
+    kept_records = tx.keeps_rule(
+      "editing a chronology never changes what a cataloger recorded",
+      rules.chronologies_leave_objects(before, after),
+    )
+    proved require kept_records
+
+    kept_objects = tx.keeps_rule(
+      "only catalogers change objects, and a correction keeps what was there",
+      rules.only_catalogers_record(before, after, tx),
+    )
+    proved require kept_objects
   }
 
   // This is true of all the rows, so a new release also tests it on those that it starts with.

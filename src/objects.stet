@@ -1,0 +1,95 @@
+// Entering, correcting and deleting objects.
+import calls { Edit, Seen }
+import server/backend { Tx, User }
+import ../share/record { Record }
+import ./access
+import ./account
+import ./names
+import ./readings { Reading }
+import ./rulers
+import ./state { Entry, Object, State }
+
+pub data Version { record: Record, author: Text, made_at: Moment }
+
+// What someone has seen when they delete an object.
+pub data ObjectEdition { id: Text, corrections: Int }
+
+// `earlier` has the newest first.
+pub data ObjectPage {
+  edition: ObjectEdition,
+  current: Version,
+  earlier: List<Version>,
+  readings: List<Reading>,
+  may_correct: Bool,
+  may_delete: Bool,
+}
+
+export query get(user: User, db: State, id: Text) -> ObjectPage {
+  saved = access.object(db, user, id)
+  ObjectPage {
+    edition: ObjectEdition { id, corrections: saved.earlier.size },
+    current: version_of(db, saved.current),
+    earlier: saved.earlier.reversed().map(entry => version_of(db, entry)),
+    readings: readings.of(db, saved.current.record.date),
+    may_correct: access.may(user, :catalog),
+    may_delete: access.may_delete(user, saved),
+  }
+}
+
+export mutation add(user: User, edit db: State, edit tx: Tx, typed: Record) -> Text {
+  access.permit(user, :catalog)
+  id = tx.new_id()
+  current = Entry { record: checked(db, id, typed), author_id: user.id, made_at: tx.now }
+  db.objects.insert(id, Object { current })
+  id
+}
+
+export mutation correct(
+  user: User,
+  edit db: State,
+  edit tx: Tx,
+  id: Text,
+  change: Edit<Record>,
+) -> Record {
+  access.permit(user, :catalog)
+  saved = access.object(db, user, id)
+  corrected = checked(db, id, change.over(saved.current.record))
+  if corrected != saved.current.record {
+    current = Entry { record: corrected, author_id: user.id, made_at: tx.now }
+    db.objects.put(id, Object { current, earlier: saved.earlier + [saved.current] })
+  }
+
+  corrected
+}
+
+export mutation delete(user: User, edit db: State, seen: Seen<ObjectEdition>) {
+  id = seen.value.id
+  saved = access.object_to_delete(db, user, id)
+  seen.check_unchanged(ObjectEdition { id, corrections: saved.earlier.size })
+  db.objects.remove(id)
+}
+
+// Returns the record to save, with its ruler under their listed name. No chronology is consulted,
+// so a year that none of them allows is saved like any other.
+fn checked(db: State, id: Str, typed: Record) -> Record {
+  claim if succeeds {
+    result.date.year == typed.date.year and result.wording == typed.wording
+  }
+
+  if db.objects.find(it => it.number, names.key(typed.number)) is some((other_id, other))
+      and other_id != id {
+    fail calls.invalid("That's the number of “{other.current.record.title}”.", field: "number")
+  }
+
+  var to_save = copy typed
+  to_save.date.ruler = rulers.listed_name(db, typed.date.ruler)
+  to_save
+}
+
+fn version_of(db: State, entry: Entry) -> Version {
+  Version {
+    record: entry.record,
+    author: account.name_of(db, entry.author_id),
+    made_at: entry.made_at,
+  }
+}

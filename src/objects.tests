@@ -1,0 +1,106 @@
+import tasks
+import server/scenarios { TestClient, anonymous, kill, start }
+import ../share/dating { InscribedDate, RegnalYear, Reign }
+import ../share/record { InventoryNumber }
+import ../share/texts { Name }
+import ./account { signed_in }
+import ./chronologies { add_chronology, hanas_chronology }
+import ./main { play }
+import ./people { invited }
+import ./reigns
+
+with scenarios
+
+pub fn stela(number: InventoryNumber, ruler: Name, year: RegnalYear?) -> Record {
+  Record { number, title: "Stela", date: InscribedDate { ruler, year } }
+}
+
+fn years(client: TestClient, id: Str) -> List<Text> {
+  client.send(Server.objects.get(id)).readings.map(it => it.dating?.span.text() else "none")
+}
+
+test "an object is dated under every chronology, and flagged by those that end too soon" {
+  play(() => {
+    ((hana, _), mona) = (hanas_chronology(), invited("mona", :cataloger))
+    _ = add_chronology(hana, "Low", [("Horemheb", 1306, 14)])
+    _ = add_chronology(hana, "Late", [("Ay", 1310, 4)])
+    id = mona.send(Server.objects.add(stela("A1", "horemheb", 27)))
+    page = mona.send(Server.objects.get(id))
+    expect page.current.record == stela("A1", "Horemheb", 27)
+    expect years(mona, id) == ["1309 BCE", "1280 BCE", "none"]
+    expect page.readings.map(it => it.dating?.years_over else -1) == [0, 13, -1]
+  })
+}
+
+test "editing or deleting a chronology moves an object's year, and leaves its record alone" {
+  play(() => {
+    ((hana, high), mona) = (hanas_chronology(), invited("mona", :cataloger))
+    id = mona.send(Server.objects.add(stela("A1", "Ay", 4)))
+    recorded = mona.send(Server.objects.get(id)).current
+    shorter = Edit.of(Reign { start: 1339, length: 4 }, Reign { start: 1320, length: 2 })
+    _ = hana.send(Server.reigns.update(high, "Ay", shorter))
+    expect years(mona, id) == ["1317 BCE"]
+    hana.send(Server.chronologies.delete(Seen.of(hana.send(Server.chronologies.get(high)).edition)))
+    page = mona.send(Server.objects.get(id))
+    expect page.current == recorded and page.earlier.is_empty() and page.readings.is_empty()
+    expect hana.send(Server.rulers.remove(Seen.of(hana.send(Server.rulers.list())[0]))) fails e
+      and e.message == "Ay can't be removed, since the catalog has 1 object of that reign."
+  })
+}
+
+test "only catalogers enter or correct objects, and a stranger can't see one" {
+  play(() => {
+    (_, mona) = (hanas_chronology(), invited("mona", :cataloger))
+    id = mona.send(Server.objects.add(stela("A1", "Ay", 4)))
+    other = invited("omar", each(:reader, :researcher))
+    page = other.send(Server.objects.get(id))
+    expect not page.may_correct and not page.may_delete
+    change = Edit.of(page.current.record, stela("A1", "Ay", 3))
+    expect other.send(Server.objects.correct(id, change)) fails e and e.kind is :forbidden
+    expect other.send(Server.objects.add(stela("A2", "Ay", 1))) fails e and e.kind is :forbidden
+    expect other.send(Server.objects.delete(Seen.of(page.edition))) fails e and e.kind is :forbidden
+    expect anonymous().send(Server.objects.get(id)) fails e and e.kind is :signed_out
+  })
+}
+
+test "any cataloger can correct an object, but only its first one or an admin can delete it" {
+  play(() => {
+    (_, mona, adel) = (hanas_chronology(), invited("mona", :cataloger), invited("adel", :cataloger))
+    id = mona.send(Server.objects.add(stela("A1", "Ay", 4)))
+    stale = mona.send(Server.objects.get(id)).edition
+    _ = adel.send(Server.objects.correct(id, Edit.of(stela("A1", "Ay", 4), stela("A1", "Ay", 3))))
+    page = adel.send(Server.objects.get(id))
+    expect page.earlier.map(it => it.record) == [stela("A1", "Ay", 4)] and not page.may_delete
+    expect adel.send(Server.objects.delete(Seen.of(page.edition))) fails e and e.kind is :forbidden
+    expect mona.send(Server.objects.delete(Seen.of(stale))) fails e
+      and e.code == "changed_elsewhere"
+    signed_in(each("mona", "admin")).send(Server.objects.delete(Seen.of(page.edition)))
+    expect mona.send(Server.objects.get(id)) fails e
+      and e.message == "That object has been deleted."
+  })
+}
+
+test "of two catalogers who use one number at once, the second is told whose it is" {
+  play(() => {
+    simulate(only: [], () => {
+      _ = hanas_chronology()
+      clients = [invited("mona", :cataloger), invited("adel", :cataloger)]
+      records = [stela("SR 1", "Ay", 1), stela("sr  1 ", "Ay", 2)]
+      replies = tasks.map_index(2, i => clients[i].post_call(Server.objects.add(records[i])))
+      expect replies.count(reply => reply.status() == 200) == 1
+      expect replies.count(reply => reply.contains("That's the number of")) == 1
+    })
+  })
+}
+
+test "an object is saved once, even if it's sent again after the server is killed" {
+  play(() => {
+    (_, mona) = (hanas_chronology(), invited("mona", :cataloger))
+    same_call = mona.with_header("idempotency-key", "k1")
+    id = same_call.send(Server.objects.add(stela("A1", "Ay", 4)))
+    kill()
+    start([])
+    expect same_call.send(Server.objects.add(stela("A1", "Ay", 4))) == id
+    expect years(mona, id) == ["1336 BCE"]
+  })
+}
