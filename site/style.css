@@ -57,6 +57,34 @@ section.card { display: grid; gap: 0.75rem }
 .chronology-card a { color: inherit; text-decoration: none }
 .chronology-card a::after { content: ""; position: absolute; inset: 0 }
 
+/* An object */
+.halves { display: grid; grid-template-columns: repeat(auto-fit, minmax(min(24rem, 100%), 1fr)); gap: 1.5rem; align-items: start }
+.eyebrow { color: var(--muted-foreground); font-size: 0.75rem; font-weight: 600; letter-spacing: 0.06em; text-transform: uppercase }
+.inscription { border-top: 3px solid var(--gold) }
+.inscribed { font-family: var(--font-heading); font-size: 1.9rem; line-height: 1.35 }
+.particulars { display: grid; grid-template-columns: 1fr; gap: 0.75rem }
+.particulars > div { display: grid; gap: 0.125rem }
+.particulars dd { margin: 0 }
+
+/* Drawings along a line of years */
+.chart { display: grid; margin: 0; padding: 0; list-style: none; container-type: inline-size }
+.chart > li { display: grid; grid-template-columns: 10.5rem minmax(0, 1fr); gap: 0.25rem 1rem; align-items: center; margin: 0; padding-block: 0.75rem; border-top: 1px solid var(--border) }
+.chart a { color: inherit; text-decoration: none; overflow-wrap: anywhere }
+.chart a:hover { text-decoration: underline }
+.chart .year { display: block; font-family: var(--font-heading); font-size: 1.3rem; line-height: 1.3 }
+.chart > .scale-row { padding-block: 0 }
+.caption { display: flex; flex-wrap: wrap; gap: 0.125rem 0.5rem; align-items: center; color: var(--muted-foreground); font-size: 0.85rem }
+.track { position: relative; height: 1.5rem; background: linear-gradient(var(--border), var(--border)) center / 100% 1px no-repeat }
+.track > span { position: absolute; min-width: 4px; border-radius: 2px; print-color-adjust: exact }
+.track > .reign { inset-block: 0.4rem; background: color-mix(in srgb, var(--ink) 28%, var(--card)) }
+.track > .mark { inset-block: 0.15rem; background: var(--ink) }
+.track > .flagged { border: 2px solid var(--ink); min-width: 7px; background: var(--card) }
+.scale { position: relative; grid-column: -2; height: 1.6rem; color: var(--muted-foreground); font-size: 0.72rem }
+.scale > span { position: absolute; padding-top: 0.45rem; translate: -50%; white-space: nowrap; background: linear-gradient(currentColor, currentColor) top / 1px 0.3rem no-repeat }
+@container (max-width: 30rem) {
+  .chart > li { grid-template-columns: minmax(0, 1fr) }
+}
+
 /* The bar at its end stands for the knot in a cartouche's rope. */
 .cartouche {
   position: relative;

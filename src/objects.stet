@@ -82,7 +82,7 @@ fn checked(db: State, id: Str, typed: Record) -> Record {
   }
 
   var to_save = copy typed
-  to_save.date.ruler = rulers.listed_name(db, typed.date.ruler)
+  to_save.date.ruler = rulers.listed_name(db, typed.date.ruler, "date.ruler")
   to_save
 }
 

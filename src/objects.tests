@@ -1,4 +1,5 @@
 import tasks
+import test_tabs { css }
 import server/scenarios { TestClient, anonymous, kill, start }
 import ../share/dating { InscribedDate, RegnalYear, Reign }
 import ../share/record { InventoryNumber }
@@ -102,5 +103,92 @@ test "an object is saved once, even if it's sent again after the server is kille
     start([])
     expect same_call.send(Server.objects.add(stela("A1", "Ay", 4))) == id
     expect years(mona, id) == ["1336 BCE"]
+  })
+}
+
+// ## Through the page
+
+test "a cataloger is warned of a year beyond the reign, and saves it as it's inscribed"
+    with test_tabs {
+  play(() => {
+    ((hana, _), mona) = (hanas_chronology(), invited("mona", :cataloger))
+    _ = add_chronology(hana, "Low", [("Horemheb", 1306, 14)])
+    _ = add_chronology(hana, "Late", [])
+    tab = mona.open_tab("/objects/new")
+    tab.type("Inventory number", "SR 7")
+    tab.type("Description", "Graffito")
+    tab.type("Ruler", "horem")
+    tab.press("enter")
+    tab.type("Year of the reign", "15")
+    expect tab.texts(css(".year")) == ["1321 BCE", "1292 BCE"]
+    expect tab.is_visible(
+      "If that's what the object says, save it. It's flagged, and never altered."
+    )
+
+    tab.set_network(each(:ok, :lost_reply(1)))
+    tab.click("Add to the catalog")
+    test_tabs.wait(45s)
+    expect tab.texts(css(".inscribed")) == ["Year 15 of Horemheb"]
+    expect tab.texts(css(".year")) == ["1321 BCE", "1292 BCE"]
+    expect tab.texts(css(".chart .ink-2 .badge")) == ["1 year beyond the reign"]
+    expect tab.count(css(".badge")) == 1 and tab.is_visible("Doesn't list Horemheb")
+    expect tab.is_visible("Reigned 1306–1293 BCE, 14 years")
+  })
+}
+
+test "a cataloger's mistakes are explained at their fields" with test_tabs {
+  play(() => {
+    (_, mona) = (hanas_chronology(), invited("mona", :cataloger))
+    _ = mona.send(Server.objects.add(stela("A1", "Ay", 4)))
+    tab = mona.open_tab("/objects/new")
+    tab.type("Inventory number", "a1")
+    tab.type("Description", "Jar")
+    tab.type("Ruler", "Teti")
+    tab.type("Year of the reign", "0")
+    tab.click("Add to the catalog")
+    expect tab.texts(css(".field-error"))
+      == ["Enter a year from 1 to 9999. A reign begins with year 1."]
+    tab.type("Year of the reign", "")
+    tab.click("Add to the catalog")
+    expect tab.texts(css(".field-error")) == ["That's the number of “Stela”."]
+    tab.type("Inventory number", "A2")
+    tab.click("Add to the catalog")
+    expect tab.texts(css(".field-error")) == ["Teti isn't on the list of rulers."]
+    tab.type("Ruler", "Ay")
+    tab.click("Add to the catalog")
+    expect tab.texts(css(".inscribed, .year")) == ["Reign of Ay", "1339–1336 BCE"]
+  })
+}
+
+test "two catalogers correct one object, and the second is asked before replacing the first"
+    with test_tabs {
+  play(() => {
+    (_, mona, adel) = (hanas_chronology(), invited("mona", :cataloger), invited("adel", :cataloger))
+    id = mona.send(Server.objects.add(stela("A1", "Ay", 4)))
+    (monas, adels) =
+      (mona.open_tab("/objects/{id}/correct"), adel.open_tab("/objects/{id}/correct"))
+    monas.type("Year of the reign", "3")
+    adels.type("Year of the reign", "2")
+    adels.type("Findspot", "Akhmim")
+    monas.click("Save")
+    adels.click("Save")
+    expect adels.has_text(css("body"), "while you were editing") and years(mona, id) == ["1337 BCE"]
+
+    adels.click("Keep mine")
+    adels.click("Save")
+    expect adels.texts(css(".history p")) == [
+      "Date: “Year 3 of Ay” became “Year 2 of Ay”",
+      "Findspot: a blank became “Akhmim”",
+      "Date: “Year 4 of Ay” became “Year 3 of Ay”",
+      "Entered as Year 4 of Ay",
+    ]
+    expect adels.texts(css(".history small")).map(it => Text(it.cut(',').0))
+      == ["adel", "mona", "mona"]
+    expect not adels.is_visible("Delete")
+
+    monas.reload()
+    monas.click("Delete")
+    monas.click("Delete it")
+    expect mona.send(Server.objects.get(id)) fails e and e.kind is :not_found
   })
 }

@@ -1,6 +1,8 @@
 // Reading an inscribed date under every chronology. Calendar years are worked out afresh for each
 // query and never saved, so they can't fall behind a chronology.
+import server/backend { User }
 import ../share/dating { Dating, InscribedDate }
+import ./rulers
 import ./state { State }
 
 // `dating` is none if the chronology doesn't list the ruler.
@@ -15,4 +17,13 @@ pub fn of(db: State, date: InscribedDate) -> List<Reading> {
       dating: dating.under(chronology.reigns, date),
     }
   })
+}
+
+pub data Preview { date: InscribedDate, readings: List<Reading> }
+
+// For a date that's still being typed. Returns none until it names a listed ruler.
+export query preview(_: User, db: State, typed: InscribedDate?) -> Preview? {
+  var date = try typed
+  date.ruler = try rulers.find(db, date.ruler)
+  Preview { readings: of(db, date), date }
 }

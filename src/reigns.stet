@@ -19,7 +19,7 @@ export query list(user: User, db: State, id: Text) -> List<RulersReign> {
 
 export mutation add(user: User, edit db: State, edit tx: Tx, id: Text, ruler: Text, reign: Reign) {
   var chronology = access.chronology_to_edit(db, user, id)
-  name = rulers.listed_name(db, ruler)
+  name = rulers.listed_name(db, ruler, "ruler")
   if chronology.reigns.has(name) {
     fail calls.invalid("{name} already has a reign in this chronology.", field: "ruler")
   }

@@ -7,6 +7,7 @@ import ./chronologies
 import ./maintainers
 import ./objects
 import ./people
+import ./readings
 import ./reigns
 import ./reset
 import ./rulers
@@ -26,6 +27,7 @@ pub fn add(edit router: backend.Router) {
   maintainers.add_routes(edit router)
   objects.add_routes(edit router)
   people.add_routes(edit router)
+  readings.add_routes(edit router)
   reigns.add_routes(edit router)
   reset.add_routes(edit router)
   rulers.add_routes(edit router)

@@ -22,14 +22,16 @@ export query list(_: User, db: State) -> List<NamedRuler> {
 }
 
 // Returns the name of the ruler who goes by this name or spelling.
-pub fn find(db: State, spelling: Str) -> Text? {
-  db.rulers.find(it => it.spelling, names.key(spelling))?.0
+pub fn find(db: State, spelling: Str) -> Name? {
+  (name, _) = try db.rulers.find(it => it.spelling, names.key(spelling))
+  Name.of(name) else panic("`add` only saves a Name")
 }
 
-// Returns the name as it's listed, for an object or a chronology to save.
-pub fn listed_name(db: State, spelling: Str) -> Name {
-  listed = find(db, spelling) else fail calls.invalid("{spelling} isn't on the list of rulers.")
-  Name.of(listed) else panic("`add` only saves a Name")
+// Returns the name as it's listed, for an object or a chronology to save. A refusal is shown at
+// `field`.
+pub fn listed_name(db: State, spelling: Str, field: Str) -> Name {
+  find(db, spelling)
+    else fail calls.invalid("{spelling} isn't on the list of rulers.", field: field)
 }
 
 export mutation add(user: User, edit db: State, name: Name, details: RulerDetails) {

@@ -5,6 +5,8 @@ import ./layout { Doorway }
 import ./account_screen
 import ./chronologies_screen
 import ./chronology_screen
+import ./object_forms
+import ./object_screen
 import ./people_screen
 import ./reset_screens
 import ./rulers_screen

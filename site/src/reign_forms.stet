@@ -9,6 +9,7 @@ import ./ruler_picker { RulerPicker }
 
 pub view NewReignDialog(id: Str, on.close) {
   var draft = Draft<Reign>.blank()
+  var ruler = ""
 
   <dialog.Dialog aria-label="Add a reign" on.close={on.close()}>
     <h2>"Add a reign"</h2>
@@ -20,7 +21,7 @@ pub view NewReignDialog(id: Str, on.close) {
         on.close()
       }
     >
-      <RulerPicker name="ruler"/>
+      <RulerPicker name="ruler" text={@ruler} on.input={@ruler = value} required/>
       <ReignFields reign={edit @draft}/>
       <FormButtons save="Add reign" on.cancel={on.close()}/>
     </form>

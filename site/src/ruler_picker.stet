@@ -1,38 +1,34 @@
 // Choosing a ruler by typing any of their spellings.
 import text_search
-import widgets/combobox { Option }
+import widgets/combobox { Combobox }
 import ../../src/rulers { NamedRuler }
 
 const most_options = 50
-const not_listed = "Choose a ruler from the list. If they're missing, add them under Rulers."
 
-// For a form of named fields.
-pub view RulerPicker(name: HtmlName, initial: Str = "") {
-  var typed = ""
+// `on.input` is given what's typed or picked. The server decides whom that means.
+pub view RulerPicker(text: Str, on.input: Text, ...Combobox) {
   live listed = Server.rulers.list()
 
   <div>
     <label>
       "Ruler"
-      <combobox.SearchableSelect
-        name={name}
-        required
+      <Combobox
+        text={text}
+        options={matching(@listed else [], text)}
         mode={:auto_highlight}
-        options={@listed.map(all => matching(all, @typed))}
-        initial={option_for(initial)}
-        not_an_option={not_listed}
-        on.search={@typed = value}
-      />
+        no_options="Nobody by that name. Add them under Rulers."
+        on.input={on.input(value)}
+        on.pick={on.input(value)}
+        ...
+      >
+        view row(name) { {name} }
+      </Combobox>
     </label>
   </div>
 }
 
-fn option_for(name: Str) -> Option? {
-  if name.is_empty() { none } else { Option { value: name, label: name } }
-}
-
 // An exact match comes first, so that Enter after "Seti I" doesn't pick Seti II.
-fn matching(all: [NamedRuler], typed: Str) -> List<Option> {
+fn matching(all: [NamedRuler], typed: Str) -> List<Text> {
   words = typed.trim()
   var found = all.filter(ruler => {
     text_search.contains(ruler.name, words)
@@ -41,7 +37,7 @@ fn matching(all: [NamedRuler], typed: Str) -> List<Option> {
 
   found.sort_by(ruler => not goes_by(ruler, words))
   found.truncate(most_options)
-  found.filter_map(ruler => option_for(ruler.name))
+  found.map(ruler => ruler.name)
 }
 
 fn goes_by(ruler: NamedRuler, name: Str) -> Bool {

@@ -1,0 +1,109 @@
+// The screens that enter an object and correct one.
+import editing { Draft }
+import router
+import ../../share/dating { InscribedDate }
+import ../../share/record { Record }
+import ../../src/objects
+import ../../src/readings
+import ./layout { Shell }
+import ./parts { Field, FormButtons }
+import ./reading_chart { ReadingChart }
+import ./ruler_picker { RulerPicker }
+
+view NewObjectScreen() at "/objects/new" in Shell {
+  var draft = Draft<Record>.blank()
+
+  <title>"Enter an object"</title>
+  <header><h1>"Enter an object"</h1></header>
+  <div class="halves">
+    <form
+      class="card"
+      edits={edit @draft}
+      key={1}
+      on.submit={
+        id = await Server.objects.add(form)
+        router.push("/objects/{id}")
+      }
+    >
+      <RecordFields typed={edit @draft}/>
+      <FormButtons save="Add to the catalog" on.cancel={router.push("/")}/>
+    </form>
+    <Preview date={@draft.date.value()}/>
+  </div>
+}
+
+view CorrectionScreen(id: Text) at "/objects/{id}/correct" in Shell {
+  live page = await Server.objects.get(id)
+  var draft = Draft.of(@page.current.record)
+
+  <title>"Correct {@page.current.record.number}"</title>
+  <header>
+    <hgroup>
+      <h1>"Correct {@page.current.record.number}"</h1>
+      <p>"What it says now will stay in its history."</p>
+    </hgroup>
+  </header>
+  <div class="halves">
+    <form
+      class="card"
+      edits={edit @draft}
+      key={id}
+      on.submit={
+        await Server.objects.correct(id, form)
+        router.push("/objects/{id}")
+      }
+    >
+      <RecordFields typed={edit @draft}/>
+      <FormButtons save="Save" on.cancel={router.push("/objects/{id}")}/>
+    </form>
+    <Preview date={@draft.date.value()}/>
+  </div>
+}
+
+view RecordFields(edit typed: Draft<Record>) {
+  <Field label="Inventory number" value={edit @typed.number} required autofocus/>
+  <Field label="Description" dir="auto" value={edit @typed.title} required/>
+  <div class="fields">
+    <RulerPicker
+      text={@typed.date.ruler.text()}
+      on.input={editing.enter(edit @typed.date.ruler, value)}
+      form-part={edit @typed.date.ruler}
+    />
+    <Field
+      label="Year of the reign"
+      inputmode="numeric"
+      placeholder="Blank if it's lost"
+      value={edit @typed.date.year}
+    />
+  </div>
+  <div>
+    <label>
+      "Wording of the date"
+      <textarea
+        dir="auto"
+        placeholder="Year 5, third month of Shemu, day 9"
+        value={edit @typed.wording}
+      ></textarea>
+    </label>
+  </div>
+  <Field label="Findspot" dir="auto" value={edit @typed.findspot}/>
+  <div><label>"Note" <textarea dir="auto" value={edit @typed.note}></textarea></label></div>
+}
+
+view Preview(date: InscribedDate?) {
+  live preview = Server.readings.preview(date)
+
+  <section class="card">
+    <h2>"Under each chronology"</h2>
+    if @preview is some(some(found)) {
+      <ReadingChart ruler={found.date.ruler} all={found.readings}/>
+      if found.readings.any(it => it.dating?.is_flagged() == true) {
+        <p class="alert">
+          "If that's what the object says, save it. It's flagged, and never altered."
+        </p>
+      }
+    } else {
+      <p class="muted">"Choose a listed ruler, and the calendar years will appear here."</p>
+    }
+  </section>
+}

@@ -1,0 +1,96 @@
+// One object: what's inscribed on it, what each chronology makes of that, and who recorded it.
+import calls
+import icons { Icon }
+import router
+import widgets/dialog
+import ../../share/record { Record }
+import ../../src/objects { ObjectPage }
+import ./layout { Shell }
+import ./object_history { ObjectHistory }
+import ./parts { Cartouche }
+import ./reading_chart { ReadingChart }
+
+view ObjectScreen(id: Text) at "/objects/{id}" in Shell {
+  live page = await Server.objects.get(id)
+  live recorded = @page.current.record
+
+  <title>"{@recorded.number}, {@recorded.title}"</title>
+  <header>
+    <hgroup><h1 dir="auto">{@recorded.title}</h1><p dir="auto">{@recorded.number}</p></hgroup>
+    <ObjectButtons page={@page}/>
+  </header>
+  <div class="with-aside">
+    <div class="stack">
+      <Inscription recorded={@recorded}/>
+      <section class="card">
+        <h2>"Under each chronology"</h2>
+        <ReadingChart ruler={@recorded.date.ruler} all={@page.readings}/>
+      </section>
+    </div>
+    <aside class="stack">
+      <Particulars recorded={@recorded}/>
+      <ObjectHistory versions={[@page.current] + @page.earlier}/>
+    </aside>
+  </div>
+}
+
+view Inscription(recorded: Record) {
+  <section class="card inscription">
+    <p class="eyebrow">"As inscribed"</p>
+    <p class="inscribed">
+      if recorded.date.year is some(year) { "Year {year} of " } else { "Reign of " }
+      <Cartouche name={recorded.date.ruler}/>
+    </p>
+    if not recorded.wording.is_blank() {
+      <p class="citation prose" dir="auto">{recorded.wording}</p>
+    }
+    if recorded.date.year is none {
+      <p class="muted">"No year is recorded, so it may be from any year of the reign."</p>
+    }
+  </section>
+}
+
+view Particulars(recorded: Record) {
+  if not (recorded.findspot.is_blank() and recorded.note.is_blank()) {
+    <dl class="card particulars">
+      <Particular label="Findspot" text={recorded.findspot}/>
+      <Particular label="Note" text={recorded.note}/>
+    </dl>
+  }
+}
+
+view Particular(label: Str, text: Str) {
+  if not text.is_blank() {
+    <div><dt class="eyebrow">{label}</dt><dd class="prose" dir="auto">{text}</dd></div>
+  }
+}
+
+view ObjectButtons(page: ObjectPage) {
+  live decision = calls.deciding_on(page.edition)
+
+  <div class="row">
+    if page.may_correct {
+      <a class="button" href="/objects/{page.edition.id}/correct">
+        <Icon name={icons.pencil}/>"Correct"
+      </a>
+    }
+    if page.may_delete {
+      <button
+        class="ghost"
+        on.click={
+          if await dialog.confirm(
+            "Delete {page.current.record.number}?",
+            detail: "Its record and its history go for good.",
+            accept: "Delete it",
+            is_destructive: true,
+          ) {
+            await Server.objects.delete(@decision.seen)
+            router.push("/")
+          }
+        }
+      >
+        <Icon name={icons.trash}/>"Delete"
+      </button>
+    }
+  </div>
+}
