@@ -20,6 +20,9 @@ h2 { font-size: 1.3rem }
 
 /* Small parts */
 .under { display: block; color: var(--muted-foreground); font-weight: normal }
+.under.warning { color: var(--warning) }
+.under svg { width: 0.95em; height: 0.95em; margin-inline-end: 0.25em }
+.regnal { font-family: var(--font-heading); font-size: 1.08em }
 .field { display: grid; gap: 0.375rem }
 .short-form { max-width: 28rem }
 .row-buttons { display: flex; justify-content: end; gap: 0.125rem }

@@ -38,7 +38,7 @@ test "only an admin can tell what a member's email address is" with scenarios {
 const not_for_readers = """
   /_calls/* except /_calls/account/* /_calls/reset/* /_calls/session /_calls/sign_out
   /_calls/rulers/list /_calls/chronologies/list /_calls/chronologies/get /_calls/reigns/list
-  /_calls/maintainers/team /_calls/objects/get /_calls/readings/*
+  /_calls/maintainers/team /_calls/objects/get /_calls/readings/* /_calls/catalog/*
   """
 
 const not_for_catalogers = """

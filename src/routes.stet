@@ -3,6 +3,7 @@ import server/backend
 import server/http
 import ./account
 import ./account_mail
+import ./catalog
 import ./chronologies
 import ./maintainers
 import ./objects
@@ -23,6 +24,7 @@ pub fn config() -> http.Config {
 // A file's add_routes serves its queries and mutations.
 pub fn add(edit router: backend.Router) {
   account.add_routes(edit router)
+  catalog.add_routes(edit router)
   chronologies.add_routes(edit router)
   maintainers.add_routes(edit router)
   objects.add_routes(edit router)

@@ -14,7 +14,7 @@ test "a cataloger adds a ruler, finds them by another spelling, edits and remove
   play(() => {
     mona = invited("mona", :cataloger)
     add_rulers(mona, ["Ay"])
-    tab = mona.open_tab("/")
+    tab = mona.open_tab("/rulers")
     tab.click("Add a ruler")
     tab.type(css("[name=name]"), " Ramesses  II")
     tab.type("Other spellings", "Ramses II, رمسيس الثاني,")
@@ -70,7 +70,7 @@ test "a reader sees the rulers, and is neither offered nor allowed a change" wit
   play(() => {
     add_rulers(invited("mona", :cataloger), ["Ay"])
     rana = invited("rana")
-    tab = rana.open_tab("/")
+    tab = rana.open_tab("/rulers")
     expect tab.texts(css("tbody strong")) == ["Ay"]
     expect not tab.is_visible("Add a ruler") and not tab.is_visible("Edit Ay")
     expect rana.send(Server.rulers.add("Teti", RulerDetails {})) fails e

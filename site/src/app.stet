@@ -3,6 +3,7 @@ import calls { CallError }
 import site
 import ./layout { Doorway }
 import ./account_screen
+import ./catalog_screen
 import ./chronologies_screen
 import ./chronology_screen
 import ./object_forms

@@ -33,14 +33,17 @@ pub view Shell(children: view()) in Layout {
     <header>
       <a class="brand" href="/"><Icon name={icons.pyramid}/>"In Whose Reign"</a>
       <nav>
-        <a href="/" aria-current={if @section == "" { "page" }}>
-          <Icon name={icons.crown}/>"Rulers"
+        <a href="/" aria-current={current(@section is "" | "objects")}>
+          <Icon name={icons.amphora}/>"Catalog"
         </a>
-        <a href="/chronologies" aria-current={if @section == "chronologies" { "page" }}>
+        <a href="/chronologies" aria-current={current(@section == "chronologies")}>
           <Icon name={icons.book_open}/>"Chronologies"
         </a>
+        <a href="/rulers" aria-current={current(@section == "rulers")}>
+          <Icon name={icons.crown}/>"Rulers"
+        </a>
         if @me.may.has(:run_storeroom) {
-          <a href="/people" aria-current={if @section == "people" { "page" }}>
+          <a href="/people" aria-current={current(@section == "people")}>
             <Icon name={icons.users}/>"People"
           </a>
         }
@@ -54,4 +57,8 @@ pub view Shell(children: view()) in Layout {
   </div>
   <dialog.ConfirmDialog/>
   <toasts.ToastList/>
+}
+
+fn current(is_current: Bool) -> Literal? {
+  if is_current { "page" } else { none }
 }

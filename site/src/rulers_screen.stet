@@ -14,7 +14,7 @@ data RulerRow { name: Text, spellings: Text, dynasty: Text }
 
 RulerRow is fields.Fields
 
-view RulersScreen() at "/" in Shell {
+view RulersScreen() at "/rulers" in Shell {
   live me = await Server.account.me()
   live listed = await Server.rulers.list()
   live may_edit = @me.may.has(:edit_rulers)

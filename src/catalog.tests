@@ -1,0 +1,76 @@
+import calls { Edit }
+import test_tabs { BrowserTab, css, wait }
+import server/scenarios { TestClient }
+import ./chronologies { add_chronology, hanas_chronology }
+import ./main { play }
+import ./objects { stela }
+import ./people { invited }
+import ./rulers { RulerDetails }
+
+with scenarios
+
+// High has Ay 1339–1336 and Horemheb 1335–1309. Low has only Horemheb, 1306–1293. Returns the
+// cataloger.
+fn stock_storeroom() -> TestClient {
+  ((hana, _), mona) = (hanas_chronology(), invited("mona", :cataloger))
+  _ = add_chronology(hana, "Low", [("Horemheb", 1306, 14)])
+  _ = mona.send(
+    Server.rulers.update("Ay", Edit.of(RulerDetails {}, RulerDetails { spellings: ["Eje"] }))
+  )
+  for entered in [
+    stela("A10", "Horemheb", 3), stela("A2", "Horemheb", 27), stela("A9", "Ay", none),
+  ] {
+    _ = mona.send(Server.objects.add(entered))
+  }
+
+  mona
+}
+
+fn numbers(tab: BrowserTab) -> List<Text> { tab.texts(css(".row-link")) }
+
+test "the catalog shows each object's year under every chronology" with test_tabs {
+  play(() => {
+    tab = invited("rana").open_tab("/")
+    expect tab.is_visible("No objects have been entered yet.")
+    expect not tab.is_visible("Enter an object")
+    _ = stock_storeroom()
+    wait(15s)
+    expect tab.texts(css("th")) == ["Number", "Object", "Reign", "High", "Low"]
+    expect tab.texts(css("tbody tr")) == [
+      "A2 Stela Year 27 of Horemheb 1309 BCE 1280 BCE 13 years beyond the reign",
+      "A9 Stela Reign of Ay 1339–1336 BCE Not listed",
+      "A10 Stela Year 3 of Horemheb 1333 BCE 1304 BCE",
+    ]
+  })
+}
+
+test "the catalog sorts by any chronology, with what that doesn't date at the end" with test_tabs {
+  play(() => {
+    tab = stock_storeroom().open_tab("/")
+    tab.click("High")
+    expect numbers(tab) == ["A9", "A10", "A2"]
+    tab.click("Low")
+    expect numbers(tab) == ["A10", "A2", "A9"]
+    tab.click("Low")
+    expect numbers(tab) == ["A2", "A10", "A9"]
+    tab.visit("/?sort=-date")
+    expect numbers(tab) == ["A2", "A10", "A9"]
+  })
+}
+
+test "the catalog is searched by any spelling, filtered and paged" with test_tabs {
+  play(() => {
+    tab = stock_storeroom().open_tab("/")
+    tab.type("Search", "EJE stela")
+    wait(1s)
+    expect numbers(tab) == ["A9"]
+    tab.visit("/?filter=warning:beyond")
+    expect numbers(tab) == ["A2"]
+    tab.visit("/?filter=warning:unlisted")
+    expect numbers(tab) == ["A9"]
+    tab.visit("/?filter=date:Horemheb")
+    expect numbers(tab) == ["A2", "A10"]
+    tab.visit("/?page_size=2&page=2")
+    expect numbers(tab) == ["A10"]
+  })
+}
