@@ -9,6 +9,7 @@ import ./main { play }
 import ./objects { stela }
 import ./people { id_of, invited }
 import ./reigns
+import ./samples
 
 // Everyone works on the same data, so this tests the roles. It finds each export by itself.
 test "each route refuses the roles that it isn't for" with scenarios {
@@ -31,6 +32,7 @@ test "only an admin can tell what a member's email address is" with scenarios {
     )
 
     _ = bo.send(Server.objects.add(stela("A1", "Ay", 1)))
+    _ = bo.post_call(Server.samples.load())
   })
 }
 
@@ -39,6 +41,7 @@ const not_for_readers = """
   /_calls/* except /_calls/account/* /_calls/reset/* /_calls/session /_calls/sign_out
   /_calls/rulers/list /_calls/chronologies/list /_calls/chronologies/get /_calls/reigns/list
   /_calls/maintainers/team /_calls/objects/get /_calls/readings/* /_calls/catalog/*
+  /_calls/samples/is_offered
   """
 
 const not_for_catalogers = """
@@ -63,7 +66,7 @@ fn set_up_users(name: Str) -> Customer {
   Customer {
     people: [copy cataloger, copy researcher],
     staff: [admin],
-    staff_only: ["/_calls/people/*"],
+    staff_only: ["/_calls/people/*", "/_calls/samples/load"],
     refused: [
       (reader, not_for_readers),
       (cataloger, not_for_catalogers),

@@ -1,7 +1,8 @@
 // Scenes run the real main on a simulated network, disk and clock.
 import server/scenarios
-import ./account { signed_in }  // so that stet eval has it
-import ./people { invited }     // so that stet eval has it
+import ./account { signed_in }                // so that stet eval has it
+import ./samples { sample_id, with_samples }  // so that stet eval has them
+import ./people { invited }                   // so that stet eval has it
 
 // Starts the server and runs a scene. Put any settings that the server needs here, as in "LIMIT=5".
 pub fn play(scene: fn()) {

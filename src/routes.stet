@@ -12,6 +12,7 @@ import ./readings
 import ./reigns
 import ./reset
 import ./rulers
+import ./samples
 import ./state { database }
 
 // To keep one user from filling the server, add `calls_per_tenant` (`stet doc OVERLOAD`).
@@ -33,6 +34,7 @@ pub fn add(edit router: backend.Router) {
   reigns.add_routes(edit router)
   reset.add_routes(edit router)
   rulers.add_routes(edit router)
+  samples.add_routes(edit router)
   backend.add_sign_out(edit router, database)
   router.background(() => account_mail.send_codes(database))
   router.background(() => account_mail.send_links(database))

@@ -4,6 +4,7 @@ import extra/data_table { Column, DataTable, FilterOption, Query }
 import ../../share/dating { Dating }
 import ../../src/account
 import ../../src/catalog { CatalogPage, CatalogRow, Heading }
+import ../../src/samples
 import ./layout { Shell }
 import ./reading_chart { overrun }
 
@@ -15,6 +16,7 @@ view CatalogScreen(
   edit page_size: Int = 25,
 ) at "/" in Shell {
   live me = await Server.account.me()
+  live offers_samples = await Server.samples.is_offered()
   live shown = await Server.catalog.page(Query {
     search: @search,
     filter: @filter,
@@ -52,11 +54,23 @@ view CatalogScreen(
       <a class="button primary" href="/objects/new"><Icon name={icons.plus}/>"Enter an object"</a>
     }
   </header>
+  if @offers_samples { <FirstSteps/> }
   <DataTable table={@table} label="Objects" empty="No objects have been entered yet.">
     view cell(row, field) {
       <Cell row={row} field={field} headings={@shown.headings}/>
     }
   </DataTable>
+}
+
+view FirstSteps() {
+  <section class="card inscription">
+    <h2>"A new storeroom"</h2>
+    <p class="prose">
+      "To begin, " <a href="/people">"invite your catalogers and researchers"</a>
+      ". Or look around first, with three made-up chronologies and a few objects that you can delete later."
+    </p>
+    <div><button on.click={await Server.samples.load()}>"Load the samples"</button></div>
+  </section>
 }
 
 fn columns(shown: CatalogPage) -> List<Column> {
