@@ -7,10 +7,10 @@
   --font-heading: "Iowan Old Style", "Palatino Linotype", Palatino, Georgia, "Liberation Serif", serif;
   --radius: 6px;
   --gold: light-dark(#a9781c, #d9ae5a);
-  --limestone: light-dark(#faf6ec, #1b1a17);
+  --limestone: light-dark(#f8f3e6, #161513);
 }
 
-body { background: var(--limestone) }
+html, body { background: var(--limestone) }
 h1, h2, .brand { font-family: var(--font-heading) }
 h1 { font-size: 2rem }
 h2 { font-size: 1.3rem }
@@ -31,6 +31,12 @@ h2 { font-size: 1.3rem }
 .citation { font-family: var(--font-heading); font-size: 1.05rem; font-style: italic; overflow-wrap: anywhere }
 .with-aside { display: grid; grid-template-columns: minmax(0, 1fr) 20rem; gap: 1.5rem; align-items: start }
 section.card { display: grid; gap: 0.75rem }
+section.card > *, .history p, .chart p, .chronology-card > * { margin-block: 0 }
+.table-card { --background: var(--card); padding-block: 1rem }
+main > header button:not(.primary, .ghost), main > header .button:not(.primary) { background: var(--card); box-shadow: 0 0 0 1px var(--border) }
+main > .prose { margin-block: -0.5rem 1.5rem }
+.maintainers > li, .people > li { gap: 0.75rem; align-items: center }
+textarea { min-height: 3.5rem }
 @media (max-width: 56rem) { .with-aside { grid-template-columns: minmax(0, 1fr) } }
 
 .history { display: grid; gap: 0.75rem; max-height: 26rem; margin: 0; padding: 0; overflow: auto; list-style: none }
@@ -44,7 +50,7 @@ section.card { display: grid; gap: 0.75rem }
 .ink-4 { --ink: light-dark(#a87a08, #e3bd55) }
 .ink-5 { --ink: light-dark(#7b4aa3, #c29be6) }
 .ink-6 { --ink: light-dark(#12808f, #5fcbd9) }
-.chronology-name::before {
+.chronology-name::before, .year-heading::before {
   content: "";
   display: inline-block;
   width: 0.62em;
@@ -53,6 +59,8 @@ section.card { display: grid; gap: 0.75rem }
   border-radius: 50%;
   background: var(--ink);
 }
+
+.year-heading::before { order: 1; margin-inline: 0 0.2em }
 
 .cards { display: grid; grid-template-columns: repeat(auto-fill, minmax(17rem, 1fr)); gap: 1rem; padding: 0; list-style: none }
 .chronology-card { position: relative; display: grid; grid-template-rows: auto 1fr auto; gap: 0.5rem; margin: 0 }

@@ -40,11 +40,15 @@ pub view Bar(axis: Axis, span: Span, ...span) {
   <span style.left="{axis.offset(span.first)}%" style.width="{axis.width(span)}%" ...></span>
 }
 
-// The years' labels, each under the middle of its year.
+// Each label is under the middle of its year. To save room, only the first in an era names it.
 pub view Scale(axis: Axis) {
+  live years = axis.ticks()
+
   <div class="scale" aria-hidden="true">
-    for year in axis.ticks() key year.position() {
-      <span style.left="{axis.offset(year) + axis.percent(1) / 2.0}%">{year.text()}</span>
+    for i, year in @years key i {
+      <span style.left="{axis.offset(year) + axis.percent(1) / 2.0}%">
+        if @years.get(i - 1)?.era == year.era { "{year.number}" } else { "{year.text()}" }
+      </span>
     }
   </div>
 }

@@ -1,11 +1,12 @@
 // The first screen: every object, with a column for each chronology.
 import icons { Icon }
-import extra/data_table { Column, DataTable, FilterOption, Query }
+import extra/data_table { Column, FilterOption, Query }
 import ../../share/dating { Dating }
 import ../../src/account
 import ../../src/catalog { CatalogPage, CatalogRow, Heading }
 import ../../src/samples
 import ./layout { Shell }
+import ./parts { ink }
 import ./reading_chart { overrun }
 
 view CatalogScreen(
@@ -55,11 +56,24 @@ view CatalogScreen(
     }
   </header>
   if @offers_samples { <FirstSteps/> }
-  <DataTable table={@table} label="Objects" empty="No objects have been entered yet.">
-    view cell(row, field) {
-      <Cell row={row} field={field} headings={@shown.headings}/>
-    }
-  </DataTable>
+  <div class="card table-card stack">
+    <data_table.Toolbar table={@table}/>
+    <data_table.Table table={@table} label="Objects" empty="No objects have been entered yet.">
+      view cell(row, field) {
+        <Cell row={row} field={field} headings={@shown.headings}/>
+      }
+      view header(index, column) {
+        place = @shown.headings.find_where(it => it.id == column.field)
+        <data_table.Header
+          table={@table}
+          index={index}
+          column={column}
+          class={if place is some(at) { "year-heading ink-{ink(at)}" }}
+        />
+      }
+    </data_table.Table>
+    <data_table.Footer table={@table}/>
+  </div>
 }
 
 view FirstSteps() {

@@ -15,8 +15,8 @@ view PeopleScreen() at "/people" in Shell {
   <header>
     <hgroup><h1>"People"</h1><p>"Nobody gets in without an invitation."</p></hgroup>
   </header>
-  <div class="columns">
-    <ul class="list wide">
+  <div class="with-aside">
+    <ul class="card list people">
       for person in @everyone { <PersonRow person={person}/> }
     </ul>
     <InvitationForm/>

@@ -25,7 +25,7 @@ pub view ReignTable(id: Str, listed: [RulersReign], may_edit: Bool) {
   live table = data_table.table(@rows, row => row.ruler, columns(may_edit))
   var is_adding = false
 
-  <div class="stack">
+  <div class="card table-card stack">
     <div class="row">
       <data_table.Search table={@table} label="Find a ruler"/>
       if may_edit {

@@ -39,17 +39,21 @@ view RulersScreen() at "/rulers" in Shell {
       </button>
     }
   </header>
-  <DataTable table={@table} label="Rulers" empty="No rulers have been listed yet.">
-    view cell(row, field) {
-      match field {
-        "name" => <div><strong>{row.name}</strong><small class="under">{row.spellings}</small></div>
-        "actions" => if @listed.first_where(it => it.name == row.name) is some(ruler) {
-          <RulerButtons ruler={ruler}/>
+  <div class="card table-card">
+    <DataTable table={@table} label="Rulers" empty="No rulers have been listed yet.">
+      view cell(row, field) {
+        match field {
+          "name" => <div>
+            <strong>{row.name}</strong><small class="under">{row.spellings}</small>
+          </div>
+          "actions" => if @listed.first_where(it => it.name == row.name) is some(ruler) {
+            <RulerButtons ruler={ruler}/>
+          }
+          else => "{@table.cell_text(row, field)}"
         }
-        else => "{@table.cell_text(row, field)}"
       }
-    }
-  </DataTable>
+    </DataTable>
+  </div>
   if @is_adding { <NewRulerDialog on.close={@is_adding = false}/> }
 }
 
