@@ -96,6 +96,28 @@ textarea { min-height: 3.5rem }
   .chart > li { grid-template-columns: minmax(0, 1fr) }
 }
 
+/* Comparing two objects */
+.pickers { align-items: stretch }
+section.picker { grid-template-columns: auto minmax(0, 1fr) auto; align-items: center; min-height: 5.75rem }
+.picker p { margin: 0 }
+.picker .regnal { font-size: 1.3rem }
+.letter { display: inline-grid; flex: none; place-items: center; width: 1.6em; height: 1.6em; border: 1.5px solid var(--gold); border-radius: 50%; font-weight: 600 }
+.picker > .letter { font-size: 1.25rem }
+section.verdict { --tone: var(--muted-foreground); gap: 0.375rem; border-inline-start: 5px solid var(--tone) }
+.verdict.agreed { --tone: var(--success); background: var(--success-soft) }
+.verdict.disputed { --tone: var(--warning); background: var(--warning-soft) }
+.verdict h2 { color: var(--tone); font-size: 1.6rem }
+.finding { display: block }
+.lane { display: grid; grid-column: -2; grid-template-columns: 10rem minmax(0, 1fr); gap: 0 0.5rem; align-items: center; padding-block: 0.125rem }
+.lane > p { display: flex; flex-wrap: wrap; gap: 0.125rem 0.5rem; align-items: center }
+.lane .letter { font-size: 0.75rem }
+.lane > .badge { grid-column: 1 / -1; justify-self: start; margin: 0 0 0.25rem 1.7rem }
+.opinions > li { grid-template-columns: 13rem minmax(0, 1fr) }
+@container (max-width: 44rem) {
+  .opinions > li { grid-template-columns: minmax(0, 1fr) }
+  .lane { grid-template-columns: 8.5rem minmax(0, 1fr) }
+}
+
 /* The bar at its end stands for the knot in a cartouche's rope. */
 .cartouche {
   position: relative;

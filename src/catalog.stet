@@ -6,6 +6,7 @@ import extra/text_order
 import server/backend { User }
 import ../share/dating { Dating, InscribedDate, Reigns }
 import ../share/record { Record }
+import ./readings
 import ./state { State }
 
 // `datings` has one for each chronology, in their usual order.
@@ -39,7 +40,7 @@ export query page(_: User, db: State, query: Query) -> CatalogPage {
 }
 
 pub fn search(db: State, query: Query) -> List<CatalogRow> {
-  all_reigns = db.chronologies.all().map(row => row.value().reigns)
+  all_reigns = readings.all_reigns(db)
   (words, ruler_names, warnings) =
     (query.search_words(), query.filter_values("date"), query.filter_values("warning"))
   var rows = List<CatalogRow>()

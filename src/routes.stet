@@ -5,6 +5,7 @@ import ./account
 import ./account_mail
 import ./catalog
 import ./chronologies
+import ./comparisons
 import ./maintainers
 import ./objects
 import ./people
@@ -27,6 +28,7 @@ pub fn add(edit router: backend.Router) {
   account.add_routes(edit router)
   catalog.add_routes(edit router)
   chronologies.add_routes(edit router)
+  comparisons.add_routes(edit router)
   maintainers.add_routes(edit router)
   objects.add_routes(edit router)
   people.add_routes(edit router)

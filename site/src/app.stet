@@ -6,6 +6,7 @@ import ./account_screen
 import ./catalog_screen
 import ./chronologies_screen
 import ./chronology_screen
+import ./compare_screen
 import ./object_forms
 import ./object_screen
 import ./people_screen

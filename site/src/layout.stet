@@ -36,6 +36,9 @@ pub view Shell(children: view()) in Layout {
         <a href="/" aria-current={current(@section is "" | "objects")}>
           <Icon name={icons.amphora}/>"Catalog"
         </a>
+        <a href="/compare" aria-current={current(@section == "compare")}>
+          <Icon name={icons.scale}/>"Compare"
+        </a>
         <a href="/chronologies" aria-current={current(@section == "chronologies")}>
           <Icon name={icons.book_open}/>"Chronologies"
         </a>

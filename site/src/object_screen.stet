@@ -4,6 +4,7 @@ import icons { Icon }
 import router
 import widgets/dialog
 import ../../share/record { Record }
+import ../../src/comparisons { Disputes }
 import ../../src/objects { ObjectPage }
 import ./layout { Shell }
 import ./object_history { ObjectHistory }
@@ -12,6 +13,7 @@ import ./reading_chart { ReadingChart }
 
 view ObjectScreen(id: Text) at "/objects/{id}" in Shell {
   live page = await Server.objects.get(id)
+  live disputes = await Server.comparisons.disputes(id)
   live recorded = @page.current.record
 
   <title>"{@recorded.number}, {@recorded.title}"</title>
@@ -26,6 +28,7 @@ view ObjectScreen(id: Text) at "/objects/{id}" in Shell {
         <h2>"Under each chronology"</h2>
         <ReadingChart ruler={@recorded.date.ruler} all={@page.readings}/>
       </section>
+      if @disputes.total > 0 { <DisputeList id={id} disputes={@disputes}/> }
     </div>
     <aside class="stack">
       <Particulars recorded={@recorded}/>
@@ -50,6 +53,26 @@ view Inscription(recorded: Record) {
   </section>
 }
 
+view DisputeList(id: Str, disputes: Disputes) {
+  <section class="card">
+    <h2>"Before or after? It depends"</h2>
+    <p class="muted">
+      "The chronologies disagree about its order with {disputes.total.with_noun("object", "objects")}."
+      if disputes.total > disputes.some_of_them.size { " These were the first to be entered." }
+    </p>
+    <ul class="list disputes">
+      for other in disputes.some_of_them {
+        <li>
+          <div>
+            <a href="/compare?first={id}&second={other.id}">"{other.number}, {other.title}"</a>
+            <small>{other.date.text()}</small>
+          </div>
+        </li>
+      }
+    </ul>
+  </section>
+}
+
 view Particulars(recorded: Record) {
   if not (recorded.findspot.is_blank() and recorded.note.is_blank()) {
     <dl class="card particulars">
@@ -69,6 +92,9 @@ view ObjectButtons(page: ObjectPage) {
   live decision = calls.deciding_on(page.edition)
 
   <div class="row">
+    <a class="button" href="/compare?first={page.edition.id}">
+      <Icon name={icons.scale}/>"Compare with…"
+    </a>
     if page.may_correct {
       <a class="button" href="/objects/{page.edition.id}/correct">
         <Icon name={icons.pencil}/>"Correct"

@@ -7,7 +7,7 @@ import ./parts { ChronologyName, ink }
 
 pub view ReadingChart(ruler: Str, all: [Reading]) {
   live datings = all.filter_map(reading => reading.dating)
-  live line = Axis.around(@datings.flat_map(dated => [dated.reign.span(), dated.span]))
+  live line = axis_for(@datings)
 
   if all.is_empty() {
     <p class="empty">"There are no chronologies yet, so this date has no calendar year."</p>
@@ -36,14 +36,23 @@ view ReignTrack(line: Axis, dated: Dating) {
   live reign = dated.reign.span()
 
   <div>
-    <div class="track" aria-hidden="true">
-      <Bar axis={line} span={@reign} class="reign"/>
-      <Bar axis={line} span={dated.span} class="mark" class.flagged={dated.is_flagged()}/>
-    </div>
+    <Track line={line} dated={dated}/>
     <p class="caption">
       <span>"Reigned {@reign.text()}, {dated.reign.length.with_noun("year", "years")}"</span>
       <Flag dated={dated}/>
     </p>
+  </div>
+}
+
+pub fn axis_for(datings: [Dating]) -> Axis {
+  Axis.around(datings.flat_map(dated => [dated.reign.span(), dated.span]))
+}
+
+// The reign as a pale bar, and the date as a mark, which is hollow if it's flagged.
+pub view Track(line: Axis, dated: Dating) {
+  <div class="track" aria-hidden="true">
+    <Bar axis={line} span={dated.reign.span()} class="reign"/>
+    <Bar axis={line} span={dated.span} class="mark" class.flagged={dated.is_flagged()}/>
   </div>
 }
 

@@ -1,0 +1,78 @@
+// The answer to "Which came first?", in words.
+import icons { Icon }
+import ../../share/ordering { Order, Verdict }
+import ../../src/comparisons { Comparison, Opinion }
+
+pub view VerdictBanner(comparison: Comparison) {
+  <section class="card verdict {tone(comparison.verdict)}" role="status">
+    <h2>{headline(comparison)}</h2>
+    for line in explanation(comparison) { <p>{line}</p> }
+    if comparison.opinions.any(rests_on_flag) {
+      <p class="caption">
+        <Icon name={icons.flag}/>
+        "This rests on a year beyond its reign's length, which is counted as it's inscribed."
+      </p>
+    }
+  </section>
+}
+
+table tone(verdict: Verdict) -> Literal {
+  :agreed(:overlapping) => "open"
+  :agreed(_)            => "agreed"
+  :disputed             => "disputed"
+  else                  => "open"
+}
+
+fn headline(comparison: Comparison) -> Text {
+  match comparison.verdict {
+    :agreed(:overlapping) => "No chronology can put them in order"
+    :agreed(order) => "Agreed: {finding(comparison, order)}"
+    :disputed => "It depends on the chronology"
+    :one_source(_) => "Only one chronology dates both"
+    :undated => "No chronology dates both"
+  }
+}
+
+// Says who holds each view, and who has none.
+fn explanation(comparison: Comparison) -> List<Text> {
+  var lines = List<Text>()
+  for order in Order.all {
+    holders = names_of(comparison.opinions, order)
+    if not holders.is_empty() {
+      lines.push("Under {listed(holders)}, {finding(comparison, order)}.")
+    }
+  }
+
+  silent = names_of(comparison.opinions, none)
+  if not silent.is_empty() {
+    verb = if silent.size == 1 { "doesn't" } else { "don't" }
+    lines.push("{listed(silent)} {verb} date both.")
+  }
+
+  lines
+}
+
+fn finding(comparison: Comparison, order: Order) -> Text {
+  match order {
+    :earlier => "{comparison.first.number} is earlier than {comparison.second.number}"
+    :later => "{comparison.second.number} is earlier than {comparison.first.number}"
+    :same_year => "they're from the same year"
+    :overlapping => "either could be earlier, since a year is missing"
+  }
+}
+
+fn names_of(opinions: [Opinion], order: Order?) -> List<Text> {
+  opinions.filter(it => it.order == order).map(it => it.chronology)
+}
+
+fn listed(names: [Text]) -> Text {
+  if names.size <= 2 { return names.join(" and ") }
+  "{names[..names.size - 1].join(", ")} and {names[names.size - 1]}"
+}
+
+expect listed(["High", "Middle", "Low"]) == "High, Middle and Low"
+
+fn rests_on_flag(opinion: Opinion) -> Bool {
+  opinion.order is not none
+    and (opinion.first?.is_flagged() == true or opinion.second?.is_flagged() == true)
+}

@@ -1,0 +1,117 @@
+import calls { Edit }
+import test_tabs { BrowserTab, css, wait }
+import server/scenarios { TestClient }
+import ../share/dating { Reign }
+import ./chronologies { add_chronology, hanas_chronology }
+import ./main { play }
+import ./objects { stela }
+import ./people { invited }
+import ./reigns
+import ./samples { sample_id, with_samples }
+
+with scenarios
+
+fn comparing(client: TestClient, first: Int, second: Int) -> BrowserTab {
+  client.open_tab("/compare?first={sample_id(client, first)}&second={sample_id(client, second)}")
+}
+
+fn verdict_on(tab: BrowserTab) -> List<Text> { tab.texts(css(".verdict h2, .verdict p")) }
+
+test "a reader picks two objects whose order depends on a coregency" with test_tabs {
+  play(() => {
+    _ = with_samples()
+    tab = invited("rana").open_tab("/compare")
+    tab.type("Object A", "sample 3")
+    tab.press("enter")
+    tab.type("Object B", "amenhotep iv fragment")
+    tab.press("enter")
+    expect verdict_on(tab) == [
+      "It depends on the chronology",
+      "Under Sample Middle and Sample Low, Sample 3 is earlier than Sample 4.",
+      "Under Sample High, Sample 4 is earlier than Sample 3.",
+    ]
+    expect tab.texts(css(".finding"))
+      == ["B first, by 6 years", "A first, by 6 years", "A first, by 5 years"]
+    expect tab.texts(css(".lane-year"))
+      == ["1350 BCE", "1356 BCE", "1354 BCE", "1348 BCE", "1340 BCE", "1335 BCE"]
+
+    tab.click("Change object B")
+    tab.type("Object B", "sample 3")
+    tab.press("enter")
+    expect tab.is_visible("That's the same object twice. Pick a different one.")
+  })
+}
+
+test "1 BCE is one year before 1 CE, and a silent chronology is named" with test_tabs {
+  play(() => {
+    tab = comparing(with_samples(), 13, 12)
+    expect verdict_on(tab) == [
+      "Agreed: Sample 12 is earlier than Sample 13",
+      "Under Sample High and Sample Middle, Sample 12 is earlier than Sample 13.",
+      "Sample Low doesn't date both.",
+    ]
+    expect tab.texts(css(".finding")) == ["B first, by 1 year", "B first, by 1 year", "No answer"]
+  })
+}
+
+test "an order that rests on a flagged year says so" with test_tabs {
+  play(() => {
+    tab = comparing(with_samples(), 6, 7)
+    expect verdict_on(tab) == [
+      "Agreed: Sample 6 is earlier than Sample 7",
+      "Under Sample High, Sample Middle and Sample Low, Sample 6 is earlier than Sample 7.",
+      "This rests on a year beyond its reign's length, which is counted as it's inscribed.",
+    ]
+    expect tab.texts(css(".finding"))[0] == "A first, by at least 29 years"
+    expect tab.texts(css(".ink-3 .badge")) == ["12 years beyond the reign"]
+  })
+}
+
+test "an open comparison follows what the researchers do" with test_tabs {
+  play(() => {
+    ((hana, _), mona) = (hanas_chronology(), invited("mona", :cataloger))
+    ay = mona.send(Server.objects.add(stela("A1", "Ay", 4)))
+    seti = mona.send(Server.objects.add(stela("A2", "Seti I", 1)))
+    tab = mona.open_tab("/compare?first={ay}&second={seti}")
+    expect verdict_on(tab) == ["No chronology dates both", "High doesn't date both."]
+
+    _ = add_chronology(hana, "Low", [("Ay", 1310, 5), ("Seti I", 1290, 11)])
+    wait(15s)
+    expect verdict_on(tab)[0] == "Only one chronology dates both"
+
+    odd = add_chronology(hana, "Odd", [("Ay", 1310, 5), ("Seti I", 1306, 11)])
+    wait(15s)
+    expect verdict_on(tab)[0] == "Agreed: A1 is earlier than A2"
+
+    tie = Edit.of(Reign { start: 1306, length: 11 }, Reign { start: 1307, length: 11 })
+    _ = hana.send(Server.reigns.update(odd, "Seti I", tie))
+    wait(15s)
+    expect verdict_on(tab) == [
+      "It depends on the chronology",
+      "Under Low, A1 is earlier than A2.",
+      "Under Odd, they're from the same year.",
+      "High doesn't date both.",
+    ]
+  })
+}
+
+test "an object with no year isn't put in order with another from its reign" with test_tabs {
+  play(() => {
+    admin = with_samples()
+    id = admin.send(Server.objects.add(stela("A1", "Tutankhamun", 4)))
+    tab = admin.open_tab("/compare?first={id}&second={sample_id(admin, 6)}")
+    expect verdict_on(tab)[0] == "No chronology can put them in order"
+  })
+}
+
+test "an object's screen lists those whose order with it is disputed" with test_tabs {
+  play(() => {
+    admin = with_samples()
+    tab = admin.open_tab("/objects/{sample_id(admin, 10)}")
+    expect tab.texts(css(".disputes a")) == ["Sample 11, Block statue of a priest"]
+    tab.click("Sample 11, Block statue of a priest")
+    expect verdict_on(tab)[1] == "Under Sample Low, Sample 10 is earlier than Sample 11."
+    tab.visit("/objects/{sample_id(admin, 1)}")
+    expect tab.count(css(".disputes")) == 0
+  })
+}
