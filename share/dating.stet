@@ -44,6 +44,16 @@ pub proof fn regnal_years_follow_the_calendar(reign: Reign, year: RegnalYear, ne
   }
 }
 
+// Returns which year of the reign a calendar year was, or none if it's outside the reign.
+pub fn Reign.regnal_year(self, year: Year) -> RegnalYear? {
+  claim if result is some(found) { found <= @length and @calendar_year(found) == year }
+  claim (result is none)
+    == (calendar.is_earlier(year, @span().first) or calendar.is_earlier(@span().last, year))
+
+  counted = try RegnalYear.of(year.position() - @first_year().position() + 1)
+  if counted <= @length { counted } else { none }
+}
+
 // Returns none if the chronology doesn't list the ruler. A date with no year spans the whole reign.
 pub fn under(reigns: Reigns, date: InscribedDate) -> Dating? {
   claim result?.reign == reigns.get(date.ruler)

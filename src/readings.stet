@@ -1,7 +1,8 @@
 // Reading an inscribed date under every chronology. Calendar years are worked out afresh for each
 // query and never saved, so they can't fall behind a chronology.
 import server/backend { User }
-import ../share/dating { Dating, InscribedDate, Reigns }
+import ../share/calendar { Era, Year }
+import ../share/dating { Dating, InscribedDate, RegnalYear, Reigns, YearNumber }
 import ./rulers
 import ./state { State }
 
@@ -30,4 +31,31 @@ export query preview(_: User, db: State, typed: InscribedDate?) -> Preview? {
   var date = try typed
   date.ruler = try rulers.find(db, date.ruler)
   Preview { readings: of(db, date), date }
+}
+
+pub data ReignYear { key ruler: Text, year: RegnalYear }
+
+// Who one chronology has on the throne in a year. That may be several rulers, or nobody.
+pub data Throne { key chronology_id: Text, chronology: Text, rulers: List<ReignYear> }
+
+export query whose_reign(_: User, db: State, number: YearNumber?, era: Era) -> List<Throne> {
+  year = Year { number: number else return [], era }
+  db.chronologies.all().map(row => {
+    chronology = row.value()
+    Throne {
+      chronology_id: row.key(),
+      chronology: chronology.name,
+      rulers: reigning(chronology.reigns, year),
+    }
+  })
+}
+
+// Whoever came to the throne first is first.
+fn reigning(reigns: Reigns, year: Year) -> List<ReignYear> {
+  var found = List<ReignYear>()
+  for ruler, reign in reigns {
+    if reign.regnal_year(year) is some(counted) { found.push(ReignYear { ruler, year: counted }) }
+  }
+
+  found.sorted_by(it => -it.year)
 }

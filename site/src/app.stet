@@ -7,6 +7,7 @@ import ./catalog_screen
 import ./chronologies_screen
 import ./chronology_screen
 import ./compare_screen
+import ./convert_screen
 import ./object_forms
 import ./object_screen
 import ./people_screen

@@ -39,6 +39,9 @@ pub view Shell(children: view()) in Layout {
         <a href="/compare" aria-current={current(@section == "compare")}>
           <Icon name={icons.scale}/>"Compare"
         </a>
+        <a href="/convert" aria-current={current(@section == "convert")}>
+          <Icon name={icons.arrow_left_right}/>"Convert"
+        </a>
         <a href="/chronologies" aria-current={current(@section == "chronologies")}>
           <Icon name={icons.book_open}/>"Chronologies"
         </a>
