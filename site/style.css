@@ -62,7 +62,7 @@ textarea { min-height: 3.5rem }
 
 .year-heading::before { order: 1; margin-inline: 0 0.2em }
 
-.cards { display: grid; grid-template-columns: repeat(auto-fill, minmax(17rem, 1fr)); gap: 1rem; padding: 0; list-style: none }
+.cards { display: grid; grid-template-columns: repeat(auto-fit, minmax(17rem, 1fr)); gap: 1rem; padding: 0; list-style: none }
 .chronology-card { position: relative; display: grid; grid-template-rows: auto 1fr auto; gap: 0.5rem; margin: 0 }
 .chronology-card:hover { border-color: var(--gold) }
 .chronology-card a { color: inherit; text-decoration: none }
@@ -95,6 +95,10 @@ textarea { min-height: 3.5rem }
 @container (max-width: 30rem) {
   .chart > li { grid-template-columns: minmax(0, 1fr) }
 }
+.strand { display: grid; grid-column: -2; grid-template-columns: 7rem minmax(0, 1fr); align-items: center }
+.strand small { color: var(--ink); font-size: 0.78rem; line-height: 1.35 }
+.strand .track { height: 0.85rem; background: none }
+.timeline > li:not(.scale-row) { padding-block: 0.45rem }
 
 /* Comparing two objects */
 .pickers { align-items: stretch }

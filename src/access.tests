@@ -41,7 +41,7 @@ const not_for_readers = """
   /_calls/* except /_calls/account/* /_calls/reset/* /_calls/session /_calls/sign_out
   /_calls/rulers/list /_calls/chronologies/list /_calls/chronologies/get /_calls/reigns/list
   /_calls/maintainers/team /_calls/objects/get /_calls/readings/* /_calls/catalog/*
-  /_calls/samples/is_offered /_calls/comparisons/*
+  /_calls/samples/is_offered /_calls/comparisons/* /_calls/timeline/*
   """
 
 const not_for_catalogers = """

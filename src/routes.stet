@@ -15,6 +15,7 @@ import ./reset
 import ./rulers
 import ./samples
 import ./state { database }
+import ./timeline
 
 // To keep one user from filling the server, add `calls_per_tenant` (`stet doc OVERLOAD`).
 pub fn config() -> http.Config {
@@ -37,6 +38,7 @@ pub fn add(edit router: backend.Router) {
   reset.add_routes(edit router)
   rulers.add_routes(edit router)
   samples.add_routes(edit router)
+  timeline.add_routes(edit router)
   backend.add_sign_out(edit router, database)
   router.background(() => account_mail.send_codes(database))
   router.background(() => account_mail.send_links(database))

@@ -2,13 +2,16 @@
 import icons { Icon }
 import ../../src/account
 import ../../src/chronologies { ListedChronology }
+import ../../src/timeline
 import ./chronology_forms { NewChronologyDialog }
 import ./layout { Shell }
 import ./parts { ChronologyName }
+import ./timeline_chart { TimelineChart }
 
-view ChronologiesScreen() at "/chronologies" in Shell {
+view ChronologiesScreen(edit dynasty: Text = "") at "/chronologies" in Shell {
   live me = await Server.account.me()
   live listed = await Server.chronologies.list()
+  live drawn = await Server.timeline.of(@dynasty)
   var is_adding = false
 
   <title>"Chronologies"</title>
@@ -29,6 +32,9 @@ view ChronologiesScreen() at "/chronologies" in Shell {
   <ul class="cards">
     for i, chronology in @listed { <ChronologyCard chronology={chronology} place={i}/> }
   </ul>
+  if not @drawn.rows.is_empty() {
+    <TimelineChart drawn={@drawn} on.choose={@dynasty = value}/>
+  }
   if @is_adding {
     <NewChronologyDialog others={@listed} on.close={@is_adding = false}/>
   }
