@@ -68,6 +68,11 @@ textarea { min-height: 3.5rem }
 .chronology-card a { color: inherit; text-decoration: none }
 .chronology-card a::after { content: ""; position: absolute; inset: 0 }
 
+.paste { width: 40rem }
+.paste textarea { min-height: 7rem; max-height: 12rem }
+.plan { max-height: 14rem; overflow: auto }
+.plan:empty { display: none }
+
 /* An object */
 .halves { display: grid; grid-template-columns: repeat(auto-fit, minmax(min(24rem, 100%), 1fr)); gap: 1.5rem; align-items: start }
 .eyebrow { color: var(--muted-foreground); font-size: 0.75rem; font-weight: 600; letter-spacing: 0.06em; text-transform: uppercase }

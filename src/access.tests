@@ -45,7 +45,7 @@ const not_for_readers = """
   """
 
 const not_for_catalogers = """
-  /_calls/chronologies/* /_calls/reigns/* /_calls/maintainers/*
+  /_calls/chronologies/* /_calls/reigns/* /_calls/maintainers/* /_calls/pasting/*
   except /_calls/chronologies/list /_calls/chronologies/get /_calls/reigns/list
   /_calls/maintainers/team
   """

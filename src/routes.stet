@@ -8,6 +8,7 @@ import ./chronologies
 import ./comparisons
 import ./maintainers
 import ./objects
+import ./pasting
 import ./people
 import ./readings
 import ./reigns
@@ -32,6 +33,7 @@ pub fn add(edit router: backend.Router) {
   comparisons.add_routes(edit router)
   maintainers.add_routes(edit router)
   objects.add_routes(edit router)
+  pasting.add_routes(edit router)
   people.add_routes(edit router)
   readings.add_routes(edit router)
   reigns.add_routes(edit router)

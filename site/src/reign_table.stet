@@ -7,6 +7,7 @@ import widgets/dialog
 import ../../share/calendar { Year }
 import ../../src/reigns { RulersReign }
 import ./parts { RowButtons }
+import ./paste_dialog { PasteDialog }
 import ./reign_forms { NewReignDialog, ReignEditor }
 
 // `first` and `last` are the years' positions, so that their columns sort across the eras.
@@ -24,12 +25,16 @@ pub view ReignTable(id: Str, listed: [RulersReign], may_edit: Bool) {
 
   live table = data_table.table(@rows, row => row.ruler, columns(may_edit))
   var is_adding = false
+  var is_pasting = false
 
   <div class="card table-card stack">
     <div class="row">
       <data_table.Search table={@table} label="Find a ruler"/>
       if may_edit {
-        <button class="primary end" on.click={@is_adding = true}>
+        <button class="end" on.click={@is_pasting = true}>
+          <Icon name={icons.clipboard_paste}/>"Paste reigns"
+        </button>
+        <button class="primary" on.click={@is_adding = true}>
           <Icon name={icons.plus}/>"Add a reign"
         </button>
       }
@@ -49,6 +54,7 @@ pub view ReignTable(id: Str, listed: [RulersReign], may_edit: Bool) {
     </data_table.Table>
     <data_table.Footer table={@table}/>
   </div>
+  if @is_pasting { <PasteDialog id={id} on.close={@is_pasting = false}/> }
   if @is_adding { <NewReignDialog id={id} on.close={@is_adding = false}/> }
 }
 

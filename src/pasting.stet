@@ -1,0 +1,95 @@
+// Entering many reigns at once, from a published table or a spreadsheet. The researcher sees what
+// each line would do, and then all of them are saved or none.
+import calls { Seen }
+import server/backend { Tx, User }
+import ../share/dating { Reign, Reigns }
+import ../share/texts { Label }
+import ./access
+import ./chronologies
+import ./names
+import ./reign_lines
+import ./rulers
+import ./state { Ruler, State }
+
+pub type PastedText = Text where it.size <= 50_000, "That's too long. Paste it in parts."
+
+// `ruler` is the name as it's listed, or as it will be. `was` is the reign that this replaces.
+pub data Change { ruler: Text, reign: Reign, was: Reign?, is_new_ruler: Bool, dynasty: Label }
+
+pub data Mistake { line_number: Int, reason: Text }
+
+pub data Plan { changes: List<Change> = [], mistakes: List<Mistake> = [], unchanged: Int = 0 }
+
+export query preview(user: User, db: State, id: Text, text: PastedText) -> Plan {
+  plan_for(db, access.chronology_to_edit(db, user, id).reigns, text)
+}
+
+export mutation save(
+  user: User,
+  edit db: State,
+  edit tx: Tx,
+  id: Text,
+  text: PastedText,
+  seen: Seen<Plan>,
+) {
+  var chronology = access.chronology_to_edit(db, user, id)
+  plan = plan_for(db, chronology.reigns, text)
+  seen.check_unchanged(plan)
+  if plan.mistakes.first() is some(mistake) {
+    fail calls.invalid("Line {mistake.line_number}: {mistake.reason}")
+  }
+
+  if plan.changes.is_empty() { return }
+  var reigns = copy chronology.reigns
+  for change in plan.changes {
+    reigns[change.ruler] = change.reign
+    if change.is_new_ruler {
+      db.rulers.insert(change.ruler, Ruler { dynasty: change.dynasty })
+    }
+  }
+
+  chronology.reigns = reigns
+  chronologies.save(edit db, edit tx, id, chronology, summary_of(plan))
+}
+
+fn plan_for(db: State, reigns: Reigns, text: Str) -> Plan {
+  var plan = Plan {}, rulers_so_far = Set<Text>()
+  for index, typed in text.lines() {
+    if typed.is_blank() { continue }
+    line_number = index + 1
+    line = reign_lines.read(typed) catch unreadable {
+      plan.mistakes.push(Mistake { line_number, reason: unreadable.reason })
+      continue
+    }
+
+    listed = rulers.find(db, line.ruler)
+    ruler = listed else line.ruler
+    was = copy reigns.get(ruler)
+    if not rulers_so_far.add(names.key(ruler)) {
+      plan.mistakes.push(Mistake { line_number, reason: "{ruler} is on an earlier line too." })
+    } else if was == line.reign {
+      plan.unchanged += 1
+    } else {
+      plan.changes.push(Change {
+        ruler,
+        reign: line.reign,
+        was,
+        is_new_ruler: listed is none,
+        dynasty: line.dynasty,
+      })
+    }
+  }
+
+  plan
+}
+
+// The history names each reign that was replaced, so that it can be put back.
+fn summary_of(plan: Plan) -> Text {
+  var summary = "Pasted {plan.changes.size.with_noun("reign", "reigns")}"
+  for change in plan.changes {
+    was = change.was else continue
+    summary += ". Changed {change.ruler} from {was.span().text()} to {change.reign.span().text()}"
+  }
+
+  summary
+}

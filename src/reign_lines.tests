@@ -1,0 +1,20 @@
+test "a line may have commas or tabs, and a dynasty" {
+  seti = ReignLine { ruler: "Seti I", reign: Reign { start: 1290, length: 12 }, dynasty: "" }
+  expect read(each("Seti I,1290,12", " Seti  I , 1290 B.C. , 12,", "Seti I\t1290 bce\t12\t\t"))
+    == seti
+  expect read("Seti I\t1290\t12\tDynasty 19, early").dynasty == "Dynasty 19, early"
+  expect read("Tiberius, {each("14 CE", "AD 14", "14 ad")}, 24").reign
+    == Reign { start: 14, era: :ce, length: 24 }
+}
+
+test "nothing that's doubtful is guessed at" {
+  year = each("0", "-1278", "c. 1290", "1290–1279", "1.290", "1,290", "10000", "1290 BP", "")
+  expect read("Seti I\t{year}\t12") fails Unreadable { .. }
+  expect read(
+    each("Ay, 1310, 0", "Ay, 1310, 4.5", "Ay, 1310", ", 1310, 4", "a, 1, 2, b, c")
+  ) fails Unreadable { .. }
+}
+
+test "any reign is read back as it's written" (reign: Reign) {
+  expect read("Ay, {reign.first_year().text()}, {reign.length}").reign == reign
+}
