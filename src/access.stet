@@ -2,8 +2,9 @@
 // Everyone who has been invited may read the rulers, the chronologies and the objects.
 import calls
 import server/backend { User }
+import server/private_rows { Private }
 import ../share/roles { Role }
-import ./state { Chronology, Object, State }
+import ./state { Chronology, Object, Shelf, State }
 
 pub type Action = edit_rulers | catalog | research | run_storeroom
 
@@ -83,4 +84,12 @@ pub fn object_to_delete(db: State, user: User, id: Str) -> Object {
   }
 
   saved
+}
+
+// This is the only way to look inside a saved Shelf, as main.stet claims.
+pub fn shelf(user: User, stored: Private<Shelf>) -> Shelf? {
+  claim if result is not none { roles.with_rank(user.role) is :cataloger | :admin }
+
+  if not may(user, :catalog) { return none }
+  copy stored.read(private_rows.read_as(stored.owner))
 }

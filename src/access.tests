@@ -1,15 +1,17 @@
+import calls { Edit }
 import server/access_test { Customer }
 import server/scenarios { anonymous }
 import server/two_worlds
-import ./account { signed_in }
 import ../share/dating { Reign }
+import ./account { signed_in }
 import ./chronologies { add_chronology }
-import ./rulers { add_rulers }
 import ./main { play }
 import ./objects { stela }
 import ./people { id_of, invited }
 import ./reigns
+import ./rulers { add_rulers }
 import ./samples
+import ./shelves
 
 // Everyone works on the same data, so this tests the roles. It finds each export by itself.
 test "each route refuses the roles that it isn't for" with scenarios {
@@ -36,12 +38,32 @@ test "only an admin can tell what a member's email address is" with scenarios {
   })
 }
 
+test "readers and researchers can't tell where an object is kept" with scenarios {
+  set_time_limit(5m)
+  two_worlds.run(play, worlds => {
+    (mona, outsiders) =
+      (invited("mona", :cataloger), [invited("hana", :researcher), invited("rana")])
+    add_rulers(mona, ["Ay"])
+    id = mona.send(Server.objects.add(stela("A1", "Ay", 1)))
+    _ = worlds.secretly(
+      owner: mona,
+      outsiders: outsiders,
+      () => mona.post_call(Server.shelves.set(id, Edit.of("", "Bay 4"))),
+    )
+
+    for outsider in outsiders {
+      _ = outsider.post_call(Server.objects.add(stela("A2", "Ay", 1)))
+      _ = outsider.post_call(Server.samples.load())
+    }
+  })
+}
+
 // What a role may use comes after `except`, so that a route that's added later is refused too.
 const not_for_readers = """
   /_calls/* except /_calls/account/* /_calls/reset/* /_calls/session /_calls/sign_out
   /_calls/rulers/list /_calls/chronologies/list /_calls/chronologies/get /_calls/reigns/list
   /_calls/maintainers/team /_calls/objects/get /_calls/readings/* /_calls/catalog/*
-  /_calls/samples/is_offered /_calls/comparisons/* /_calls/timeline/*
+  /_calls/samples/is_offered /_calls/comparisons/* /_calls/timeline/* /_calls/shelves/of
   """
 
 const not_for_catalogers = """
@@ -50,7 +72,7 @@ const not_for_catalogers = """
   /_calls/maintainers/team
   """
 
-const not_for_researchers = "/_calls/objects/* except /_calls/objects/get"
+const not_for_researchers = "/_calls/objects/* /_calls/shelves/set except /_calls/objects/get"
 
 // This is called for each of two names, on one server.
 fn set_up_users(name: Str) -> Customer {

@@ -67,6 +67,7 @@ export mutation delete(user: User, edit db: State, seen: Seen<ObjectEdition>) {
   saved = access.object_to_delete(db, user, id)
   seen.check_unchanged(ObjectEdition { id, corrections: saved.earlier.size })
   db.objects.remove(id)
+  db.shelves.remove(id)
 }
 
 // Returns the record to save, with its ruler under their listed name. No chronology is consulted,

@@ -15,6 +15,7 @@ import ./reigns
 import ./reset
 import ./rulers
 import ./samples
+import ./shelves
 import ./state { database }
 import ./timeline
 
@@ -40,6 +41,7 @@ pub fn add(edit router: backend.Router) {
   reset.add_routes(edit router)
   rulers.add_routes(edit router)
   samples.add_routes(edit router)
+  shelves.add_routes(edit router)
   timeline.add_routes(edit router)
   backend.add_sign_out(edit router, database)
   router.background(() => account_mail.send_codes(database))

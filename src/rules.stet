@@ -73,6 +73,10 @@ pub fn only_catalogers_record(before: State, after: State, tx: Tx) -> Bool {
   })
 }
 
+pub fn only_catalogers_shelve(before: State, after: State, tx: Tx) -> Bool {
+  after.shelves.all_changes(before.shelves, (_, _, _) => role_in(tx) is :cataloger | :admin)
+}
+
 fn is_signed(tx: Tx, entry: Entry) -> Bool {
   entry.author_id == tx.user_id and entry.made_at == tx.now
 }

@@ -1,10 +1,11 @@
 // These tests break each rule on purpose. The mutations never do, so nothing else would notice if a
 // rule were weakened or removed.
+import server/private_rows { Private }
 import server/saved_state
 import ../share/dating { Reign }
 import ../share/roles { Role }
 import ./objects { stela }
-import ./state { Amendment, Object, Ruler }
+import ./state { Amendment, Object, Ruler, Shelf }
 import ../share/texts
 
 // Hana maintains the chronology "high", which lists Ay. Mona has entered a stela of Seti I.
@@ -114,4 +115,10 @@ test "editing a chronology never changes what a cataloger recorded" {
       db.objects.remove("stela")
     }
   })
+}
+
+test "only catalogers say where an object is kept" {
+  shelf = Private("catalogers", Shelf { place: "Bay 4" })
+  expect is_allowed("adel", each(:cataloger, :admin), db => db.shelves.put("stela", shelf))
+  expect not is_allowed("adel", each(:reader, :researcher), db => db.shelves.put("stela", shelf))
 }

@@ -1,6 +1,7 @@
 // What the server saves. Rows are held in memory, and each change is synced to a log on disk before
 // the reply is sent. rules.stet says how they may change.
 import server/members
+import server/private_rows { Private }
 import server/saved_state
 import server/store
 import ../share/dating { Reigns }
@@ -58,6 +59,8 @@ pub ObjectIndexes is store.Indexes<Text, Object> {
   }
 }
 
+pub data Shelf { place: Label }
+
 pub type State {
   // By user id. Show these to others, and not email addresses.
   pub names: store.Table<Text, Name> = store.Table(),
@@ -70,6 +73,7 @@ pub type State {
   // By the chronology's id, and then the amendment's own.
   pub amendments: store.Table<(Text, Text), Amendment> = store.Table(),
   pub objects: store.Table<Text, Object, store.InMemory, ObjectIndexes> = store.Table(),  // by id
+  pub shelves: store.Table<Text, Private<Shelf>> = store.Table(),  // by the object's id
 }
 
 pub State is store.Tables
@@ -94,7 +98,7 @@ pub State is saved_state.Stored {
   // is saved. Each `proved require` has `stet prove` show that no mutation can break that rule.
   fn rules(before: State, after: State, edit tx: saved_state.Tx) {
     // A new table won't compile until it's listed here, as a reminder to give it a rule.
-    State { names: _, rulers: _, chronologies: _, amendments: _, objects: _ } = after
+    State { names: _, rulers: _, chronologies: _, amendments: _, objects: _, shelves: _ } = after
 
     tx.guard_rule(
       "only an admin can set someone else's name",
@@ -129,6 +133,12 @@ pub State is saved_state.Stored {
       rules.only_catalogers_record(before, after, tx),
     )
     proved require kept_objects
+
+    kept_shelves = tx.keeps_rule(
+      "only catalogers say where an object is kept",
+      rules.only_catalogers_shelve(before, after, tx),
+    )
+    proved require kept_shelves
   }
 
   // This is true of all the rows, so a new release also tests it on those that it starts with.

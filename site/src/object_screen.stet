@@ -6,14 +6,17 @@ import widgets/dialog
 import ../../share/record { Record }
 import ../../src/comparisons { Disputes }
 import ../../src/objects { ObjectPage }
+import ../../src/shelves
 import ./layout { Shell }
 import ./object_history { ObjectHistory }
 import ./parts { Cartouche }
 import ./reading_chart { ReadingChart }
+import ./shelf_card { ShelfCard }
 
 view ObjectScreen(id: Text) at "/objects/{id}" in Shell {
   live page = await Server.objects.get(id)
   live disputes = await Server.comparisons.disputes(id)
+  live shelf = await Server.shelves.of(id)
   live recorded = @page.current.record
 
   <title>"{@recorded.number}, {@recorded.title}"</title>
@@ -32,6 +35,7 @@ view ObjectScreen(id: Text) at "/objects/{id}" in Shell {
     </div>
     <aside class="stack">
       <Particulars recorded={@recorded}/>
+      if @shelf is some(place) { <ShelfCard object_id={id} place={place}/> }
       <ObjectHistory versions={[@page.current] + @page.earlier}/>
     </aside>
   </div>
