@@ -16,6 +16,7 @@ import ./reset
 import ./rulers
 import ./samples
 import ./shelves
+import ./spreadsheet
 import ./state { database }
 import ./timeline
 
@@ -43,6 +44,7 @@ pub fn add(edit router: backend.Router) {
   samples.add_routes(edit router)
   shelves.add_routes(edit router)
   timeline.add_routes(edit router)
+  spreadsheet.add_route(edit router)
   backend.add_sign_out(edit router, database)
   router.background(() => account_mail.send_codes(database))
   router.background(() => account_mail.send_links(database))

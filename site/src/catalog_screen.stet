@@ -57,7 +57,11 @@ view CatalogScreen(
   </header>
   if @offers_samples { <FirstSteps/> }
   <div class="card table-card stack">
-    <data_table.Toolbar table={@table}/>
+    <data_table.Toolbar table={@table}>
+      <a class="button ghost" href="/catalog.csv" download="catalog.csv">
+        <Icon name={icons.download}/>"Download all"
+      </a>
+    </data_table.Toolbar>
     <data_table.Table table={@table} label="Objects" empty="No objects have been entered yet.">
       view cell(row, field) {
         <Cell row={row} field={field} headings={@shown.headings}/>
