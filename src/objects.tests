@@ -9,6 +9,7 @@ import ./chronologies { add_chronology, hanas_chronology }
 import ./main { play }
 import ./people { invited }
 import ./reigns
+import ./samples { with_samples }
 
 with scenarios
 
@@ -190,5 +191,17 @@ test "two catalogers correct one object, and the second is asked before replacin
     monas.click("Delete")
     monas.click("Delete it")
     expect mona.send(Server.objects.get(id)) fails e and e.kind is :not_found
+  })
+}
+
+test "an object can be entered in Arabic" with test_tabs {
+  play(() => {
+    tab = with_samples().open_tab("/objects/new")
+    tab.type("Inventory number", "١٢")
+    tab.type("Description", "لوحة")
+    tab.type("Ruler", "حورمحب")
+    tab.type("Year of the reign", "٣")
+    tab.click("Add to the catalog")
+    expect tab.texts(css("h1, .inscribed")) == ["لوحة", "Year 3 of Horemheb"]
   })
 }

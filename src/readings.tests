@@ -21,7 +21,7 @@ test "a year of a reign is converted under any of the ruler's spellings" with te
 test "a calendar year is found in every reign that has it" with test_tabs {
   play(() => {
     tab = with_samples().open_tab("/convert")
-    tab.type("Calendar year", "1350")
+    tab.type("Calendar year", each("1350", "١٣٥٠"))
     expect tab.texts(css(".thrones li")) == [
       "Sample High Year 37 of Amenhotep III Year 11 of Akhenaten",
       "Sample Middle Year 3 of Akhenaten",

@@ -1,6 +1,7 @@
 // Reading one line of a pasted list of reigns, such as "Seti I, 1290 BCE, 12, Dynasty 19".
 import ../share/calendar { Era }
 import ../share/dating { Reign, ReignLength, YearNumber }
+import ../share/digits { whole_number }
 import ../share/texts { Label, Name }
 import ./names
 
@@ -8,10 +9,11 @@ pub data ReignLine { ruler: Name, reign: Reign, dynasty: Label }
 
 pub data Unreadable { reason: Text }
 
-// A line from a spreadsheet has tabs between its cells, and any other has commas.
+// A line from a spreadsheet has tabs between its cells, and any other has commas, which may be
+// Arabic ones.
 pub fn read(line: Str) -> ReignLine {
   separator: u8 = if line.contains("\t") { '\t' } else { ',' }
-  var cells = line.split(separator).list().map(cell => names.single_spaced(cell))
+  var cells = line.replace("،", ",").split(separator).list().map(cell => names.single_spaced(cell))
   while cells.last() == "" { _ = cells.pop() }
   if cells.size < 3 or cells.size > 4 {
     fail Unreadable { reason: "Give a ruler, a starting year and a length." }
@@ -21,7 +23,7 @@ pub fn read(line: Str) -> ReignLine {
     else fail Unreadable { reason: "Begin with a name of up to 100 characters." }
   (start, era) = starting_year(cells[1])
     else fail Unreadable { reason: "Write the year as in 1290 BCE or 14 CE. There is no year 0." }
-  length = ReignLength.of(cells[2].parse_digits(10) else 0)
+  length = ReignLength.of(whole_number(cells[2]) else 0)
     else fail Unreadable { reason: "Write the length as a whole number of years, from 1 to 9999." }
   dynasty = Label.of(cells.get(3) else "")
     else fail Unreadable { reason: "That dynasty's name is too long." }
@@ -31,7 +33,7 @@ pub fn read(line: Str) -> ReignLine {
 // A year with no era is BCE. A minus sign is refused, since -1278 means 1279 BCE to an astronomer.
 fn starting_year(text: Str) -> (YearNumber, Era)? {
   lower = text.lower_ascii()
-  (digits, era) = match lower.words().list() {
+  (numeral, era) = match lower.words().list() {
     [number] => (number, Era.bce)
     [number, mark] if mark is "bce" | "bc" | "b.c." | "b.c.e." => (number, Era.bce)
     [number, mark] if mark is "ce" | "ad" | "a.d." | "c.e." => (number, Era.ce)
@@ -39,5 +41,5 @@ fn starting_year(text: Str) -> (YearNumber, Era)? {
     else => return none
   }
 
-  (try YearNumber.of(try digits.parse_digits(10)), era)
+  (try YearNumber.of(try whole_number(numeral)), era)
 }

@@ -2,6 +2,7 @@ test "a line may have commas or tabs, and a dynasty" {
   seti = ReignLine { ruler: "Seti I", reign: Reign { start: 1290, length: 12 }, dynasty: "" }
   expect read(each("Seti I,1290,12", " Seti  I , 1290 B.C. , 12,", "Seti I\t1290 bce\t12\t\t"))
     == seti
+  expect read("Seti I، ١٢٩٠، ١٢") == seti
   expect read("Seti I\t1290\t12\tDynasty 19, early").dynasty == "Dynasty 19, early"
   expect read("Tiberius, {each("14 CE", "AD 14", "14 ad")}, 24").reign
     == Reign { start: 14, era: :ce, length: 24 }

@@ -21,8 +21,8 @@ view ChronologyScreen(id: Text) at "/chronologies/{id}" in Shell {
   <title>{@source.name}</title>
   <header>
     <hgroup>
-      <h1 dir="auto">{@source.name}</h1>
-      <p class="citation" dir="auto">{@source.citation}</p>
+      <h1><bdi>{@source.name}</bdi></h1>
+      <p class="citation"><bdi>{@source.citation}</bdi></p>
     </hgroup>
     if @page.listed.may_edit { <ChronologyButtons page={@page}/> }
   </header>

@@ -1,6 +1,7 @@
 // Converting a date in either direction, without entering an object.
 import ../../share/calendar { Era }
 import ../../share/dating { InscribedDate, RegnalYear, YearNumber }
+import ../../share/digits { whole_number }
 import ../../share/texts { Name }
 import ../../src/readings { Throne }
 import ./layout { Shell }
@@ -22,7 +23,7 @@ view ConvertScreen() at "/convert" in Shell {
 view FromReign() {
   var ruler = ""
   var typed_year = ""
-  live year = RegnalYear.of(@typed_year.trim().to_int() else 0)
+  live year = RegnalYear.of(whole_number(@typed_year) else 0)
   live is_mistyped = @year is none and not @typed_year.is_blank()
   live preview =
     Server.readings.preview(Name.of(@ruler).map(name => InscribedDate { ruler: name, year: @year }))
@@ -46,7 +47,7 @@ view FromReign() {
 view FromCalendar() {
   var typed = ""
   var era = Era.bce
-  live number = YearNumber.of(@typed.trim().to_int() else 0)
+  live number = YearNumber.of(whole_number(@typed) else 0)
   live thrones = Server.readings.whose_reign(@number, @era)
 
   <section class="card">

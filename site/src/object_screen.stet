@@ -21,7 +21,7 @@ view ObjectScreen(id: Text) at "/objects/{id}" in Shell {
 
   <title>"{@recorded.number}, {@recorded.title}"</title>
   <header>
-    <hgroup><h1 dir="auto">{@recorded.title}</h1><p dir="auto">{@recorded.number}</p></hgroup>
+    <hgroup><h1><bdi>{@recorded.title}</bdi></h1><p><bdi>{@recorded.number}</bdi></p></hgroup>
     <ObjectButtons page={@page}/>
   </header>
   <div class="with-aside">

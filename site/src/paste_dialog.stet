@@ -54,7 +54,7 @@ view PlanLines(plan: Plan) {
 
 view ChangeLine(change: Change) {
   <li>
-    <div>"{change.ruler}, {change.reign.span().text()}"</div>
+    <div><bdi>{change.ruler}</bdi>", {change.reign.span().text()}"</div>
     if change.was is some(was) {
       <span class="badge warning">"Replaces {was.span().text()}"</span>
     }
