@@ -64,6 +64,7 @@ const not_for_readers = """
   /_calls/rulers/list /_calls/chronologies/list /_calls/chronologies/get /_calls/reigns/list
   /_calls/maintainers/team /_calls/objects/get /_calls/readings/* /_calls/catalog/*
   /_calls/samples/is_offered /_calls/comparisons/* /_calls/timeline/* /_calls/shelves/of
+  /_calls/rulers/object_counts
   """
 
 const not_for_catalogers = """

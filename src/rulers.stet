@@ -13,12 +13,21 @@ pub data RulerDetails { dynasty: Label = "", spellings: List<Text> = [] }
 
 pub data NamedRuler { key name: Text, details: RulerDetails }
 
+// The count is apart from the ruler, since it may change without upsetting a decision about them.
+pub data RulerCount { name: Text, objects: Int }
+
 fn details_of(saved: Ruler) -> RulerDetails {
   RulerDetails { dynasty: saved.dynasty, spellings: saved.spellings }
 }
 
 export query list(_: User, db: State) -> List<NamedRuler> {
   db.rulers.all().map(row => NamedRuler { name: row.key(), details: details_of(row.value()) })
+}
+
+export query object_counts(_: User, db: State) -> List<RulerCount> {
+  db.rulers.all()
+    .keys()
+    .map(name => RulerCount { objects: db.objects.count_by(it => it.ruler, name), name })
 }
 
 // Returns the name of the ruler who goes by this name or spelling.

@@ -1,6 +1,7 @@
 import test_tabs { css }
 import server/scenarios { TestClient }
 import ./main { play }
+import ./objects { stela }
 import ./people { invited }
 
 with scenarios
@@ -75,5 +76,22 @@ test "a reader sees the rulers, and is neither offered nor allowed a change" wit
     expect not tab.is_visible("Add a ruler") and not tab.is_visible("Edit Ay")
     expect rana.send(Server.rulers.add("Teti", RulerDetails {})) fails e
       and e.message == "Only catalogers and researchers can change the list of rulers."
+  })
+}
+
+test "a ruler's count of objects leads to them in the catalog" with test_tabs {
+  play(() => {
+    mona = invited("mona", :cataloger)
+    add_rulers(mona, ["Ay", "Ptolemy I, Soter", "Teti"])
+    for entered in [
+      stela("A1", "Ptolemy I, Soter", 1), stela("A2", "Ay", 1), stela("A3", "Ptolemy I, Soter", 2),
+    ] {
+      _ = mona.send(Server.objects.add(entered))
+    }
+
+    tab = mona.open_tab("/rulers")
+    expect tab.texts(css("tbody tr")) == ["Ay 1 object", "Ptolemy I, Soter 2 objects", "Teti None"]
+    tab.click("2 objects")
+    expect tab.texts(css(".row-link")) == ["A1", "A3"]
   })
 }

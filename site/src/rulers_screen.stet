@@ -10,18 +10,20 @@ import ./layout { Shell }
 import ./parts { RowButtons }
 import ./ruler_forms { NewRulerDialog, RulerEditor }
 
-data RulerRow { name: Text, spellings: Text, dynasty: Text }
+data RulerRow { name: Text, spellings: Text, dynasty: Text, objects: Int }
 
 RulerRow is fields.Fields
 
 view RulersScreen() at "/rulers" in Shell {
   live me = await Server.account.me()
   live listed = await Server.rulers.list()
+  live counts = await Server.rulers.object_counts()
   live may_edit = @me.may.has(:edit_rulers)
   live rows = @listed.map(ruler => RulerRow {
     name: ruler.name,
     spellings: ruler.details.spellings.join(", "),
     dynasty: ruler.details.dynasty,
+    objects: @counts.first_where(it => it.name == ruler.name)?.objects else 0,
   })
 
   live table = data_table.table(@rows, row => row.name, columns(@may_edit))
@@ -46,6 +48,7 @@ view RulersScreen() at "/rulers" in Shell {
           "name" => <div>
             <strong>{row.name}</strong><small class="under">{row.spellings}</small>
           </div>
+          "objects" => <ObjectCount ruler={row.name} count={row.objects}/>
           "actions" => if @listed.first_where(it => it.name == row.name) is some(ruler) {
             <RulerButtons ruler={ruler}/>
           }
@@ -61,10 +64,21 @@ fn columns(may_edit: Bool) -> List<data_table.Column> {
   var all: List<data_table.Column> = [
     data_table.column("name", "Ruler", also_shows: ["spellings"]),
     data_table.column("dynasty", "Dynasty", filter: true),
+    data_table.column("objects", "Objects", searchable: false),
   ]
 
   if may_edit { all.push(data_table.actions_column("Changes", width: 96)) }
   all
+}
+
+view ObjectCount(ruler: Str, count: Int) {
+  live filter = data_table.Query {}.with_filter("date", ruler, true).filter
+
+  if count == 0 {
+    <span class="muted">"None"</span>
+  } else {
+    <a href="/?filter={@filter}">{count.with_noun("object", "objects")}</a>
+  }
 }
 
 view RulerButtons(ruler: NamedRuler) {
