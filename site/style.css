@@ -24,7 +24,6 @@ h2 { font-size: 1.3rem }
 .under svg { width: 0.95em; height: 0.95em; margin-inline-end: 0.25em }
 .regnal { font-family: var(--font-heading); font-size: 1.08em }
 .field { display: grid; gap: 0.375rem }
-.short-form { max-width: 28rem }
 .row-buttons { display: flex; justify-content: end; gap: 0.125rem }
 .fields { display: grid; grid-template-columns: repeat(auto-fit, minmax(6.5rem, 1fr)); gap: 1rem; align-items: start }
 .prose { max-width: 46rem; white-space: pre-line; overflow-wrap: anywhere }

@@ -38,3 +38,13 @@ test "signing in takes the right password, which its owner can change" with scen
     expect tab.is_visible("Your password has been changed.")
   })
 }
+
+test "someone changes the name that others see" with scenarios, test_tabs {
+  play(() => {
+    tab = invited("ann").open_tab("/account")
+    tab.type("Your name", "Ann Fahmy")
+    tab.click("Change name")
+    expect signed_in("admin").send(Server.people.list()).map(it => it.name).sorted()
+      == ["Admin", "Ann Fahmy"]
+  })
+}

@@ -1,18 +1,43 @@
 // A user's own account.
+import editing { Draft }
+import widgets/toasts
+import ../../share/texts { Name }
 import ../../src/account
 import ./layout { Shell }
 import ./parts { Field }
 
 view AccountScreen() at "/account" in Shell {
   live me = await Server.account.me()
-  var is_changed = false
 
   <title>"Your account"</title>
   <header>
-    <hgroup><h1>{@me.name}</h1><p>"{@me.role.title}. {@me.role.duty}"</p></hgroup>
+    <hgroup><h1>"Your account"</h1><p>"{@me.role.title}. {@me.role.duty}"</p></hgroup>
   </header>
+  <div class="halves"><NameForm name={@me.name}/><PasswordForm/></div>
+}
+
+view NameForm(name: Name) {
+  var draft = Draft.of(name)
+
   <form
-    class="card short-form"
+    class="card"
+    edits={edit @draft}
+    key={1}
+    on.submit={
+      await Server.account.rename(form)
+      toasts.show("Your name has been changed.", kind: :success)
+    }
+  >
+    <Field label="Your name" value={edit @draft} required autocomplete="name"/>
+    <div><button>"Change name"</button></div>
+  </form>
+}
+
+view PasswordForm() {
+  var is_changed = false
+
+  <form
+    class="card"
     on.submit={
       @is_changed = false
       await Server.account.change_password(form)
