@@ -46,7 +46,6 @@ pub fn add(edit router: backend.Router) {
   timeline.add_routes(edit router)
   spreadsheet.add_route(edit router)
   backend.add_sign_out(edit router, database)
-  router.background(() => account_mail.send_codes(database))
   router.background(() => account_mail.send_links(database))
 }
 
