@@ -68,6 +68,8 @@ textarea { min-height: 3.5rem }
 .chronology-card a::after { content: ""; position: absolute; inset: 0 }
 
 .paste { width: 40rem }
+.paste-body { display: flex; flex-wrap: wrap; justify-content: end; gap: 1rem 0.5rem }
+.paste-body > :not(button) { flex-basis: 100%; margin: 0 }
 .paste textarea { min-height: 7rem; max-height: 12rem }
 .plan { max-height: 14rem; overflow: auto }
 .plan:empty { display: none }
@@ -89,6 +91,8 @@ textarea { min-height: 3.5rem }
 .chart .year { display: block; font-family: var(--font-heading); font-size: 1.3rem; line-height: 1.3 }
 .chart > .scale-row { padding-block: 0 }
 .caption { display: flex; flex-wrap: wrap; gap: 0.125rem 0.5rem; align-items: center; color: var(--muted-foreground); font-size: 0.85rem }
+.caption:has(> svg) { flex-wrap: nowrap }
+.caption > svg { flex: none }
 .track { position: relative; height: 1.5rem; background: linear-gradient(var(--border), var(--border)) center / 100% 1px no-repeat }
 .track > span { position: absolute; min-width: 4px; border-radius: 2px; print-color-adjust: exact }
 .track > .reign { inset-block: 0.4rem; background: color-mix(in srgb, var(--ink) 28%, var(--card)) }
@@ -98,6 +102,8 @@ textarea { min-height: 3.5rem }
 .scale > span { position: absolute; padding-top: 0.45rem; translate: -50%; white-space: nowrap; background: linear-gradient(currentColor, currentColor) top / 1px 0.3rem no-repeat }
 @container (max-width: 30rem) {
   .chart > li { grid-template-columns: minmax(0, 1fr) }
+  .scale { height: 2.4rem }
+  .scale > span { width: min-content; white-space: normal; text-align: center; line-height: 1.2 }
 }
 .strand { display: grid; grid-column: -2; grid-template-columns: 7rem minmax(0, 1fr); align-items: center }
 .strand small { color: var(--ink); font-size: 0.78rem; line-height: 1.35 }
@@ -123,7 +129,9 @@ section.verdict { --tone: var(--muted-foreground); gap: 0.375rem; border-inline-
 .opinions > li { grid-template-columns: 13rem minmax(0, 1fr) }
 @container (max-width: 44rem) {
   .opinions > li { grid-template-columns: minmax(0, 1fr) }
-  .lane { grid-template-columns: 8.5rem minmax(0, 1fr) }
+}
+@container (max-width: 30rem) {
+  .lane { grid-template-columns: minmax(0, 1fr) }
 }
 
 /* The bar at its end stands for the knot in a cartouche's rope. */

@@ -203,5 +203,7 @@ test "an object can be entered in Arabic" with test_tabs {
     tab.type("Year of the reign", "٣")
     tab.click("Add to the catalog")
     expect tab.texts(css("h1, .inscribed")) == ["لوحة", "Year 3 of Horemheb"]
+    tab.click("Enter another")
+    expect ["Inventory number", "Ruler", "Year of the reign"].all(field => tab.value(field) == "")
   })
 }

@@ -100,6 +100,7 @@ view ObjectButtons(page: ObjectPage) {
       <Icon name={icons.scale}/>"Compare with…"
     </a>
     if page.may_correct {
+      <a class="button wide-only" href="/objects/new"><Icon name={icons.plus}/>"Enter another"</a>
       <a class="button" href="/objects/{page.edition.id}/correct">
         <Icon name={icons.pencil}/>"Correct"
       </a>

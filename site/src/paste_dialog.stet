@@ -8,7 +8,7 @@ pub view PasteDialog(id: Str, on.close) {
   live text = PastedText.of(@typed)
 
   <dialog.AlertDialog class="paste" aria-label="Paste reigns" on.close={on.close()}>
-    <div class="stack">
+    <div class="paste-body">
       <h2>"Paste reigns"</h2>
       <p class="muted">
         "Give each reign a line, with the ruler, the starting year, the length and, if you like, the dynasty. Use commas, or copy the columns from a spreadsheet. A year with no era is BCE."
@@ -24,7 +24,7 @@ pub view PasteDialog(id: Str, on.close) {
       } else {
         <p class="danger">"That's too long. Paste it in parts."</p>
       }
-      <div><button on.click={on.close()}>"Cancel"</button></div>
+      <button on.click={on.close()}>"Cancel"</button>
     </div>
   </dialog.AlertDialog>
 }
