@@ -107,6 +107,24 @@ test "an object is saved once, even if it's sent again after the server is kille
   })
 }
 
+test "a year zero is refused even if the page is bypassed" {
+  play(() => {
+    ((hana, id), mona) = (hanas_chronology(), invited("mona", :cataloger))
+    for (year, is_allowed) in [(0, false), (-1, false), (1, true)] {
+      object = `{"typed":{"number":"A1","title":"Jar","date":{"ruler":"Ay","year":YEAR}}}`
+      reign = `{"id":"ID","ruler":"Seti I","reign":{"start":YEAR,"length":3}}`.replace("ID", id)
+      for (client, path, body) in [
+        (copy mona, "objects/add", object),
+        (copy hana, "reigns/add", reign),
+      ] {
+        keyed = client.with_header("idempotency-key", "year{year}")
+        reply = keyed.post("/_calls/{path}", body.replace("YEAR", "{year}"))
+        expect (reply.status() == 200) == is_allowed
+      }
+    }
+  })
+}
+
 // ## Through the page
 
 test "a cataloger is warned of a year beyond the reign, and saves it as it's inscribed"
@@ -205,5 +223,16 @@ test "an object can be entered in Arabic" with test_tabs {
     expect tab.texts(css("h1, .inscribed")) == ["لوحة", "Year 3 of Horemheb"]
     tab.click("Enter another")
     expect ["Inventory number", "Ruler", "Year of the reign"].all(field => tab.value(field) == "")
+  })
+}
+
+test "an object's mark is drawn at its year, even beyond the end of the reign" with test_tabs {
+  play(() => {
+    (_, mona) = (hanas_chronology(), invited("mona", :cataloger))
+    tab = mona.open_tab("/objects/{mona.send(Server.objects.add(stela("A1", "Ay", 7)))}")
+    (reign, mark) =
+      (tab.bounding_box(css(".track .reign")), tab.bounding_box(css(".track .flagged")))
+    expect (reign.width / mark.width).round() == 4.0
+    expect ((mark.x - reign.x) / mark.width).round() == 6.0
   })
 }

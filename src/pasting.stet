@@ -11,7 +11,9 @@ import ./reign_lines
 import ./rulers
 import ./state { Ruler, State }
 
-pub type PastedText = Text where it.size <= 50_000, "That's too long. Paste it in parts."
+// The page sends the Plan back when it saves, so that has to fit in a request too.
+pub type PastedText = Text
+  where it.size <= 50_000 and it.lines().size <= 1_000, "That's too long. Paste it in parts."
 
 // `ruler` is the name as it's listed, or as it will be. `was` is the reign that this replaces.
 pub data Change { ruler: Text, reign: Reign, was: Reign?, is_new_ruler: Bool, dynasty: Label }
