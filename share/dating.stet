@@ -39,6 +39,8 @@ pub fn Reign.span(self) -> Span { Span { first: @first_year(), last: @calendar_y
 // goes on past the reign's length, so no inscribed year is pulled back to fit.
 pub proof fn regnal_years_follow_the_calendar(reign: Reign, year: RegnalYear, next: RegnalYear) {
   claim reign.calendar_year(1).number == reign.start and reign.calendar_year(1).era == reign.era
+  claim reign.span().first == reign.calendar_year(1)
+  claim reign.span().last == reign.calendar_year(reign.length)
   claim if next == year + 1 {
     calendar.is_next(reign.calendar_year(year), reign.calendar_year(next))
   }
@@ -62,6 +64,7 @@ pub fn under(reigns: Reigns, date: InscribedDate) -> Dating? {
       dated.span.first == dated.reign.calendar_year(year)
         and dated.span.last == dated.span.first
         and dated.is_flagged() == (year > dated.reign.length)
+        and (if dated.is_flagged() { dated.reign.length + dated.years_over == year })
     } else {
       dated.span == dated.reign.span() and not dated.is_flagged()
     }

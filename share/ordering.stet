@@ -56,6 +56,12 @@ pub fn verdict_of(orders: [Order?]) -> Verdict {
 }
 
 pub fn verdict(chronologies: [Reigns], a: InscribedDate, b: InscribedDate) -> Verdict {
+  claim (result is :disputed) == (any one in chronologies {
+    any other in chronologies {
+      order_under(one, a, b) is some(x) and order_under(other, a, b) is some(y) and x != y
+    }
+  })
+
   // Nobody is told that an order is agreed while some chronology has it otherwise.
   claim if result is :agreed(order) {
     every reigns in chronologies {
