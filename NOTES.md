@@ -37,3 +37,17 @@ Nobody gets in without an invitation, and someone who isn't signed in sees nothi
 - No two objects have the same inventory number, and no two rulers share a name or a spelling.
 - A ruler is never renamed, and can't be removed while an object or a chronology names them.
 - Nobody's save overwrites a change that they haven't seen.
+- Only catalogers and admins can learn where an object is kept.
+
+## Other rules that a user would notice
+- An object may have no year, as when only a cartouche survives. It then spans the whole reign, and is only put in order with a date outside that.
+- A flagged year counts in a comparison as it's inscribed, and the answer says so.
+- If one chronology puts two objects in the same year and another doesn't, their order depends on the chronology.
+- Reigns may overlap or leave gaps, as in a coregency.
+- Starting years, lengths and inscribed years are whole numbers from 1 to 9999.
+- A chronology counts from the moment that it's entered. There are no drafts.
+- Names and inventory numbers that differ only in case or spacing are the same. An object that's entered under another spelling is saved under the ruler's listed name.
+- Any cataloger can correct any object. Deleting an object or a chronology deletes its history too.
+- A maintainer who is no longer a researcher stays listed, but can't edit.
+- A paste has up to 1,000 lines, and is saved whole or not at all. A year with no era is BCE, a ruler who isn't listed is added, and reigns that it doesn't name stay as they are.
+- The samples are made up, and can only be loaded while there are no rulers or chronologies.
