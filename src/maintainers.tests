@@ -64,10 +64,10 @@ test "an admin hands on the chronology of someone who has left" {
 
 test "if two maintainers step down at once, one has to stay" {
   play(() => {
+    ((hana, id), omar) = (hanas_chronology(), invited("omar", :researcher))
+    hana.send(Server.maintainers.add(id, id_of("omar")))
+    (clients, ids) = ([copy hana, omar], [id_of("hana"), id_of("omar")])
     simulate(only: [], () => {
-      ((hana, id), omar) = (hanas_chronology(), invited("omar", :researcher))
-      hana.send(Server.maintainers.add(id, id_of("omar")))
-      (clients, ids) = ([copy hana, omar], [id_of("hana"), id_of("omar")])
       replies = tasks.map_index(2, i => clients[i].post_call(Server.maintainers.remove(id, ids[i])))
       expect replies.count(reply => reply.contains("A chronology needs a maintainer")) == 1
       expect hana.send(Server.maintainers.team(id)).maintainers.size == 1

@@ -84,10 +84,10 @@ test "any cataloger can correct an object, but only its first one or an admin ca
 
 test "of two catalogers who use one number at once, the second is told whose it is" {
   play(() => {
+    _ = hanas_chronology()
+    clients = [invited("mona", :cataloger), invited("adel", :cataloger)]
+    records = [stela("SR 1", "Ay", 1), stela("sr  1 ", "Ay", 2)]
     simulate(only: [], () => {
-      _ = hanas_chronology()
-      clients = [invited("mona", :cataloger), invited("adel", :cataloger)]
-      records = [stela("SR 1", "Ay", 1), stela("sr  1 ", "Ay", 2)]
       replies = tasks.map_index(2, i => clients[i].post_call(Server.objects.add(records[i])))
       expect replies.count(reply => reply.status() == 200) == 1
       expect replies.count(reply => reply.contains("That's the number of")) == 1
