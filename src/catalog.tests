@@ -74,3 +74,15 @@ test "the catalog is searched by any spelling, filtered and paged" with test_tab
     expect numbers(tab) == ["A10"]
   })
 }
+
+test "the catalog sorts by description, and has a column of warnings to turn on" with test_tabs {
+  play(() => {
+    mona = stock_storeroom()
+    _ = mona.send(Server.objects.add(Record { ..stela("A11", "Horemheb", 1), title: "amulet" }))
+    tab = mona.open_tab("/?sort=title")
+    expect numbers(tab) == ["A11", "A2", "A9", "A10"]
+    tab.click("Columns")
+    tab.click(css("[role=menuitemcheckbox], label", text: "Warnings"))
+    expect tab.texts(css("tbody td:last-child")) == ["", "Beyond the reign", "Ruler not listed", ""]
+  })
+}

@@ -7,6 +7,7 @@ import ./main { play }
 import ./objects { stela }
 import ./people { invited }
 import ./reigns
+import ./rulers { add_rulers }
 import ./samples { sample_id, with_samples }
 
 with scenarios
@@ -56,7 +57,8 @@ test "1 BCE is one year before 1 CE, and a silent chronology is named" with test
 
 test "an order that rests on a flagged year says so" with test_tabs {
   play(() => {
-    tab = comparing(with_samples(), 6, 7)
+    admin = with_samples()
+    tab = comparing(admin, 6, 7)
     expect verdict_on(tab) == [
       "Agreed: Sample 6 is earlier than Sample 7",
       "Under Sample High, Sample Middle and Sample Low, Sample 6 is earlier than Sample 7.",
@@ -64,6 +66,7 @@ test "an order that rests on a flagged year says so" with test_tabs {
     ]
     expect tab.texts(css(".finding"))[0] == "A first, by at least 29 years"
     expect tab.texts(css(".ink-3 .badge")) == ["12 years beyond the reign"]
+    expect verdict_on(comparing(admin, 7, 6)) == verdict_on(tab)
   })
 }
 
@@ -92,6 +95,7 @@ test "an open comparison follows what the researchers do" with test_tabs {
       "Under Odd, they're from the same year.",
       "High doesn't date both.",
     ]
+    expect tab.texts(css(".finding")) == ["No answer", "A first, by 17 years", "The same year"]
   })
 }
 
@@ -101,12 +105,15 @@ test "an object with no year isn't put in order with another from its reign" wit
     id = admin.send(Server.objects.add(stela("A1", "Tutankhamun", 4)))
     tab = admin.open_tab("/compare?first={id}&second={sample_id(admin, 6)}")
     expect verdict_on(tab)[0] == "No chronology can put them in order"
+    expect tab.texts(css(".finding")).all(it => it == "Could be either")
   })
 }
 
 test "an object's screen lists those whose order with it is disputed" with test_tabs {
   play(() => {
     admin = with_samples()
+    add_rulers(admin, ["Teti"])
+    _ = admin.send(Server.objects.add(stela("Undated", "Teti", 1)))
     tab = admin.open_tab("/objects/{sample_id(admin, 10)}")
     expect tab.texts(css(".disputes a")) == ["Sample 11, Block statue of a priest"]
     tab.click("Sample 11, Block statue of a priest")

@@ -39,3 +39,12 @@ test "a calendar year is found in every reign that has it" with test_tabs {
     expect tab.is_visible("Enter a year from 1 to 9999. There is no year 0.")
   })
 }
+
+test "Enter picks the ruler whose whole name was typed, and not a longer one" with test_tabs {
+  play(() => {
+    tab = with_samples().open_tab("/convert")
+    tab.type("Ruler", each("Ramesses I", "ramses i"))
+    tab.press("enter")
+    expect tab.value("Ruler") == "Ramesses I"
+  })
+}
