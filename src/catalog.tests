@@ -35,7 +35,7 @@ test "the catalog shows each object's year under every chronology" with test_tab
     expect not tab.is_visible("Enter an object")
     _ = stock_storeroom()
     wait(15s)
-    expect tab.texts(css("th")) == ["Number", "Object", "Reign", "High", "Low"]
+    expect tab.texts(css("th")) == ["Number", "Object", "Inscribed date", "High", "Low"]
     expect tab.texts(css("tbody tr")) == [
       "A2 Stela Year 27 of Horemheb 1309 BCE 1280 BCE 13 years beyond the reign",
       "A9 Stela Reign of Ay 1339–1336 BCE Not listed",

@@ -101,7 +101,7 @@ fn columns(shown: CatalogPage) -> List<Column> {
   var all: List<Column> = [
     data_table.column("number", "Number"),
     data_table.column("title", "Object", cell_class: "wrap"),
-    data_table.column("date", "Reign", options: rulers),
+    data_table.column("date", "Inscribed date", options: rulers),
   ]
 
   for heading in shown.headings {
