@@ -36,7 +36,7 @@ Nobody gets in without an invitation, and someone who isn't signed in sees nothi
 - Correcting an object keeps what it said before, with who recorded that and when.
 - No two objects have the same inventory number, and no two rulers share a name or a spelling.
 - A ruler is never renamed, and can't be removed while an object or a chronology names them.
-- Nobody's save overwrites a change that they haven't seen.
+- Nobody's edit of an object, a ruler or a chronology overwrites a change that they haven't seen.
 - Only catalogers and admins can learn where an object is kept.
 
 ## Other rules that a user would notice
