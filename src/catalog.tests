@@ -75,6 +75,19 @@ test "the catalog is searched by any spelling, filtered and paged" with test_tab
   })
 }
 
+test "a search for a whole number finds the object, however it's typed" with test_tabs {
+  play(() => {
+    mona = stock_storeroom()
+    _ = mona.send(Server.objects.add(stela("JE 62028", "Ay", 1)))
+    tab = mona.open_tab("/")
+    tab.type("Search", each("JE62028", "je٦٢٠٢٨\u{200f}"))
+    wait(1s)
+    expect numbers(tab) == ["JE 62028"]
+    tab.visit("/?search=JE62028&filter=date:Horemheb")
+    expect numbers(tab).is_empty()
+  })
+}
+
 test "the catalog sorts by description, and has a column of warnings to turn on" with test_tabs {
   play(() => {
     mona = stock_storeroom()

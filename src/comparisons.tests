@@ -43,6 +43,19 @@ test "a reader picks two objects whose order depends on a coregency" with test_t
   })
 }
 
+test "the picker offers a whole number's object first, however it's typed" with test_tabs {
+  play(() => {
+    (_, mona) = (hanas_chronology(), invited("mona", :cataloger))
+    _ = mona.send(Server.objects.add(stela("JE 62028", "Ay", 1)))
+    _ = mona.send(Server.objects.add(Record { ..stela("CG 1", "Ay", 2), note: "Joins JE62028." }))
+    tab = mona.open_tab("/compare")
+    tab.type("Object A", each("JE62028", "je٦٢٠٢٨\u{200f}"))
+    expect tab.count(css("[role=option]")) == 2
+    tab.press("enter")
+    expect tab.texts(css(".picker a")) == ["JE 62028, Stela"]
+  })
+}
+
 test "1 BCE is one year before 1 CE, and a silent chronology is named" with test_tabs {
   play(() => {
     tab = comparing(with_samples(), 13, 12)

@@ -2,7 +2,7 @@ import tasks
 import test_tabs { css }
 import server/scenarios { TestClient, anonymous, kill, start }
 import ../share/dating { InscribedDate, RegnalYear, Reign }
-import ../share/record { InventoryNumber }
+import ../share/record { InventoryNumber, Title }
 import ../share/texts { Name }
 import ./account { signed_in }
 import ./chronologies { add_chronology, hanas_chronology }
@@ -125,6 +125,70 @@ test "a year zero is refused even if the page is bypassed" {
   })
 }
 
+// ## Inventory numbers
+
+// Returns what's said at the number's field, or none if the call is accepted.
+fn objection<T: Owned>(client: TestClient, call: calls.ExportCall<T>) -> Text? {
+  _ = client.send(call) catch e {
+    expect e.kind is :invalid and e.field == "number"
+    return e.message
+  }
+
+  none
+}
+
+fn entering(client: TestClient, number: InventoryNumber, title: Title = "Stela") -> Text? {
+  objection(client, Server.objects.add(Record { ..stela(number, "Ay", 1), title }))
+}
+
+fn renumbering(client: TestClient, id: Str, number: InventoryNumber) -> Text? {
+  saved = client.send(Server.objects.get(id)).current.record
+  objection(client, Server.objects.correct(id, Edit.of(saved, Record { ..saved, number })))
+}
+
+test "a number that's taken is refused however it's typed, when entering or correcting" {
+  play(() => {
+    (_, mona) = (hanas_chronology(), invited("mona", :cataloger))
+    expect entering(mona, "JE 62028", "Ring") is none
+    other = mona.send(Server.objects.add(stela("JE 1", "Ay", 1)))
+    for number in ["je62028", "JE62028", "JE ٦٢٠٢٨", "JE 62028\u{200f}"] {
+      expect entering(mona, number) == "That's the number of “Ring”."
+      expect renumbering(mona, other, number) == "That's the number of “Ring”."
+    }
+  })
+}
+
+test "a number with nothing visible in it is refused as blank" {
+  play(() => {
+    (_, mona) = (hanas_chronology(), invited("mona", :cataloger))
+    id = mona.send(Server.objects.add(stela("JE 1", "Ay", 1)))
+    for number in ["\u{200f}", " \u{61c}\u{a0}\u{2067}\u{2069}", "\u{ad}", "\u{1}"] {
+      expect entering(mona, number) == "Enter a number of up to 40 characters."
+      expect renumbering(mona, id, number) == "Enter a number of up to 40 characters."
+    }
+  })
+}
+
+test "punctuation counts in a number, and so does a gap between digits, however wide" {
+  play(() => {
+    (_, mona) = (hanas_chronology(), invited("mona", :cataloger))
+    expect entering(mona, "TR 1 23", "Ring") is none
+    for number in ["TR 12 3", "TR 123", "TR 1.23"] { expect entering(mona, number) is none }
+    expect entering(mona, "tr1   23") == "That's the number of “Ring”."
+  })
+}
+
+test "an object's own number can be retyped, and its history keeps the old form" {
+  play(() => {
+    (_, mona) = (hanas_chronology(), invited("mona", :cataloger))
+    id = mona.send(Server.objects.add(stela("JE 62028", "Ay", 1)))
+    expect renumbering(mona, id, "JE62028") is none
+    page = mona.send(Server.objects.get(id))
+    expect page.current.record.number == "JE62028"
+    expect page.earlier.map(it => it.record.number) == ["JE 62028"]
+  })
+}
+
 // ## Through the page
 
 test "a cataloger is warned of a year beyond the reign, and saves it as it's inscribed"
@@ -176,6 +240,28 @@ test "a cataloger's mistakes are explained at their fields" with test_tabs {
     tab.type("Ruler", "Ay")
     tab.click("Add to the catalog")
     expect tab.texts(css(".inscribed, .year")) == ["Reign of Ay", "1339–1336 BCE"]
+  })
+}
+
+test "a number that only looks new, or looks blank, is explained at its field" with test_tabs {
+  play(() => {
+    (_, mona) = (hanas_chronology(), invited("mona", :cataloger))
+    _ = mona.send(Server.objects.add(stela("JE 62028", "Ay", 4)))
+    tab = mona.open_tab("/objects/new")
+    tab.type("Description", "Jar")
+    tab.type("Ruler", "Ay")
+    for (number, message) in [
+      ("JE ٦٢٠٢٨", "That's the number of “Stela”."),
+      ("\u{200f}", "Enter a number of up to 40 characters."),
+    ] {
+      tab.type("Inventory number", number)
+      tab.click("Add to the catalog")
+      expect tab.texts(css(".field-error")) == [message]
+    }
+
+    tab.type("Inventory number", "je٦٢٠٢٩")
+    tab.click("Add to the catalog")
+    expect tab.texts(css("hgroup p")) == ["je٦٢٠٢٩"]
   })
 }
 
