@@ -1,14 +1,19 @@
 import tasks
 import test_tabs { css }
+import unicode
+import extra/data_table { Query }
 import server/scenarios { TestClient, anonymous, kill, start }
 import ../share/dating { InscribedDate, RegnalYear, Reign }
 import ../share/record { InventoryNumber, Title }
 import ../share/texts { Name }
 import ./account { signed_in }
+import ./catalog
+import ./comparisons
 import ./chronologies { add_chronology, hanas_chronology }
 import ./main { play }
 import ./people { invited }
 import ./reigns
+import ./rulers { add_rulers }
 import ./samples { with_samples }
 
 with scenarios
@@ -186,6 +191,68 @@ test "an object's own number can be retyped, and its history keeps the old form"
     page = mona.send(Server.objects.get(id))
     expect page.current.record.number == "JE62028"
     expect page.earlier.map(it => it.record.number) == ["JE 62028"]
+  })
+}
+
+// No two of these are the same number. Each space is a gap between digits.
+const distinct_numbers: [Str] = ["je1 20", "je12 0", "je120", "je1.20", "é345", "e345", "ب6789"]
+
+const spaces: [Str] = [" ", "  ", "\t", "\u{a0}", "\u{2003}", "\u{202f}"]
+const marks: [Str] = ["\u{200e}", "\u{200f}", "\u{61c}", "\u{202b}", "\u{202c}", "\u{2067}"]
+
+// Returns one of the many ways in which someone might type a number.
+fn some_typing_of(number: Str) -> InventoryNumber {
+  var typed = "", follows_digit = false
+  for c in number.chars {
+    if Random.below(3) == 0 { typed.add(pick(marks)) }
+    if Random.below(3) == 0 and not (follows_digit and c.is_digit()) { typed.add(pick(spaces)) }
+    if c.to_digit(10) is some(value) {
+      typed.push_char(Char(pick([0x30, 0x660, 0x6f0]) + value))  // Latin, Arabic or Eastern Arabic
+    } else if c == ' ' {
+      typed.add(pick(spaces))
+    } else {
+      typed.push_char(pick([c, unicode.upper_char(c)]))
+    }
+
+    follows_digit = c.is_digit()
+  }
+
+  InventoryNumber.of(typed + pick(["", pick(spaces), pick(marks)])) else panic("they're all short")
+}
+
+fn pick<T: Copy>(choices: [T]) -> T { choices[Random.below(choices.size)] }
+
+// This is one long scene, since a test's parameters would get only a few short ones.
+test "however numbers are typed, each has one object, which a search finds" {
+  play(() => {
+    admin = signed_in("admin")
+    add_rulers(admin, ["Ay"])
+    var holders = Map<Text, (Text, Text)>()  // for each number, its object's id and what was typed
+    for _ in 0..150 {
+      (number, other) = (pick(distinct_numbers), pick(distinct_numbers))
+      typed = some_typing_of(number)
+      if copy holders.get(other) is some((id, _)) and Random.below(3) > 0 {
+        is_free = number == other or not holders.has(number)
+        expect (renumbering(admin, id, typed) is none) == is_free
+        if is_free {
+          _ = holders.swap_remove(other)
+          holders[number] = (id, typed)
+        }
+      } else if holders.has(number) {
+        expect entering(admin, typed) == "That's the number of “Stela”."
+      } else {
+        holders[number] = (admin.send(Server.objects.add(stela(typed, "Ay", 1))), typed)
+      }
+
+      (holder, search) = (copy holders[number], some_typing_of(number))
+      found = admin.send(Server.catalog.page(Query { search })).found.rows
+      expect found.any(row => (row.id, row.number) == holder)
+      expect admin.send(Server.comparisons.suggest(search)).first()?.id == holder.0
+      if Random.below(4) == 0 {
+        admin.send(Server.objects.delete(Seen.of(admin.send(Server.objects.get(holder.0)).edition)))
+        _ = holders.swap_remove(number)
+      }
+    }
   })
 }
 
