@@ -5,7 +5,8 @@ import ./samples { sample_id, with_samples }  // so that stet eval has them
 import ./people { invited }                   // so that stet eval has it
 
 // Starts the server and runs a scene. Put any settings that the server needs here, as in "LIMIT=5".
-pub fn play(scene: fn()) {
+// `data` has the files that its data folder starts with.
+pub fn play(data: [(Str, [u8])] = [], scene: fn()) {
   settings: [Str] = [
     "ADMIN_EMAIL=admin@example.com",
     "ADMIN_PASSWORD=a-password",
@@ -14,5 +15,7 @@ pub fn play(scene: fn()) {
     "SITE_URL=https://app.example",
   ]
 
-  scenarios.run(main, settings: settings, scene)
+  paths = data.map(file => "data/{file.0}")
+  files = List.filled_by(data.size, i => (paths[i][..], data[i].1))
+  scenarios.run(main, settings: settings, files: files, scene)
 }

@@ -194,6 +194,42 @@ test "an object's own number can be retyped, and its history keeps the old form"
   })
 }
 
+// A release that allowed twins saved this data folder, with the three `old_records` in it.
+const old_storeroom = embed "../test/old_storeroom/"
+
+const old_records: [Record] = [
+  stela("JE 62028", "Ay", 1),
+  Record { ..stela("JE62028", "Ay", 2), title: "Ring" },
+  Record { ..stela("\u{200f}", "Ay", 3), title: "Jar" },
+]
+
+// Returns every object's id, in the order that they were entered.
+fn all_ids(client: TestClient) -> List<Text> {
+  client.send(Server.catalog.page(Query {})).found.rows.map(it => it.id).sorted()
+}
+
+test "a storeroom that has twins opens as it was, and either can be corrected or deleted" {
+  play(data: old_storeroom, () => {
+    admin = signed_in("admin")
+    ids = all_ids(admin)
+    pages = ids.map(id => admin.send(Server.objects.get(id)))
+    expect pages.map(it => it.current.record) == old_records
+    expect pages.all(it => it.earlier.is_empty())
+    expect entering(admin, "je 62028") is not none
+
+    twin = each(0, 1)
+    if each(true, false) {
+      expect renumbering(admin, ids[twin], "JE 62029") is none
+    } else {
+      admin.send(Server.objects.delete(Seen.of(pages[twin].edition)))
+    }
+
+    kill()
+    start([])
+    expect admin.send(Server.objects.get(ids[1 - twin])).current == pages[1 - twin].current
+  })
+}
+
 // No two of these are the same number. Each space is a gap between digits.
 const distinct_numbers: [Str] = ["je1 20", "je12 0", "je120", "je1.20", "é345", "e345", "ب6789"]
 

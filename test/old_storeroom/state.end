@@ -1,0 +1,2 @@
+
+2098226259 7911 11 2 4974
