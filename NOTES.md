@@ -34,7 +34,9 @@ Nobody gets in without an invitation, and someone who isn't signed in sees nothi
 - A chronology always has a maintainer, and gives each ruler at most one reign.
 - Editing or deleting a chronology never changes what a cataloger recorded.
 - Correcting an object keeps what it said before, with who recorded that and when.
-- No two objects have the same inventory number, and no two rulers share a name or a spelling.
+- Nobody can give an object an inventory number that another has, however it's typed.
+- Nothing that a cataloger has already recorded is changed or lost by a new release. A storeroom that has twins, which are objects with the same number, opens with every record as it was.
+- No two rulers share a name or a spelling.
 - A ruler is never renamed, and can't be removed while an object or a chronology names them.
 - Nobody's edit of an object, a ruler or a chronology overwrites a change that they haven't seen.
 - Only catalogers and admins can learn where an object is kept.
@@ -46,8 +48,23 @@ Nobody gets in without an invitation, and someone who isn't signed in sees nothi
 - Reigns may overlap or leave gaps, as in a coregency.
 - Starting years, lengths and inscribed years are whole numbers from 1 to 9999.
 - A chronology counts from the moment that it's entered. There are no drafts.
-- Names and inventory numbers that differ only in case or spacing are the same. An object that's entered under another spelling is saved under the ruler's listed name.
+- An object that's entered under another spelling is saved under the ruler's listed name.
 - Any cataloger can correct any object. Deleting an object or a chronology deletes its history too.
 - A maintainer who is no longer a researcher stays listed, but can't edit.
 - A paste has up to 1,000 lines, and is saved whole or not at all. A year with no era is BCE, a ruler who isn't listed is added, and reigns that it doesn't name stay as they are.
 - The samples are made up, and can only be loaded while there are no rulers or chronologies.
+
+### When two inventory numbers are the same
+- They're the same if they differ only in case, in Arabic or Latin digits, in invisible direction marks, or in spaces of any kind. But a gap between two digits counts, however wide it is, and so does punctuation. So "TR 1 23", "TR 12 3", "TR 123" and "TR 1.23" are four numbers, and "tr1 23" is the first of them.
+- Digits of any other script match too, such as the Persian ۶. Other invisible characters, such as a zero-width space or a soft hyphen, are ignored as direction marks are, and make no gap. Accents count, however they're typed.
+- A number that's taken is refused with the description of the object that has it, and one with nothing visible in it is refused as blank. That goes for entering and correcting alike.
+- A number is saved and shown as it was typed, and an object's own number can be corrected to another form of itself.
+- Either twin can be deleted, or corrected to a free number. Its other fields can be corrected while its number stays exactly as it is, but it can't be given another form of that number. An old object whose number is invisible has to be given one when it's next corrected.
+- Searching for a whole number, in any of its forms, finds the object in the catalog, and puts it first in Compare's picker. Twins both come first, starting with one that's written exactly as it was typed.
+
+### When two names are the same
+This goes for rulers' names and spellings, and for chronologies' names.
+- Case is ignored, so ß matches SS. So is whether an accented letter was typed as one character or two.
+- White space of any kind at either end is ignored, and so is a byte order mark there.
+- Within a name, any run of ordinary spaces, no-break spaces (U+00A0), tabs, form feeds or line ends (CR and LF) counts as one space. It still counts, so "Seti I" and "SetiI" are two names.
+- Everything else counts: accents and Arabic vowel signs, punctuation, Arabic or Latin digits, direction marks and other invisible characters, and other kinds of space within a name, such as a thin one.

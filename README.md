@@ -31,9 +31,9 @@ That the queries pass those functions the right objects and every chronology, an
 
 It's also proved that the one function that can read where an object is kept answers only for a cataloger or an admin. These proofs take the word of Stet's store and accounts, and don't show that a fair request is accepted or saves what was typed, which is tested.
 
-**Checked on every change, and tested:** each ruler that an object or a chronology names is listed, names and inventory numbers are unique, and each change to a chronology adds to its history.
+**Checked on every change, and tested:** each ruler that an object or a chronology names is listed, names are unique, no object is given an inventory number that's blank or that another has, and each change to a chronology adds to its history.
 
-**Only tested:** everything on the page, searching and sorting, reading pasted reigns, the spreadsheet, sign-in, screens that are out of date, people acting at once, lost replies and restarts. test/full_storeroom.py tries the built server with 3,000 objects and 8 chronologies. With 20,000, the slowest query that it times took about 0.13 seconds.
+**Only tested:** everything on the page, which inventory numbers count as the same, opening a storeroom that already has twins, searching and sorting, reading pasted reigns, the spreadsheet, sign-in, screens that are out of date, people acting at once, lost replies and restarts. test/full_storeroom.py tries the built server with 3,000 objects and 8 chronologies. With 20,000, the slowest query that it times took about 0.13 seconds.
 
 ## The code
 - share/ has the calendar, the dating and the ordering, as plain functions. Start there.

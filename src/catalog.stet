@@ -6,6 +6,7 @@ import extra/text_order
 import server/backend { User }
 import ../share/dating { Dating, InscribedDate, Reigns }
 import ../share/record { Record }
+import ./numbers
 import ./readings
 import ./state { State }
 
@@ -43,17 +44,23 @@ pub fn search(db: State, query: Query) -> List<CatalogRow> {
   all_reigns = readings.all_reigns(db)
   (words, ruler_names, warnings) =
     (query.search_words(), query.filter_values("date"), query.filter_values("warning"))
+  numbered = ids_with_number(db, query.search)
   var rows = List<CatalogRow>()
   for object in db.objects.all() {
     recorded = object.value().current.record
     if not (ruler_names.is_empty() or ruler_names.has(recorded.date.ruler)) { continue }
-    if not has_words(db, recorded, words) { continue }
+    if not (numbered.has(object.key()) or has_words(db, recorded, words)) { continue }
     row = row_of(object.key(), recorded, all_reigns)
     if warnings.is_empty() or warnings.any(warning => row.has_warning(warning)) { rows.push(row) }
   }
 
   sort(edit rows, query.order("number"), db.chronologies.all().keys())
   rows
+}
+
+// There's at most one, unless an earlier release saved twins.
+pub fn ids_with_number(db: State, typed: Str) -> List<Text> {
+  db.objects.all_with_key(it => it.number, numbers.key(typed)).keys()
 }
 
 fn row_of(id: Str, recorded: Record, all_reigns: [Reigns]) -> CatalogRow {

@@ -6,7 +6,6 @@ import ../share/ordering { Order, Verdict }
 import ../share/record { Record }
 import ./access
 import ./catalog
-import ./names
 import ./readings
 import ./state { State }
 
@@ -62,11 +61,12 @@ export query disputes(user: User, db: State, id: Text) -> Disputes {
 // The object that has been picked, if any.
 export query picked(user: User, db: State, id: Text?) -> Mention? { mention(db, user, try id) }
 
-// If what's typed is a whole inventory number, that object comes first.
+// If what's typed is a whole inventory number, that object comes first. Of twins, the one that's
+// written just that way does.
 export query suggest(_: User, db: State, typed: Text) -> List<Mention> {
-  exact_id = db.objects.find(it => it.number, names.key(typed))?.0
+  numbered = catalog.ids_with_number(db, typed)
   var rows = catalog.search(db, Query { search: typed })
-  rows.sort_by(row => row.id != exact_id)
+  rows.sort_by(row => (not numbered.has(row.id), row.number != typed))
   rows.truncate(most_listed)
   rows.map(row => Mention { id: row.id, number: row.number, title: row.title, date: row.date })
 }

@@ -4,7 +4,7 @@ import server/backend { Tx, User }
 import ../share/record { Record }
 import ./access
 import ./account
-import ./names
+import ./numbers
 import ./readings { Reading }
 import ./rulers
 import ./state { Entry, Object, State }
@@ -77,14 +77,26 @@ fn checked(db: State, id: Str, typed: Record) -> Record {
     result.date.year == typed.date.year and result.wording == typed.wording
   }
 
-  if db.objects.find(it => it.number, names.key(typed.number)) is some((other_id, other))
-      and other_id != id {
-    fail calls.invalid("That's the number of “{other.current.record.title}”.", field: "number")
-  }
-
+  check_number(db, id, typed.number)
   var to_save = copy typed
   to_save.date.ruler = rulers.listed_name(db, typed.date.ruler, "date.ruler")
   to_save
+}
+
+fn check_number(db: State, id: Str, number: Str) {
+  // InventoryNumber can't refuse an invisible number itself, since earlier releases saved some.
+  key = numbers.key(number)
+  if key.is_empty() {
+    fail calls.invalid("Enter a number of up to 40 characters.", field: "number")
+  }
+
+  // An object that has a twin can still be corrected in other ways.
+  if db.objects.get(id)?.current.record.number == number { return }
+  for other in db.objects.all_with_key(it => it.number, key) {
+    if other.key() == id { continue }
+    title = other.value().current.record.title
+    fail calls.invalid("That's the number of “{title}”.", field: "number")
+  }
 }
 
 fn version_of(db: State, entry: Entry) -> Version {

@@ -91,7 +91,7 @@ test "of two catalogers who use one number at once, the second is told whose it 
   play(() => {
     _ = hanas_chronology()
     clients = [invited("mona", :cataloger), invited("adel", :cataloger)]
-    records = [stela("SR 1", "Ay", 1), stela("sr  1 ", "Ay", 2)]
+    records = [stela("SR 1", "Ay", 1), stela(each("sr  1 ", "SR١"), "Ay", 2)]
     simulate(only: [], () => {
       replies = tasks.map_index(2, i => clients[i].post_call(Server.objects.add(records[i])))
       expect replies.count(reply => reply.status() == 200) == 1
@@ -227,6 +227,33 @@ test "a storeroom that has twins opens as it was, and either can be corrected or
     kill()
     start([])
     expect admin.send(Server.objects.get(ids[1 - twin])).current == pages[1 - twin].current
+  })
+}
+
+test "a twin keeps its number while it's corrected, but can't be given another form of it" {
+  play(data: old_storeroom, () => {
+    admin = signed_in("admin")
+    ids = all_ids(admin)
+    for i in 0..2 {
+      noted = Record { ..old_records[i], note: "Has a twin." }
+      expect admin.send(Server.objects.correct(ids[i], Edit.of(old_records[i], noted))) == noted
+    }
+
+    expect renumbering(admin, ids[0], "JE62028") == "That's the number of “Ring”."
+    expect renumbering(admin, ids[1], "je62028") == "That's the number of “Stela”."
+    expect renumbering(admin, ids[2], "\u{200f}") == "Enter a number of up to 40 characters."
+    expect renumbering(admin, ids[2], "JE 1") is none
+  })
+}
+
+test "a search finds both twins, and the picker starts with the one that was typed" {
+  play(data: old_storeroom, () => {
+    admin = signed_in("admin")
+    expect admin.send(Server.catalog.page(Query { search: "je٦٢٠٢٨" })).found.total == 2
+    expect admin.send(Server.comparisons.suggest("JE 62028")).map(it => it.title)
+      == ["Stela", "Ring"]
+    expect admin.send(Server.comparisons.suggest("JE62028")).map(it => it.title)
+      == ["Ring", "Stela"]
   })
 }
 

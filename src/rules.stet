@@ -4,6 +4,7 @@
 // The roles are spelled out here, and not taken from access.stet, so that a slip there is caught.
 import server/saved_state { Tx }
 import ../share/roles { Role }
+import ./numbers
 import ./state { Chronology, Entry, State }
 
 fn role_in(tx: Tx) -> Role { roles.with_rank(tx.role) }
@@ -71,6 +72,18 @@ pub fn only_catalogers_record(before: State, after: State, tx: Tx) -> Bool {
 
     is_in_order and role_in(tx) is :cataloger | :admin
   })
+}
+
+// This only tests a number as it's given, so twins that are already there may keep theirs.
+pub fn new_numbers_are_free(before: State, after: State) -> Bool {
+  after.objects.all_new_values(
+    before.objects,
+    object => object.current.record.number,
+    number => {
+      key = numbers.key(number)
+      not key.is_empty() and after.objects.count_by(it => it.number, key) == 1
+    },
+  )
 }
 
 pub fn only_catalogers_shelve(before: State, after: State, tx: Tx) -> Bool {

@@ -3,6 +3,7 @@
 import server/private_rows { Private }
 import server/saved_state
 import ../share/dating { Reign }
+import ../share/record { InventoryNumber }
 import ../share/roles { Role }
 import ./objects { stela }
 import ./state { Amendment, Object, Ruler, Shelf }
@@ -104,6 +105,24 @@ test "only catalogers change objects, and a correction keeps what was there" {
 
   expect is_allowed("mona", :cataloger, db => db.objects.remove("stela"))
   expect not is_allowed("adel", :cataloger, db => db.objects.remove("stela"))
+}
+
+// Returns Mona's entry for a stela with this number.
+fn numbered(number: InventoryNumber) -> Entry {
+  Entry { ..entry_by("mona", "Ay"), record: stela(number, "Ay", 2) }
+}
+
+test "nobody gives an object a number that's blank, or that another has" {
+  for (number, is_free) in [("A2", true), ("A1", false), ("a ١", false), ("\u{200f}", false)] {
+    added = Object { current: numbered(number) }
+    expect is_allowed("mona", :cataloger, db => db.objects.insert("jar", added)) == is_free
+  }
+
+  expect is_allowed("mona", :cataloger, db => correct(edit db, numbered("a 1")))
+  expect not is_allowed("mona", :cataloger, db => {
+    db.objects.insert("jar", Object { current: numbered("A2") })
+    correct(edit db, numbered("a 2"))
+  })
 }
 
 test "editing a chronology never changes what a cataloger recorded" {

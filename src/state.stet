@@ -9,6 +9,7 @@ import ../share/record { Record }
 import ../share/roles { Role }
 import ../share/texts { Label, Name, Paragraph, ShortName }
 import ./names
+import ./numbers
 import ./rules
 
 // A ruler's name is their key, so it never changes. `spellings` are their other names, by which a
@@ -54,7 +55,8 @@ pub data ObjectIndexes { number: store.Index<Text>, ruler: store.Index<Text> }
 
 pub ObjectIndexes is store.Indexes<Text, Object> {
   fn add_keys(edit self, _id: Text, object: Object) {
-    @number.add_unique(names.key(object.current.record.number))
+    // This can't be unique, since earlier releases saved twins. `rules` stops any new ones.
+    @number.add(numbers.key(object.current.record.number))
     @ruler.add(object.current.record.date.ruler)
   }
 }
@@ -133,6 +135,11 @@ pub State is saved_state.Stored {
       rules.only_catalogers_record(before, after, tx),
     )
     proved require kept_objects
+
+    tx.guard_rule(
+      "nobody gives an object a number that's blank, or that another has",
+      rules.new_numbers_are_free(before, after),
+    )
 
     kept_shelves = tx.keeps_rule(
       "only catalogers say where an object is kept",

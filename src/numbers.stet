@@ -1,0 +1,33 @@
+// Comparing inventory numbers, which people type in many ways.
+import unicode
+
+// Returns the same key for numbers that differ only in case, in the script of their digits, in
+// characters that can't be seen, or in spaces. A gap between two digits is kept, as one space.
+// The key is empty if nothing in the number is visible.
+pub fn key(number: Str) -> Text {
+  var kept = "", follows_digit = false, follows_gap = false
+  for c in number.chars {
+    if c.is_space() {
+      follows_gap = true
+    } else if unicode.digit_value(c) is some(digit) {
+      if follows_digit and follows_gap { kept.push(' ') }
+      kept.add("{digit}")
+      (follows_digit, follows_gap) = (true, false)
+    } else if not is_invisible(c) {
+      kept.push_char(c)
+      follows_digit = false
+    }
+  }
+
+  unicode.name_key(kept)
+}
+
+// Direction marks are among these.
+fn is_invisible(c: Char) -> Bool {
+  unicode.is_default_ignorable(c) or unicode.category(c) is :control
+}
+
+expect key(" JE\u{a0}٦٢٠٢٨\u{200f}") == "je62028"
+expect key("TR 1 \u{200f} 23 . 4") == "tr1 23.4"
+expect key("1\u{200f}2\u{200b}3") == "123"
+expect key("É 1") == key("e\u{301}1")
