@@ -135,3 +135,57 @@ test "an object's screen lists those whose order with it is disputed" with test_
     expect tab.count(css(".disputes")) == 0
   })
 }
+
+// Low gives Ramesses I one year. High gives him two, of which the second is Seti I's first. Returns
+// a cataloger.
+fn short_reign() -> TestClient {
+  hana = invited("hana", :researcher)
+  add_rulers(hana, ["Ramesses I", "Seti I"])
+  _ = add_chronology(hana, "High", [("Ramesses I", 1295, 2), ("Seti I", 1294, 16)])
+  _ = add_chronology(hana, "Low", [("Ramesses I", 1292, 1), ("Seti I", 1290, 12)])
+  invited("mona", :cataloger)
+}
+
+test "an object isn't in dispute with itself" with test_tabs {
+  play(() => {
+    mona = short_reign()
+    ring = mona.send(Server.objects.add(stela("R1", "Ramesses I", none)))
+    tab = mona.open_tab("/objects/{ring}")
+    expect tab.is_visible("R1") and tab.count(css(".disputes")) == 0
+    expect mona.send(Server.comparisons.disputes(ring)).total == 0
+  })
+}
+
+test "there's only a dispute where some chronology puts an object first" with test_tabs {
+  play(() => {
+    mona = short_reign()
+    r1 = mona.send(Server.objects.add(stela("R1", "Ramesses I", none)))
+    r2 = mona.send(Server.objects.add(stela("R2", "Ramesses I", none)))
+    r3 = mona.send(Server.objects.add(stela("R3", "Ramesses I", 1)))
+    tab = mona.open_tab("/")
+    for other in [r2, r3] {
+      tab.visit("/compare?first={r1}&second={other}")
+      expect verdict_on(tab) == [
+        "No chronology can put them in order",
+        "Under Low, they're from the same year.",
+        "Under High, either could be earlier, since a year is missing.",
+      ]
+      expect tab.texts(css(".finding")) == ["Could be either", "The same year"]
+      expect tab.count(css(".verdict.open")) == 1
+    }
+
+    expect [r1, r2, r3].all(id => mona.send(Server.comparisons.disputes(id)).total == 0)
+
+    s1 = mona.send(Server.objects.add(stela("S1", "Seti I", 1)))
+    tab.visit("/compare?first={r1}&second={s1}")
+    expect verdict_on(tab) == [
+      "It depends on the chronology",
+      "Under Low, R1 is earlier than S1.",
+      "Under High, either could be earlier, since a year is missing.",
+    ]
+    expect tab.texts(css(".lane-year")) == ["1295–1294 BCE", "1294 BCE", "1292 BCE", "1290 BCE"]
+    tab.visit("/objects/{r1}")
+    expect tab.texts(css(".disputes a")) == ["S1, Stela"]
+    expect tab.is_visible("The chronologies disagree about its order with 1 object.")
+  })
+}
