@@ -55,12 +55,23 @@ pub fn verdict_of(orders: [Order?]) -> Verdict {
   if orders.count(it => it == order) == 1 { :one_source(order) } else { :agreed(order) }
 }
 
+// Returns whether a chronology has all of `a` before all of `b`, or none unless it dates both.
+spec fn puts_first(reigns: Reigns, a: InscribedDate, b: InscribedDate) -> Bool? {
+  (first, second) = (try dating.under(reigns, a), try dating.under(reigns, b))
+  calendar.is_earlier(first.span.last, second.span.first)
+}
+
 pub fn verdict(chronologies: [Reigns], a: InscribedDate, b: InscribedDate) -> Verdict {
+  // One chronology puts an object first, and another that dates both doesn't.
   claim (result is :disputed) == (any one in chronologies {
     any other in chronologies {
-      order_under(one, a, b) is some(x) and order_under(other, a, b) is some(y) and x != y
+      (puts_first(one, a, b) == true and puts_first(other, a, b) == false)
+        or (puts_first(one, b, a) == true and puts_first(other, b, a) == false)
     }
   })
+
+  // No date is in dispute with itself, so no object is.
+  claim if a == b { result is not :disputed }
 
   // Nobody is told that an order is agreed while some chronology has it otherwise.
   claim if result is :agreed(order) {
