@@ -27,7 +27,9 @@ Nobody gets in without an invitation, and someone who isn't signed in sees nothi
 - There is no year zero. The year after 1 BCE is 1 CE.
 - An inscribed year beyond a reign's length is flagged, and is never refused, shortened or moved to the next reign. It's counted on from the reign's start like any other.
 - Every object is shown under every chronology. One that doesn't list the ruler says so, and never guesses.
-- An order is called agreed only if every chronology that dates both objects gives that order. If any two differ, it depends on the chronology.
+- An order is called agreed only if every chronology that dates both objects gives that order.
+- An order depends on the chronology exactly when one chronology puts an object first, and another that dates both doesn't put that object first.
+- An object is never listed or counted in its own disputes.
 
 ### Records
 - Only someone who maintains a chronology can edit or delete it.
@@ -44,7 +46,7 @@ Nobody gets in without an invitation, and someone who isn't signed in sees nothi
 ## Other rules that a user would notice
 - An object may have no year, as when only a cartouche survives. It then spans the whole reign, and is only put in order with a date outside that.
 - A flagged year counts in a comparison as it's inscribed, and the answer says so.
-- If one chronology puts two objects in the same year and another doesn't, their order depends on the chronology.
+- If some chronologies put two objects in the same year, and all the others that date both say that either could be earlier, the answer is "No chronology can put them in order". That's neither agreed nor a dispute, and each chronology's own finding is still shown.
 - Reigns may overlap or leave gaps, as in a coregency.
 - Starting years, lengths and inscribed years are whole numbers from 1 to 9999.
 - A chronology counts from the moment that it's entered. There are no drafts.

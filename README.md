@@ -18,7 +18,7 @@ Open http://127.0.0.1:8081 and sign in. Press "Load the samples" to look around,
 **Proved for every date and chronology,** in share/:
 - There is no year zero. Year 1 of a reign is its starting year, and each later one is the next on the calendar, with 1 CE straight after 1 BCE.
 - An inscribed year is flagged exactly when it's beyond the reign's length, and it's counted on like any other.
-- An order depends on the chronology exactly when two chronologies give different answers. It's never called agreed while one has it otherwise, and two years of one reign are never in dispute.
+- An order depends on the chronology exactly when one chronology puts an object first, and another that dates both doesn't put that object first. It's never called agreed while one has it otherwise. No date is in dispute with itself, and nor are two years of one reign.
 - A calendar year that's converted to a year of a reign converts back to itself.
 
 That the queries pass those functions the right objects and every chronology, and that the screens show their answers, is only tested.

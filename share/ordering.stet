@@ -10,6 +10,7 @@ pub type Verdict =
   | undated            // No chronology lists both rulers.
   | one_source(Order)  // Just one does, so it has nobody to agree with.
   | agreed(Order)
+  | unordered  // Some say the same year, and the rest that either could be earlier.
   | disputed
 
 pub fn order_of(a: Span, b: Span) -> Order {
@@ -36,8 +37,13 @@ pub fn order_under(reigns: Reigns, a: InscribedDate, b: InscribedDate) -> Order?
 // `orders` has each chronology's answer. One that gives none has no say.
 pub fn verdict_of(orders: [Order?]) -> Verdict {
   claim (result is :disputed) == (any x in orders {
-    any y in orders { x is not none and y is not none and x != y }
+    any y in orders { x is some(:earlier | :later) and y is not none and x != y }
   })
+
+  claim (result is :unordered)
+    == (orders.has(:same_year)
+      and orders.has(:overlapping)
+      and every given in orders { given is none | some(:same_year | :overlapping) })
 
   claim (result is :undated) == (every given in orders { given is none })
   claim if result is :agreed(order) {
@@ -51,7 +57,10 @@ pub fn verdict_of(orders: [Order?]) -> Verdict {
   }
 
   some(some(order)) = orders.first_where(it => it is not none) else return :undated
-  if orders.any(it => it is not none and it != order) { return :disputed }
+  if orders.any(it => it is not none and it != order) {
+    return if orders.any(it => it is some(:earlier | :later)) { :disputed } else { :unordered }
+  }
+
   if orders.count(it => it == order) == 1 { :one_source(order) } else { :agreed(order) }
 }
 

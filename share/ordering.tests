@@ -43,3 +43,9 @@ test "a date with no year is only put in order with one outside its reign" {
   expect order_under(chronology(1291), ay(none), teti(1)) == :overlapping
   expect order_under(chronology(1290), ay(none), ay(none)) == :overlapping
 }
+
+test "the same year in some chronologies and either order in the rest is no dispute" {
+  expect verdict_of([:same_year, none, :overlapping]) is :unordered
+  expect verdict_of([:overlapping, :same_year, each(:earlier, :later)]) is :disputed
+  expect verdict_of([:overlapping, :overlapping]) == :agreed(:overlapping)
+}

@@ -44,7 +44,8 @@ export query compare(user: User, db: State, first_id: Text?, second_id: Text?) -
   Comparison { first, second, verdict, opinions }
 }
 
-// The objects that come before this one under some chronologies and not under others.
+// The objects whose order with this one depends on the chronology. It's never among them itself,
+// as `ordering.verdict` claims.
 export query disputes(user: User, db: State, id: Text) -> Disputes {
   (date, all_reigns) = (mention(db, user, id).date, readings.all_reigns(db))
   var found = Disputes { some_of_them: [], total: 0 }

@@ -25,7 +25,7 @@ table tone(verdict: Verdict) -> Literal {
 
 fn headline(comparison: Comparison) -> Text {
   match comparison.verdict {
-    :agreed(:overlapping) => "No chronology can put them in order"
+    :agreed(:overlapping) | :unordered => "No chronology can put them in order"
     :agreed(order) => "Agreed: {finding(comparison, order)}"
     :disputed => "It depends on the chronology"
     :one_source(_) => "Only one chronology dates both"
