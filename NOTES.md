@@ -1,10 +1,7 @@
 # Notes
 
 ## Open questions
-- **Is a year of a reign one calendar year?** Here it is: year 1 is the starting year, year 2 the next, and so on. A real regnal year straddled two of our years, and the brief gives no accession days. So two objects that fall in the same calendar year are never put in order.
-- **Does a length count the last, unfinished year?** Here it does. A reign printed as 1279–1213 BCE has a length of 67, and year 68 is the first to be flagged.
-- **Is an order "agreed" if some chronologies don't list one of the rulers?** Here those have no say. The answer names how many chronologies it rests on, and isn't called agreed if it rests on only one.
-- **Can one person be both a cataloger and a researcher?** Here only an admin is both.
+There are none.
 
 ## Rules that must always hold
 
@@ -21,12 +18,15 @@
 | Choose a chronology's maintainers | | | one that they maintain | yes, but can't add themselves |
 | Invite people, give roles and load the samples | | | | yes |
 
-Nobody gets in without an invitation, and someone who isn't signed in sees nothing.
+Only an admin is both a cataloger and a researcher. Nobody gets in without an invitation, and someone who isn't signed in sees nothing.
 
 ### Dates
 - There is no year zero. The year after 1 BCE is 1 CE.
+- A year of a reign is one calendar year: year 1 is the starting year, year 2 the next, and so on. So two objects that fall in the same calendar year are never put in order.
+- A length counts the last, unfinished year. A reign printed as 1279–1213 BCE has a length of 67, and year 68 is the first to be flagged.
 - An inscribed year beyond a reign's length is flagged, and is never refused, shortened or moved to the next reign. It's counted on from the reign's start like any other.
 - Every object is shown under every chronology. One that doesn't list the ruler says so, and never guesses.
+- A chronology that doesn't list one of the two rulers has no say in an order. The answer names the chronologies that it rests on, and isn't called agreed if it rests on only one.
 - An order is called agreed only if every chronology that dates both objects gives that order.
 - An order depends on the chronology exactly when one chronology puts an object first, and another that dates both doesn't put that object first.
 - An object is never listed or counted in its own disputes.

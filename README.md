@@ -2,7 +2,7 @@
 
 A dating reference for a Cairo storeroom. Catalogers record each object's date as it's inscribed, such as "Year 27 of Horemheb", and researchers enter published chronologies. The app shows the object's calendar year under every one, flags a year that's beyond the reign, and says whether the order of any two objects is agreed or depends on whose chronology you follow.
 
-It also converts dates in both directions, draws the chronologies side by side, takes reigns pasted from a spreadsheet, and keeps a history of each object and chronology. The screens are in English, and names, notes and numbers can be typed in Arabic. NOTES.md has the rules, and the open questions.
+It also converts dates in both directions, draws the chronologies side by side, takes reigns pasted from a spreadsheet, and keeps a history of each object and chronology. The screens are in English, and names, notes and numbers can be typed in Arabic. NOTES.md has the rules.
 
 ## Starting it
 You need Stet, and Node 22.15 or later.
