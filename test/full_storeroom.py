@@ -91,6 +91,8 @@ def check(ids):
     flagged = timed("catalog/page", query={"search": "stela", "filter": "warning:beyond"})
     assert flagged["found"]["total"] == OBJECTS // 11
     assert timed("comparisons/suggest", typed="sr 17")[0]["number"] == "SR 17"
+    assert timed("comparisons/suggest", typed="sr١٧")[0]["number"] == "SR 17"
+    assert timed("catalog/page", query={"search": "SR17"})["found"]["total"] == 1
     assert timed("comparisons/disputes", id=ids[0])["total"] == 0
     assert len(timed("timeline/of", dynasty="")["rows"]) == RULERS
     assert len(opener.open(f"{URL}/catalog.csv").readlines()) == OBJECTS + 1
