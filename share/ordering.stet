@@ -46,6 +46,7 @@ pub fn verdict_of(orders: [Order?]) -> Verdict {
       and every given in orders { given is none | some(:same_year | :overlapping) })
 
   claim (result is :undated) == (every given in orders { given is none })
+  claim (result is :one_source(_)) == (orders.count(it => it is not none) == 1)
   claim if result is :agreed(order) {
     orders.count(it => it == order) >= 2
       and every given in orders { given is none or given == order }
@@ -70,7 +71,45 @@ spec fn puts_first(reigns: Reigns, a: InscribedDate, b: InscribedDate) -> Bool? 
   calendar.is_earlier(first.span.last, second.span.first)
 }
 
+spec fn dates_both(reigns: Reigns, a: InscribedDate, b: InscribedDate) -> Bool {
+  reigns.has(a.ruler) and reigns.has(b.ruler)
+}
+
 pub fn verdict(chronologies: [Reigns], a: InscribedDate, b: InscribedDate) -> Verdict {
+  spec sources = chronologies.count(reigns => dates_both(reigns, a, b))
+  claim (result is :undated) == (sources == 0)
+  claim (result is :one_source(_)) == (sources == 1)
+  claim if result is :one_source(order) {
+    any reigns in chronologies { order_under(reigns, a, b) == order }
+  }
+
+  // An order is agreed exactly when two or more chronologies date both, and all of those give it.
+  claim every order: Order {
+    (result == :agreed(order))
+      == (sources >= 2 and every reigns in chronologies {
+        if dates_both(reigns, a, b) { order_under(reigns, a, b) == order }
+      })
+  }
+
+  // These two are shown as "No chronology can put them in order". Two or more date both, none of
+  // them puts either first, and they don't all say that it's the same year.
+  claim (result is :unordered | :agreed(:overlapping))
+    == (sources >= 2
+      and (every reigns in chronologies {
+        puts_first(reigns, a, b) != true and puts_first(reigns, b, a) != true
+      })
+      and any reigns in chronologies { order_under(reigns, a, b) == :overlapping })
+
+  // It's `unordered` if some of them do say that.
+  claim if result is :unordered {
+    any reigns in chronologies { order_under(reigns, a, b) == :same_year }
+  }
+
+  // Nobody is told that either could be earlier when both years are known.
+  claim if a.year is not none and b.year is not none {
+    result is not :unordered | :agreed(:overlapping) | :one_source(:overlapping)
+  }
+
   // One chronology puts an object first, and another that dates both doesn't.
   claim (result is :disputed) == (any one in chronologies {
     any other in chronologies {
@@ -94,7 +133,15 @@ pub fn verdict(chronologies: [Reigns], a: InscribedDate, b: InscribedDate) -> Ve
     result is not :disputed
   }
 
-  verdict_of(chronologies.map(reigns => order_under(reigns, a, b)))
+  orders = chronologies.map(reigns => order_under(reigns, a, b))
+  prove orders.count(it => it is not none) == sources
+  prove every i, reigns in chronologies {
+    (orders[i] is not none) == dates_both(reigns, a, b)
+      and puts_first(reigns, a, b) == orders[i].map(it => it is :earlier)
+      and puts_first(reigns, b, a) == orders[i].map(it => it is :later)
+  }
+
+  verdict_of(orders)
 }
 
 pub table Order.reversed(self) -> Order {

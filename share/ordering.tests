@@ -49,3 +49,9 @@ test "the same year in some chronologies and either order in the rest is no disp
   expect verdict_of([:overlapping, :same_year, each(:earlier, :later)]) is :disputed
   expect verdict_of([:overlapping, :overlapping]) == :agreed(:overlapping)
 }
+
+test "it takes two chronologies to say that none can put two dates in order" {
+  (silent, listed) = (chronology(none), chronology(1295))
+  expect verdict([listed, silent], ay(none), teti(2)) == :one_source(:overlapping)
+  expect verdict([listed, silent, listed], ay(none), teti(2)) == :agreed(:overlapping)
+}

@@ -24,6 +24,12 @@ table tone(verdict: Verdict) -> Literal {
 }
 
 fn headline(comparison: Comparison) -> Text {
+  claim (result == "No chronology can put them in order")
+    == (comparison.verdict is :unordered | :agreed(:overlapping))
+  claim result.starts_with("Agreed")
+    == (comparison.verdict is :agreed(:earlier | :later | :same_year))
+  claim (result == "It depends on the chronology") == (comparison.verdict is :disputed)
+
   match comparison.verdict {
     :agreed(:overlapping) | :unordered => "No chronology can put them in order"
     :agreed(order) => "Agreed: {finding(comparison, order)}"
