@@ -27,36 +27,85 @@ pub data Disputes { some_of_them: List<Mention>, total: Int }
 
 const most_listed = 20
 
-export query compare(user: User, db: State, first_id: Text?, second_id: Text?) -> Comparison? {
-  (first, second) = (mention(db, user, try first_id), mention(db, user, try second_id))
-  opinions = db.chronologies.all().map(row => {
-    chronology = row.value()
-    Opinion {
-      chronology_id: row.key(),
-      chronology: chronology.name,
-      first: dating.under(chronology.reigns, first.date),
-      second: dating.under(chronology.reigns, second.date),
-      order: ordering.order_under(chronology.reigns, first.date, second.date),
+spec fn is_as_recorded(db: State, shown: Mention) -> Bool {
+  db.objects.row(shown.id)?.current.record is some(recorded)
+    and shown.number == recorded.number
+    and shown.title == recorded.title
+    and shown.date == recorded.date
+}
+
+// Returns whether each chronology is asked, in order, about the two dates that are shown.
+spec fn has_every_opinion(db: State, comparison: Comparison) -> Bool {
+  (a, b, opinions) = (comparison.first.date, comparison.second.date, comparison.opinions)
+  opinions.size == db.chronologies.entries().size
+    and every i, (id, chronology) in db.chronologies.entries() {
+      opinions[i].chronology_id == id
+        and opinions[i].chronology == chronology.name
+        and opinions[i].first == dating.under(chronology.reigns, a)
+        and opinions[i].second == dating.under(chronology.reigns, b)
+        and opinions[i].order == ordering.order_under(chronology.reigns, a, b)
     }
+}
+
+// The ids of the objects whose order with a date depends on the chronology, oldest entry first.
+spec fn disputed_with(db: State, date: InscribedDate) -> [Text] {
+  db.objects.entries().map(((id, _)) => id).filter(id => {
+    db.objects.row(id)?.current.record.date is some(other)
+      and ordering.verdict(readings.all_reigns(db), date, other) is :disputed
+  })
+}
+
+export query compare(user: User, db: State, first_id: Text?, second_id: Text?) -> Comparison? {
+  claim if first_id is some(a) and second_id is some(b) {
+    succeeds == (db.objects.has(a) and db.objects.has(b))
+      and if succeeds {
+        result is some(it) and it.first.id == a and it.second.id == b
+      }
+  }
+
+  claim if succeeds and result is some(comparison) {
+    is_as_recorded(db, comparison.first)
+      and is_as_recorded(db, comparison.second)
+      and comparison.verdict
+        == ordering.verdict(readings.all_reigns(db), comparison.first.date, comparison.second.date)
+      and has_every_opinion(db, comparison)
+  }
+
+  (first, second) = (mention(db, user, try first_id), mention(db, user, try second_id))
+  opinions = db.chronologies.all().to_list().map(((id, chronology)) => Opinion {
+    chronology_id: id,
+    chronology: chronology.name,
+    first: dating.under(chronology.reigns, first.date),
+    second: dating.under(chronology.reigns, second.date),
+    order: ordering.order_under(chronology.reigns, first.date, second.date),
   })
 
   verdict = ordering.verdict(readings.all_reigns(db), first.date, second.date)
   Comparison { first, second, verdict, opinions }
 }
 
-// The objects whose order with this one depends on the chronology. It's never among them itself,
-// as `ordering.verdict` claims.
+// The objects whose order with this one depends on the chronology. It's never among them itself.
 export query disputes(user: User, db: State, id: Text) -> Disputes {
-  (date, all_reigns) = (mention(db, user, id).date, readings.all_reigns(db))
-  var found = Disputes { some_of_them: [], total: 0 }
-  for row in db.objects.all() {
-    other = row.value().current.record
-    if ordering.verdict(all_reigns, date, other.date) is not :disputed { continue }
-    found.total += 1
-    if found.total <= most_listed { found.some_of_them.push(mention_of(row.key(), other)) }
+  claim succeeds == db.objects.has(id)
+  claim if succeeds and db.objects.row(id) is some(object) {
+    due = disputed_with(db, object.current.record.date)
+    result.total == due.size
+      and result.some_of_them.map(it => it.id) == due[..min(due.size, most_listed)]
+      and not due.has(id)
   }
 
-  found
+  claim if succeeds { result.some_of_them.all(it => is_as_recorded(db, it)) }
+
+  (date, all_reigns) = (mention(db, user, id).date, readings.all_reigns(db))
+  ids = db.objects.all().keys()
+  prove ids == db.objects.entries().map(((it, _)) => it)
+  disputed = ids.filter(other_id => {
+    ordering.verdict(all_reigns, date, db.record(other_id).date) is :disputed
+  })
+
+  prove disputed == disputed_with(db, date)
+  listed = disputed[..min(disputed.size, most_listed)]
+  Disputes { some_of_them: listed.map(it => mention_of(it, db.record(it))), total: disputed.size }
 }
 
 // The object that has been picked, if any.

@@ -2,6 +2,7 @@ import calls { Edit }
 import test_tabs { BrowserTab, css, wait }
 import server/scenarios { TestClient }
 import ../share/dating { Reign }
+import ../share/record { InventoryNumber }
 import ./chronologies { add_chronology, hanas_chronology }
 import ./main { play }
 import ./objects { stela }
@@ -187,5 +188,20 @@ test "there's only a dispute where some chronology puts an object first" with te
     tab.visit("/objects/{r1}")
     expect tab.texts(css(".disputes a")) == ["S1, Stela"]
     expect tab.is_visible("The chronologies disagree about its order with 1 object.")
+  })
+}
+
+test "an object's disputes are all counted, and the first twenty are listed" {
+  play(() => {
+    mona = short_reign()
+    ring = mona.send(Server.objects.add(stela("R1", "Ramesses I", none)))
+    _ = mona.send(Server.objects.add(stela("Late", "Seti I", 9)))
+    ids = List.filled_by(21, i => {
+      number = InventoryNumber.of("S{i}") else panic("it's short")
+      mona.send(Server.objects.add(stela(number, "Seti I", 1)))
+    })
+
+    found = mona.send(Server.comparisons.disputes(ring))
+    expect found.total == 21 and found.some_of_them.map(it => it.id) == ids[..20]
   })
 }

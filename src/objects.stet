@@ -25,6 +25,14 @@ pub data ObjectPage {
 }
 
 export query get(user: User, db: State, id: Text) -> ObjectPage {
+  claim succeeds == db.objects.has(id)
+  claim if succeeds {
+    db.objects.row(id) is some(object)
+      and result.current.record == object.current.record
+      and result.earlier.map(it => it.record) == object.earlier.reversed().map(it => it.record)
+      and readings.are_complete(db, object.current.record.date, result.readings)
+  }
+
   saved = access.object(db, user, id)
   ObjectPage {
     edition: ObjectEdition { id, corrections: saved.earlier.size },

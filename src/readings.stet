@@ -10,17 +10,28 @@ import ./state { State }
 pub data Reading { key chronology_id: Text, chronology: Text, dating: Dating? }
 
 pub fn all_reigns(db: State) -> List<Reigns> {
-  db.chronologies.all().map(row => row.value().reigns)
+  claim identical(result, db.chronologies.entries().map(((_, chronology)) => chronology.reigns))
+
+  db.chronologies.all().to_list().map(((_, chronology)) => chronology.reigns)
+}
+
+// Returns whether there's one reading for each chronology, in order, under its own name and reigns.
+pub spec fn are_complete(db: State, date: InscribedDate, given: [Reading]) -> Bool {
+  given.size == db.chronologies.entries().size
+    and every i, (id, chronology) in db.chronologies.entries() {
+      given[i].chronology_id == id
+        and given[i].chronology == chronology.name
+        and given[i].dating == dating.under(chronology.reigns, date)
+    }
 }
 
 pub fn of(db: State, date: InscribedDate) -> List<Reading> {
-  db.chronologies.all().map(row => {
-    chronology = row.value()
-    Reading {
-      chronology_id: row.key(),
-      chronology: chronology.name,
-      dating: dating.under(chronology.reigns, date),
-    }
+  claim are_complete(db, date, result)
+
+  db.chronologies.all().to_list().map(((id, chronology)) => Reading {
+    chronology_id: id,
+    chronology: chronology.name,
+    dating: dating.under(chronology.reigns, date),
   })
 }
 
@@ -28,6 +39,12 @@ pub data Preview { date: InscribedDate, readings: List<Reading> }
 
 // For a date that's still being typed. Returns none until it names a listed ruler.
 export query preview(_: User, db: State, typed: InscribedDate?) -> Preview? {
+  claim if succeeds and result is some(shown) {
+    typed is some(asked)
+      and shown.date.year == asked.year
+      and are_complete(db, shown.date, shown.readings)
+  }
+
   var date = try typed
   date.ruler = try rulers.find(db, date.ruler)
   Preview { readings: of(db, date), date }

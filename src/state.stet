@@ -80,6 +80,13 @@ pub type State {
 
 pub State is store.Tables
 
+// What's recorded now about an object whose id has just been read from the table.
+pub fn State.record(self, id: Str) -> Record {
+  require @objects.has(id)
+
+  (@objects.get(id) else panic("it's in the table")).current.record
+}
+
 pub const database = saved_state.Database<State>.new()
 
 // Users sign in with an email address that they've shown is theirs. Their session is in a cookie.
