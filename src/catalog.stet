@@ -2,12 +2,12 @@
 import fields
 import text_search
 import extra/data_table { Query, ServerPage }
-import extra/text_order
 import server/backend { User }
 import ../share/dating { Dating, InscribedDate, Reigns }
 import ../share/record { Record }
 import ./numbers
 import ./readings
+import ./sorting
 import ./state { State }
 
 // `datings` has one for each chronology, in their usual order.
@@ -30,10 +30,50 @@ pub data CatalogPage {
   rulers_with_objects: List<Text>,
 }
 
+// Returns whether a row shows its object as recorded, and dated under each chronology in order.
+spec fn is_true_to_record(db: State, row: CatalogRow) -> Bool {
+  db.objects.row(row.id)?.current.record is some(recorded)
+    and row.number == recorded.number
+    and row.title == recorded.title
+    and row.date == recorded.date
+    and row.datings.size == db.chronologies.entries().size
+    and every i, (_, chronology) in db.chronologies.entries() {
+      row.datings[i] == dating.under(chronology.reigns, recorded.date)
+    }
+}
+
+spec fn deserves(db: State, date: InscribedDate, warning: Text) -> Bool {
+  any reigns in readings.all_reigns(db) {
+    if reigns.get(date.ruler) is some(reign) {
+      warning == "beyond" and date.year is some(year) and year > reign.length
+    } else {
+      warning == "unlisted"
+    }
+  }
+}
+
+// Returns whether an object passes the search and both filters.
+spec fn is_asked_for(db: State, query: Query, id: Text) -> Bool {
+  recorded = db.objects.row(id)?.current.record else return false
+  (ruler_names, warnings) = (query.filter_values("date"), query.filter_values("warning"))
+  (ruler_names.is_empty() or ruler_names.has(recorded.date.ruler))
+    and (warnings.is_empty() or any warning in warnings { deserves(db, recorded.date, warning) })
+    and (ids_with_number(db, query.search).has(id) or has_words(db, recorded, query.search_words()))
+}
+
 export query page(_: User, db: State, query: Query) -> CatalogPage {
+  claim succeeds and result.found == query.page_of(search(db, query))
+  claim succeeds and result.found.total == search(db, query).size
+  claim succeeds and every row in result.found.rows { is_true_to_record(db, row) }
+  claim succeeds
+    and result.headings.size == db.chronologies.entries().size
+    and every i, (id, chronology) in db.chronologies.entries() {
+      result.headings[i].id == id and result.headings[i].name == chronology.name
+    }
+
   CatalogPage {
     found: query.page_of(search(db, query)),
-    headings: db.chronologies.all().map(row => Heading { id: row.key(), name: row.value().name }),
+    headings: db.chronologies.all().to_list().map(((id, it)) => Heading { id, name: it.name }),
     rulers_with_objects: db.rulers.all()
       .keys()
       .filter(name => db.objects.count_by(it => it.ruler, name) > 0),
@@ -41,16 +81,37 @@ export query page(_: User, db: State, query: Query) -> CatalogPage {
 }
 
 pub fn search(db: State, query: Query) -> List<CatalogRow> {
+  spec all_ids = db.objects.entries().map(((id, _)) => id)
+  claim every row in result { is_true_to_record(db, row) }
+  claim is_permutation(result.map(row => row.id), all_ids.filter(id => is_asked_for(db, query, id)))
+
+  // No object goes missing, or is listed twice, when nothing is asked.
+  claim if query.search_words().is_empty()
+      and query.filter_values("date").is_empty()
+      and query.filter_values("warning").is_empty() {
+    is_permutation(result.map(row => row.id), all_ids)
+  }
+
   all_reigns = readings.all_reigns(db)
   (words, ruler_names, warnings) =
     (query.search_words(), query.filter_values("date"), query.filter_values("warning"))
   numbered = ids_with_number(db, query.search)
+  ids = db.objects.all().keys()
+  prove ids == all_ids
   var rows = List<CatalogRow>()
-  for object in db.objects.all() {
-    recorded = object.value().current.record
+  for done, id in ids {
+    invariant every row in rows { is_true_to_record(db, row) }
+    invariant rows.map(row => row.id) == ids[..done].filter(it => is_asked_for(db, query, it))
+
+    recorded = db.record(id)
     if not (ruler_names.is_empty() or ruler_names.has(recorded.date.ruler)) { continue }
-    if not (numbered.has(object.key()) or has_words(db, recorded, words)) { continue }
-    row = row_of(object.key(), recorded, all_reigns)
+    if not (numbered.has(id) or has_words(db, recorded, words)) { continue }
+    row = row_of(id, recorded, all_reigns)
+    prove every i, reigns in all_reigns { row.datings[i] == dating.under(reigns, recorded.date) }
+    prove every warning in warnings {
+      row.has_warning(warning) == deserves(db, recorded.date, warning)
+    }
+
     if warnings.is_empty() or warnings.any(warning => row.has_warning(warning)) { rows.push(row) }
   }
 
@@ -93,7 +154,9 @@ fn CatalogRow.has_warning(self, warning: Str) -> Bool {
 // Rows that tie stay in the order of their inventory numbers. Those that a chronology doesn't date
 // go last in its column, whichever way that's sorted.
 fn sort(edit rows: List<CatalogRow>, order: data_table.Sort, chronology_ids: [Text]) {
-  text_order.sort_by(edit rows, row => row.number)
+  claim is_permutation(rows, old rows)
+
+  sorting.by_text(edit rows, row => row.number)
   if chronology_ids.find(order.field) is some(column) {
     direction = if order.is_descending { -1 } else { 1 }
     rows.sort_by(row => {
@@ -105,7 +168,7 @@ fn sort(edit rows: List<CatalogRow>, order: data_table.Sort, chronology_ids: [Te
   }
 
   match order.field {
-    "title" => text_order.sort_by(edit rows, row => row.title)
+    "title" => sorting.by_text(edit rows, row => row.title)
     "date" => rows.sort_by(row => (row.date.ruler[..], row.date.year else 0))
     else => {}
   }
