@@ -1,6 +1,5 @@
 // The whole catalog as a file for a spreadsheet, with two columns for each chronology.
 import csv
-import extra/text_order
 import server/backend
 import server/http { Request, SignedIn }
 import server/sheets
@@ -8,11 +7,15 @@ import server/verbs { Verbs }
 import ../share/dating { Dating, Reigns }
 import ../share/record { Record }
 import ./readings
+import ./sorting
 import ./state { database, State }
 
 const record_headings: List<Text> = [
   "Number", "Description", "Ruler", "Year of the reign", "Wording", "Findspot", "Note",
 ]
+
+// How many columns come before those of the chronologies.
+const own_size = record_headings.size
 
 pub fn add_route(edit router: backend.Router) {
   router.read("GET /catalog.csv", (_: SignedIn<Text>, request: Request) => {
@@ -21,31 +24,92 @@ pub fn add_route(edit router: backend.Router) {
 }
 
 fn sheet_of(db: State) -> csv.Writer {
-  // This keeps a spreadsheet from turning an inventory number such as 3-4 into a date.
-  var sheet = csv.Writer.for_people(',', [:words, :words])
-  var headings = copy record_headings
-  for row in db.chronologies.all() {
-    name = row.value().name
-    headings.extend([name, "{name}: years beyond the reign"])
+  // The headings are written, then one row for each object, and nothing else.
+  claim csv.Writer.write_row.calls.size == 1 + db.objects.entries().size
+  claim before csv.Writer.write_row(_, cells) {
+    written = csv.Writer.write_row.calls.size
+    if written == 0 {
+      cells == headings(db)
+    } else {
+      cells == cells_of(records_by_number(db)[written - 1], readings.all_reigns(db))
+    }
   }
 
-  sheet.write_row(headings)
+  // This keeps a spreadsheet from turning an inventory number such as 3-4 into a date.
+  var sheet = csv.Writer.for_people(',', [:words, :words])
+  sheet.write_row(headings(db))
   all_reigns = readings.all_reigns(db)
-  var records = db.objects.all().map(row => row.value().current.record)
-  text_order.sort_by(edit records, it => it.number)
-  for recorded in records { sheet.write_row(cells_of(recorded, all_reigns)) }
+  for recorded in records_by_number(db) { sheet.write_row(cells_of(recorded, all_reigns)) }
   sheet
 }
 
+fn records_by_number(db: State) -> List<Record> {
+  claim is_permutation(result, db.objects.entries().map(((_, object)) => object.current.record))
+
+  var records = db.objects.all().keys().map(id => db.record(id))
+  prove identical(records, db.objects.entries().map(((_, object)) => object.current.record))
+  sorting.by_text(edit records, it => it.number)
+  records
+}
+
+fn headings(db: State) -> List<Text> {
+  claim result.size == own_size + 2 * db.chronologies.entries().size
+  claim every i, (_, chronology) in db.chronologies.entries() {
+    result[own_size + 2 * i] == chronology.name
+  }
+
+  var cells = copy record_headings
+  chronologies = db.chronologies.all().to_list()
+  for done, (_, chronology) in chronologies {
+    invariant cells.size == own_size + 2 * done
+    invariant every i in 0..done { cells[own_size + 2 * i] == chronologies[i].1.name }
+
+    cells.extend([chronology.name, "{chronology.name}: years beyond the reign"])
+  }
+
+  cells
+}
+
+// Returns whether a chronology's two cells give a date's calendar year, and how far over it is.
+spec fn shows(year: Text, years_over: Text, dated: Dating?) -> Bool {
+  known = dated else return year == "Not listed" and years_over == ""
+  year == known.span.text()
+    and years_over.bytes == if known.is_flagged() { signed_decimal(known.years_over) } else { [] }
+}
+
 fn cells_of(recorded: Record, all_reigns: [Reigns]) -> List<Text> {
+  claim result.size == own_size + 2 * all_reigns.size
+  claim result[0] == recorded.number
+    and result[1] == recorded.title
+    and result[2] == recorded.date.ruler
+  claim result[3].to_int() == recorded.date.year
+  claim every i, reigns in all_reigns {
+    shows(
+      result[own_size + 2 * i],
+      result[own_size + 2 * i + 1],
+      dating.under(reigns, recorded.date),
+    )
+  }
+
   Record { number, title, date, wording, findspot, note } = recorded
   year = date.year.map(it => "{it}") else ""
   var cells: List<Text> = [number, title, date.ruler, year, wording, findspot, note]
-  for reigns in all_reigns { cells.extend(dating_cells(dating.under(reigns, date))) }
+  spec own_cells = cells
+  for done, reigns in all_reigns {
+    invariant cells.size == own_size + 2 * done and cells[..own_size] == own_cells
+    invariant every i in 0..done {
+      shows(cells[own_size + 2 * i], cells[own_size + 2 * i + 1], dating.under(all_reigns[i], date))
+    }
+
+    cells.extend(dating_cells(dating.under(reigns, date)))
+  }
+
   cells
 }
 
 fn dating_cells(dated: Dating?) -> List<Text> {
+  claim result.size == 2 and shows(result[0], result[1], dated)
+
   known = dated else return ["Not listed", ""]
   [known.span.text(), if known.is_flagged() { "{known.years_over}" } else { "" }]
 }
