@@ -45,6 +45,13 @@ export query get(user: User, db: State, id: Text) -> ObjectPage {
 }
 
 export mutation add(user: User, edit db: State, edit tx: Tx, typed: Record) -> Text {
+  claim if succeeds {
+    not (old db).objects.has(result)
+      and db.objects.row(result) is some(added)
+      and is_as_typed(old db, added.current.record, typed)
+      and db.objects.differs_only_at((old db).objects, result)
+  }
+
   access.permit(user, :catalog)
   id = tx.new_id()
   current = Entry { record: checked(db, id, typed), author_id: user.id, made_at: tx.now }
@@ -59,6 +66,20 @@ export mutation correct(
   id: Text,
   change: Edit<Record>,
 ) -> Record {
+  // `over` only returns if the cataloger saw the record that's saved, and gives what they typed.
+  claim if succeeds {
+    (old db).objects.row(id) is some(was)
+      and change.over(was.current.record) returns typed
+      and is_as_typed(old db, result, typed)
+      and db.objects.row(id)?.current.record == result
+  }
+
+  claim if succeeds {
+    every other: Text {
+      other == id or db.objects.row(other) == (old db).objects.row(other)
+    }
+  }
+
   access.permit(user, :catalog)
   saved = access.object(db, user, id)
   corrected = checked(db, id, change.over(saved.current.record))
@@ -71,6 +92,12 @@ export mutation correct(
 }
 
 export mutation delete(user: User, edit db: State, seen: Seen<ObjectEdition>) {
+  claim if succeeds {
+    (old db).objects.row(seen.value.id)?.earlier.size == seen.value.corrections
+      and not db.objects.has(seen.value.id)
+      and db.objects.differs_only_at((old db).objects, seen.value.id)
+  }
+
   id = seen.value.id
   saved = access.object_to_delete(db, user, id)
   seen.check_unchanged(ObjectEdition { id, corrections: saved.earlier.size })
@@ -78,12 +105,22 @@ export mutation delete(user: User, edit db: State, seen: Seen<ObjectEdition>) {
   db.shelves.remove(id)
 }
 
+// Returns whether every field is as it was typed, but for the ruler, who is the one that goes by
+// the typed name or spelling.
+spec fn is_as_typed(db: State, saved: Record, typed: Record) -> Bool {
+  saved.number == typed.number
+    and saved.title == typed.title
+    and saved.date.year == typed.date.year
+    and saved.wording == typed.wording
+    and saved.findspot == typed.findspot
+    and saved.note == typed.note
+    and rulers.goes_by(db, saved.date.ruler, typed.date.ruler)
+}
+
 // Returns the record to save, with its ruler under their listed name. No chronology is consulted,
 // so a year that none of them allows is saved like any other.
 fn checked(db: State, id: Str, typed: Record) -> Record {
-  claim if succeeds {
-    result.date.year == typed.date.year and result.wording == typed.wording
-  }
+  claim if succeeds { is_as_typed(db, result, typed) }
 
   check_number(db, id, typed.number)
   var to_save = copy typed

@@ -41,6 +41,7 @@ pub data Preview { date: InscribedDate, readings: List<Reading> }
 export query preview(_: User, db: State, typed: InscribedDate?) -> Preview? {
   claim if succeeds and result is some(shown) {
     typed is some(asked)
+      and rulers.goes_by(db, shown.date.ruler, asked.ruler)
       and shown.date.year == asked.year
       and are_complete(db, shown.date, shown.readings)
   }

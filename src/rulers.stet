@@ -30,8 +30,18 @@ export query object_counts(_: User, db: State) -> List<RulerCount> {
     .map(name => RulerCount { objects: db.objects.count_by(it => it.ruler, name), name })
 }
 
+// Returns whether a ruler is listed as `name`, and `typed` is that name or one of their spellings.
+pub spec fn goes_by(db: State, name: Str, typed: Str) -> Bool {
+  db.rulers.row(name) is some(ruler) and ruler.keys(name).has(names.key(typed))
+}
+
 // Returns the name of the ruler who goes by this name or spelling.
 pub fn find(db: State, spelling: Str) -> Name? {
+  claim if result is some(found) { goes_by(db, found, spelling) }
+  claim if result is none {
+    every other: Text { not goes_by(db, other, spelling) }
+  }
+
   (name, _) = try db.rulers.find(it => it.spelling, names.key(spelling))
   Name.of(name) else panic("`add` only saves a Name")
 }

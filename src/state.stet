@@ -16,12 +16,31 @@ import ./rules
 // search finds them.
 pub data Ruler { dynasty: Label = "", spellings: List<Text> = [] }
 
+// The keys of a ruler's name and of each spelling.
+pub fn Ruler.keys(self, name: Str) -> List<Text> {
+  claim result == [names.key(name)] + @spellings.map(it => names.key(it))
+
+  var found: List<Text> = [names.key(name)]
+  found.append(@spellings.map(it => names.key(it)))
+  found
+}
+
 pub data RulerIndexes { spelling: store.Index<Text> }
 
 pub RulerIndexes is store.Indexes<Text, Ruler> {
   fn add_keys(edit self, name: Text, ruler: Ruler) {
-    @spelling.add_unique(names.key(name))
-    for spelling in ruler.spellings { @spelling.add_unique(names.key(spelling)) }
+    claim every key: Text {
+      @spelling.has(key) == ((old @spelling).has(key) or ruler.keys(name).has(key))
+    }
+
+    keys = ruler.keys(name)
+    for done, added in keys {
+      invariant every key: Text {
+        @spelling.has(key) == ((old @spelling).has(key) or keys[..done].has(key))
+      }
+
+      @spelling.add_unique(added)
+    }
   }
 }
 
