@@ -41,6 +41,20 @@ export query get(user: User, db: State, id: Text) -> ChronologyPage {
   ChronologyPage { listed: listed(db, user, id, saved), edition: edition_of(db, id), history }
 }
 
+pub spec fn others_are_kept(before: State, after: State, id: Text) -> Bool {
+  every other: Text {
+    other == id or after.chronologies.row(other) == before.chronologies.row(other)
+  }
+}
+
+// Returns whether a change kept everything in the chronologies, but perhaps the reigns of this one.
+pub spec fn changes_only_reigns(before: State, after: State, id: Text) -> Bool {
+  before.chronologies.row(id) is some(was)
+    and after.chronologies.row(id) is some(now)
+    and now == Chronology { ..was, reigns: now.reigns }
+    and others_are_kept(before, after, id)
+}
+
 // Chronologies often differ in only a few reigns, so a new one may start as a copy of any other.
 export mutation add(
   user: User,
@@ -49,6 +63,10 @@ export mutation add(
   source: Source,
   copy_of: Text?,
 ) -> Text {
+  claim if succeeds {
+    not (old db).chronologies.has(result) and others_are_kept(old db, db, result)
+  }
+
   access.permit(user, :research)
   id = tx.new_id()
   check_name_is_free(db, id, source.name)
@@ -73,6 +91,16 @@ export mutation update(
   id: Text,
   change: Edit<Source>,
 ) -> Source {
+  claim if succeeds {
+    (old db).chronologies.row(id) is some(was)
+      and change.over(source_of(was)) returns typed
+      and db.chronologies.row(id) is some(now)
+      and source_of(now) == typed
+      and now.reigns == was.reigns
+      and now.maintainers == was.maintainers
+      and others_are_kept(old db, db, id)
+  }
+
   saved = access.chronology_to_edit(db, user, id)
   source = change.over(source_of(saved))
   if source == source_of(saved) { return source }
@@ -89,6 +117,12 @@ export mutation update(
 }
 
 export mutation delete(user: User, edit db: State, seen: Seen<Edition>) {
+  // Every change to a chronology adds to its history, so this one had none that wasn't seen.
+  claim if succeeds {
+    seen.value.revision == (old db).amendments.count_under(seen.value.id)
+      and others_are_kept(old db, db, seen.value.id)
+  }
+
   id = seen.value.id
   _ = access.chronology_to_edit(db, user, id)
   seen.check_unchanged(edition_of(db, id))

@@ -1,3 +1,4 @@
+import tasks
 import test_tabs { css }
 import server/scenarios { TestClient, becomes_true }
 import ../share/dating { Reign, ReignLength, YearNumber }
@@ -6,6 +7,7 @@ import ./main { play }
 import ./people { id_of, invited }
 import ./reigns
 import ./rulers { add_rulers }
+import ./maintainers
 
 with scenarios
 
@@ -105,6 +107,33 @@ test "nothing is changed or deleted from a screen that's out of date" {
       and e.code == "changed_elsewhere"
     expect hana.send(Server.chronologies.delete(Seen.of(page.edition))) fails e
       and e.code == "changed_elsewhere"
+  })
+}
+
+test "of two maintainers who edit one thing at once, one is saved and the other is told" {
+  play(() => {
+    ((hana, id), omar) = (hanas_chronology(), invited("omar", :researcher))
+    hana.send(Server.maintainers.add(id, id_of("omar")))
+    (clients, is_reign) = ([copy hana, omar], each(true, false))
+    sources = [Source { name: "High", note: "Hana's" }, Source { name: "High", note: "Omar's" }]
+    ays = [Reign { start: 1339, length: 5 }, Reign { start: 1340, length: 4 }]
+    simulate(only: [], () => {
+      replies = tasks.map_index(2, i => if is_reign {
+        change = Edit.of(Reign { start: 1339, length: 4 }, ays[i])
+        clients[i].post_call(Server.reigns.update(id, "Ay", change))
+      } else {
+        change = Edit.of(Source { name: "High" }, sources[i])
+        clients[i].post_call(Server.chronologies.update(id, change))
+      })
+
+      winner = if replies[0].status() == 200 { 0 } else { 1 }
+      expect replies[winner].status() == 200 and replies[1 - winner].contains("changed_elsewhere")
+      if is_reign {
+        expect hana.send(Server.reigns.list(id))[0].reign == ays[winner]
+      } else {
+        expect hana.send(Server.chronologies.get(id)).listed.source == sources[winner]
+      }
+    })
   })
 }
 

@@ -34,7 +34,21 @@ export query team(user: User, id: Text) -> Team {
   found
 }
 
+// Returns whether a change kept everything in the chronologies, but perhaps whether this person
+// maintains this one. So it can't undo what someone else has just done.
+spec fn changes_only(before: State, after: State, id: Text, person_id: Text) -> Bool {
+  before.chronologies.row(id) is some(was)
+    and after.chronologies.row(id) is some(now)
+    and now == state.Chronology { ..was, maintainers: now.maintainers }
+    and chronologies.others_are_kept(before, after, id)
+    and every other: Text {
+      other == person_id or now.maintainers.has(other) == was.maintainers.has(other)
+    }
+}
+
 export mutation add(user: User, edit db: State, edit tx: Tx, id: Text, person_id: Text) {
+  claim if succeeds { changes_only(old db, db, id, person_id) }
+
   var chronology = access.chronology_to_assign(db, user, id)
   if chronology.maintainers.has(person_id) { return }
   if person_id == user.id {
@@ -51,6 +65,8 @@ export mutation add(user: User, edit db: State, edit tx: Tx, id: Text, person_id
 }
 
 export mutation remove(user: User, edit db: State, edit tx: Tx, id: Text, person_id: Text) {
+  claim if succeeds { changes_only(old db, db, id, person_id) }
+
   saved = access.chronology_to_assign(db, user, id)
   if not saved.maintainers.has(person_id) { return }
   maintainers = saved.maintainers.filter(it => it != person_id)

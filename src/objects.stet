@@ -66,7 +66,7 @@ export mutation correct(
   id: Text,
   change: Edit<Record>,
 ) -> Record {
-  // `over` only returns if the cataloger saw the record that's saved, and gives what they typed.
+  // The cataloger saw the record that they replace, and what they typed is saved.
   claim if succeeds {
     (old db).objects.row(id) is some(was)
       and change.over(was.current.record) returns typed
@@ -89,6 +89,12 @@ export mutation correct(
   }
 
   corrected
+}
+
+// This is what the claims about an Edit mean by `change.over(saved) returns typed`.
+pub proof fn an_edit_needs_what_was_seen(saw: Record, typed: Record, saved: Record) {
+  claim (Edit.of(saw, typed).over(saved) returns _) == (saw == saved)
+  claim if Edit.of(saw, typed).over(saved) returns given { given == typed }
 }
 
 export mutation delete(user: User, edit db: State, seen: Seen<ObjectEdition>) {

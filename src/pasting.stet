@@ -8,6 +8,7 @@ import ./access
 import ./chronologies
 import ./names
 import ./reign_lines
+import ./reigns { saved_reign }
 import ./rulers
 import ./state { Ruler, State }
 
@@ -34,6 +35,20 @@ export mutation save(
   text: PastedText,
   seen: Seen<Plan>,
 ) {
+  // A reign is only replaced if the preview showed it as it's saved, beside what replaces it.
+  claim if succeeds {
+    every ruler: Text {
+      (was, now) = (saved_reign(old db, id, ruler), saved_reign(db, id, ruler))
+      was == now or any shown in seen.value.changes {
+        shown.ruler == ruler and shown.was == was and shown.reign == now
+      }
+    }
+  }
+
+  claim if succeeds {
+    chronologies.changes_only_reigns(old db, db, id) and rulers.keeps_all(old db, db)
+  }
+
   var chronology = access.chronology_to_edit(db, user, id)
   plan = plan_for(db, chronology.reigns, text)
   seen.check_unchanged(plan)
@@ -55,6 +70,8 @@ export mutation save(
 }
 
 fn plan_for(db: State, reigns: Reigns, text: Str) -> Plan {
+  claim every change in result.changes { change.was == reigns.get(change.ruler) }
+
   var plan = Plan {}, rulers_so_far = Set<Text>()
   for index, typed in text.lines() {
     if typed.is_blank() { continue }

@@ -17,7 +17,22 @@ export query list(user: User, db: State, id: Text) -> List<RulersReign> {
   listed
 }
 
+// The reign that a chronology gives a ruler, if any.
+pub spec fn saved_reign(db: State, id: Text, ruler: Text) -> Reign? {
+  (try db.chronologies.row(id)).reigns.get(ruler)
+}
+
 export mutation add(user: User, edit db: State, edit tx: Tx, id: Text, ruler: Text, reign: Reign) {
+  claim if succeeds {
+    chronologies.changes_only_reigns(old db, db, id) and every listed: Text {
+      if saved_reign(old db, id, listed) is some(was) { saved_reign(db, id, listed) == was }
+    }
+  }
+
+  claim if succeeds {
+    rulers.find(old db, ruler) is some(listed) and saved_reign(db, id, listed) == reign
+  }
+
   var chronology = access.chronology_to_edit(db, user, id)
   name = rulers.listed_name(db, ruler, "ruler")
   if chronology.reigns.has(name) {
@@ -36,6 +51,18 @@ export mutation update(
   ruler: Text,
   change: Edit<Reign>,
 ) -> Reign {
+  claim if succeeds {
+    saved_reign(old db, id, ruler) is some(was)
+      and change.over(was) returns typed
+      and saved_reign(db, id, ruler) == typed
+  }
+
+  claim if succeeds {
+    chronologies.changes_only_reigns(old db, db, id) and every other: Text {
+      other == ruler or saved_reign(db, id, other) == saved_reign(old db, id, other)
+    }
+  }
+
   var chronology = access.chronology_to_edit(db, user, id)
   saved = chronology.reigns.get(ruler)
     else fail calls.not_found("{ruler} has been removed from this chronology.")
@@ -48,6 +75,14 @@ export mutation update(
 }
 
 export mutation remove(user: User, edit db: State, edit tx: Tx, id: Text, seen: Seen<RulersReign>) {
+  claim if succeeds {
+    chronologies.changes_only_reigns(old db, db, id) and every listed: Text {
+      if saved_reign(db, id, listed) != saved_reign(old db, id, listed) {
+        seen.value.ruler == listed and saved_reign(old db, id, listed) == seen.value.reign
+      }
+    }
+  }
+
   var chronology = access.chronology_to_edit(db, user, id)
   ruler = seen.value.ruler
   reign = chronology.reigns.swap_remove(ruler) else return

@@ -53,7 +53,16 @@ pub fn listed_name(db: State, spelling: Str, field: Str) -> Name {
     else fail calls.invalid("{spelling} isn't on the list of rulers.", field: field)
 }
 
+// Returns whether every ruler who was listed is still just as they were.
+pub spec fn keeps_all(before: State, after: State) -> Bool {
+  every name: Text {
+    if before.rulers.row(name) is some(was) { after.rulers.row(name) == was }
+  }
+}
+
 export mutation add(user: User, edit db: State, name: Name, details: RulerDetails) {
+  claim if succeeds { keeps_all(old db, db) }
+
   access.permit(user, :edit_rulers)
   tidy_name = names.tidy(name) else fail calls.invalid("Enter a name.", field: "name")
   if find(db, tidy_name) is some(listed) {
@@ -69,6 +78,13 @@ export mutation update(
   name: Text,
   change: Edit<RulerDetails>,
 ) -> RulerDetails {
+  claim if succeeds {
+    (old db).rulers.row(name) is some(was)
+      and change.over(details_of(was)) returns _
+      and db.rulers.has(name)
+      and db.rulers.differs_only_at((old db).rulers, name)
+  }
+
   access.permit(user, :edit_rulers)
   saved = db.rulers.get(name) else fail calls.not_found("{name} has been removed from the list.")
   ruler = checked(db, name, change.over(details_of(saved)))
@@ -77,6 +93,14 @@ export mutation update(
 }
 
 export mutation remove(user: User, edit db: State, seen: Seen<NamedRuler>) {
+  claim if succeeds {
+    every listed: Text {
+      if (old db).rulers.row(listed) is some(was) and db.rulers.row(listed) != was {
+        seen.value == NamedRuler { name: listed, details: details_of(was) }
+      }
+    }
+  }
+
   access.permit(user, :edit_rulers)
   name = seen.value.name
   saved = db.rulers.get(name) else return
