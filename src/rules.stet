@@ -17,6 +17,15 @@ pub fn readers_leave_rulers(before: State, after: State, tx: Tx) -> Bool {
   after.rulers.all_changes(before.rulers, (_, _, _) => role_in(tx) is not :reader)
 }
 
+// A ruler's name is their key, so renaming them would take removing them, and either listing
+// another or moving their objects and reigns to one. A change that removes a ruler may do neither.
+pub fn rulers_keep_their_names(before: State, after: State) -> Bool {
+  after.rulers.all_changes(before.rulers, (_, _, now) => now is not none)
+    or (after.rulers.all_changes(before.rulers, (_, _, now) => now is none)
+      and after.objects.all_changes(before.objects, (_, _, _) => false)
+      and after.chronologies.all_changes(before.chronologies, (_, _, _) => false))
+}
+
 // ## Chronologies
 
 pub fn only_maintainers_edit(before: State, after: State, tx: Tx) -> Bool {

@@ -50,6 +50,29 @@ test "a reader can't change the list of rulers" {
   expect not is_allowed("ann", :reader, db => db.rulers.remove("Teti"))
 }
 
+test "a ruler is never renamed" {
+  expect is_allowed("hana", :admin, db => db.rulers.remove("Teti"))
+  expect is_allowed("hana", :admin, db => db.rulers.put("Teti", Ruler { spellings: ["Othoes"] }))
+  expect not is_allowed("hana", :admin, db => {
+    db.rulers.remove("Teti")
+    db.rulers.insert("Othoes", Ruler {})
+  })
+
+  // Nor are they merged into one who's already listed.
+  expect not is_allowed("hana", :admin, db => {
+    db.rulers.remove("Seti I")
+    correct(edit db, entry_by("hana", "Teti"))
+  })
+
+  expect not is_allowed("hana", :admin, db => {
+    db.rulers.remove("Ay")
+    var high = Chronology { name: "High", maintainers: ["hana"] }
+    high.reigns["Teti"] = Reign { start: 1339, length: 4 }
+    db.chronologies.put("high", high)
+    db.amendments.insert(("high", "2"), amendment_by("hana"))
+  })
+}
+
 // Returns whether someone may make this edit to "high", if they record it in its history.
 fn may_amend(user_id: Str, role: Role, make_edit: fn(edit Chronology)) -> Bool {
   is_allowed(user_id, role, db => {

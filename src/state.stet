@@ -139,6 +139,10 @@ pub State is saved_state.Stored {
     )
     proved require kept_rulers
 
+    kept_ruler_names =
+      tx.keeps_rule("a ruler is never renamed", rules.rulers_keep_their_names(before, after))
+    proved require kept_ruler_names
+
     kept_chronologies = tx.keeps_rule(
       "only someone who maintains a chronology can edit or delete it",
       rules.only_maintainers_edit(before, after, tx),
