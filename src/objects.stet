@@ -2,6 +2,7 @@
 import calls { Edit, Seen }
 import server/backend { Tx, User }
 import ../share/record { Record }
+import ../share/roles
 import ./access
 import ./account
 import ./numbers
@@ -49,7 +50,15 @@ export mutation add(user: User, edit db: State, edit tx: Tx, typed: Record) -> T
     not (old db).objects.has(result)
       and db.objects.row(result) is some(added)
       and is_as_typed(old db, added.current.record, typed)
+      and is_alone(db, result, typed.number)
       and db.objects.differs_only_at((old db).objects, result)
+  }
+
+  // A cataloger is only refused for the number or the ruler, and never for the year.
+  claim if roles.with_rank(user.role) is :cataloger | :admin
+      and rulers.find(old db, typed.date.ruler) is not none
+      and (every any_id: Text { is_alone(old db, any_id, typed.number) }) {
+    succeeds
   }
 
   access.permit(user, :catalog)
@@ -72,6 +81,13 @@ export mutation correct(
       and change.over(was.current.record) returns typed
       and is_as_typed(old db, result, typed)
       and db.objects.row(id)?.current.record == result
+  }
+
+  claim if roles.with_rank(user.role) is :cataloger | :admin
+      and (old db).objects.row(id) is some(was)
+      and change.over(was.current.record) returns typed {
+    succeeds
+      == (may_have(old db, id, typed.number) and rulers.find(old db, typed.date.ruler) is not none)
   }
 
   claim if succeeds {
@@ -134,7 +150,24 @@ fn checked(db: State, id: Str, typed: Record) -> Record {
   to_save
 }
 
-fn check_number(db: State, id: Str, number: Str) {
+// Returns whether a number is visible, and no object but this one has it in any form.
+pub spec fn is_alone(db: State, id: Str, number: Str) -> Bool {
+  not numbers.key(number).is_empty() and every other_id: Text {
+    if other_id != id and db.objects.row(other_id) is some(other) {
+      numbers.key(other.current.record.number) != numbers.key(number)
+    }
+  }
+}
+
+// An object may keep its number even if it has a twin.
+spec fn may_have(db: State, id: Str, number: Str) -> Bool {
+  is_alone(db, id, number)
+    or (db.objects.row(id)?.current.record.number == number and not numbers.key(number).is_empty())
+}
+
+pub fn check_number(db: State, id: Str, number: Str) {
+  claim succeeds == may_have(db, id, number)
+
   // InventoryNumber can't refuse an invisible number itself, since earlier releases saved some.
   key = numbers.key(number)
   if key.is_empty() {
@@ -143,10 +176,9 @@ fn check_number(db: State, id: Str, number: Str) {
 
   // An object that has a twin can still be corrected in other ways.
   if db.objects.get(id)?.current.record.number == number { return }
-  for other in db.objects.all_with_key(it => it.number, key) {
-    if other.key() == id { continue }
-    title = other.value().current.record.title
-    fail calls.invalid("That's the number of “{title}”.", field: "number")
+  holders = db.objects.all_with_key(it => it.number, key).keys()
+  if holders.first_where(it => it != id) is some(other_id) {
+    fail calls.invalid("That's the number of “{db.record(other_id).title}”.", field: "number")
   }
 }
 

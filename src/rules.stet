@@ -85,14 +85,13 @@ pub fn only_catalogers_record(before: State, after: State, tx: Tx) -> Bool {
 
 // This only tests a number as it's given, so twins that are already there may keep theirs.
 pub fn new_numbers_are_free(before: State, after: State) -> Bool {
-  after.objects.all_new_values(
-    before.objects,
-    object => object.current.record.number,
-    number => {
-      key = numbers.key(number)
-      not key.is_empty() and after.objects.count_by(it => it.number, key) == 1
-    },
-  )
+  after.objects.all_changes(before.objects, (id, was, now) => {
+    number = now?.current.record.number else return true
+    if was?.current.record.number == number { return true }
+    key = numbers.key(number)
+    not key.is_empty()
+      and after.objects.all_with_key(it => it.number, key).keys().all(holder => holder == id)
+  })
 }
 
 pub fn only_catalogers_shelve(before: State, after: State, tx: Tx) -> Bool {

@@ -3,6 +3,7 @@ import calls
 import server/backend { Tx, User }
 import ./access
 import ./chronologies
+import ./objects
 import ./sample_data { citation }
 import ./state { Chronology, Entry, Object, Ruler, State }
 
@@ -60,7 +61,16 @@ fn add_objects(edit db: State, edit tx: Tx) {
           and added.current.made_at == made_at)
     }
 
-    db.objects.insert(tx.new_id(), Object { current: Entry { record, author_id, made_at } })
+    // Each has a number of its own.
+    invariant every id: Text {
+      if (old db).objects.row(id) is none and db.objects.row(id) is some(added) {
+        objects.is_alone(db, id, added.current.record.number)
+      }
+    }
+
+    new_id = tx.new_id()
+    objects.check_number(db, new_id, record.number)
+    db.objects.insert(new_id, Object { current: Entry { record, author_id, made_at } })
   }
 }
 

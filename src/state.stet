@@ -166,10 +166,11 @@ pub State is saved_state.Stored {
     )
     proved require kept_objects
 
-    tx.guard_rule(
+    kept_numbers = tx.keeps_rule(
       "nobody gives an object a number that's blank, or that another has",
       rules.new_numbers_are_free(before, after),
     )
+    proved require kept_numbers
 
     kept_shelves = tx.keeps_rule(
       "only catalogers say where an object is kept",
