@@ -1,25 +1,41 @@
 // Comparing inventory numbers, which people type in many ways.
+part same_numbers
+
 import unicode
 
 // Returns the same key for numbers that differ only in case, in the script of their digits, in
 // characters that can't be seen, or in spaces. A gap between two digits is kept, as one space.
-// The key is empty if nothing in the number is visible.
+// The key is empty if nothing in the number is visible. same_numbers.stet has the proofs.
 pub fn key(number: Str) -> Text {
-  var kept = "", follows_digit = false, follows_gap = false
-  for c in number.chars {
+  // Case, and how an accent is typed, are left to `name_key`.
+  claim result == unicode.name_key(Text.from_chars(what_counts(number.chars.list(), :other)))
+
+  unicode.name_key(Text.from_chars(significant(number.chars.list())))
+}
+
+fn significant(typed: [Char]) -> List<Char> {
+  claim result == what_counts(typed, :other)
+
+  var kept = List<Char>(), follows_digit = false, follows_gap = false
+  for done, c in typed {
+    invariant kept + what_counts(
+      typed[done..],
+      if not follows_digit { :other } else if follows_gap { :digit_and_gap } else { :digit },
+    ) == what_counts(typed, :other)
+
     if c.is_space() {
       follows_gap = true
     } else if unicode.digit_value(c) is some(digit) {
       if follows_digit and follows_gap { kept.push(' ') }
-      kept.add("{digit}")
+      kept.push(Char(0x30 + digit))
       (follows_digit, follows_gap) = (true, false)
     } else if not is_invisible(c) {
-      kept.push_char(c)
+      kept.push(c)
       follows_digit = false
     }
   }
 
-  unicode.name_key(kept)
+  kept
 }
 
 // Direction marks are among these.
