@@ -2,9 +2,10 @@
 // Everyone who has been invited may read the rulers, the chronologies and the objects.
 import calls
 import server/backend { User }
-import server/private_rows { Private }
+import server/private_rows
 import ../share/roles { Role }
-import ./state { Chronology, Object, Shelf, State }
+import ../share/texts { Label }
+import ./state { Chronology, Object, State }
 
 pub type Action = edit_rulers | catalog | research | run_storeroom
 
@@ -86,10 +87,12 @@ pub fn object_to_delete(db: State, user: User, id: Str) -> Object {
   saved
 }
 
-// This is the only way to look inside a saved Shelf, as main.stet claims.
-pub fn shelf(user: User, stored: Private<Shelf>) -> Shelf? {
-  claim if result is not none { roles.with_rank(user.role) is :cataloger | :admin }
+// Returns none to someone who may not know, and "" if no place has been noted. This is the only way
+// to learn either, as main.stet claims.
+pub fn place(db: State, user: User, object_id: Str) -> Label? {
+  claim (result is not none) == (roles.with_rank(user.role) is :cataloger | :admin)
 
   if not may(user, :catalog) { return none }
-  copy stored.read(private_rows.read_as(stored.owner))
+  stored = db.shelf(object_id) else return ""
+  stored.read(private_rows.read_as(stored.owner))?.place else ""
 }

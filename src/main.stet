@@ -17,8 +17,9 @@ import ./people
 import ./routes
 import ./state { database }
 
-// Only access.shelf can read where an object is kept.
-claim never uses private_rows.read_as except [access.shelf]
+// Only access.place can read where an object is kept, or tell whether that has been noted.
+claim never uses private_rows.read_as except [access.place]
+claim never uses state.State.shelf except [access.place]
 
 fn main() {
   system.private_file_modes()  // so that this machine's other users can't read what it saves

@@ -124,7 +124,7 @@ export mutation delete(user: User, edit db: State, seen: Seen<ObjectEdition>) {
   saved = access.object_to_delete(db, user, id)
   seen.check_unchanged(ObjectEdition { id, corrections: saved.earlier.size })
   db.objects.remove(id)
-  db.shelves.remove(id)
+  db.forget_place(id)
 }
 
 // Returns whether every field is as it was typed, but for the ruler, who is the one that goes by

@@ -5,7 +5,7 @@
 import server/saved_state { Tx }
 import ../share/roles { Role }
 import ./numbers
-import ./state { Chronology, Entry, State }
+import ./state { Chronology, Entry, Shelves, State }
 
 fn role_in(tx: Tx) -> Role { roles.with_rank(tx.role) }
 
@@ -94,8 +94,8 @@ pub fn new_numbers_are_free(before: State, after: State) -> Bool {
   })
 }
 
-pub fn only_catalogers_shelve(before: State, after: State, tx: Tx) -> Bool {
-  after.shelves.all_changes(before.shelves, (_, _, _) => role_in(tx) is :cataloger | :admin)
+pub fn only_catalogers_shelve(before: Shelves, after: Shelves, tx: Tx) -> Bool {
+  after.all_changes(before, (_, _, _) => role_in(tx) is :cataloger | :admin)
 }
 
 fn is_signed(tx: Tx, entry: Entry) -> Bool {

@@ -1,17 +1,16 @@
 // These tests break each rule on purpose. The mutations never do, so nothing else would notice if a
 // rule were weakened or removed.
-import server/private_rows { Private }
 import server/saved_state
 import ../share/dating { Reign }
 import ../share/record { InventoryNumber }
 import ../share/roles { Role }
 import ./objects { stela }
-import ./state { Amendment, Object, Ruler, Shelf }
+import ./state { Amendment, empty_state, Object, Ruler }
 import ../share/texts
 
 // Hana maintains the chronology "high", which lists Ay. Mona has entered a stela of Seti I.
 fn storeroom() -> State {
-  var start = State {}
+  var start = empty_state()
   for name in ["Ay", "Seti I", "Teti"] { start.rulers.insert(name, Ruler {}) }
   var high = Chronology { name: "High", maintainers: ["hana"] }
   high.reigns["Ay"] = Reign { start: 1339, length: 4 }
@@ -160,7 +159,6 @@ test "editing a chronology never changes what a cataloger recorded" {
 }
 
 test "only catalogers say where an object is kept" {
-  shelf = Private("catalogers", Shelf { place: "Bay 4" })
-  expect is_allowed("adel", each(:cataloger, :admin), db => db.shelves.put("stela", shelf))
-  expect not is_allowed("adel", each(:reader, :researcher), db => db.shelves.put("stela", shelf))
+  expect is_allowed("adel", each(:cataloger, :admin), db => db.set_place("stela", "Bay 4"))
+  expect not is_allowed("adel", each(:reader, :researcher), db => db.set_place("stela", "Bay 4"))
 }

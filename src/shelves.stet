@@ -2,27 +2,19 @@
 // it stays out of the search, the history and the spreadsheet.
 import calls { Edit }
 import server/backend { User }
-import server/private_rows { Private }
 import ../share/texts { Label }
 import ./access
-import ./state { Shelf, State }
-
-const owner = "catalogers"
+import ./state { State }
 
 // Gives none to someone who may not know, and "" if no place has been noted.
 export query of(user: User, db: State, object_id: Text) -> Label? {
-  if access.may(user, :catalog) { place_of(db, user, object_id) } else { none }
+  access.place(db, user, object_id)
 }
 
 export mutation set(user: User, edit db: State, object_id: Text, change: Edit<Label>) -> Label {
   access.permit(user, :catalog)
   _ = access.object(db, user, object_id)
-  place = change.over(place_of(db, user, object_id))
-  db.shelves.put(object_id, Private(owner, Shelf { place }))
+  place = change.over(access.place(db, user, object_id) else panic("a cataloger may know"))
+  db.set_place(object_id, place)
   place
-}
-
-fn place_of(db: State, user: User, object_id: Str) -> Label {
-  stored = db.shelves.get(object_id) else return ""
-  access.shelf(user, stored)?.place else ""
 }

@@ -82,6 +82,8 @@ pub ObjectIndexes is store.Indexes<Text, Object> {
 
 pub data Shelf { place: Label }
 
+pub type Shelves = store.Table<Text, Private<Shelf>>
+
 pub type State {
   // By user id. Show these to others, and not email addresses.
   pub names: store.Table<Text, Name> = store.Table(),
@@ -94,7 +96,9 @@ pub type State {
   // By the chronology's id, and then the amendment's own.
   pub amendments: store.Table<(Text, Text), Amendment> = store.Table(),
   pub objects: store.Table<Text, Object, store.InMemory, ObjectIndexes> = store.Table(),  // by id
-  pub shelves: store.Table<Text, Private<Shelf>> = store.Table(),  // by the object's id
+
+  // By the object's id. This isn't `pub`, since even whether it has a row is a secret.
+  shelves: Shelves = store.Table(),
 }
 
 pub State is store.Tables
@@ -105,6 +109,16 @@ pub fn State.record(self, id: Str) -> Record {
 
   (@objects.get(id) else panic("it's in the table")).current.record
 }
+
+// This is the only way for another module to learn anything of the shelves, and main.stet claims that
+// only access.place uses it.
+pub fn State.shelf(self, object_id: Str) -> Private<Shelf>? { @shelves.get(object_id) }
+
+pub fn State.set_place(edit self, object_id: Str, place: Label) {
+  @shelves.put(object_id, Private("catalogers", Shelf { place }))
+}
+
+pub fn State.forget_place(edit self, object_id: Str) { @shelves.remove(object_id) }
 
 pub const database = saved_state.Database<State>.new()
 
@@ -174,7 +188,7 @@ pub State is saved_state.Stored {
 
     kept_shelves = tx.keeps_rule(
       "only catalogers say where an object is kept",
-      rules.only_catalogers_shelve(before, after, tx),
+      rules.only_catalogers_shelve(before.shelves, after.shelves, tx),
     )
     proved require kept_shelves
   }
