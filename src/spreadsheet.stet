@@ -23,7 +23,7 @@ pub fn add_route(edit router: backend.Router) {
   })
 }
 
-fn sheet_of(db: State) -> csv.Writer {
+pub fn sheet_of(db: State) -> csv.Writer {
   // The headings are written, then one row for each object, and nothing else.
   claim csv.Writer.write_row.calls.size == 1 + db.objects.entries().size
   claim before csv.Writer.write_row(_, cells) {

@@ -110,8 +110,8 @@ pub fn State.record(self, id: Str) -> Record {
   (@objects.get(id) else panic("it's in the table")).current.record
 }
 
-// This is the only way for another module to learn anything of the shelves, and main.stet claims that
-// only access.place uses it.
+// This is the only way for another module to learn anything of the shelves, and main.stet claims
+// that only access.place uses it.
 pub fn State.shelf(self, object_id: Str) -> Private<Shelf>? { @shelves.get(object_id) }
 
 pub fn State.set_place(edit self, object_id: Str, place: Label) {
