@@ -82,11 +82,13 @@ pub fn a_place_changes_no_reply(
     :samples_offer => agree(before, after, db => samples.is_offered(user, db))
     :set_place(id, change) => agree(before, after, db => {
       var draft = copy db
+
       // allow(lost-edit): only the reply matters
       shelves.set(user, edit draft, id, change)
     })
     :delete_object(seen) => agree(before, after, db => {
       var draft = copy db
+
       // allow(lost-edit): only the reply matters
       objects.delete(user, edit draft, seen)
     })

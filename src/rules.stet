@@ -117,11 +117,13 @@ pub fn rulers_are_listed(before: State, after: State) -> Bool {
     name => after.rulers.has(name),
   )
 
-  none_is_missed = after.rulers.all_changes(before.rulers, (name, _, now) => {
+  reigns_have_rulers and objects_have_rulers
+}
+
+pub fn named_rulers_stay(before: State, after: State) -> Bool {
+  after.rulers.all_changes(before.rulers, (name, _, now) => {
     now is not none
       or (after.objects.count_by(it => it.ruler, name) == 0
         and after.chronologies.all().values().all(it => not it.reigns.has(name)))
   })
-
-  reigns_have_rulers and objects_have_rulers and none_is_missed
 }

@@ -41,6 +41,18 @@ fn add_chronologies(edit db: State, edit tx: Tx) {
           and added.maintainers.has(admin_id))
     }
 
+    // Each gets a line of history in the admin's name, and no other line changes.
+    invariant every key: Text {
+      db.amendments.count_in(:under(key)) >= (old db).amendments.count_in(:under(key))
+        and (db.chronologies.row(key) == (old db).chronologies.row(key)
+          or db.amendments.count_in(:under(key)) > (old db).amendments.count_in(:under(key)))
+    }
+
+    invariant every key: (Text, Text) {
+      db.amendments.row(key) == (old db).amendments.row(key)
+        or ((old db).amendments.row(key) is none and db.amendments.row(key)?.author_id == admin_id)
+    }
+
     id = tx.new_id()
     (name, note, reigns) = (sample.name, sample.note, sample_data.reigns(sample.name))
     db.chronologies.insert(id, Chronology { name, citation, note, maintainers: [admin_id], reigns })

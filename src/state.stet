@@ -163,10 +163,11 @@ pub State is saved_state.Stored {
     )
     proved require kept_chronologies
 
-    tx.guard_rule(
+    kept_history = tx.keeps_rule(
       "every change to a chronology is in its history",
       rules.amendments_are_recorded(before, after, tx),
     )
+    proved require kept_history
 
     kept_records = tx.keeps_rule(
       "editing a chronology never changes what a cataloger recorded",
@@ -196,5 +197,11 @@ pub State is saved_state.Stored {
   // This is true of all the rows, so a new release also tests it on those that it starts with.
   fn invariants(before: State, after: State, edit checks: saved_state.Checks) {
     checks.guard_rule("every ruler that's named is listed", rules.rulers_are_listed(before, after))
+
+    kept_named = checks.keeps_rule(
+      "a ruler isn't removed while an object or a chronology names them",
+      rules.named_rulers_stay(before, after),
+    )
+    proved require kept_named
   }
 }
