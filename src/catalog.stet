@@ -81,32 +81,36 @@ export query page(_: User, db: State, query: Query) -> CatalogPage {
 }
 
 pub fn search(db: State, query: Query) -> List<CatalogRow> {
-  spec all_ids = db.objects.entries().map(((id, _)) => id)
   claim every row in result { is_true_to_record(db, row) }
-  claim is_permutation(result.map(row => row.id), all_ids.filter(id => is_asked_for(db, query, id)))
+  claim every id: Text {
+    result.count(row => row.id == id) == if is_asked_for(db, query, id) { 1 } else { 0 }
+  }
 
-  // No object goes missing, or is listed twice, when nothing is asked.
+  // No object goes missing when nothing is asked.
   claim if query.search_words().is_empty()
       and query.filter_values("date").is_empty()
       and query.filter_values("warning").is_empty() {
-    is_permutation(result.map(row => row.id), all_ids)
+    every id: Text {
+      if db.objects.row(id) is not none { result.count(row => row.id == id) == 1 }
+    }
   }
 
   all_reigns = readings.all_reigns(db)
   (words, ruler_names, warnings) =
     (query.search_words(), query.filter_values("date"), query.filter_values("warning"))
   numbered = ids_with_number(db, query.search)
-  ids = db.objects.all().keys()
-  prove ids == all_ids
   var rows = List<CatalogRow>()
-  for done, id in ids {
+  for object in db.objects.all() {
     invariant every row in rows { is_true_to_record(db, row) }
-    invariant rows.map(row => row.id) == ids[..done].filter(it => is_asked_for(db, query, it))
+    invariant every id: Text {
+      rows.count(row => row.id == id)
+        == if is_asked_for(db, query, id) and not _rest.rows_left().has(id) { 1 } else { 0 }
+    }
 
-    recorded = db.record(id)
+    recorded = object.value().current.record
     if not (ruler_names.is_empty() or ruler_names.has(recorded.date.ruler)) { continue }
-    if not (numbered.has(id) or has_words(db, recorded, words)) { continue }
-    row = row_of(id, recorded, all_reigns)
+    if not (numbered.has(object.key()) or has_words(db, recorded, words)) { continue }
+    row = row_of(object.key(), recorded, all_reigns)
     prove every i, reigns in all_reigns { row.datings[i] == dating.under(reigns, recorded.date) }
     prove every warning in warnings {
       row.has_warning(warning) == deserves(db, recorded.date, warning)

@@ -47,14 +47,6 @@ spec fn has_every_opinion(db: State, comparison: Comparison) -> Bool {
     }
 }
 
-// The ids of the objects whose order with a date depends on the chronology, oldest entry first.
-spec fn disputed_with(db: State, date: InscribedDate) -> [Text] {
-  db.objects.entries().map(((id, _)) => id).filter(id => {
-    db.objects.row(id)?.current.record.date is some(other)
-      and ordering.verdict(readings.all_reigns(db), date, other) is :disputed
-  })
-}
-
 export query compare(user: User, db: State, first_id: Text?, second_id: Text?) -> Comparison? {
   claim if first_id is some(a) and second_id is some(b) {
     succeeds == (db.objects.has(a) and db.objects.has(b))
@@ -96,16 +88,35 @@ export query disputes(user: User, db: State, id: Text) -> Disputes {
 
   claim if succeeds { result.some_of_them.all(it => is_as_recorded(db, it)) }
 
-  (date, all_reigns) = (mention(db, user, id).date, readings.all_reigns(db))
-  ids = db.objects.all().keys()
-  prove ids == db.objects.entries().map(((it, _)) => it)
-  disputed = ids.filter(other_id => {
-    ordering.verdict(all_reigns, date, db.record(other_id).date) is :disputed
-  })
-
-  prove disputed == disputed_with(db, date)
+  disputed = disputed_with(db, mention(db, user, id).date)
   listed = disputed[..min(disputed.size, most_listed)]
   Disputes { some_of_them: listed.map(it => mention_of(it, db.record(it))), total: disputed.size }
+}
+
+spec fn is_in_dispute(db: State, date: InscribedDate, id: Text) -> Bool {
+  db.objects.row(id)?.current.record.date is some(other)
+    and ordering.verdict(readings.all_reigns(db), date, other) is :disputed
+}
+
+// Returns the ids of the objects whose order with a date depends on the chronology, oldest first.
+fn disputed_with(db: State, date: InscribedDate) -> List<Text> {
+  claim every id: Text {
+    result.count_of(id) == if is_in_dispute(db, date, id) { 1 } else { 0 }
+  }
+
+  all_reigns = readings.all_reigns(db)
+  var found = List<Text>()
+  for row in db.objects.all() {
+    invariant every id: Text {
+      found.count_of(id)
+        == if is_in_dispute(db, date, id) and not _rest.rows_left().has(id) { 1 } else { 0 }
+    }
+
+    other = row.value().current.record.date
+    if ordering.verdict(all_reigns, date, other) is :disputed { found.push(row.key()) }
+  }
+
+  found
 }
 
 // The object that has been picked, if any.

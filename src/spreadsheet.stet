@@ -46,7 +46,7 @@ pub fn sheet_of(db: State) -> csv.Writer {
 fn records_by_number(db: State) -> List<Record> {
   claim is_permutation(result, db.objects.entries().map(((_, object)) => object.current.record))
 
-  var records = db.objects.all().keys().map(id => db.record(id))
+  var records = db.objects.all().values().map(object => object.current.record)
   prove identical(records, db.objects.entries().map(((_, object)) => object.current.record))
   sorting.by_text(edit records, it => it.number)
   records

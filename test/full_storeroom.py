@@ -95,7 +95,9 @@ def check(ids):
     assert timed("catalog/page", query={"search": "SR17"})["found"]["total"] == 1
     assert timed("comparisons/disputes", id=ids[0])["total"] == 0
     assert len(timed("timeline/of", dynasty="")["rows"]) == RULERS
+    began = time.monotonic()
     assert len(opener.open(f"{URL}/catalog.csv").readlines()) == OBJECTS + 1
+    print(f"catalog.csv: {(time.monotonic() - began) * 1000:.0f} ms")
 
     # This is the longest paste that's allowed, in both lines and bytes.
     longest = add_chronology("Longest", [f"{n:045},1,1" for n in range(LONGEST_PASTE)])
