@@ -191,7 +191,7 @@ test "there's only a dispute where some chronology puts an object first" with te
   })
 }
 
-test "an object's disputes are all counted, and the first twenty are listed" {
+test "an object's disputes are all counted, and the first twenty are listed" with test_tabs {
   play(() => {
     mona = short_reign()
     ring = mona.send(Server.objects.add(stela("R1", "Ramesses I", none)))
@@ -203,5 +203,8 @@ test "an object's disputes are all counted, and the first twenty are listed" {
 
     found = mona.send(Server.comparisons.disputes(ring))
     expect found.total == 21 and found.some_of_them.map(it => it.id) == ids[..20]
+    tab = mona.open_tab("/objects/{ring}")
+    expect tab.count(css(".disputes a")) == 20
+    expect tab.has_text(css("main"), "with 21 objects. These were the first to be entered.")
   })
 }

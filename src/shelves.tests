@@ -1,8 +1,10 @@
+import calls { Seen }
 import test_tabs { css }
 import server/scenarios
 import ./main { play }
 import ./people { invited }
 import ./samples { sample_id, with_samples }
+import ./objects
 
 with scenarios
 
@@ -23,5 +25,16 @@ test "a cataloger notes where an object is kept, and nobody else is told" with t
     expect not other.open_tab("/objects/{id}").is_visible("Set place")
     expect other.send(Server.shelves.set(id, Edit.of("Bay 4", "Bay 5"))) fails e
       and e.kind is :forbidden
+  })
+}
+
+test "deleting an object forgets where it was kept, and no other's place" {
+  play(() => {
+    admin = with_samples()
+    (gone, kept) = (sample_id(admin, 1), sample_id(admin, 2))
+    for id in [gone, kept] { _ = admin.send(Server.shelves.set(id, Edit.of("", "Bay 4"))) }
+    admin.send(Server.objects.delete(Seen.of(admin.send(Server.objects.get(gone)).edition)))
+    expect admin.send(Server.shelves.of(gone)) == ""
+      and admin.send(Server.shelves.of(kept)) == "Bay 4"
   })
 }
