@@ -19,3 +19,6 @@ pub table Role.rank(self) -> Int {
 pub fn with_rank(rank: Int) -> Role {
   Role.all.last_where(role => role.rank() <= rank) else :reader
 }
+
+// The rules and the code both read a role from its rank, so a slip here would be in both.
+claim every role: Role { with_rank(role.rank()) == role }

@@ -19,6 +19,11 @@ pub table role_may(role: Role, action: Action) -> Bool {
 }
 
 claim every action: Action { not role_may(:reader, action) }
+claim every role: Role { role_may(role, :run_storeroom) == (role is :admin) }
+
+claim every role: Role {
+  (role_may(role, :catalog) and role_may(role, :research)) == (role is :admin)
+}
 
 table refusal(action: Action) -> Str {
   :edit_rulers   => "Only catalogers and researchers can change the list of rulers."

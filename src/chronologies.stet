@@ -149,6 +149,15 @@ fn check_name_is_free(db: State, id: Str, name: Str) {
 }
 
 fn source_of(saved: Chronology) -> Source {
+  // An edit is compared with this, so it leaves out only what's edited by other calls.
+  claim saved == Chronology {
+    name: result.name,
+    citation: result.citation,
+    note: result.note,
+    maintainers: saved.maintainers,
+    reigns: saved.reigns,
+  }
+
   Source { name: saved.name, citation: saved.citation, note: saved.note }
 }
 

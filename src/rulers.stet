@@ -17,6 +17,9 @@ pub data NamedRuler { key name: Text, details: RulerDetails }
 pub data RulerCount { name: Text, objects: Int }
 
 fn details_of(saved: Ruler) -> RulerDetails {
+  // An edit is compared with these details, so they leave nothing out.
+  claim Ruler { dynasty: result.dynasty, spellings: result.spellings } == saved
+
   RulerDetails { dynasty: saved.dynasty, spellings: saved.spellings }
 }
 

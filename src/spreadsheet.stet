@@ -24,7 +24,7 @@ pub fn add_route(edit router: backend.Router) {
 }
 
 pub fn sheet_of(db: State) -> csv.Writer {
-  // The headings are written, then one row for each object, and nothing else.
+  // The headings are written, and then one row for each object.
   claim csv.Writer.write_row.calls.size == 1 + db.objects.entries().size
   claim before csv.Writer.write_row(_, cells) {
     written = csv.Writer.write_row.calls.size
@@ -83,6 +83,9 @@ fn cells_of(recorded: Record, all_reigns: [Reigns]) -> List<Text> {
     and result[1] == recorded.title
     and result[2] == recorded.date.ruler
   claim result[3].to_int() == recorded.date.year
+  claim result[4] == recorded.wording
+    and result[5] == recorded.findspot
+    and result[6] == recorded.note
   claim every i, reigns in all_reigns {
     shows(
       result[own_size + 2 * i],
