@@ -5,6 +5,7 @@ import ../share/texts { Paragraph, ShortName }
 import ./access
 import ./account
 import ./names
+import ./rulers
 import ./state { Amendment, Chronology, State }
 
 pub data Source { name: ShortName, citation: Paragraph = "", note: Paragraph = "" }
@@ -41,8 +42,9 @@ export query get(user: User, db: State, id: Text) -> ChronologyPage {
   ChronologyPage { listed: listed(db, user, id, saved), edition: edition_of(db, id), history }
 }
 
+// Returns whether every ruler, and every chronology but this one, is still as it was.
 pub spec fn others_are_kept(before: State, after: State, id: Text) -> Bool {
-  every other: Text {
+  rulers.keeps_all(before, after) and every other: Text {
     other == id or after.chronologies.row(other) == before.chronologies.row(other)
   }
 }

@@ -46,6 +46,8 @@ export query get(user: User, db: State, id: Text) -> ObjectPage {
 }
 
 export mutation add(user: User, edit db: State, edit tx: Tx, typed: Record) -> Text {
+  claim identical(db.rulers, (old db).rulers) and identical(db.chronologies, (old db).chronologies)
+
   claim if succeeds {
     not (old db).objects.has(result)
       and db.objects.row(result) is some(added)
@@ -75,6 +77,8 @@ export mutation correct(
   id: Text,
   change: Edit<Record>,
 ) -> Record {
+  claim identical(db.rulers, (old db).rulers) and identical(db.chronologies, (old db).chronologies)
+
   // The cataloger saw the record that they replace, and what they typed is saved.
   claim if succeeds {
     (old db).objects.row(id) is some(was)
@@ -114,6 +118,8 @@ pub proof fn an_edit_needs_what_was_seen(saw: Record, typed: Record, saved: Reco
 }
 
 export mutation delete(user: User, edit db: State, seen: Seen<ObjectEdition>) {
+  claim identical(db.rulers, (old db).rulers) and identical(db.chronologies, (old db).chronologies)
+
   claim if succeeds {
     (old db).objects.row(seen.value.id)?.earlier.size == seen.value.corrections
       and not db.objects.has(seen.value.id)

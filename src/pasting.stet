@@ -45,9 +45,7 @@ export mutation save(
     }
   }
 
-  claim if succeeds {
-    chronologies.changes_only_reigns(old db, db, id) and rulers.keeps_all(old db, db)
-  }
+  claim if succeeds { chronologies.changes_only_reigns(old db, db, id) }
 
   var chronology = access.chronology_to_edit(db, user, id)
   plan = plan_for(db, chronology.reigns, text)

@@ -64,6 +64,8 @@ pub spec fn keeps_all(before: State, after: State) -> Bool {
 }
 
 export mutation add(user: User, edit db: State, name: Name, details: RulerDetails) {
+  claim identical(db.objects, (old db).objects)
+    and identical(db.chronologies, (old db).chronologies)
   claim if succeeds { keeps_all(old db, db) }
 
   access.permit(user, :edit_rulers)
@@ -81,6 +83,8 @@ export mutation update(
   name: Text,
   change: Edit<RulerDetails>,
 ) -> RulerDetails {
+  claim identical(db.objects, (old db).objects)
+    and identical(db.chronologies, (old db).chronologies)
   claim if succeeds {
     (old db).rulers.row(name) is some(was)
       and change.over(details_of(was)) returns _
@@ -96,6 +100,8 @@ export mutation update(
 }
 
 export mutation remove(user: User, edit db: State, seen: Seen<NamedRuler>) {
+  claim identical(db.objects, (old db).objects)
+    and identical(db.chronologies, (old db).chronologies)
   claim if succeeds {
     every listed: Text {
       if (old db).rulers.row(listed) is some(was) and db.rulers.row(listed) != was {
