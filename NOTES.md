@@ -41,7 +41,7 @@ Only an admin is both a cataloger and a researcher. Nobody gets in without an in
 - No two rulers share a name or a spelling.
 - A ruler is never renamed, and can't be removed while an object or a chronology names them.
 - Nobody's edit of an object, a ruler or a chronology overwrites a change that they haven't seen.
-- Only catalogers and admins can learn where an object is kept.
+- Only catalogers and admins can learn where an object is kept, or whether that has been noted.
 
 ## Other rules that a user would notice
 - An object may have no year, as when only a cartouche survives. It then spans the whole reign, and is only put in order with a date outside that.

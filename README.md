@@ -15,25 +15,47 @@ Open http://127.0.0.1:8081 and sign in. Press "Load the samples" to look around,
     stet test --scripts     # runs the tests, some of them in Chromium
 
 ## What's proved, and what's tested
+The proofs are about calls that return, and take the word of Stet's store and accounts.
+
 **Proved for every date and chronology,** in share/:
 - There is no year zero. Year 1 of a reign is its starting year, and each later one is the next on the calendar, with 1 CE straight after 1 BCE.
 - An inscribed year is flagged exactly when it's beyond the reign's length, and it's counted on like any other.
-- An order depends on the chronology exactly when one chronology puts an object first, and another that dates both doesn't put that object first. It's never called agreed while one has it otherwise. No date is in dispute with itself, and nor are two years of one reign.
+- An order is agreed exactly when two or more chronologies date both objects, and all of those give that order.
+- An order depends on the chronology exactly when one chronology puts an object first, and another that dates both doesn't put that object first. No date is in dispute with itself, and nor are two years of one reign.
+- The answer is "No chronology can put them in order" exactly when two or more date both, none puts either first, and at least one says that either could be earlier. That headline, "Agreed" and "It depends on the chronology" each go with the right verdict.
 - A calendar year that's converted to a year of a reign converts back to itself.
 
-That the queries pass those functions the right objects and every chronology, and that the screens show their answers, is only tested.
+**Proved of the server's answers,** whatever is saved:
+- Compare and an object's screen answer for any objects that exist. They give those objects as they're recorded now, dated under every chronology, and Compare's verdict rests on all of them.
+- An object's disputes count just the objects whose order with it depends on the chronology, once each and never itself. Twenty of them are listed, or all if there are fewer.
+- The catalog finds just the objects that pass its search and filters, once each, and dates them under every chronology. Whether a search's words or number match an object, the order of the rows and the cut into pages are only tested.
+- The download is given one row for each object, with its record, and its year and flag under every chronology. Turning those cells into a file is only tested.
 
-**Proved for every change that the server can make,** in src/state.stet and src/rules.stet:
+These proofs stop at the reply. How a year is written out, and what the screens draw, are only tested.
+
+**Proved for every change that the server can make,** in src/state.stet and src/rules.stet, and so for any mutation that's added later:
 - Only a researcher or an admin who maintains a chronology can edit or delete it. The one exception is that any admin may change who maintains it, without adding themselves.
-- A change to a chronology never alters or removes an object.
+- A change to a chronology never alters or removes an object. Each one but its deletion adds to its history.
 - Only catalogers and admins change objects or say where they're kept. A correction keeps the earlier record, and only an admin or the cataloger who entered an object can delete it.
-- A reader can't change the list of rulers.
+- No object is given an inventory number that's blank, or that another has.
+- A reader can't change the list of rulers. A ruler is never renamed, or removed while an object or a chronology names them.
 
-It's also proved that the one function that can read where an object is kept answers only for a cataloger or an admin. These proofs take the word of Stet's store and accounts, and don't show that a fair request is accepted or saves what was typed, which is tested.
+**Proved of each mutation that exists today:**
+- Entering or correcting an object saves every field as it was typed, the year included, and changes no other object. The ruler that's saved is a listed one who has the typed name or spelling.
+- A cataloger's entry is accepted if its number is free and its ruler is listed. So is their correction, if the record is still as they saw it.
+- Nobody's edit of an object, a ruler or a chronology overwrites a change that they haven't seen. An edit, a paste or a deletion only goes through if what it replaces is as the page says it was seen. Adding an object, a ruler, a chronology or a reign replaces nothing, and choosing a maintainer affects only that person. That the page sends what it really showed is only tested.
 
-**Checked on every change, and tested:** each ruler that an object or a chronology names is listed, names are unique, no object is given an inventory number that's blank or that another has, and each change to a chronology adds to its history.
+**Proved of inventory numbers,** in src/same_numbers.stet: invisible characters, the script of a digit, the kind or width of a gap, and a gap that isn't between two digits make no difference. A gap between digits is kept, and so is every visible character, in its order. The proof stops there. What's left goes to Stet's `unicode.name_key`, so it's only tested that case is ignored and that nothing else is then confused. So is which characters Unicode calls digits, spaces or invisible.
 
-**Only tested:** everything on the page, which inventory numbers count as the same, opening a storeroom that already has twins, searching and sorting, reading pasted reigns, the spreadsheet, sign-in, screens that are out of date, people acting at once, lost replies and restarts. test/full_storeroom.py tries the built server with 3,000 objects and 8 chronologies. With 20,000, the slowest query that it times took about 0.13 seconds.
+**Proved of where objects are kept:**
+- Outside src/state.stet, only one function can read a place or tell whether one has been noted, and it answers only for a cataloger or an admin. That goes for routes that are added later too, by the claims in src/main.stet.
+- Noting, changing or forgetting a place makes no difference to a reader's or a researcher's reply or refusal, for each call that src/privacy.stet lists. Those are the download, setting a place, deleting an object, and all the queries but the two that list people. A test compares every route's replies with and without a place.
+
+Neither covers timing. An open page refreshes after any save, so someone who watches its traffic can tell that something was saved, though not what.
+
+**Checked on every change, and tested:** each ruler that an object or a chronology is given is listed, names are unique, a chronology has a maintainer, and only an admin sets someone else's name.
+
+**Only tested:** the rest of the page, which names count as the same, opening an earlier release's storeroom, the timeline, finding who reigned in a year, reading pasted reigns, that other fair requests are accepted, sign-in and invitations, people acting at once, lost replies and restarts. test/full_storeroom.py tries the built server with 3,000 objects and 8 chronologies. With 20,000, the slowest call that it times took about 0.06 seconds.
 
 ## The code
 - share/ has the calendar, the dating and the ordering, as plain functions. Start there.
