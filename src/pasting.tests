@@ -5,6 +5,7 @@ import ./chronologies { hanas_chronology }
 import ./main { play }
 import ./people { invited }
 import ./reigns
+import ./rulers { add_rulers }
 
 with scenarios
 
@@ -56,5 +57,23 @@ test "nothing is pasted with a mistake, over a newer edit, or by another researc
     _ = hana.send(Server.reigns.update(id, "Ay", longer))
     expect hana.send(saving) fails e and e.code == "changed_elsewhere"
     expect hana.send(Server.rulers.list()).size == 3 and hana.send(Server.reigns.list(id)).size == 2
+  })
+}
+
+test "a name with an Arabic comma is pasted from a spreadsheet as the ruler who's listed" {
+  play(() => {
+    (hana, id) = hanas_chronology()
+    add_rulers(hana, ["بطليموس الأول، سوتير"])
+    plan = hana.send(Server.pasting.preview(id, "بطليموس الأول، سوتير\t305\t23"))
+    expect plan.changes.map(it => (it.ruler, it.is_new_ruler)) == [("بطليموس الأول، سوتير", false)]
+  })
+}
+
+test "a year with a comma in it isn't taken for a year and a length" {
+  play(() => {
+    (hana, id) = hanas_chronology()
+    plan = hana.send(Server.pasting.preview(id, "Seti I, 1,290, 12"))
+    expect plan.changes.is_empty()
+    expect plan.mistakes.map(it => it.reason) == ["Write the year with no comma, as in 1290 BCE."]
   })
 }
