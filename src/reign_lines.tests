@@ -19,3 +19,40 @@ test "nothing that's doubtful is guessed at" {
 test "any reign is read back as it's written" (reign: Reign) {
   expect read("Ay, {reign.first_year().text()}, {reign.length}").reign == reign
 }
+
+table Word | text: Str {
+  latin    | "Seti"
+  arabic   | "سيتي"
+  numeral  | "19"
+  listed   | "I,"
+  paused   | "الأول،"
+  quoted   | "“Soter”;"
+}
+
+type Words = List<Word> where 1 <= it.size <= 4
+
+fn phrase(words: [Word]) -> Text { words.map(it => it.text).join(" ") }
+
+test "a spreadsheet's cells are read as they're written" (
+  ruler: Words,
+  reign: Reign,
+  dynasty: Words,
+) {
+  line = read("{phrase(ruler)}\t{reign.first_year().text()}\t{reign.length}\t{phrase(dynasty)}")
+  expect (line.ruler, line.reign, line.dynasty) == (phrase(ruler), reign, phrase(dynasty))
+}
+
+test "however a line is punctuated, it gives its own reign or is refused" (reign: Reign) {
+  for separator in ["\t", ",", ", ", "، "] {
+    for year in [reign.start.with_commas(), reign.start.with_commas().replace(",", "،")] {
+      for era in if reign.era is :bce { ["", " BCE"] } else { [" CE", " AD"] } {
+        line = read("Ay{separator}{year}{era}{separator}{reign.length}") catch _ {
+          expect reign.start >= 1_000
+          continue
+        }
+
+        expect line == ReignLine { ruler: "Ay", reign, dynasty: "" }
+      }
+    }
+  }
+}
