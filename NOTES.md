@@ -53,7 +53,8 @@ Only an admin is both a cataloger and a researcher. Nobody gets in without an in
 - An object that's entered under another spelling is saved under the ruler's listed name.
 - Any cataloger can correct any object. Deleting an object or a chronology deletes its history too.
 - A maintainer who is no longer a researcher stays listed, but can't edit.
-- A paste has up to 1,000 lines, and is saved whole or not at all. A year with no era is BCE, a ruler who isn't listed is added, and reigns that it doesn't name stay as they are.
+- A paste has up to 1,000 lines and 50,000 bytes, and is saved whole or not at all. A year with no era is BCE, a ruler who isn't listed is added, and reigns that it doesn't name stay as they are.
+- A pasted line's cells are separated by tabs, or if it has none, by Latin or Arabic commas. A year that's written as 1,290 is refused.
 - The samples are made up, and can only be loaded while there are no rulers or chronologies.
 
 ### When two inventory numbers are the same

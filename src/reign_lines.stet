@@ -9,11 +9,8 @@ pub data ReignLine { ruler: Name, reign: Reign, dynasty: Label }
 
 pub data Unreadable { reason: Text }
 
-// A line from a spreadsheet has tabs between its cells, and any other has commas, which may be
-// Arabic ones.
 pub fn read(line: Str) -> ReignLine {
-  separator: u8 = if line.contains("\t") { '\t' } else { ',' }
-  var cells = line.replace("،", ",").split(separator).list().map(cell => names.single_spaced(cell))
+  var cells = cells_of(line).map(cell => names.single_spaced(cell))
   while cells.last() == "" { _ = cells.pop() }
   if cells.size < 3 or cells.size > 4 {
     fail Unreadable { reason: "Give a ruler, a starting year and a length." }
@@ -28,6 +25,27 @@ pub fn read(line: Str) -> ReignLine {
   dynasty = Label.of(cells.get(3) else "")
     else fail Unreadable { reason: "That dynasty's name is too long." }
   ReignLine { ruler, reign: Reign { start, era, length }, dynasty }
+}
+
+// A line from a spreadsheet has tabs between its cells, and any other has commas, which may be
+// Arabic ones.
+fn cells_of(line: Str) -> List<Text> {
+  if line.contains("\t") { return line.split('\t').list().map(cell => Text(cell)) }
+  cells = line.replace("،", ",").split(',').list().map(cell => Text(cell))
+  if cells is [_, thousands, rest, length, ..]
+      and look_like_one_number(thousands, rest)
+      and whole_number(length) is not none {
+    fail Unreadable { reason: "Write the year with no comma, as in 1290 BCE." }
+  }
+
+  cells
+}
+
+// Returns whether the cells on either side of a comma are like those of 1,290.
+fn look_like_one_number(before: Str, after: Str) -> Bool {
+  whole_number(before) is some(1..=9)
+    and whole_number(after) is not none
+    and after.trim().char_count() == 3
 }
 
 // A year with no era is BCE. A minus sign is refused, since -1278 means 1279 BCE to an astronomer.

@@ -8,6 +8,12 @@ test "a line may have commas or tabs, and a dynasty" {
     == Reign { start: 14, era: :ce, length: 24 }
 }
 
+test "a year of one digit is only refused if the line could mean something else" {
+  expect read(each("Ay,1,290", "Ay,1,290,Roman", "Ay,1 BCE,290,12")).reign
+    == Reign { start: 1, length: 290 }
+  expect read("Ay,1,29,12").reign == Reign { start: 1, length: 29 }
+}
+
 test "nothing that's doubtful is guessed at" {
   year = each("0", "-1278", "c. 1290", "1290–1279", "1.290", "1,290", "10000", "1290 BP", "")
   expect read("Seti I\t{year}\t12") fails Unreadable { .. }
