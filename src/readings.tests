@@ -48,3 +48,12 @@ test "Enter picks the ruler whose whole name was typed, and not a longer one" wi
     expect tab.value("Ruler") == "Ramesses I"
   })
 }
+
+test "a year is converted if it has Persian digits, or was copied with a direction mark"
+    with test_tabs {
+  play(() => {
+    tab = with_samples().open_tab("/convert")
+    tab.type("Calendar year", each("۱۳۵۰", "١٣٥٠\u{200f}"))
+    expect tab.texts(css(".thrones .year")).first() == "Year 37 of Amenhotep III"
+  })
+}
