@@ -48,7 +48,7 @@ Only an admin is both a cataloger and a researcher. Nobody gets in without an in
 - A flagged year counts in a comparison as it's inscribed, and the answer says so.
 - If some chronologies put two objects in the same year, and all the others that date both say that either could be earlier, the answer is "No chronology can put them in order". That's neither agreed nor a dispute, and each chronology's own finding is still shown.
 - Reigns may overlap or leave gaps, as in a coregency.
-- Starting years, lengths and inscribed years are whole numbers from 1 to 9999.
+- Starting years, lengths and inscribed years are whole numbers from 1 to 9999, in the digits of any script.
 - A chronology counts from the moment that it's entered. There are no drafts.
 - An object that's entered under another spelling is saved under the ruler's listed name.
 - Any cataloger can correct any object. Deleting an object or a chronology deletes its history too.

@@ -1,13 +1,16 @@
-// Reading a number that was typed on an Arabic keyboard or a Latin one. Stet's own number fields do
-// this already, so it's only for text that the app takes apart itself.
-
-const arabic_digits: [Str] = ["٠", "١", "٢", "٣", "٤", "٥", "٦", "٧", "٨", "٩"]
+// Reading a number whose digits may be of any script. Stet's own number fields do this already, so
+// it's only for text that the app takes apart itself.
+import unicode
 
 // Returns none if there's a sign, a point or anything else but digits.
 pub fn whole_number(text: Str) -> Int? {
-  var latin = Text(text.trim())
-  for value, digit in arabic_digits { latin = latin.replace(digit, "{value}") }
-  latin.parse_digits(10)
+  var latin = ""
+  for c in text.chars {
+    if unicode.is_default_ignorable(c) { continue }  // such as a direction mark
+    latin.push_char(unicode.digit_value(c).map(value => Char(0x30 + value)) else c)
+  }
+
+  unicode.trim(latin).parse_digits(10)
 }
 
 expect whole_number("١٢٣٤٥٦٧٨٩٠") == 1234567890
