@@ -36,6 +36,18 @@ test "a cataloger adds a ruler, finds them by another spelling, edits and remove
   })
 }
 
+test "an Arabic comma separates two spellings" with test_tabs {
+  play(() => {
+    mona = invited("mona", :cataloger)
+    tab = mona.open_tab("/rulers")
+    tab.click("Add a ruler")
+    tab.type(css("[name=name]"), "Teti")
+    tab.type("Other spellings", "تتي، تيتي")
+    tab.click("Add ruler")
+    expect mona.send(Server.rulers.list())[0].details.spellings == ["تتي", "تيتي"]
+  })
+}
+
 test "a ruler can't be listed twice, under any spelling" {
   play(() => {
     mona = invited("mona", :cataloger)
