@@ -48,6 +48,20 @@ test "an Arabic comma separates two spellings" with test_tabs {
   })
 }
 
+test "a ruler goes by each spelling that's typed, and by those that they had" with test_tabs {
+  play(() => {
+    mona = invited("mona", :cataloger)
+    mona.send(Server.rulers.add("Teti", RulerDetails { spellings: ["تتي، الأول"] }))
+    tab = mona.open_tab("/rulers")
+    mark = each(",", "،", ";", "؛")
+    tab.click("Edit Teti")
+    tab.type("Other spellings", "Othoes{mark}تيتي {mark} Teti I{each("", mark)}")
+    tab.click("Save")
+    expect mona.send(Server.rulers.list())[0].details.spellings
+      == ["تتي، الأول", "Othoes", "تيتي", "Teti I"]
+  })
+}
+
 test "a ruler can't be listed twice, under any spelling" {
   play(() => {
     mona = invited("mona", :cataloger)
