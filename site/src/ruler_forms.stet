@@ -61,10 +61,28 @@ view RulerFields(edit ruler: Draft<RulerDetails>) {
       allows_custom={true}
       options={[]}
       chosen={@chosen}
-      on.change={@ruler.spellings.set(value.map(option => option.value))}
+      on.change={@ruler.spellings.set(spellings_in(value, @chosen))}
     />
     <small class="muted">
       "In any language, with commas between them. A search finds these too."
     </small>
   </div>
+}
+
+// The field ends a spelling at a Latin comma or semicolon, so this does the same for Arabic ones.
+// Those that were there `before` are left whole.
+fn spellings_in(chosen: [combobox.Option], before: [combobox.Option]) -> List<Text> {
+  var spellings = List<Text>()
+  for option in chosen {
+    if before.has(option) {
+      spellings.push(option.value)
+      continue
+    }
+
+    for part in option.value.replace("؛", "،").split_text("،") {
+      if not part.is_blank() and not spellings.has(part.trim()) { spellings.push(part.trim()) }
+    }
+  }
+
+  spellings
 }
