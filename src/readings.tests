@@ -57,3 +57,13 @@ test "a year is converted if it has Persian digits, or was copied with a directi
     expect tab.texts(css(".thrones .year")).first() == "Year 37 of Amenhotep III"
   })
 }
+
+test "the picker knows a ruler whose name is typed with two spaces" with test_tabs {
+  play(() => {
+    tab = with_samples().open_tab("/convert")
+    tab.type("Ruler", "Ramesses  I")
+    expect not tab.is_visible("Nobody by that name. Add them under Rulers.")
+    tab.press("enter")
+    expect tab.value("Ruler") == "Ramesses I"
+  })
+}
