@@ -1,0 +1,53 @@
+import unicode
+import ../../src/rulers { RulerDetails }
+
+// Each ruler comes after one whose name or spelling is easily taken for theirs.
+const listed: [(Str, Str)] = [
+  ("Seti I", "Sethos I"),
+  ("Séti I", "Séthos I"),
+  ("Ramesses II", "Ramses der Große II"),
+  ("Ramesses I", "Ramses der Große I"),
+  ("أحمس الأول الكبير", "Ahmose I the Great"),
+  ("أحمس الأول", "Ahmose I"),
+]
+
+table Gap  | text: Str {
+  space    | " "
+  wide     | "  "
+  no_break | "\u{a0}"
+  tab      | " \t"
+}
+
+table Edge   | text: Str {
+  nothing    | ""
+  space      | " "
+  no_break   | "\u{a0}"
+  thin       | "\u{2009}"
+  order_mark | "\u{feff}"
+}
+
+type Place = Int where 0 <= it < 6
+
+// These are the differences that NOTES.md says leave a name the same.
+test "a ruler is offered first, however their name or spelling is typed" (
+  place: Place,
+  is_spelling: Bool,
+  is_upper: Bool,
+  is_decomposed: Bool,
+  gap: Gap,
+  edge: Edge,
+) {
+  all = listed.map(((name, other)) => NamedRuler {
+    name,
+    details: RulerDetails { spellings: [other] },
+  })
+
+  (name, spelling) = listed[place]
+  var typed = Text(if is_spelling { spelling } else { name })
+  if is_decomposed {
+    typed = typed.replace("é", "e\u{301}").replace("أ", "ا\u{654}")
+  }
+
+  if is_upper { typed = unicode.upper(typed) }
+  expect matching(all, "{edge.text}{typed.replace(" ", gap.text)}{edge.text}").first() == name
+}
