@@ -1,10 +1,10 @@
 // Entering, describing and deleting chronologies. reigns.stet edits what's in one.
 import calls { Edit, Seen }
 import server/backend { Tx, User }
+import ../share/names
 import ../share/texts { Paragraph, ShortName }
 import ./access
 import ./account
-import ./names
 import ./rulers
 import ./state { Amendment, Chronology, State }
 

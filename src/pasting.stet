@@ -3,10 +3,10 @@
 import calls { Seen }
 import server/backend { Tx, User }
 import ../share/dating { Reign, Reigns }
+import ../share/names
 import ../share/texts { Label }
 import ./access
 import ./chronologies
-import ./names
 import ./reign_lines
 import ./reigns { saved_reign }
 import ./rulers

@@ -2,8 +2,8 @@
 import ../share/calendar { Era }
 import ../share/dating { Reign, ReignLength, YearNumber }
 import ../share/digits { whole_number }
+import ../share/names
 import ../share/texts { Label, Name }
-import ./names
 
 pub data ReignLine { ruler: Name, reign: Reign, dynasty: Label }
 

@@ -2,9 +2,9 @@
 // name.
 import calls { Edit, Seen }
 import server/backend { User }
+import ../share/names
 import ../share/texts { Label, Name }
 import ./access
-import ./names
 import ./state { Ruler, State }
 
 pub data RulerDetails { dynasty: Label = "", spellings: List<Text> = [] }

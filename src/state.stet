@@ -5,10 +5,10 @@ import server/private_rows { Private }
 import server/saved_state
 import server/store
 import ../share/dating { Reigns }
+import ../share/names
 import ../share/record { Record }
 import ../share/roles { Role }
 import ../share/texts { Label, Name, Paragraph, ShortName }
-import ./names
 import ./numbers
 import ./rules
 

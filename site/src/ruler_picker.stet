@@ -1,6 +1,7 @@
 // Choosing a ruler by typing any of their spellings.
 import text_search
 import widgets/combobox { Combobox }
+import ../../share/names
 import ../../src/rulers { NamedRuler }
 
 const most_options = 50
@@ -27,20 +28,18 @@ pub view RulerPicker(text: Str, on.input: Text, ...Combobox) {
   </div>
 }
 
-// An exact match comes first, so that Enter after "Seti I" doesn't pick Seti II.
+// Whoever the server would take the name for comes first, so that Enter after "Seti I" doesn't pick
+// Seti II.
 fn matching(all: [NamedRuler], typed: Str) -> List<Text> {
-  words = typed.trim()
-  var found = all.filter(ruler => {
-    text_search.contains(ruler.name, words)
-      or ruler.details.spellings.any(it => text_search.contains(it, words))
+  (words, key) = (names.single_spaced(typed), names.key(typed))
+  meant = all.filter(ruler => known_as(ruler).any(it => names.key(it) == key))
+  others = all.filter(ruler => {
+    not meant.has(ruler) and known_as(ruler).any(it => text_search.contains(it, words))
   })
 
-  found.sort_by(ruler => not goes_by(ruler, words))
+  var found = (meant + others).map(ruler => ruler.name)
   found.truncate(most_options)
-  found.map(ruler => ruler.name)
+  found
 }
 
-fn goes_by(ruler: NamedRuler, name: Str) -> Bool {
-  text_search.equals_no_case(ruler.name, name)
-    or ruler.details.spellings.any(it => text_search.equals_no_case(it, name))
-}
+fn known_as(ruler: NamedRuler) -> List<Text> { [ruler.name] + ruler.details.spellings }

@@ -1,7 +1,7 @@
 // Comparing the names that people type, so that one ruler or chronology isn't entered twice.
-// Inventory numbers have their own rules, in numbers.stet.
+// Inventory numbers have their own rules, in src/numbers.stet.
 import unicode
-import ../share/texts { Name }
+import ./texts { Name }
 
 // Returns the same key for names that differ only in their case or their spacing.
 pub fn key(name: Str) -> Text { unicode.name_key(single_spaced(name)) }
