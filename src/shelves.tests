@@ -38,3 +38,15 @@ test "deleting an object forgets where it was kept, and no other's place" {
       and admin.send(Server.shelves.of(kept)) == "Bay 4"
   })
 }
+
+test "an object isn't deleted by someone who hasn't seen the place that was just noted" {
+  play(() => {
+    (admin, mona) = (with_samples(), invited("mona", :cataloger))
+    id = sample_id(admin, 1)
+    stale = admin.send(Server.objects.get(id)).edition
+    _ = mona.send(Server.shelves.set(id, Edit.of("", "Bay 4")))
+    expect admin.send(Server.objects.delete(Seen.of(stale))) fails e
+      and e.code == "changed_elsewhere"
+    expect mona.send(Server.shelves.of(id)) == "Bay 4"
+  })
+}
