@@ -3,6 +3,7 @@ import calls { Edit, Seen }
 import server/backend { Tx, User }
 import ../share/record { Record }
 import ../share/roles
+import ../share/texts { Label }
 import ./access
 import ./account
 import ./numbers
@@ -12,8 +13,8 @@ import ./state { Entry, Object, State }
 
 pub data Version { record: Record, author: Text, made_at: Moment }
 
-// What someone has seen when they delete an object.
-pub data ObjectEdition { id: Text, corrections: Int }
+// What someone has seen when they delete an object. `place` is none if they may not know it.
+pub data ObjectEdition { id: Text, corrections: Int, place: Label? }
 
 // `earlier` has the newest first.
 pub data ObjectPage {
@@ -36,7 +37,7 @@ export query get(user: User, db: State, id: Text) -> ObjectPage {
 
   saved = access.object(db, user, id)
   ObjectPage {
-    edition: ObjectEdition { id, corrections: saved.earlier.size },
+    edition: edition_of(db, user, id, saved),
     current: version_of(db, saved.current),
     earlier: saved.earlier.reversed().map(entry => version_of(db, entry)),
     readings: readings.of(db, saved.current.record.date),
@@ -120,15 +121,18 @@ pub proof fn an_edit_needs_what_was_seen(saw: Record, typed: Record, saved: Reco
 export mutation delete(user: User, edit db: State, seen: Seen<ObjectEdition>) {
   claim identical(db.rulers, (old db).rulers) and identical(db.chronologies, (old db).chronologies)
 
+  // All that goes with the object is as it was seen.
   claim if succeeds {
     (old db).objects.row(seen.value.id)?.earlier.size == seen.value.corrections
+      and seen.value.place is some(place)
+      and access.place(old db, user, seen.value.id) == place
       and not db.objects.has(seen.value.id)
       and db.objects.differs_only_at((old db).objects, seen.value.id)
   }
 
   id = seen.value.id
   saved = access.object_to_delete(db, user, id)
-  seen.check_unchanged(ObjectEdition { id, corrections: saved.earlier.size })
+  seen.check_unchanged(ObjectEdition { ..seen.value, corrections: saved.earlier.size })
   db.objects.remove(id)
   db.forget_place(id)
 }
@@ -186,6 +190,10 @@ pub fn check_number(db: State, id: Str, number: Str) {
   if holders.first_where(it => it != id) is some(other_id) {
     fail calls.invalid("That's the number of “{db.record(other_id).title}”.", field: "number")
   }
+}
+
+fn edition_of(db: State, user: User, id: Str, saved: Object) -> ObjectEdition {
+  ObjectEdition { id, corrections: saved.earlier.size, place: access.place(db, user, id) }
 }
 
 fn version_of(db: State, entry: Entry) -> Version {
