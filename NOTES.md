@@ -40,7 +40,7 @@ Only an admin is both a cataloger and a researcher. Nobody gets in without an in
 - Nothing that a cataloger has already recorded is changed or lost by a new release. A storeroom that has twins, which are objects with the same number, opens with every record as it was.
 - No two rulers share a name or a spelling.
 - A ruler is never renamed, and can't be removed while an object or a chronology names them.
-- Nobody's edit of an object, a ruler or a chronology overwrites a change that they haven't seen.
+- Nobody's edit of an object, a ruler or a chronology overwrites a change that they haven't seen. Nor does a deletion, and an object's place counts as part of it.
 - Only catalogers and admins can learn where an object is kept, or whether that has been noted.
 
 ## Other rules that a user would notice

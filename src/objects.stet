@@ -132,7 +132,7 @@ export mutation delete(user: User, edit db: State, seen: Seen<ObjectEdition>) {
 
   id = seen.value.id
   saved = access.object_to_delete(db, user, id)
-  seen.check_unchanged(ObjectEdition { ..seen.value, corrections: saved.earlier.size })
+  seen.check_unchanged(edition_of(db, user, id, saved))
   db.objects.remove(id)
   db.forget_place(id)
 }

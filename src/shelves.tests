@@ -1,5 +1,5 @@
 import calls { Seen }
-import test_tabs { css }
+import test_tabs { TabStorageArea, css }
 import server/scenarios
 import ./main { play }
 import ./people { invited }
@@ -48,5 +48,26 @@ test "an object isn't deleted by someone who hasn't seen the place that was just
     expect admin.send(Server.objects.delete(Seen.of(stale))) fails e
       and e.code == "changed_elsewhere"
     expect mona.send(Server.shelves.of(id)) == "Bay 4"
+  })
+}
+
+test "a cataloger notes a place and then deletes the object, and their device keeps no trace"
+    with test_tabs {
+  play(() => {
+    admin = with_samples()
+    id = sample_id(admin, 1)
+    tab = admin.open_tab("/objects/{id}")
+    tab.click("Set place")
+    tab.type(css("input"), "Bay 4")
+    tab.click("Save")
+    tab.set_network(:lost_reply(1))
+    tab.click("Delete")
+    tab.click("Delete it")
+    for area in TabStorageArea.all {
+      expect tab.stored_keys(area).all(key => tab.stored(area, key)?.contains("Bay") != true)
+    }
+
+    test_tabs.wait(45s)
+    expect admin.send(Server.objects.get(id)) fails e and e.kind is :not_found
   })
 }
