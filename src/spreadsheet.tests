@@ -20,3 +20,11 @@ test "the spreadsheet has each record, with its years and flags" with scenarios 
     expect anonymous().get("/catalog.csv").status() == 401
   })
 }
+
+test "a findspot such as 3-4 is marked as text, so that it isn't opened as a date" with scenarios {
+  play(() => {
+    (_, mona) = (hanas_chronology(), invited("mona", :cataloger))
+    _ = mona.send(Server.objects.add(Record { ..stela("A1", "Ay", 2), findspot: "3-4" }))
+    expect csv.rows(mona.get("/catalog.csv").body, ',')[1][5] == "'3-4"
+  })
+}
