@@ -35,9 +35,10 @@ pub fn sheet_of(db: State) -> csv.Writer {
     }
   }
 
-  // This keeps a spreadsheet from turning an inventory number such as 3-4 into a date.
-  var sheet = csv.Writer.for_people(',', [:words, :words])
-  sheet.write_row(headings(db))
+  // This keeps a spreadsheet from turning text such as 3-4 into a date. A year stays a number.
+  first_row = headings(db)
+  var sheet = csv.Writer.for_people(',', List.filled(first_row.size, csv.ColumnFormat.words))
+  sheet.write_row(first_row)
   all_reigns = readings.all_reigns(db)
   for recorded in records_by_number(db) { sheet.write_row(cells_of(recorded, all_reigns)) }
   sheet
