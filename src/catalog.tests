@@ -2,6 +2,7 @@ import calls { Edit }
 import test_tabs { BrowserTab, css, wait }
 import server/scenarios { TestClient }
 import ./chronologies { add_chronology, hanas_chronology }
+import ./comparisons
 import ./main { play }
 import ./objects { stela }
 import ./people { invited }
@@ -97,5 +98,17 @@ test "the catalog sorts by description, and has a column of warnings to turn on"
     tab.click("Columns")
     tab.click(css("[role=menuitemcheckbox], label", text: "Warnings"))
     expect tab.texts(css("tbody td:last-child")) == ["", "Beyond the reign", "Ruler not listed", ""]
+  })
+}
+
+test "a search, a filter or a sort order that would keep the server busy is refused" {
+  play(() => {
+    mona = stock_storeroom()
+    values = List.filled_by(5_000, i => "date:{i}")
+    (words, list) = (values.join(" "), values.join(","))
+    query = each(Query { search: words }, Query { filter: list }, Query { sort: list })
+    expect mona.send(Server.catalog.page(query)) fails e and e.message == "That search is too long."
+    expect mona.send(Server.comparisons.suggest(words)) fails e
+      and e.message == "That search is too long."
   })
 }
