@@ -30,6 +30,12 @@ pub data CatalogPage {
   rulers_with_objects: List<Text>,
 }
 
+// The time to read a query grows with the square of its length. This allows all that fits in a
+// page's address, such as a filter with several hundred rulers.
+fn is_short(query: Query) -> Bool {
+  query.search.size + query.filter.size + query.sort.size <= 32_000
+}
+
 // Returns whether a row shows its object as recorded, and dated under each chronology in order.
 spec fn is_true_to_record(db: State, row: CatalogRow) -> Bool {
   db.objects.row(row.id)?.current.record is some(recorded)
@@ -81,6 +87,8 @@ export query page(_: User, db: State, query: Query) -> CatalogPage {
 }
 
 pub fn search(db: State, query: Query) -> List<CatalogRow> {
+  proved require is_short(query)
+
   claim every row in result { is_true_to_record(db, row) }
   claim every id: Text {
     result.count(row => row.id == id) == if is_asked_for(db, query, id) { 1 } else { 0 }
