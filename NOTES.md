@@ -56,6 +56,7 @@ Only an admin is both a cataloger and a researcher. Nobody gets in without an in
 - A maintainer who is no longer a researcher stays listed, but can't edit.
 - A paste has up to 1,000 lines and 50,000 bytes, and is saved whole or not at all. A year with no era is BCE, a ruler who isn't listed is added, and reigns that it doesn't name stay as they are.
 - A pasted line's cells are separated by tabs, or if it has none, by Latin or Arabic commas. A year that's written as 1,290 is refused.
+- A search, with its filters and sort order, has up to 32,000 bytes.
 - The download puts a ' before any cell that a spreadsheet would run as a formula or change as a number, such as 3-4 or 007.
 - The samples are made up, and can only be loaded while there are no rulers or chronologies.
 

@@ -1,4 +1,5 @@
 // Searching the objects. A storeroom may have tens of thousands, so the page gets a few at a time.
+import calls
 import fields
 import text_search
 import extra/data_table { Query, ServerPage }
@@ -36,6 +37,12 @@ fn is_short(query: Query) -> Bool {
   query.search.size + query.filter.size + query.sort.size <= 32_000
 }
 
+pub fn check_is_short(query: Query) {
+  claim succeeds == is_short(query)
+
+  if not is_short(query) { fail calls.invalid("That search is too long.") }
+}
+
 // Returns whether a row shows its object as recorded, and dated under each chronology in order.
 spec fn is_true_to_record(db: State, row: CatalogRow) -> Bool {
   db.objects.row(row.id)?.current.record is some(recorded)
@@ -68,15 +75,21 @@ spec fn is_asked_for(db: State, query: Query, id: Text) -> Bool {
 }
 
 export query page(_: User, db: State, query: Query) -> CatalogPage {
-  claim succeeds and result.found == query.page_of(search(db, query))
-  claim succeeds and result.found.total == search(db, query).size
-  claim succeeds and every row in result.found.rows { is_true_to_record(db, row) }
-  claim succeeds
-    and result.headings.size == db.chronologies.entries().size
-    and every i, (id, chronology) in db.chronologies.entries() {
-      result.headings[i].id == id and result.headings[i].name == chronology.name
-    }
+  claim succeeds == is_short(query)
+  claim if succeeds { result.found == query.page_of(search(db, query)) }
+  claim if succeeds { result.found.total == search(db, query).size }
+  claim if succeeds {
+    every row in result.found.rows { is_true_to_record(db, row) }
+  }
 
+  claim if succeeds {
+    result.headings.size == db.chronologies.entries().size
+      and every i, (id, chronology) in db.chronologies.entries() {
+        result.headings[i].id == id and result.headings[i].name == chronology.name
+      }
+  }
+
+  check_is_short(query)
   CatalogPage {
     found: query.page_of(search(db, query)),
     headings: db.chronologies.all().to_list().map(((id, it)) => Heading { id, name: it.name }),

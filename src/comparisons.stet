@@ -125,8 +125,10 @@ export query picked(user: User, db: State, id: Text?) -> Mention? { mention(db, 
 // If what's typed is a whole inventory number, that object comes first. Of twins, the one that's
 // written just that way does.
 export query suggest(_: User, db: State, typed: Text) -> List<Mention> {
+  query = Query { search: typed }
+  catalog.check_is_short(query)
   numbered = catalog.ids_with_number(db, typed)
-  var rows = catalog.search(db, Query { search: typed })
+  var rows = catalog.search(db, query)
   rows.sort_by(row => (not numbered.has(row.id), row.number != typed))
   rows.truncate(most_listed)
   rows.map(row => Mention { id: row.id, number: row.number, title: row.title, date: row.date })

@@ -17,6 +17,7 @@ OBJECTS = int(os.environ.get("OBJECTS", 3000))
 RULERS = 300
 CHRONOLOGIES = 8
 LONGEST_PASTE = 1000
+LONGEST_QUERY = 32_000
 URL = os.environ["URL"]
 ADMIN = {"ADMIN_EMAIL": "admin@example.com", "ADMIN_PASSWORD": "a-long-test-password"}
 
@@ -90,6 +91,10 @@ def check(ids):
     assert timed("catalog/page", query={})["found"]["total"] == OBJECTS
     flagged = timed("catalog/page", query={"search": "stela", "filter": "warning:beyond"})
     assert flagged["found"]["total"] == OBJECTS // 11
+    every_ruler = ",".join(f"date:King {n}" for n in range(RULERS))
+    assert timed("catalog/page", query={"filter": every_ruler})["found"]["total"] == OBJECTS
+    longest_filter = ",".join(f"date:{n}" for n in range(LONGEST_QUERY))[:LONGEST_QUERY]
+    assert timed("catalog/page", query={"filter": longest_filter})["found"]["total"] == 0
     assert timed("comparisons/suggest", typed="sr 17")[0]["number"] == "SR 17"
     assert timed("comparisons/suggest", typed="sr١٧")[0]["number"] == "SR 17"
     assert timed("catalog/page", query={"search": "SR17"})["found"]["total"] == 1
