@@ -137,6 +137,19 @@ test "of two maintainers who edit one thing at once, one is saved and the other 
   })
 }
 
+fn latest_in_history(client: TestClient, id: Str) -> Text {
+  copy client.send(Server.chronologies.get(id)).history[0].summary
+}
+
+test "the history tells of a new citation, even if the chronology was renamed with it" {
+  play(() => {
+    (hana, id) = hanas_chronology()
+    change = Edit.of(Source { name: "High" }, Source { name: "Higher", citation: "2nd edition" })
+    _ = hana.send(Server.chronologies.update(id, change))
+    expect latest_in_history(hana, id) == "Renamed it from High to Higher. Edited the citation"
+  })
+}
+
 // ## Through the page
 
 test "a researcher enters a chronology and a reign that crosses the eras" with test_tabs {
