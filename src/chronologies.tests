@@ -150,6 +150,23 @@ test "the history tells of a new citation, even if the chronology was renamed wi
   })
 }
 
+test "the history names each part of a description that was edited, and no other" {
+  play(() => {
+    (hana, id) = hanas_chronology()
+    source = Source {
+      name: each("High", "Low"),
+      citation: each("", "A book"),
+      note: each("", "Hm"),
+    }
+
+    _ = hana.send(Server.chronologies.update(id, Edit.of(Source { name: "High" }, source)))
+    line = latest_in_history(hana, id)
+    expect line.contains("from High to Low") == (source.name != "High")
+    expect line.contains("citation") == (source.citation != "")
+    expect line.contains("note") == (source.note != "")
+  })
+}
+
 // ## Through the page
 
 test "a researcher enters a chronology and a reign that crosses the eras" with test_tabs {
