@@ -108,12 +108,7 @@ export mutation update(
   if source == source_of(saved) { return source }
   check_name_is_free(db, id, source.name)
   Source { name, citation, note } = source
-  summary: Text = if name == saved.name {
-    "Edited the citation or the note"
-  } else {
-    "Renamed it from {saved.name} to {name}"
-  }
-
+  summary = summary_of(source_of(saved), source)
   save(edit db, edit tx, id, Chronology { ..saved, name, citation, note }, summary)
   source
 }
@@ -141,6 +136,15 @@ pub fn save(edit db: State, edit tx: Tx, id: Str, take chronology: Chronology, s
 pub fn add_to_history(edit db: State, edit tx: Tx, id: Str, summary: Str) {
   amendment = Amendment { author_id: tx.user_id, made_at: tx.now, summary }
   db.amendments.insert((id, tx.new_id()), amendment)
+}
+
+fn summary_of(was: Source, now: Source) -> Text {
+  Source { name, citation, note } = now  // A new field won't compile until it's listed here.
+  var edits = List<Text>()
+  if name != was.name { edits.push("Renamed it from {was.name} to {name}") }
+  if citation != was.citation { edits.push("Edited the citation") }
+  if note != was.note { edits.push("Edited the note") }
+  edits.join(". ")
 }
 
 fn check_name_is_free(db: State, id: Str, name: Str) {
