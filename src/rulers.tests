@@ -62,6 +62,21 @@ test "a ruler goes by each spelling that's typed, and by those that they had" wi
   })
 }
 
+test "a ruler's dialog stays open when someone else's new ruler moves them to the next page"
+    with test_tabs {
+  play(() => {
+    mona = invited("mona", :cataloger)
+    for i in 10..35 { add_rulers(mona, ["King {i}"]) }
+    tab = mona.open_tab("/rulers")
+    tab.click("Edit King 34")
+    tab.type("Other spellings", "Last,")
+    add_rulers(invited("hana", :researcher), ["Ay"])
+    test_tabs.wait(5s)
+    tab.click("Save")
+    expect mona.send(Server.rulers.list()).last()?.details.spellings == ["Last"]
+  })
+}
+
 test "a ruler can't be listed twice, under any spelling" {
   play(() => {
     mona = invited("mona", :cataloger)
