@@ -4,6 +4,7 @@ import server/scenarios { TestClient, becomes_true }
 import ../share/dating { Reign, ReignLength, YearNumber }
 import ./account { signed_in }
 import ./main { play }
+import ./pasting
 import ./people { id_of, invited }
 import ./reigns
 import ./rulers { add_rulers }
@@ -229,4 +230,42 @@ test "each edit shows in the history, and on other people's screens" with test_t
     expect tab.address() == "/chronologies" and hana.send(Server.chronologies.list()).is_empty()
     expect becomes_true(15s, () => readers.is_visible("That chronology has been deleted."))
   })
+}
+
+type Upset = earlier_ruler | later_ruler | removal | redating
+
+test "whatever a colleague does to the other rows, each edit that's under way can be saved"
+    with test_tabs {
+  play(() => {
+    hana = invited("hana", :researcher)
+    id = add_chronology(hana, "High", [])
+
+    // These fill the first page of both tables, with one left over.
+    kings = List.filled_by(26, i => "King {i + 10}, {1300 - i}, 1").join("\n")
+    paste(hana, id, kings)
+    (reign_tab, ruler_tab) = (hana.open_tab("/chronologies/{id}"), hana.open_tab("/rulers"))
+    for tab in [copy reign_tab, copy ruler_tab] { tab.click("Edit King 34") }
+    reign_tab.type("Length in years", "9")
+    ruler_tab.type("Dynasty or period", "Dynasty 18")
+
+    match each(Upset.all) {
+      :earlier_ruler => paste(hana, id, "Ay, 1339, 4")
+      :later_ruler => paste(hana, id, "Seti I, 1200, 4")
+      :redating => paste(hana, id, "King 35, 1400, 1")
+      :removal => hana.send(Server.reigns.remove(id, Seen.of(hana.send(Server.reigns.list(id))[0])))
+    }
+
+    test_tabs.wait(5s)
+    for tab in [copy reign_tab, copy ruler_tab] { tab.click("Save") }
+    expect hana.send(Server.reigns.list(id)).filter(it => it.reign.length == 9).map(it => it.ruler)
+      == ["King 34"]
+    expect hana.send(Server.rulers.list())
+        .filter(it => it.details.dynasty == "Dynasty 18")
+        .map(it => it.name)
+      == ["King 34"]
+  })
+}
+
+fn paste(client: TestClient, id: Str, text: pasting.PastedText) {
+  client.send(Server.pasting.save(id, text, Seen.of(client.send(Server.pasting.preview(id, text)))))
 }
