@@ -25,8 +25,6 @@ h2 { font-size: 1.3rem }
 .regnal { font-family: var(--font-heading); font-size: 1.08em }
 .field { display: grid; gap: 0.375rem }
 .row-buttons { display: flex; justify-content: end; gap: 0.125rem }
-/* A dialog that a row opens would otherwise be aligned as its cell is. */
-td dialog { text-align: start; white-space: normal }
 .fields { display: grid; grid-template-columns: repeat(auto-fit, minmax(6.5rem, 1fr)); gap: 1rem; align-items: start }
 .prose { max-width: 46rem; white-space: pre-line; overflow-wrap: anywhere }
 .citation { font-family: var(--font-heading); font-size: 1.05rem; font-style: italic; overflow-wrap: anywhere }

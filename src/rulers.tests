@@ -77,6 +77,25 @@ test "a ruler's dialog stays open when someone else's new ruler moves them to th
   })
 }
 
+test "a ruler's dialog closes for good if they're removed, and Cancel returns to its button"
+    with test_tabs {
+  play(() => {
+    mona = invited("mona", :cataloger)
+    add_rulers(mona, ["Ay"])
+    tab = mona.open_tab("/rulers")
+    tab.click("Edit Ay")
+    tab.click("Cancel")
+    expect tab.is_focused("Edit Ay")
+
+    tab.click("Edit Ay")
+    mona.send(Server.rulers.remove(Seen.of(mona.send(Server.rulers.list())[0])))
+    test_tabs.wait(5s)
+    add_rulers(mona, ["Ay"])
+    test_tabs.wait(5s)
+    expect tab.is_visible("Edit Ay") and tab.count(css("dialog")) == 0
+  })
+}
+
 test "a ruler can't be listed twice, under any spelling" {
   play(() => {
     mona = invited("mona", :cataloger)

@@ -27,6 +27,17 @@ pub view ReignTable(id: Str, listed: [RulersReign], may_edit: Bool) {
   var is_adding = false
   var is_pasting = false
 
+  // The dialog isn't in the reign's row, which someone else's change may move off the page.
+  var edited_ruler: Text? = none
+  live edited = listed.first_where(it => it.ruler == @edited_ruler)
+
+  // If it's removed, the dialog mustn't come back with a new reign for that ruler.
+  task forget_removed {
+    run while @edited is none
+
+    @edited_ruler = none
+  }
+
   <div class="card table-card stack">
     <div class="row">
       <data_table.Search table={@table} label="Find a ruler"/>
@@ -47,7 +58,7 @@ pub view ReignTable(id: Str, listed: [RulersReign], may_edit: Bool) {
           "last" => "{Year.at(row.last).text()}"
           "length" => "{row.length.with_noun("year", "years")}"
           else => if listed.first_where(it => it.ruler == row.ruler) is some(entry) {
-            <ReignButtons id={id} entry={entry}/>
+            <ReignButtons id={id} entry={entry} on.change={@edited_ruler = entry.ruler}/>
           }
         }
       }
@@ -56,6 +67,9 @@ pub view ReignTable(id: Str, listed: [RulersReign], may_edit: Bool) {
   </div>
   if @is_pasting { <PasteDialog id={id} on.close={@is_pasting = false}/> }
   if @is_adding { <NewReignDialog id={id} on.close={@is_adding = false}/> }
+  if @edited is some(entry) {
+    <ReignEditor id={id} entry={entry} on.close={@edited_ruler = none}/>
+  }
 }
 
 fn columns(may_edit: Bool) -> List<data_table.Column> {
@@ -70,13 +84,12 @@ fn columns(may_edit: Bool) -> List<data_table.Column> {
   all
 }
 
-view ReignButtons(id: Str, entry: RulersReign) {
+view ReignButtons(id: Str, entry: RulersReign, on.change) {
   live decision = calls.deciding_on(entry)
-  var is_editing = false
 
   <RowButtons
     name={entry.ruler}
-    on.change={@is_editing = true}
+    on.change={on.change()}
     on.remove={
       if await dialog.confirm(
         "Remove {entry.ruler} from this chronology?",
@@ -87,7 +100,4 @@ view ReignButtons(id: Str, entry: RulersReign) {
       }
     }
   />
-  if @is_editing {
-    <ReignEditor id={id} entry={entry} on.close={@is_editing = false}/>
-  }
 }

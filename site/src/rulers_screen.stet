@@ -29,6 +29,17 @@ view RulersScreen() at "/rulers" in Shell {
   live table = data_table.table(@rows, row => row.name, columns(@may_edit))
   var is_adding = false
 
+  // The dialog isn't in the ruler's row, which someone else's change may move off the page.
+  var edited_name: Text? = none
+  live edited = @listed.first_where(it => it.name == @edited_name)
+
+  // If they're removed, it mustn't come back with a new ruler of that name.
+  task forget_removed {
+    run while @edited is none
+
+    @edited_name = none
+  }
+
   <title>"Rulers"</title>
   <header>
     <hgroup>
@@ -50,7 +61,7 @@ view RulersScreen() at "/rulers" in Shell {
           </div>
           "objects" => <ObjectCount ruler={row.name} count={row.objects}/>
           "actions" => if @listed.first_where(it => it.name == row.name) is some(ruler) {
-            <RulerButtons ruler={ruler}/>
+            <RulerButtons ruler={ruler} on.change={@edited_name = ruler.name}/>
           }
           else => "{@table.cell_text(row, field)}"
         }
@@ -58,6 +69,7 @@ view RulersScreen() at "/rulers" in Shell {
     </DataTable>
   </div>
   if @is_adding { <NewRulerDialog on.close={@is_adding = false}/> }
+  if @edited is some(ruler) { <RulerEditor ruler={ruler} on.close={@edited_name = none}/> }
 }
 
 fn columns(may_edit: Bool) -> List<data_table.Column> {
@@ -81,20 +93,16 @@ view ObjectCount(ruler: Str, count: Int) {
   }
 }
 
-view RulerButtons(ruler: NamedRuler) {
+view RulerButtons(ruler: NamedRuler, on.change) {
   live decision = calls.deciding_on(ruler)
-  var is_editing = false
 
   <RowButtons
     name={ruler.name}
-    on.change={@is_editing = true}
+    on.change={on.change()}
     on.remove={
       if await dialog.confirm("Remove {ruler.name}?", accept: "Remove", is_destructive: true) {
         await Server.rulers.remove(@decision.seen)
       }
     }
   />
-  if @is_editing {
-    <RulerEditor ruler={ruler} on.close={@is_editing = false}/>
-  }
 }
