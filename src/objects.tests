@@ -428,6 +428,23 @@ test "two catalogers correct one object, and the second is asked before replacin
   })
 }
 
+test "a half-entered object is still there after going to add its ruler" with test_tabs {
+  play(() => {
+    tab = invited("mona", :cataloger).open_tab("/objects/new")
+    tab.type("Inventory number", "SR 7")
+    tab.type("Description", "Graffito")
+    tab.type("Ruler", "Teti")
+    tab.click("Rulers")
+    tab.click("Add a ruler")
+    tab.type(css("[name=name]"), "Teti")
+    tab.click("Add ruler")
+    tab.back()
+    expect tab.value("Inventory number") == "SR 7"
+    tab.click("Add to the catalog")
+    expect tab.texts(css("h1, .inscribed")) == ["Graffito", "Reign of Teti"]
+  })
+}
+
 test "an object can be entered in Arabic" with test_tabs {
   play(() => {
     tab = with_samples().open_tab("/objects/new")
