@@ -445,6 +445,56 @@ test "a half-entered object is still there after going to add its ruler" with te
   })
 }
 
+const record_fields: [(Str, Str)] = [
+  ("Inventory number", "SR 7"),
+  ("Description", "Graffito"),
+  ("Ruler", "Horemheb"),
+  ("Year of the reign", "27"),
+  ("Wording of the date", "Year 27,\nday 9"),
+  ("Findspot", "Medinet Habu"),
+  ("Note", "Worn."),
+]
+
+type Leaving = reload | back | link | cancel | save
+
+test "every field of an entry or a correction is kept until it's saved or canceled" with test_tabs {
+  set_time_limit(2m)
+  play(() => {
+    ((_, _), mona, is_new) = (hanas_chronology(), invited("mona", :cataloger), each(true, false))
+    id = mona.send(Server.objects.add(stela("A1", "Ay", 4)))
+    tab = mona.open_tab("/objects/{id}")
+    (opening, saving) = if is_new {
+      ("Enter another", "Add to the catalog")
+    } else {
+      ("Correct", "Save")
+    }
+
+    tab.click(opening)
+    at_first = record_fields.map(((label, _)) => tab.value(label))
+    for (label, text) in record_fields { tab.type(label, text) }
+
+    leaving = each(Leaving.all)
+    match leaving {
+      :reload => tab.reload()
+      :back => {
+        tab.click("Rulers")
+        tab.back()
+      }
+      :link | :cancel | :save => {
+        tab.click(
+          if leaving is :link { "Rulers" } else if leaving is :save { saving } else { "Cancel" }
+        )
+        tab.visit("/objects/{id}")
+        tab.click(opening)
+      }
+    }
+
+    is_cleared = leaving is :cancel or (leaving is :save and is_new)
+    expect record_fields.map(((label, _)) => tab.value(label))
+      == if is_cleared { at_first } else { record_fields.map(((_, text)) => Text(text)) }
+  })
+}
+
 test "an object can be entered in Arabic" with test_tabs {
   play(() => {
     tab = with_samples().open_tab("/objects/new")
