@@ -52,6 +52,7 @@ Only an admin is both a cataloger and a researcher. Nobody gets in without an in
 - A chronology counts from the moment that it's entered. There are no drafts.
 - An object that's entered under another spelling is saved under the ruler's listed name.
 - A ruler's spellings are separated by commas or semicolons, Latin or Arabic.
+- What's typed in an object's form stays on that device, for that account, until it's saved or canceled. A place is never kept there.
 - Any cataloger can correct any object. Deleting an object or a chronology deletes its history too.
 - A maintainer who is no longer a researcher stays listed, but can't edit.
 - A paste has up to 1,000 lines and 50,000 bytes, and is saved whole or not at all. A year with no era is BCE, a ruler who isn't listed is added, and reigns that it doesn't name stay as they are.

@@ -495,6 +495,21 @@ test "every field of an entry or a correction is kept until it's saved or cancel
   })
 }
 
+test "a correction that was kept doesn't replace one that was saved meanwhile" with test_tabs {
+  play(() => {
+    (_, mona, adel) = (hanas_chronology(), invited("mona", :cataloger), invited("adel", :cataloger))
+    id = mona.send(Server.objects.add(stela("A1", "Ay", 4)))
+    tab = mona.open_tab("/objects/{id}/correct")
+    tab.type("Year of the reign", "3")
+    tab.click("Rulers")
+    _ = adel.send(Server.objects.correct(id, Edit.of(stela("A1", "Ay", 4), stela("A1", "Ay", 2))))
+    tab.visit("/objects/{id}/correct")
+    expect tab.value("Year of the reign") == "3"
+    tab.click("Save")
+    expect tab.is_visible("Keep mine") and years(mona, id) == ["1338 BCE"]
+  })
+}
+
 test "an object can be entered in Arabic" with test_tabs {
   play(() => {
     tab = with_samples().open_tab("/objects/new")

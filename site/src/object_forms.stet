@@ -1,4 +1,5 @@
 // The screens that enter an object and correct one.
+import drafts
 import editing { Draft }
 import router
 import ../../share/dating { InscribedDate }
@@ -6,7 +7,7 @@ import ../../share/record { Record }
 import ../../src/objects
 import ../../src/readings
 import ./layout { Shell }
-import ./parts { Field, FormButtons }
+import ./parts { Field }
 import ./reading_chart { ReadingChart }
 import ./ruler_picker { RulerPicker }
 
@@ -26,7 +27,11 @@ view NewObjectScreen() at "/objects/new" in Shell {
       }
     >
       <RecordFields typed={edit @draft}/>
-      <FormButtons save="Add to the catalog" on.cancel={router.push("/")}/>
+      <drafts.Autosave name="new object"/>
+      <footer>
+        <button class="primary">"Add to the catalog"</button>
+        <button type="button" on.click={form.reset(); router.push("/")}>"Cancel"</button>
+      </footer>
     </form>
     <Preview date={@draft.date.value()}/>
   </div>
@@ -54,7 +59,11 @@ view CorrectionScreen(id: Text) at "/objects/{id}/correct" in Shell {
       }
     >
       <RecordFields typed={edit @draft}/>
-      <FormButtons save="Save" on.cancel={router.push("/objects/{id}")}/>
+      <drafts.Autosave name="correction"/>
+      <footer>
+        <button class="primary">"Save"</button>
+        <button type="button" on.click={form.reset(); router.push("/objects/{id}")}>"Cancel"</button>
+      </footer>
     </form>
     <Preview date={@draft.date.value()}/>
   </div>
