@@ -3,6 +3,7 @@ import test_tabs { BrowserTab, css, wait }
 import server/scenarios { TestClient }
 import ../share/dating { Reign }
 import ../share/record { InventoryNumber }
+import ./account { signed_in }
 import ./chronologies { add_chronology, hanas_chronology }
 import ./main { play }
 import ./objects { stela }
@@ -206,5 +207,18 @@ test "an object's disputes are all counted, and the first twenty are listed" wit
     tab = mona.open_tab("/objects/{ring}")
     expect tab.count(css(".disputes a")) == 20
     expect tab.has_text(css("main"), "with 21 objects. These were the first to be entered.")
+  })
+}
+
+// U+2068 and U+2069 keep the text between them from being reordered with what's around it.
+test "an Arabic chronology's name doesn't change places with an object's number" with test_tabs {
+  play(() => {
+    admin = signed_in("admin")
+    add_rulers(admin, ["Ay"])
+    _ = add_chronology(admin, "العالي", [("Ay", 1339, 4)])
+    a = admin.send(Server.objects.add(stela("62028", "Ay", 1)))
+    b = admin.send(Server.objects.add(stela("62029", "Ay", 2)))
+    expect verdict_on(admin.open_tab("/compare?first={a}&second={b}"))[1]
+      == "Under \u{2068}العالي\u{2069}, 62028 is earlier than 62029."
   })
 }
