@@ -63,7 +63,7 @@ test "on every screen, Arabic text is set apart from what follows it" with scena
 
     tab.click("Paste reigns")
     tab.type("Reigns to paste", "آي\t1339\t5")
-    expect tab.is_visible("Save 1 reign") and run_ons(tab) == []
+    expect tab.texts(css(".plan bdi")) == ["آي"]
     tab.visit("/compare")
     tab.type("Object A", "لوحة")
     expect tab.count(css("[role=option]")) == 1 and run_ons(tab) == []

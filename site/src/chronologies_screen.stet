@@ -5,6 +5,7 @@ import ../../src/chronologies { ListedChronology }
 import ../../src/timeline
 import ./chronology_forms { NewChronologyDialog }
 import ./layout { Shell }
+import ./mixed_text { comma_list }
 import ./parts { ChronologyName }
 import ./timeline_chart { TimelineChart }
 
@@ -50,7 +51,7 @@ view ChronologyCard(chronology: ListedChronology, place: Int) {
     <p class="citation" dir="auto">{chronology.source.citation}</p>
     <p class="muted">
       {chronology.reign_count.with_noun("reign", "reigns")}
-      " · Maintained by {chronology.maintainer_names.join(", ")}"
+      " · Maintained by {comma_list(chronology.maintainer_names)}"
     </p>
   </li>
 }

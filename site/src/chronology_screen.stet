@@ -10,6 +10,7 @@ import ../../src/reigns
 import ./chronology_forms { SourceEditor }
 import ./layout { Shell }
 import ./maintainers_card { MaintainersCard }
+import ./mixed_text { isolated }
 import ./reign_table { ReignTable }
 
 view ChronologyScreen(id: Text) at "/chronologies/{id}" in Shell {
@@ -70,8 +71,8 @@ view History(lines: [HistoryLine], total: Int) {
     <ol class="history">
       for line in lines {
         <li>
-          <p>{line.summary}</p>
-          <small>"{line.author}, " <RelativeTime at={line.made_at} is_past={true}/></small>
+          <p>{in_order(line.summary)}</p>
+          <small>"{isolated(line.author)}, " <RelativeTime at={line.made_at} is_past={true}/></small>
         </li>
       }
     </ol>
@@ -79,4 +80,10 @@ view History(lines: [HistoryLine], total: Int) {
       <p class="muted">"These are the latest {lines.size} of {total}."</p>
     }
   </section>
+}
+
+// A summary is saved as one text, in which a reign's years may follow a name and the last comma.
+fn in_order(summary: Str) -> Text {
+  (start, some(end)) = summary.cut_last(',') else return summary
+  "{isolated(start)},{end}"
 }

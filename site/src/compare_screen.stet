@@ -3,6 +3,7 @@ import icons { Icon }
 import widgets/combobox { Combobox }
 import ../../src/comparisons { Mention }
 import ./layout { Shell }
+import ./mixed_text { comma_list }
 import ./opinion_chart { OpinionChart }
 import ./verdict_banner { VerdictBanner }
 
@@ -43,7 +44,7 @@ view ObjectPicker(letter: Str, chosen: Mention?, on.pick: Text?) {
     <span class="letter">{letter}</span>
     if chosen is some(object) {
       <div>
-        <a href="/objects/{object.id}" dir="auto">"{object.number}, {object.title}"</a>
+        <a href="/objects/{object.id}">{comma_list([object.number, object.title])}</a>
         <p class="regnal">{object.date.text()}</p>
       </div>
       <button class="ghost icon" aria-label="Change object {letter}" on.click={on.pick(none)}>
@@ -70,7 +71,7 @@ view ObjectSearch(label: Str, on.pick: Text) {
     on.pick={on.pick(value.id)}
   >
     view row(object) {
-      <div>"{object.number}, {object.title}"<small class="under">{object.date.text()}</small></div>
+      <div>{comma_list([object.number, object.title])}<small class="under">{object.date.text()}</small></div>
     }
   </Combobox>
 }

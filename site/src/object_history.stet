@@ -2,6 +2,7 @@
 import widgets/relative_time { RelativeTime }
 import ../../share/record { Record }
 import ../../src/objects { Version }
+import ./mixed_text { isolated }
 
 // `versions` has the newest first.
 pub view ObjectHistory(versions: [Version]) {
@@ -15,7 +16,7 @@ pub view ObjectHistory(versions: [Version]) {
           } else {
             <p>"Entered as {version.record.date.text()}"</p>
           }
-          <small>"{version.author}, " <RelativeTime at={version.made_at} is_past={true}/></small>
+          <small>"{isolated(version.author)}, " <RelativeTime at={version.made_at} is_past={true}/></small>
         </li>
       }
     </ol>
@@ -47,5 +48,5 @@ fn parts_of(whole: Record) -> List<(Text, Text)> {
 }
 
 fn quoted(text: Str) -> Text {
-  if text.is_empty() { "a blank" } else { "“{text}”" }
+  if text.is_empty() { "a blank" } else { "“{isolated(text)}”" }
 }

@@ -8,6 +8,7 @@ import ../../src/comparisons { Disputes }
 import ../../src/objects { ObjectPage }
 import ../../src/shelves
 import ./layout { Shell }
+import ./mixed_text { comma_list }
 import ./object_history { ObjectHistory }
 import ./parts { Cartouche }
 import ./reading_chart { ReadingChart }
@@ -19,7 +20,7 @@ view ObjectScreen(id: Text) at "/objects/{id}" in Shell {
   live shelf = await Server.shelves.of(id)
   live recorded = @page.current.record
 
-  <title>"{@recorded.number}, {@recorded.title}"</title>
+  <title>{comma_list([@recorded.number, @recorded.title])}</title>
   <header>
     <hgroup><h1><bdi>{@recorded.title}</bdi></h1><p><bdi>{@recorded.number}</bdi></p></hgroup>
     <ObjectButtons page={@page}/>
@@ -68,7 +69,7 @@ view DisputeList(id: Str, disputes: Disputes) {
       for other in disputes.some_of_them {
         <li>
           <div>
-            <a href="/compare?first={id}&second={other.id}">"{other.number}, {other.title}"</a>
+            <a href="/compare?first={id}&second={other.id}">{comma_list([other.number, other.title])}</a>
             <small>{other.date.text()}</small>
           </div>
         </li>

@@ -56,9 +56,9 @@ view RulersScreen() at "/rulers" in Shell {
     <DataTable table={@table} label="Rulers" empty="No rulers have been listed yet.">
       view cell(row, field) {
         match field {
-          "name" => <div>
-            <strong>{row.name}</strong><small class="under">{row.spellings}</small>
-          </div>
+          "name" => if @listed.first_where(it => it.name == row.name) is some(ruler) {
+            <RulerName ruler={ruler}/>
+          }
           "objects" => <ObjectCount ruler={row.name} count={row.objects}/>
           "actions" => if @listed.first_where(it => it.name == row.name) is some(ruler) {
             <RulerButtons ruler={ruler} on.change={@edited_name = ruler.name}/>
@@ -81,6 +81,19 @@ fn columns(may_edit: Bool) -> List<data_table.Column> {
 
   if may_edit { all.push(data_table.actions_column("Changes", width: 96)) }
   all
+}
+
+// People copy spellings from here, so these get none of mixed_text's marks, which count in a name.
+view RulerName(ruler: NamedRuler) {
+  <div>
+    <strong>{ruler.name}</strong>
+    <small class="under">
+      for i, spelling in ruler.details.spellings key i {
+        if i > 0 { " · " }
+        <bdi>{spelling}</bdi>
+      }
+    </small>
+  </div>
 }
 
 view ObjectCount(ruler: Str, count: Int) {

@@ -2,6 +2,7 @@
 import icons { Icon }
 import ../../share/ordering { Order, Verdict }
 import ../../src/comparisons { Comparison, Opinion }
+import ./mixed_text { isolated }
 
 pub view VerdictBanner(comparison: Comparison) {
   <section class="card verdict {tone(comparison.verdict)}" role="status">
@@ -59,16 +60,17 @@ fn explanation(comparison: Comparison) -> List<Text> {
 }
 
 fn finding(comparison: Comparison, order: Order) -> Text {
+  (first, second) = (isolated(comparison.first.number), isolated(comparison.second.number))
   match order {
-    :earlier => "{comparison.first.number} is earlier than {comparison.second.number}"
-    :later => "{comparison.second.number} is earlier than {comparison.first.number}"
+    :earlier => "{first} is earlier than {second}"
+    :later => "{second} is earlier than {first}"
     :same_year => "they're from the same year"
     :overlapping => "either could be earlier, since a year is missing"
   }
 }
 
 fn names_of(opinions: [Opinion], order: Order?) -> List<Text> {
-  opinions.filter(it => it.order == order).map(it => it.chronology)
+  opinions.filter(it => it.order == order).map(it => isolated(it.chronology))
 }
 
 fn listed(names: [Text]) -> Text {
