@@ -510,6 +510,16 @@ test "a correction that was kept doesn't replace one that was saved meanwhile" w
   })
 }
 
+test "a history gives the day and the time of each change, with no need to hover" with test_tabs {
+  play(() => {
+    ((_, high), mona) = (hanas_chronology(), invited("mona", :cataloger))
+    id = mona.send(Server.objects.add(stela("A1", "Ay", 4)))
+    lines =
+      mona.open_tab(each("/objects/{id}", "/chronologies/{high}")).texts(css(".history small"))
+    expect not lines.is_empty() and lines.all(it => it.contains("Mar 1, 2027, 9:00"))
+  })
+}
+
 test "an object can be entered in Arabic" with test_tabs {
   play(() => {
     tab = with_samples().open_tab("/objects/new")
