@@ -3,7 +3,6 @@ import calls
 import icons { Icon }
 import router
 import widgets/dialog
-import widgets/relative_time { RelativeTime }
 import ../../src/chronologies { ChronologyPage, HistoryLine }
 import ../../src/maintainers
 import ../../src/reigns
@@ -11,6 +10,7 @@ import ./chronology_forms { SourceEditor }
 import ./layout { Shell }
 import ./maintainers_card { MaintainersCard }
 import ./mixed_text { isolated }
+import ./parts { Byline }
 import ./reign_table { ReignTable }
 
 view ChronologyScreen(id: Text) at "/chronologies/{id}" in Shell {
@@ -72,7 +72,7 @@ view History(lines: [HistoryLine], total: Int) {
       for line in lines {
         <li>
           <p>{in_order(line.summary)}</p>
-          <small>"{isolated(line.author)}, " <RelativeTime at={line.made_at} is_past={true}/></small>
+          <Byline author={line.author} made_at={line.made_at}/>
         </li>
       }
     </ol>

@@ -1,8 +1,8 @@
 // Who entered an object, and what each correction replaced.
-import widgets/relative_time { RelativeTime }
 import ../../share/record { Record }
 import ../../src/objects { Version }
 import ./mixed_text { isolated }
+import ./parts { Byline }
 
 // `versions` has the newest first.
 pub view ObjectHistory(versions: [Version]) {
@@ -16,7 +16,7 @@ pub view ObjectHistory(versions: [Version]) {
           } else {
             <p>"Entered as {version.record.date.text()}"</p>
           }
-          <small>"{isolated(version.author)}, " <RelativeTime at={version.made_at} is_past={true}/></small>
+          <Byline author={version.author} made_at={version.made_at}/>
         </li>
       }
     </ol>

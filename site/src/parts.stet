@@ -1,5 +1,8 @@
 // Small views that several screens use.
 import icons { Icon }
+import locale
+import widgets/relative_time { RelativeTime }
+import ./mixed_text { isolated }
 
 // An input and its label. If what's typed is refused, Stet puts the reason after the label, inside
 // the div.
@@ -7,6 +10,14 @@ pub view Field(label: Str, ...input) {<div><label>{label} <input .../></label></
 
 // A name in the oval that enclosed a king's.
 pub view Cartouche(name: Str) { <span class="cartouche" dir="auto">{name}</span> }
+
+// Who made a change, and when. RelativeTime has the date too, but only for someone with a mouse.
+pub view Byline(author: Str, made_at: Moment) {
+  <small>
+    "{isolated(author)}, " <RelativeTime at={made_at} is_past={true}/>
+    " · {locale.date_time(made_at)}"
+  </small>
+}
 
 pub view FormButtons(save: Str, on.cancel) {
   <footer>
