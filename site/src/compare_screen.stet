@@ -71,7 +71,9 @@ view ObjectSearch(label: Str, on.pick: Text) {
     on.pick={on.pick(value.id)}
   >
     view row(object) {
-      <div>{comma_list([object.number, object.title])}<small class="under">{object.date.text()}</small></div>
+      <div>
+        {comma_list([object.number, object.title])}<small class="under">{object.date.text()}</small>
+      </div>
     }
   </Combobox>
 }

@@ -30,7 +30,15 @@ view NewObjectScreen() at "/objects/new" in Shell {
       <drafts.Autosave name="new object"/>
       <footer>
         <button class="primary">"Add to the catalog"</button>
-        <button type="button" on.click={form.reset(); router.push("/")}>"Cancel"</button>
+        <button
+          type="button"
+          on.click={
+            form.reset()
+            router.push("/")
+          }
+        >
+          "Cancel"
+        </button>
       </footer>
     </form>
     <Preview date={@draft.date.value()}/>
@@ -62,7 +70,15 @@ view CorrectionScreen(id: Text) at "/objects/{id}/correct" in Shell {
       <drafts.Autosave name="correction"/>
       <footer>
         <button class="primary">"Save"</button>
-        <button type="button" on.click={form.reset(); router.push("/objects/{id}")}>"Cancel"</button>
+        <button
+          type="button"
+          on.click={
+            form.reset()
+            router.push("/objects/{id}")
+          }
+        >
+          "Cancel"
+        </button>
       </footer>
     </form>
     <Preview date={@draft.date.value()}/>

@@ -69,7 +69,9 @@ view DisputeList(id: Str, disputes: Disputes) {
       for other in disputes.some_of_them {
         <li>
           <div>
-            <a href="/compare?first={id}&second={other.id}">{comma_list([other.number, other.title])}</a>
+            <a href="/compare?first={id}&second={other.id}">
+              {comma_list([other.number, other.title])}
+            </a>
             <small>{other.date.text()}</small>
           </div>
         </li>

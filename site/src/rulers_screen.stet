@@ -69,7 +69,9 @@ view RulersScreen() at "/rulers" in Shell {
     </DataTable>
   </div>
   if @is_adding { <NewRulerDialog on.close={@is_adding = false}/> }
-  if @edited is some(ruler) { <RulerEditor ruler={ruler} on.close={@edited_name = none}/> }
+  if @edited is some(ruler) {
+    <RulerEditor ruler={ruler} on.close={@edited_name = none}/>
+  }
 }
 
 fn columns(may_edit: Bool) -> List<data_table.Column> {
