@@ -120,6 +120,8 @@ export mutation delete(user: User, edit db: State, seen: Seen<Edition>) {
       and others_are_kept(old db, db, seen.value.id)
   }
 
+  claim if succeeds { not db.chronologies.has(seen.value.id) }
+
   id = seen.value.id
   _ = access.chronology_to_edit(db, user, id)
   seen.check_unchanged(edition_of(db, id))

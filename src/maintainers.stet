@@ -48,6 +48,7 @@ spec fn changes_only(before: State, after: State, id: Text, person_id: Text) -> 
 
 export mutation add(user: User, edit db: State, edit tx: Tx, id: Text, person_id: Text) {
   claim if succeeds { changes_only(old db, db, id, person_id) }
+  claim if succeeds { db.chronologies.row(id)?.maintainers.has(person_id) == true }
 
   var chronology = access.chronology_to_assign(db, user, id)
   if chronology.maintainers.has(person_id) { return }
@@ -66,6 +67,7 @@ export mutation add(user: User, edit db: State, edit tx: Tx, id: Text, person_id
 
 export mutation remove(user: User, edit db: State, edit tx: Tx, id: Text, person_id: Text) {
   claim if succeeds { changes_only(old db, db, id, person_id) }
+  claim if succeeds { db.chronologies.row(id)?.maintainers.has(person_id) == false }
 
   saved = access.chronology_to_assign(db, user, id)
   if not saved.maintainers.has(person_id) { return }

@@ -83,6 +83,8 @@ export mutation remove(user: User, edit db: State, edit tx: Tx, id: Text, seen: 
     }
   }
 
+  claim if succeeds { saved_reign(db, id, seen.value.ruler) is none }
+
   var chronology = access.chronology_to_edit(db, user, id)
   ruler = seen.value.ruler
   reign = chronology.reigns.swap_remove(ruler) else return

@@ -12,6 +12,15 @@ export query of(user: User, db: State, object_id: Text) -> Label? {
 }
 
 export mutation set(user: User, edit db: State, object_id: Text, change: Edit<Label>) -> Label {
+  // The cataloger saw the place that they replace, and what they typed is saved.
+  claim if succeeds {
+    access.place(old db, user, object_id) is some(was)
+      and change.over(was) returns typed
+      and access.place(db, user, object_id) == typed
+  }
+
+  claim identical(db.objects, (old db).objects)
+
   access.permit(user, :catalog)
   _ = access.object(db, user, object_id)
   place = change.over(access.place(db, user, object_id) else panic("a cataloger may know"))
