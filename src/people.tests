@@ -1,3 +1,4 @@
+import tasks
 import test_tabs { open_tab }
 import server/scenarios { TestClient, anonymous, checkpoint }
 import ./account { mailed_code, signed_in }
@@ -59,5 +60,15 @@ test "an admin can disable another, even the first, but not themselves" with sce
     ann.send(Server.people.set_disabled(first_id, true))
     expect first.send(Server.people.list()) fails e and e.kind is :signed_out
     expect ann.send(Server.people.set_disabled(ann_id, true)) fails e and e.kind is :forbidden
+  })
+}
+
+test "if two admins demote each other at once, one is left" with scenarios {
+  play(() => {
+    (clients, ids) = ([invited("ann", :admin), signed_in("admin")], [id_of("admin"), id_of("ann")])
+    simulate(only: [], () => {
+      _ = tasks.map_index(2, i => clients[i].post_call(Server.people.set_role(ids[i], :reader)))
+      expect clients.count(client => client.send(Server.account.me()).role is :admin) == 1
+    })
   })
 }

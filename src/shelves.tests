@@ -1,8 +1,9 @@
 import calls { Seen }
 import test_tabs { TabStorageArea, css }
 import server/scenarios
+import ./chronologies { add_chronology }
 import ./main { play }
-import ./people { invited }
+import ./people { id_of, invited }
 import ./samples { sample_id, with_samples }
 import ./objects
 
@@ -69,5 +70,26 @@ test "a cataloger notes a place and then deletes the object, and their device ke
 
     test_tabs.wait(45s)
     expect admin.send(Server.objects.get(id)) fails e and e.kind is :not_found
+  })
+}
+
+test "an open page is sent nothing about a place, once its user may not know" with test_tabs {
+  play(() => {
+    (admin, mona) = (with_samples(), invited("mona", :cataloger))
+    id = sample_id(admin, 1)
+    tab = mona.open_tab("/objects/{id}")
+    admin.send(Server.people.set_role(id_of("mona"), each(:reader, :researcher)))
+    test_tabs.wait(3s)
+    expect tab.count(css(".shelf")) == 0
+
+    received = tab.received_text()
+    _ = admin.send(Server.shelves.set(id, Edit.of("", "Bay 4")))
+    test_tabs.wait(3s)
+    expect tab.received_text() == received
+
+    // The page is still listening.
+    _ = add_chronology(admin, "Newer", [])
+    test_tabs.wait(3s)
+    expect tab.received_text().contains("Newer")
   })
 }
