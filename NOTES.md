@@ -1,7 +1,12 @@
 # Notes
 
 ## Open questions
-There are none.
+- **Can a bare cartouche be earlier than a flagged year of the same ruler?** Today a ring of Horemheb with no year is "Agreed" to be earlier than his year 40, if every chronology ends his reign before that, with the usual warning. But if year 40 is right, the ring could be later. The alternative is "either could be earlier".
+- **Should invisible marks count in a ruler's name?** Today they do. So a name that's copied out of Arabic text with a direction mark, and pasted as a reign, lists a second ruler who looks the same, and the first one's objects go undated. Only the preview's "New to the list of rulers" warns of it. A name can also be nothing but such a mark. The alternative is to ignore them, as in inventory numbers.
+- **Should an admin be kept from a chronology altogether?** Today they can't add themselves as a maintainer, but they can invite a second address of their own and add that. The history shows it. The alternative is to let an admin choose only when no maintainer can still edit.
+- **Should an object's corrections be limited?** Today they aren't, and each one writes the object's whole history to the disk again. That's harmless for dozens, but a cataloger who made 600 of the largest size took 4 GB. The alternatives are a limit, or moving the histories to a table of their own.
+- **Should all of a chronology's history be readable?** Today it's all kept, but only the latest 50 lines are shown, and an edit of the citation or the note doesn't keep the old text.
+- **Should the download mark every inventory number as text?** Today one such as MAR12 or SEP 1 isn't marked, so a spreadsheet may open it as a date. The alternative puts a ' before every number, which Excel shows.
 
 ## Rules that must always hold
 

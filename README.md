@@ -28,7 +28,7 @@ The proofs are about calls that return, and take the word of Stet's store and ac
 **Proved of the server's answers,** whatever is saved:
 - Compare and an object's screen answer for any objects that exist. They give those objects as they're recorded now, dated under every chronology, and Compare's verdict rests on all of them.
 - An object's disputes count just the objects whose order with it depends on the chronology, once each and never itself. Twenty of them are listed, or all if there are fewer.
-- The catalog finds just the objects that pass its search and filters, once each, and dates them under every chronology. Whether a search's words or number match an object, the order of the rows and the cut into pages are only tested.
+- The catalog answers any search that isn't too long. It finds just the objects that pass its search and filters, once each, and dates them under every chronology. Whether a search's words or number match an object, the order of the rows and the cut into pages are only tested.
 - The download is given one row for each object, with its record, and its year and flag under every chronology. Turning those cells into a file is only tested.
 
 These proofs stop at the reply. How a year is written out, and what the screens draw, are only tested.
@@ -43,7 +43,8 @@ These proofs stop at the reply. How a year is written out, and what the screens 
 **Proved of each mutation that exists today:**
 - Entering or correcting an object saves every field as it was typed, the year included, and changes no other object. The ruler that's saved is a listed one who has the typed name or spelling.
 - A cataloger's entry is accepted if its number is free and its ruler is listed. So is their correction, if the record is still as they saw it.
-- Nobody's edit of an object, a ruler or a chronology overwrites a change that they haven't seen. An edit, a paste or a deletion only goes through if what it replaces is as the page says it was seen. Adding an object, a ruler, a chronology or a reign replaces nothing, and choosing a maintainer affects only that person. That the page sends what it really showed is only tested.
+- Nobody's edit of an object, a ruler or a chronology overwrites a change that they haven't seen. An edit, a paste or a deletion only goes through if what it replaces is as the page says it was seen. That goes for an object's place too, when it's set or the object is deleted. Adding an object, a ruler, a chronology or a reign replaces nothing, and choosing a maintainer affects only that person. That the page sends what it really showed is only tested.
+- A maintainer, a reign, a chronology or an object is gone once its removal has been accepted. It's only tested that a paste saves all of its lines, and that an edit of a ruler saves what was typed.
 
 **Proved of inventory numbers,** in src/same_numbers.stet: invisible characters, the script of a digit, the kind or width of a gap, and a gap that isn't between two digits make no difference. A gap between digits is kept, and so is every visible character, in its order. The proof stops there. What's left goes to Stet's `unicode.name_key`, so it's only tested that case is ignored and that nothing else is then confused. So is which characters Unicode calls digits, spaces or invisible.
 
@@ -51,18 +52,18 @@ These proofs stop at the reply. How a year is written out, and what the screens 
 - Outside src/state.stet, only one function can read a place or tell whether one has been noted, and it answers only for a cataloger or an admin. That goes for routes that are added later too, by the claims in src/main.stet.
 - Noting, changing or forgetting a place makes no difference to a reader's or a researcher's reply or refusal, for each call that src/privacy.stet lists. Those are the download, setting a place, deleting an object, and all the queries but the two that list people. A test compares every route's replies with and without a place.
 
-Neither covers timing. An open page refreshes after any save, so someone who watches its traffic can tell that something was saved, though not what.
+Neither covers timing, or what an open page is sent. A test shows that it's sent nothing when a place is noted, unless its user may know.
 
 **Checked on every change, and tested:** each ruler that an object or a chronology is given is listed, names are unique, a chronology has a maintainer, and only an admin sets someone else's name.
 
-**Only tested:** the rest of the page, which names count as the same, opening an earlier release's storeroom, the timeline, finding who reigned in a year, reading pasted reigns, that other fair requests are accepted, sign-in and invitations, people acting at once, lost replies and restarts. test/full_storeroom.py tries the built server with 3,000 objects and 8 chronologies. With 20,000, the slowest call that it times took about 0.06 seconds.
+**Only tested:** the rest of the page, which names count as the same, opening an earlier release's storeroom, the timeline, finding who reigned in a year, reading pasted reigns, that other fair requests are accepted, sign-in and invitations, people acting at once, lost replies and restarts. test/full_storeroom.py tries the built server with 3,000 objects and 8 chronologies. With 20,000, the slowest call that it times took under 0.1 seconds. At that size the catalog works with 60 chronologies, but with 100 it's refused for lack of memory.
 
 ## The code
-- share/ has the calendar, the dating and the ordering, as plain functions. Start there.
+- share/ has the calendar, the dating, the ordering and the comparing of names, as plain functions. Start there.
 - src/ is the server. state.stet has what's saved, rules.stet how it may change, and access.stet who may do what. Most other files export what one screen calls.
 - site/ is the page, which starts in site/src/app.stet.
 
-The page uses Stet's look, data_table, combobox, dialog, menus, toasts, icons, avatar and relative_time. It leaves these, which might have fitted:
+The page uses Stet's look, data_table, combobox, dialog, menus, toasts, icons, avatar, drafts and relative_time. It leaves these, which might have fitted:
 - sortable, since reigns go by their years and not by hand.
 - zoomable, since the drawings show one dynasty or two reigns at a time, and their labels have to stay readable.
 - diff_view, which compares documents, where a correction changes a few short fields.

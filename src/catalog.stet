@@ -176,8 +176,8 @@ fn CatalogRow.has_warning(self, warning: Str) -> Bool {
   }
 }
 
-// Rows that tie stay in the order of their inventory numbers. Those that a chronology doesn't date
-// go last in its column, whichever way that's sorted.
+// Rows that tie go by their inventory numbers, backward if a column of text is descending. Those
+// that a chronology doesn't date go last in its column, whichever way that's sorted.
 fn sort(edit rows: List<CatalogRow>, order: data_table.Sort, chronology_ids: [Text]) {
   claim is_permutation(rows, old rows)
 
