@@ -34,6 +34,16 @@ pub fn hanas_chronology() -> (TestClient, Text) {
   (hana, id)
 }
 
+// Two chronologies that give Horemheb and Ramesses I different lengths. Returns the admin, who
+// maintains both, and the ids of High and Low.
+pub fn high_and_low() -> (TestClient, Text, Text) {
+  admin = signed_in("admin")
+  add_rulers(admin, ["Horemheb", "Ramesses I", "أحمس"])
+  high = add_chronology(admin, "High", [("Horemheb", 1323, 28), ("Ramesses I", 1295, 2), ("أحمس", 1550, 26)])
+  low = add_chronology(admin, "Low", [("Horemheb", 1306, 14), ("Ramesses I", 1292, 1)])
+  (admin, high, low)
+}
+
 test "nobody but its maintainer can change a chronology, not even an admin" {
   play(() => {
     (hana, id) = hanas_chronology()

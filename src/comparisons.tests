@@ -4,7 +4,7 @@ import server/scenarios { TestClient }
 import ../share/dating { Reign }
 import ../share/record { InventoryNumber }
 import ./account { signed_in }
-import ./chronologies { add_chronology, hanas_chronology }
+import ./chronologies { add_chronology, hanas_chronology, high_and_low }
 import ./main { play }
 import ./objects { stela }
 import ./people { invited }
@@ -121,6 +121,58 @@ test "an object with no year isn't put in order with another from its reign" wit
     tab = admin.open_tab("/compare?first={id}&second={sample_id(admin, 6)}")
     expect verdict_on(tab)[0] == "No chronology can put them in order"
     expect tab.texts(css(".finding")).all(it => it == "Could be either")
+  })
+}
+
+test "an object with no year isn't put before a flagged year of the same ruler" with test_tabs {
+  play(() => {
+    (admin, _, _) = high_and_low()
+    ring = admin.send(Server.objects.add(stela("Ring", "Horemheb", none)))
+    h27 = admin.send(Server.objects.add(stela("H27", "Horemheb", 27)))
+    h40 = admin.send(Server.objects.add(stela("H40", "Horemheb", 40)))
+    tab = admin.open_tab("/")
+    for (first, second) in [(ring, h40), (h40, ring), (ring, h27), (h27, ring)] {
+      tab.visit("/compare?first={first}&second={second}")
+      expect verdict_on(tab)[..2] == [
+        "No chronology can put them in order",
+        "Under High and Low, either could be earlier, since a year is missing.",
+      ]
+      expect tab.texts(css(".finding")) == ["Could be either", "Could be either"]
+    }
+
+    tab.visit("/objects/{ring}")
+    expect tab.is_visible("Ring") and tab.count(css(".disputes")) == 0
+    tab.visit("/objects/{h40}")
+    expect tab.texts(css(".year")) == ["1284 BCE", "1267 BCE"]
+    expect tab.texts(css(".chart .badge"))
+      == ["12 years beyond the reign", "26 years beyond the reign"]
+  })
+}
+
+test "a flagged year leaves open only its order with its own ruler's undated objects"
+    with test_tabs {
+  play(() => {
+    (admin, _, _) = high_and_low()
+    ring = admin.send(Server.objects.add(stela("Ring", "Horemheb", none)))
+    h27 = admin.send(Server.objects.add(stela("H27", "Horemheb", 27)))
+    h40 = admin.send(Server.objects.add(stela("H40", "Horemheb", 40)))
+    r = admin.send(Server.objects.add(stela("R", "Ramesses I", none)))
+    r1 = admin.send(Server.objects.add(stela("R1", "Ramesses I", 1)))
+    r2 = admin.send(Server.objects.add(stela("R2", "Ramesses I", 2)))
+    tab = admin.open_tab("/compare?first={r}&second={r2}")
+    expect tab.texts(css(".finding")) == ["Could be either", "Could be either"]
+    tab.visit("/compare?first={r}&second={r1}")
+    expect tab.texts(css(".finding")) == ["Could be either", "The same year"]
+    tab.visit("/compare?first={ring}&second={r1}")
+    expect verdict_on(tab)[0] == "Agreed: Ring is earlier than R1"
+    tab.visit("/compare?first={r}&second={h40}")
+    expect verdict_on(tab) == [
+      "Agreed: R is earlier than H40",
+      "Under High and Low, R is earlier than H40.",
+      "This rests on a year beyond its reign's length, which is counted as it's inscribed.",
+    ]
+    tab.visit("/compare?first={h27}&second={r1}")
+    expect verdict_on(tab)[0] == "It depends on the chronology"
   })
 }
 
