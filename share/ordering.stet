@@ -31,6 +31,11 @@ pub fn order_under(reigns: Reigns, a: InscribedDate, b: InscribedDate) -> Order?
     result is none
   }
 
+  // An object with no year is never called earlier or later than another of the same ruler.
+  claim if a.ruler == b.ruler and (a.year is none or b.year is none) {
+    result is not some(:earlier | :later)
+  }
+
   order_of((try dating.under(reigns, a)).span, (try dating.under(reigns, b)).span)
 }
 
@@ -128,9 +133,11 @@ pub fn verdict(chronologies: [Reigns], a: InscribedDate, b: InscribedDate) -> Ve
     }
   }
 
-  // Nobody is told of a dispute over two years of one reign.
-  claim if a.ruler == b.ruler and a.year is not none and b.year is not none {
-    result is not :disputed
+  // Nobody is told of a dispute over two objects of one ruler, or of their order if one has no
+  // year.
+  claim if a.ruler == b.ruler { result is not :disputed }
+  claim if a.ruler == b.ruler and (a.year is none or b.year is none) {
+    result is not :agreed(:earlier | :later) | :one_source(:earlier | :later)
   }
 
   orders = chronologies.map(reigns => order_under(reigns, a, b))

@@ -39,7 +39,9 @@ pub fn hanas_chronology() -> (TestClient, Text) {
 pub fn high_and_low() -> (TestClient, Text, Text) {
   admin = signed_in("admin")
   add_rulers(admin, ["Horemheb", "Ramesses I", "أحمس"])
-  high = add_chronology(admin, "High", [("Horemheb", 1323, 28), ("Ramesses I", 1295, 2), ("أحمس", 1550, 26)])
+  high = add_chronology(admin, "High", [
+    ("Horemheb", 1323, 28), ("Ramesses I", 1295, 2), ("أحمس", 1550, 26),
+  ])
   low = add_chronology(admin, "Low", [("Horemheb", 1306, 14), ("Ramesses I", 1292, 1)])
   (admin, high, low)
 }
