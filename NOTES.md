@@ -1,7 +1,6 @@
 # Notes
 
 ## Open questions
-- **Can a bare cartouche be earlier than a flagged year of the same ruler?** Today a ring of Horemheb with no year is "Agreed" to be earlier than his year 40, if every chronology ends his reign before that, with the usual warning. But if year 40 is right, the ring could be later. The alternative is "either could be earlier".
 - **Should invisible marks count in a ruler's name?** Today they do. So a name that's copied out of Arabic text with a direction mark, and pasted as a reign, lists a second ruler who looks the same, and the first one's objects go undated. Only the preview's "New to the list of rulers" warns of it. A name can also be nothing but such a mark. The alternative is to ignore them, as in inventory numbers.
 - **Should an admin be kept from a chronology altogether?** Today they can't add themselves as a maintainer, but they can invite a second address of their own and add that. The history shows it. The alternative is to let an admin choose only when no maintainer can still edit.
 - **Should an object's corrections be limited?** Today they aren't, and each one writes the object's whole history to the disk again. That's harmless for dozens, but a cataloger who made 600 of the largest size took 4 GB. The alternatives are a limit, or moving the histories to a table of their own.
@@ -34,6 +33,7 @@ Only an admin is both a cataloger and a researcher. Nobody gets in without an in
 - A chronology that doesn't list one of the two rulers has no say in an order. The answer names the chronologies that it rests on, and isn't called agreed if it rests on only one.
 - An order is called agreed only if every chronology that dates both objects gives that order.
 - An order depends on the chronology exactly when one chronology puts an object first, and another that dates both doesn't put that object first.
+- An object with no year is never called earlier or later than another object of the same ruler.
 - An object is never listed or counted in its own disputes.
 
 ### Records
@@ -49,7 +49,7 @@ Only an admin is both a cataloger and a researcher. Nobody gets in without an in
 - Only catalogers and admins can learn where an object is kept, or whether that has been noted.
 
 ## Other rules that a user would notice
-- An object may have no year, as when only a cartouche survives. It then spans the whole reign, and is only put in order with a date outside that.
+- An object may have no year, as when only a cartouche survives. It then spans the whole reign, and is only put in order with another ruler's date outside that. Under a chronology that flags a year of its own ruler, either could be earlier.
 - A flagged year counts in a comparison as it's inscribed, and the answer says so.
 - If some chronologies put two objects in the same year, and all the others that date both say that either could be earlier, the answer is "No chronology can put them in order". That's neither agreed nor a dispute, and each chronology's own finding is still shown.
 - Reigns may overlap or leave gaps, as in a coregency.

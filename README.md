@@ -21,7 +21,8 @@ The proofs are about calls that return, and take the word of Stet's store and ac
 - There is no year zero. Year 1 of a reign is its starting year, and each later one is the next on the calendar, with 1 CE straight after 1 BCE.
 - An inscribed year is flagged exactly when it's beyond the reign's length, and it's counted on like any other.
 - An order is agreed exactly when two or more chronologies date both objects, and all of those give that order.
-- An order depends on the chronology exactly when one chronology puts an object first, and another that dates both doesn't put that object first. No date is in dispute with itself, and nor are two years of one reign.
+- An order depends on the chronology exactly when one chronology puts an object first, and another that dates both doesn't put that object first. No date is in dispute with itself, and nor are two objects of one ruler.
+- An object with no year is never called earlier or later than another of the same ruler. If the chronology flags the other's year, either could be earlier.
 - The answer is "No chronology can put them in order" exactly when two or more date both, none puts either first, and at least one says that either could be earlier. That headline, "Agreed" and "It depends on the chronology" each go with the right verdict.
 - A calendar year that's converted to a year of a reign converts back to itself.
 

@@ -3,7 +3,7 @@ import ./calendar { Span }
 import ./dating { InscribedDate, Reigns }
 
 // Where one chronology puts the first date in relation to the second. They're `overlapping` if one
-// has no year, and the other may fall within its reign.
+// has no year, and the other may fall within its reign, as any year of the same ruler does.
 pub type Order = earlier | later | same_year | overlapping
 
 pub type Verdict =
@@ -23,10 +23,21 @@ pub fn order_of(a: Span, b: Span) -> Order {
   if a.first == a.last and a == b { :same_year } else { :overlapping }
 }
 
+// Returns whether one date has no year, and the other is a year of the same ruler that the
+// chronology flags.
+spec fn is_left_open(reigns: Reigns, a: InscribedDate, b: InscribedDate) -> Bool {
+  reign = reigns.get(a.ruler) else return false
+  match (a.year, b.year) {
+    (none, some(year)) | (some(year), none) => a.ruler == b.ruler and year > reign.length
+    else => false
+  }
+}
+
 // Returns none unless the chronology lists both rulers.
 pub fn order_under(reigns: Reigns, a: InscribedDate, b: InscribedDate) -> Order? {
   claim if dating.under(reigns, a) is some(first) and dating.under(reigns, b) is some(second) {
-    result == order_of(first.span, second.span)
+    result
+      == if is_left_open(reigns, a, b) { :overlapping } else { order_of(first.span, second.span) }
   } else {
     result is none
   }
@@ -36,7 +47,16 @@ pub fn order_under(reigns: Reigns, a: InscribedDate, b: InscribedDate) -> Order?
     result is not some(:earlier | :later)
   }
 
-  order_of((try dating.under(reigns, a)).span, (try dating.under(reigns, b)).span)
+  (first, second) = (try dating.under(reigns, a), try dating.under(reigns, b))
+
+  // If the flagged year is right, the reign went on, and the object with no year may be later.
+  if a.ruler == b.ruler
+      and (a.year is none or b.year is none)
+      and (first.is_flagged() or second.is_flagged()) {
+    return :overlapping
+  }
+
+  order_of(first.span, second.span)
 }
 
 // `orders` has each chronology's answer. One that gives none has no say.
@@ -73,7 +93,7 @@ pub fn verdict_of(orders: [Order?]) -> Verdict {
 // Returns whether a chronology has all of `a` before all of `b`, or none unless it dates both.
 spec fn puts_first(reigns: Reigns, a: InscribedDate, b: InscribedDate) -> Bool? {
   (first, second) = (try dating.under(reigns, a), try dating.under(reigns, b))
-  calendar.is_earlier(first.span.last, second.span.first)
+  calendar.is_earlier(first.span.last, second.span.first) and not is_left_open(reigns, a, b)
 }
 
 spec fn dates_both(reigns: Reigns, a: InscribedDate, b: InscribedDate) -> Bool {
@@ -161,4 +181,8 @@ pub table Order.reversed(self) -> Order {
 // It makes no difference which of the two dates is picked first.
 pub proof fn swapping_reverses_the_order(a: Span, b: Span) {
   claim order_of(b, a) == order_of(a, b).reversed()
+}
+
+pub proof fn swapping_reverses_a_finding(reigns: Reigns, a: InscribedDate, b: InscribedDate) {
+  claim order_under(reigns, b, a) == order_under(reigns, a, b).map(it => it.reversed())
 }
