@@ -1,12 +1,16 @@
+import calls { Edit, Seen }
 import extra/data_table { Query }
-import server/scenarios
+import server/scenarios { TestClient }
 import ../share/dating { InscribedDate }
 import ./account { signed_in }
 import ./catalog
-import ./chronologies
+import ./chronologies { Source }
 import ./main { play }
-import ./objects
+import ./objects { stela }
+import ./pasting
 import ./readings
+import ./reigns
+import ./rulers { RulerDetails }
 import ./shelves
 
 // Only this module can build a State, since its shelves are private.
@@ -37,5 +41,96 @@ test "an earlier release's records open with their history, places and spellings
     for ruler in ["AY", "eje", "آي"] {
       expect admin.send(Server.readings.preview(InscribedDate { ruler }))?.date.ruler == "Ay"
     }
+  })
+}
+
+// ## Names that look alike
+
+// A release that counted invisible characters and Arabic commas in a name saved this data folder.
+// Its data is made up, and the first test below lists it.
+pub const look_alike_storeroom = embed "../test/look_alike_storeroom/"
+
+const ahmose = "أحمس"
+const second_ahmose = "أحمس\u{200f}"
+
+fn object_id(client: TestClient, number: Str) -> Text {
+  copy client.send(Server.catalog.page(Query { search: number })).found.rows[0].id
+}
+
+test "a storeroom that has look-alike names opens as it was" with scenarios {
+  play(data: look_alike_storeroom, () => {
+    admin = signed_in("admin")
+    expect admin.send(Server.rulers.list()).map(it => ([it.name] + it.details.spellings).join("|"))
+      == [
+        "Horemheb|Haremhab|Haremhab\u{200f}|\u{200e}|Armais",
+        "Ptolemy I, Soter",
+        "Ptolemy I، Soter",
+        "Ramesses I|Armais\u{200f}",
+        ahmose,
+        second_ahmose,
+        "\u{200f}",
+      ]
+    expect admin.send(Server.chronologies.list()).map(it => it.source.name)
+      == ["High", "Low", "High\u{200f}", "\u{200f}"]
+
+    rows = admin.send(Server.catalog.page(Query {})).found.rows
+    expect rows.map(it => it.date.ruler) == [ahmose, second_ahmose, "\u{200f}"]
+    expect rows.map(row => row.datings.map(it => it?.span.text() else "-").join(" "))
+      == ["1548 BCE - - -", "- 1537 BCE - -", "- - - -"]
+  })
+}
+
+test "each look-alike can be edited, and keeps its objects and its spellings" with scenarios {
+  play(data: look_alike_storeroom, () => {
+    admin = signed_in("admin")
+    for number in ["A1", "A2", "A3"] {
+      id = object_id(admin, number)
+      saved = admin.send(Server.objects.get(id)).current.record
+      ring = Record { ..saved, title: "Ring" }
+      expect admin.send(Server.objects.correct(id, Edit.of(saved, ring))) == ring
+    }
+
+    for ruler in admin.send(Server.rulers.list()) {
+      details = RulerDetails { ..ruler.details, dynasty: "Dynasty 18" }
+      expect admin.send(Server.rulers.update(ruler.name, Edit.of(ruler.details, details)))
+        == details
+    }
+
+    for listed in admin.send(Server.chronologies.list()) {
+      source = Source { ..listed.source, note: "Looks like another." }
+      expect admin.send(Server.chronologies.update(listed.id, Edit.of(listed.source, source)))
+        == source
+    }
+
+    id = admin.send(Server.objects.add(stela("A4", ahmose, 1)))
+    expect admin.send(Server.objects.get(id)).current.record.date.ruler == ahmose
+  })
+}
+
+test "one paste can give each look-alike a reign of its own" with scenarios {
+  play(data: look_alike_storeroom, () => {
+    admin = signed_in("admin")
+    id = copy admin.send(Server.chronologies.list())[2].id
+    text: pasting.PastedText = "{second_ahmose}, 1539, 25\n{ahmose}, 1550, 26\n\u{200f}, 1400, 1"
+    admin.send(Server.pasting.save(id, text, Seen.of(admin.send(Server.pasting.preview(id, text)))))
+    expect admin.send(Server.reigns.list(id)).map(it => (it.ruler, it.reign.start))
+      == [(ahmose, 1550), (second_ahmose, 1539), ("\u{200f}", 1400)]
+  })
+}
+
+test "a look-alike can be removed once nothing names it, and the other stays" with scenarios {
+  play(data: look_alike_storeroom, () => {
+    admin = signed_in("admin")
+    (listed, all) = (admin.send(Server.rulers.list()), admin.send(Server.chronologies.list()))
+    expect admin.send(Server.rulers.remove(Seen.of(listed[5]))) fails e
+      and e.message.ends_with("since the catalog has 1 object of that reign.")
+
+    gone = each(1, 2)
+    admin.send(Server.rulers.remove(Seen.of(listed[gone])))
+    expect admin.send(Server.rulers.list()) == listed.filter(it => it != listed[gone])
+    admin.send(
+      Server.chronologies.delete(Seen.of(admin.send(Server.chronologies.get(all[2].id)).edition))
+    )
+    expect admin.send(Server.chronologies.list()) == all.filter(it => it != all[2])
   })
 }
