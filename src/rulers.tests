@@ -1,5 +1,6 @@
 import test_tabs { css }
 import server/scenarios { TestClient }
+import ./chronologies { Source, high_and_low }
 import ./main { play }
 import ./objects { stela }
 import ./people { invited }
@@ -153,5 +154,44 @@ test "a ruler's count of objects leads to them in the catalog" with test_tabs {
     expect tab.texts(css("tbody tr")) == ["Ay 1 object", "Ptolemy I, Soter 2 objects", "Teti None"]
     tab.click("2 objects")
     expect tab.texts(css(".row-link")) == ["A1", "A3"]
+  })
+}
+
+// ## Names that look alike
+
+test "a reign that's pasted with a direction mark after the name is the listed ruler's"
+    with test_tabs {
+  play(() => {
+    (admin, _, low) = high_and_low()
+    id = admin.send(Server.objects.add(stela("A1", "أحمس", 3)))
+    tab = admin.open_tab("/chronologies/{low}")
+    tab.click("Paste reigns")
+    tab.type("Reigns to paste", "أحمس\u{200f}\t1539\t25")
+    expect tab.texts(css(".plan li")) == ["أحمس, 1539–1515 BCE"]
+    tab.click("Save 1 reign")
+    expect admin.send(Server.rulers.list()).size == 3
+    tab.visit("/objects/{id}")
+    expect tab.texts(css(".year")) == ["1548 BCE", "1537 BCE"]
+  })
+}
+
+test "a name that only looks new is taken for the listed one" {
+  play(() => {
+    (admin, _, _) = high_and_low()
+    id = admin.send(Server.objects.add(stela("A1", "Ramesses \u{200e} I", 1)))
+    expect admin.send(Server.objects.get(id)).current.record.date.ruler == "Ramesses I"
+    expect admin.send(Server.chronologies.add(Source { name: "High\u{200f}" }, none)) fails e
+      and e.message.starts_with("Another chronology is already called")
+    add_rulers(admin, ["Ptolemy I, Soter"])
+    expect admin.send(Server.rulers.add("Ptolemy I، Soter", RulerDetails {})) fails e
+      and e.message == "That ruler is already listed, as Ptolemy I, Soter."
+  })
+}
+
+test "a ruler can't be named with only a direction mark" {
+  play(() => {
+    expect invited("mona", :cataloger).send(Server.rulers.add("\u{200f}", RulerDetails {})) fails e
+      and e.message == "Enter a name."
+      and e.field == "name"
   })
 }
