@@ -1,6 +1,8 @@
 // The proofs take Unicode's word for what kind each character is, and leave case and accents to
 // `name_key`. These tests cover that part, with lists that are written by hand.
 
+import ../share/names
+
 const direction_marks =
   "\u{61c}\u{200e}\u{200f}\u{202a}\u{202b}\u{202c}\u{202d}\u{202e}\u{2066}\u{2067}\u{2068}\u{2069}"
 
@@ -36,5 +38,15 @@ test "no two letters, digits or punctuation marks are taken for each other, or f
   arabic = "ءآأؤإئابةتثجحخدذرزسشصضطظعغـفقكلمنهوىي\u{64e}،"
   for c in "abcdefghijklmnopqrstuvwxyz0123456789.,:;/\\-–_+#()'éèêä²½Ⅱ{arabic}".chars {
     expect keys.add(key("1{c}"))
+  }
+}
+
+// Unicode has no invisible characters outside these two ranges.
+test "a name ignores just the characters that a number ignores" {
+  for (start, end) in [(0, 0x20000), (0xe0000, 0xe2000)] {
+    for code in start..end {
+      c = Char.of(code) else continue
+      expect (names.key("1{c}2") == "12") == (key("1{c}2") == "12")
+    }
   }
 }

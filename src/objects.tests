@@ -283,7 +283,7 @@ fn some_typing_of(number: Str) -> InventoryNumber {
   InventoryNumber.of(typed + pick(["", pick(spaces), pick(marks)])) else panic("they're all short")
 }
 
-fn pick<T: Copy>(choices: [T]) -> T { choices[Random.below(choices.size)] }
+pub fn pick<T: Copy>(choices: [T]) -> T { choices[Random.below(choices.size)] }
 
 // This is one long scene, since a test's parameters would get only a few short ones.
 test "however numbers are typed, each has one object, which a search finds" {

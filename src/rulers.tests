@@ -1,9 +1,16 @@
 import test_tabs { css }
+import unicode
 import server/scenarios { TestClient }
-import ./chronologies { Source, high_and_low }
+import ../share/dating { InscribedDate, Reign }
+import ../share/texts { ShortName }
+import ./account { signed_in }
+import ./chronologies { Source, add_chronology, high_and_low }
 import ./main { play }
-import ./objects { stela }
+import ./objects { pick, stela }
+import ./pasting { PastedText }
 import ./people { invited }
+import ./readings
+import ./reigns
 
 with scenarios
 
@@ -193,5 +200,119 @@ test "a ruler can't be named with only a direction mark" {
     expect invited("mona", :cataloger).send(Server.rulers.add("\u{200f}", RulerDetails {})) fails e
       and e.message == "Enter a name."
       and e.field == "name"
+  })
+}
+
+const unseen: [Str] = [
+  "\u{200e}",
+  "\u{200f}",
+  "\u{61c}",
+  "\u{202b}",
+  "\u{2069}",
+  "\u{200b}",
+  "\u{200c}",
+  "\u{ad}",
+  "\u{feff}",
+  "\u{fe0f}",
+  "\u{1}",
+  "\u{7f}",
+]
+
+// Returns one of the many ways in which someone might type a name.
+fn some_typing_of(name: Str) -> ShortName {
+  var typed = Text(pick(["", pick(unseen), " {pick(unseen)} "]))
+  for c in name.chars {
+    match c {
+      ' ' => typed.add(pick([" ", "\u{a0}", " {pick(unseen)} "]))
+      ',' | '،' => typed.add(pick([",", "،"]))
+      else => typed.push_char(pick([c, unicode.upper_char(c)]))
+    }
+
+    if Random.below(4) == 0 { typed.add(pick(unseen)) }
+  }
+
+  ShortName.of(typed) else panic("they're all short")
+}
+
+// Each has a ruler's name and another spelling.
+const known_rulers: [(Str, Str)] = [("أحمس", "Ahmose"), ("Ay, II", "آي، ٢"), ("Ay II", "Éje")]
+
+// This is one long scene, since a test's parameters would get only a few short ones.
+test "however a name is typed, every call takes it for the one that's listed" {
+  play(() => {
+    admin = signed_in("admin")
+    add_rulers(admin, ["Teti"])
+    empty = add_chronology(admin, "Empty", [])
+    for (name, spelling) in known_rulers {
+      admin.send(Server.rulers.add(name, RulerDetails { spellings: [spelling] }))
+      _ = add_chronology(admin, name, [])
+    }
+
+    for i in 0..60 {
+      (name, spelling) = pick(known_rulers)
+      typed = some_typing_of(pick([name, spelling]))
+      id = admin.send(Server.objects.add(stela("A{i}", typed, 1)))
+      expect admin.send(Server.objects.get(id)).current.record.date.ruler == name
+      expect admin.send(Server.readings.preview(InscribedDate { ruler: typed }))?.date.ruler == name
+      plan = admin.send(Server.pasting.preview(empty, "{typed}\t1300\t1"))
+      expect plan.changes.map(it => (it.ruler, it.is_new_ruler)) == [(name, false)]
+      admin.send(Server.reigns.add(empty, typed, Reign { start: 1300, length: 1 }))
+      added = copy admin.send(Server.reigns.list(empty))[0]
+      expect added.ruler == name
+      admin.send(Server.reigns.remove(empty, Seen.of(added)))
+
+      expect admin.send(Server.rulers.add(typed, RulerDetails {})) fails e
+        and e.message == "That ruler is already listed, as {name}."
+      claimed = RulerDetails { spellings: [typed] }
+      for reply in [
+        admin.post_call(Server.rulers.add("Pepi", claimed)),
+        admin.post_call(Server.rulers.update("Teti", Edit.of(RulerDetails {}, claimed))),
+      ] {
+        expect reply.text_at("message").ends_with("already means {name}.")
+      }
+
+      source = Source { name: some_typing_of(name) }
+      for reply in [
+        admin.post_call(Server.chronologies.add(source, none)),
+        admin.post_call(
+          Server.chronologies.update(empty, Edit.of(Source { name: "Empty" }, source))
+        ),
+      ] {
+        expect reply.text_at("message").starts_with("Another chronology is already called")
+      }
+
+      twice: PastedText =
+        "{some_typing_of("Pepi, I")}\t2300\t1\n{some_typing_of("Pepi, I")}\t2200\t1"
+      expect admin.send(Server.pasting.preview(empty, twice)).mistakes.map(it => it.line_number)
+        == [2]
+    }
+  })
+}
+
+test "a new name with nothing visible is refused as blank, and such a spelling is dropped" {
+  play(() => {
+    (admin, high, _) = high_and_low()
+    for mark in unseen {
+      blank: ShortName = pick(["{mark}", "{mark} \u{2003}{mark}"])
+      expect admin.send(Server.rulers.add(blank, RulerDetails {})) fails e
+        and e.message == "Enter a name."
+      expect admin.send(Server.pasting.preview(high, "{blank}\t1300\t1")).mistakes
+          .map(it => it.reason)
+        == ["Begin with a name of up to 100 characters."]
+      source = Source { name: blank }
+      for reply in [
+        admin.post_call(Server.chronologies.add(source, none)),
+        admin.post_call(Server.chronologies.update(high, Edit.of(Source { name: "High" }, source))),
+      ] {
+        expect reply.text_at("message") == "Enter a name of up to 30 characters."
+        expect reply.text_at("field") == "name"
+      }
+
+      change = Edit.of(RulerDetails {}, RulerDetails { spellings: [blank] })
+      expect admin.send(Server.rulers.update("Horemheb", change)).spellings == []
+    }
+
+    admin.send(Server.rulers.add("Ay", RulerDetails { spellings: ["\u{200f}", "Eje"] }))
+    expect admin.send(Server.rulers.list())[0].details.spellings == ["Eje"]
   })
 }

@@ -9,6 +9,8 @@ const listed: [(Str, Str)] = [
   ("Ramesses I", "Ramses der Große I"),
   ("أحمس الأول الكبير", "Ahmose I the Great"),
   ("أحمس الأول", "Ahmose I"),
+  ("Ptolemy I, Soter II", "بطليموس، سوتير الثاني"),
+  ("Ptolemy I, Soter", "بطليموس، سوتير"),
 ]
 
 table Gap  | text: Str {
@@ -16,6 +18,7 @@ table Gap  | text: Str {
   wide     | "  "
   no_break | "\u{a0}"
   tab      | " \t"
+  marked   | " \u{200e} "
 }
 
 table Edge   | text: Str {
@@ -24,9 +27,16 @@ table Edge   | text: Str {
   no_break   | "\u{a0}"
   thin       | "\u{2009}"
   order_mark | "\u{feff}"
+  direction  | "\u{200f}"
+  zero_width | "\u{200b}"
 }
 
-type Place = Int where 0 <= it < 6
+table Comma | text: Str {
+  latin     | ","
+  arabic    | "،"
+}
+
+type Place = Int where 0 <= it < 8
 
 // These are the differences that NOTES.md says leave a name the same.
 test "a ruler is offered first, however their name or spelling is typed" (
@@ -34,6 +44,7 @@ test "a ruler is offered first, however their name or spelling is typed" (
   is_spelling: Bool,
   is_upper: Bool,
   is_decomposed: Bool,
+  comma: Comma,
   gap: Gap,
   edge: Edge,
 ) {
@@ -44,6 +55,7 @@ test "a ruler is offered first, however their name or spelling is typed" (
 
   (name, spelling) = listed[place]
   var typed = Text(if is_spelling { spelling } else { name })
+  typed = typed.replace("،", ",").replace(",", comma.text)
   if is_decomposed {
     typed = typed.replace("é", "e\u{301}").replace("أ", "ا\u{654}")
   }
