@@ -1,7 +1,6 @@
 # Notes
 
 ## Open questions
-- **Should invisible marks count in a ruler's name?** Today they do. So a name that's copied out of Arabic text with a direction mark, and pasted as a reign, lists a second ruler who looks the same, and the first one's objects go undated. Only the preview's "New to the list of rulers" warns of it. A name can also be nothing but such a mark. The alternative is to ignore them, as in inventory numbers.
 - **Should an admin be kept from a chronology altogether?** Today they can't add themselves as a maintainer, but they can invite a second address of their own and add that. The history shows it. The alternative is to let an admin choose only when no maintainer can still edit.
 - **Should an object's corrections be limited?** Today they aren't, and each one writes the object's whole history to the disk again. That's harmless for dozens, but a cataloger who made 600 of the largest size took 4 GB. The alternatives are a limit, or moving the histories to a table of their own.
 - **Should all of a chronology's history be readable?** Today it's all kept, but only the latest 50 lines are shown, and an edit of the citation or the note doesn't keep the old text.
@@ -42,8 +41,8 @@ Only an admin is both a cataloger and a researcher. Nobody gets in without an in
 - Editing or deleting a chronology never changes what a cataloger recorded.
 - Correcting an object keeps what it said before, with who recorded that and when.
 - Nobody can give an object an inventory number that another has, however it's typed.
-- Nothing that a cataloger has already recorded is changed or lost by a new release. A storeroom that has twins, which are objects with the same number, opens with every record as it was.
-- No two rulers share a name or a spelling.
+- Nothing that's already recorded is changed or lost by a new release. A storeroom that has twins, which are objects with the same number, or look-alikes, which are rulers or chronologies with the same name, opens with everything as it was.
+- Nobody can add a name or a spelling that another ruler has, however it's typed.
 - A ruler is never renamed, and can't be removed while an object or a chronology names them.
 - Nobody's edit of an object, a ruler or a chronology overwrites a change that they haven't seen. Nor does a deletion, and an object's place counts as part of it.
 - Only catalogers and admins can learn where an object is kept, or whether that has been noted.
@@ -75,8 +74,17 @@ Only an admin is both a cataloger and a researcher. Nobody gets in without an in
 - Searching for a whole number, in any of its forms, finds the object in the catalog, and puts it first in Compare's picker. Twins both come first, starting with one that's written exactly as it was typed.
 
 ### When two names are the same
-This goes for rulers' names and spellings, and for chronologies' names.
+This goes for rulers' names and spellings, and for chronologies' names, wherever one is typed, picked or pasted.
 - Case is ignored, so ß matches SS. So is whether an accented letter was typed as one character or two.
-- White space of any kind at either end is ignored, and so is a byte order mark there.
+- The invisible characters that an inventory number ignores are ignored, and an Arabic comma counts as a Latin one. A name is still saved with them, as it was typed.
+- White space of any kind at either end is ignored.
 - Within a name, any run of ordinary spaces, no-break spaces (U+00A0), tabs, form feeds or line ends (CR and LF) counts as one space. It still counts, so "Seti I" and "SetiI" are two names.
-- Everything else counts: accents and Arabic vowel signs, punctuation, Arabic or Latin digits, direction marks and other invisible characters, and other kinds of space within a name, such as a thin one.
+- Everything else counts: accents and Arabic vowel signs, other punctuation, Arabic or Latin digits, and other kinds of space within a name, such as a thin one.
+- A new name with nothing visible in it is refused as blank, and such a spelling is dropped.
+
+### Look-alikes that an earlier release saved
+- Each keeps its own objects and reigns, and can be edited or removed like any other. They're never merged, and one paste may have a line for each.
+- Where several rulers match, the one whose name is written exactly as typed is meant, and otherwise the first in the list of rulers. A spelling that's written as typed doesn't decide it. A pasted name's spacing is tidied first.
+- A name with nothing visible in it only means a ruler whose name is written exactly so.
+- An edit keeps each spelling that the ruler already had and that's left in the form, even one that's invisible or a look-alike. But a ruler can't be given a new form of a name or a spelling that they share with another.
+- A chronology can keep a name that's invisible or a look-alike, or be renamed to a free one. It can't be given another form of a name that it shares.

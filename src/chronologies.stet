@@ -71,7 +71,7 @@ export mutation add(
 
   access.permit(user, :research)
   id = tx.new_id()
-  check_name_is_free(db, id, source.name)
+  check_name(db, id, source.name)
   Source { name, citation, note } = source
   var added = Chronology { name, citation, note, maintainers: [user.id] }
   var summary = "Entered the chronology"
@@ -106,7 +106,9 @@ export mutation update(
   saved = access.chronology_to_edit(db, user, id)
   source = change.over(source_of(saved))
   if source == source_of(saved) { return source }
-  check_name_is_free(db, id, source.name)
+
+  // One that an earlier release let in under a blank or a look-alike name can keep it.
+  if source.name != saved.name { check_name(db, id, source.name) }
   Source { name, citation, note } = source
   summary = summary_of(source_of(saved), source)
   save(edit db, edit tx, id, Chronology { ..saved, name, citation, note }, summary)
@@ -149,9 +151,13 @@ fn summary_of(was: Source, now: Source) -> Text {
   edits.join(". ")
 }
 
-fn check_name_is_free(db: State, id: Str, name: Str) {
-  if db.chronologies.find(it => it.name, names.key(name)) is some((other_id, _))
-      and other_id != id {
+fn check_name(db: State, id: Str, name: Str) {
+  // ShortName can't refuse an invisible name itself, since earlier releases saved some.
+  if names.is_blank(name) {
+    fail calls.invalid("Enter a name of up to 30 characters.", field: "name")
+  }
+
+  if db.chronologies.all_with_key(it => it.name, names.key(name)).keys().any(it => it != id) {
     fail calls.invalid("Another chronology is already called {name}.", field: "name")
   }
 }

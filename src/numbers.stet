@@ -2,6 +2,7 @@
 part same_numbers
 
 import unicode
+import ../share/names { is_invisible }
 
 // Returns the same key for numbers that differ only in case, in the script of their digits, in
 // characters that can't be seen, or in spaces. A gap between two digits is kept, as one space.
@@ -36,11 +37,6 @@ fn significant(typed: [Char]) -> List<Char> {
   }
 
   kept
-}
-
-// Direction marks are among these.
-fn is_invisible(c: Char) -> Bool {
-  unicode.is_default_ignorable(c) or unicode.category(c) is :control
 }
 
 expect key(" JE\u{a0}٦٢٠٢٨\u{200f}") == "je62028"

@@ -70,7 +70,7 @@ export mutation save(
 fn plan_for(db: State, reigns: Reigns, text: Str) -> Plan {
   claim every change in result.changes { change.was == reigns.get(change.ruler) }
 
-  var plan = Plan {}, rulers_so_far = Set<Text>()
+  var plan = Plan {}, rulers_so_far = Set<Text>(), new_keys = Set<Text>()
   for index, typed in text.lines() {
     if typed.is_blank() { continue }
     line_number = index + 1
@@ -82,7 +82,13 @@ fn plan_for(db: State, reigns: Reigns, text: Str) -> Plan {
     listed = rulers.find(db, line.ruler)
     ruler = listed else line.ruler
     was = copy reigns.get(ruler)
-    if not rulers_so_far.add(names.key(ruler)) {
+
+    // Two look-alikes who are both listed may each have a line, but two new ones may not.
+    is_repeated =
+      not rulers_so_far.add(ruler) or (listed is none and not new_keys.add(names.key(ruler)))
+    if listed is none and names.is_blank(ruler) {
+      plan.mistakes.push(Mistake { line_number, reason: reign_lines.no_name })
+    } else if is_repeated {
       plan.mistakes.push(Mistake { line_number, reason: "{ruler} is on an earlier line too." })
     } else if was == line.reign {
       plan.unchanged += 1

@@ -9,6 +9,8 @@ pub data ReignLine { ruler: Name, reign: Reign, dynasty: Label }
 
 pub data Unreadable { reason: Text }
 
+pub const no_name = "Begin with a name of up to 100 characters."
+
 pub fn read(line: Str) -> ReignLine {
   var cells = cells_of(line).map(cell => names.single_spaced(cell))
   while cells.last() == "" { _ = cells.pop() }
@@ -16,8 +18,7 @@ pub fn read(line: Str) -> ReignLine {
     fail Unreadable { reason: "Give a ruler, a starting year and a length." }
   }
 
-  ruler = Name.of(cells[0])
-    else fail Unreadable { reason: "Begin with a name of up to 100 characters." }
+  ruler = Name.of(cells[0]) else fail Unreadable { reason: no_name }
   (start, era) = starting_year(cells[1])
     else fail Unreadable { reason: "Write the year as in 1290 BCE or 14 CE. There is no year 0." }
   length = ReignLength.of(whole_number(cells[2]) else 0)

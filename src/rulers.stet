@@ -38,16 +38,36 @@ pub spec fn goes_by(db: State, name: Str, typed: Str) -> Bool {
   db.rulers.row(name) is some(ruler) and ruler.keys(name).has(names.key(typed))
 }
 
-// Returns the name of the ruler who goes by this name or spelling.
+// Returns the names of the rulers who go by this name or spelling. There's at most one, unless an
+// earlier release saved look-alikes.
+fn holders_of(db: State, spelling: Str) -> List<Text> {
+  claim every name: Text { result.has(name) == goes_by(db, name, spelling) }
+
+  db.rulers.all_with_key(it => it.spelling, names.key(spelling)).keys()
+}
+
+// Returns the name of the ruler who is meant by this name or spelling. That's the one whose name is
+// written just so, or else the first in the list who goes by it.
 pub fn find(db: State, spelling: Str) -> Name? {
   claim if result is some(found) { goes_by(db, found, spelling) }
-  claim if result is none {
-    every other: Text { not goes_by(db, other, spelling) }
+  claim if db.rulers.has(spelling) {
+    result == spelling
+  } else if names.is_blank(spelling) {
+    result is none
+  } else {
+    every other: Text {
+      if goes_by(db, other, spelling) { result is some(found) and found <= other }
+    }
   }
 
-  (name, _) = try db.rulers.find(it => it.spelling, names.key(spelling))
-  Name.of(name) else panic("`add` only saves a Name")
+  if db.rulers.has(spelling) { return as_name(spelling) }
+
+  // An earlier release saved invisible spellings, and a blank mustn't be taken for one of those.
+  if names.is_blank(spelling) { return none }
+  as_name(try holders_of(db, spelling).min())
 }
+
+fn as_name(listed: Str) -> Name { Name.of(listed) else panic("`add` only saves a Name") }
 
 // Returns the name as it's listed, for an object or a chronology to save. A refusal is shown at
 // `field`.
@@ -94,7 +114,7 @@ export mutation update(
 
   access.permit(user, :edit_rulers)
   saved = db.rulers.get(name) else fail calls.not_found("{name} has been removed from the list.")
-  ruler = checked(db, name, change.over(details_of(saved)))
+  ruler = checked(db, name, change.over(details_of(saved)), had: saved.spellings)
   db.rulers.put(name, ruler)
   details_of(ruler)
 }
@@ -130,15 +150,21 @@ fn check_is_unused(db: State, name: Str) {
   }
 }
 
-// Drops the spellings that add nothing, and refuses one that's another ruler's.
-fn checked(db: State, name: Str, details: RulerDetails) -> Ruler {
-  var keys = Set.of([names.key(name), ""]), spellings = List<Text>()
+// Drops the new spellings that add nothing, and refuses one that's another ruler's. Those that the
+// ruler `had` can stay, even if an earlier release let in one that's blank or a look-alike.
+fn checked(db: State, name: Str, details: RulerDetails, had: [Text] = []) -> Ruler {
+  staying = details.spellings.filter(it => had.has(it))
+  var keys = Set.of(Ruler { spellings: staying }.keys(name)), spellings = List<Text>()
   for spelling in details.spellings {
-    if find(db, spelling) is some(other) and other != name {
-      fail calls.invalid("“{spelling}” already means {other}.")
-    }
+    if had.has(spelling) {
+      if not spellings.has(spelling) { spellings.push(spelling) }
+    } else if not names.is_blank(spelling) {
+      if holders_of(db, spelling).first_where(it => it != name) is some(other) {
+        fail calls.invalid("“{spelling}” already means {other}.")
+      }
 
-    if keys.add(names.key(spelling)) { spellings.push(spelling) }
+      if keys.add(names.key(spelling)) { spellings.push(spelling) }
+    }
   }
 
   Ruler { dynasty: names.single_spaced(details.dynasty), spellings }

@@ -1,3 +1,4 @@
+import tasks
 import test_tabs { css }
 import unicode
 import server/scenarios { TestClient }
@@ -116,6 +117,19 @@ test "a ruler can't be listed twice, under any spelling" {
       and e.message == "That ruler is already listed, as Seti I."
     expect mona.send(Server.rulers.add("Seti II", RulerDetails { spellings: ["Sethos I"] })) fails e
       and e.message == "“Sethos I” already means Seti I."
+  })
+}
+
+test "of two people who add look-alike rulers at once, the second is told that they're listed" {
+  play(() => {
+    clients = [invited("mona", :cataloger), invited("hana", :researcher)]
+    typed: [Name] = ["أحمس", "أحمس\u{200f}"]
+    simulate(only: [], () => {
+      replies =
+        tasks.map_index(2, i => clients[i].post_call(Server.rulers.add(typed[i], RulerDetails {})))
+      expect replies.count(reply => reply.status() == 200) == 1
+      expect replies.count(reply => reply.contains("That ruler is already listed")) == 1
+    })
   })
 }
 
@@ -293,7 +307,8 @@ test "a new name with nothing visible is refused as blank, and such a spelling i
   play(() => {
     (admin, high, _) = high_and_low()
     for mark in unseen {
-      blank: ShortName = pick(["{mark}", "{mark} \u{2003}{mark}"])
+      // A zero-width space alone isn't a ShortName, so that's refused before any of these calls.
+      blank = pick([ShortName.of(mark), none]) else "{mark} \u{2003}\u{200f}"
       expect admin.send(Server.rulers.add(blank, RulerDetails {})) fails e
         and e.message == "Enter a name."
       expect admin.send(Server.pasting.preview(high, "{blank}\t1300\t1")).mistakes

@@ -3,6 +3,7 @@
 //
 // The roles are spelled out here, and not taken from access.stet, so that a slip there is caught.
 import server/saved_state { Tx }
+import ../share/names
 import ../share/roles { Role }
 import ./numbers
 import ./state { Chronology, Entry, Shelves, State }
@@ -26,7 +27,37 @@ pub fn rulers_keep_their_names(before: State, after: State) -> Bool {
       and after.chronologies.all_changes(before.chronologies, (_, _, _) => false))
 }
 
+// This only tests a name or a spelling as it's given, so look-alikes that are already there may
+// keep theirs.
+pub fn new_spellings_are_free(before: State, after: State) -> Bool {
+  after.rulers.all_changes(before.rulers, (name, was, now) => {
+    ruler = now else return true
+    given = if was is some(earlier) {
+      ruler.spellings.filter(it => not earlier.spellings.has(it))
+    } else {
+      [Text(name)] + ruler.spellings
+    }
+
+    given.all(spelling => {
+      key = names.key(spelling)
+      not key.is_empty()
+        and after.rulers.all_with_key(it => it.spelling, key).keys().all(holder => holder == name)
+    })
+  })
+}
+
 // ## Chronologies
+
+pub fn new_chronology_names_are_free(before: State, after: State) -> Bool {
+  after.chronologies.all_new_values(
+    before.chronologies,
+    it => it.name,
+    name => {
+      key = names.key(name)
+      not key.is_empty() and after.chronologies.count_by(it => it.name, key) == 1
+    },
+  )
+}
 
 pub fn only_maintainers_edit(before: State, after: State, tx: Tx) -> Bool {
   after.chronologies.all_changes(before.chronologies, (_, was, now) => match (was, now) {

@@ -72,6 +72,36 @@ test "a ruler is never renamed" {
   })
 }
 
+test "nobody gives a ruler a name or a spelling that's blank, or that another has" {
+  for (given, is_free) in [
+    ("Pepi", true),
+    ("AY", false),
+    ("Ay\u{200f}", false),
+    ("\u{200f}", false),
+  ] {
+    spelled = Ruler { spellings: [given] }
+    expect is_allowed("hana", :admin, db => db.rulers.insert(given, Ruler {})) == is_free
+    expect is_allowed("hana", :admin, db => db.rulers.put(each("Teti", "Unas"), spelled)) == is_free
+  }
+
+  expect not is_allowed("hana", :admin, db => {
+    for name in ["Teti", "Unas"] { db.rulers.put(name, Ruler { spellings: ["Othoes"] }) }
+  })
+}
+
+test "nobody gives a chronology a name that's blank, or that another has" {
+  given: [(texts.ShortName, Bool)] = [("Low", true), ("high\u{200f}", false), ("\u{200f}", false)]
+  for (name, is_free) in given {
+    expect is_free == is_allowed("hana", :researcher, db => {
+      db.chronologies.insert("low", Chronology { name, maintainers: ["hana"] })
+      db.amendments.insert(("low", "1"), amendment_by("hana"))
+    })
+  }
+
+  expect may_amend("hana", :researcher, high => { high.name = "HIGH" })
+  expect not may_amend("hana", :researcher, high => { high.name = "\u{200f}" })
+}
+
 // Returns whether someone may make this edit to "high", if they record it in its history.
 fn may_amend(user_id: Str, role: Role, make_edit: fn(edit Chronology)) -> Bool {
   is_allowed(user_id, role, db => {

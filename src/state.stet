@@ -39,7 +39,8 @@ pub RulerIndexes is store.Indexes<Text, Ruler> {
         @spelling.has(key) == ((old @spelling).has(key) or keys[..done].has(key))
       }
 
-      @spelling.add_unique(added)
+      // This can't be unique, since earlier releases saved look-alikes. `rules` stops any new ones.
+      @spelling.add(added)
     }
   }
 }
@@ -56,7 +57,7 @@ pub data ChronologyIndexes { name: store.Index<Text> }
 
 pub ChronologyIndexes is store.Indexes<Text, Chronology> {
   fn add_keys(edit self, _id: Text, chronology: Chronology) {
-    @name.add_unique(names.key(chronology.name))
+    @name.add(names.key(chronology.name))  // This isn't unique, for the same reason as a ruler's.
   }
 }
 
@@ -156,6 +157,16 @@ pub State is saved_state.Stored {
     kept_ruler_names =
       tx.keeps_rule("a ruler is never renamed", rules.rulers_keep_their_names(before, after))
     proved require kept_ruler_names
+
+    tx.guard_rule(
+      "nobody gives a ruler a name or a spelling that's blank, or that another has",
+      rules.new_spellings_are_free(before, after),
+    )
+
+    tx.guard_rule(
+      "nobody gives a chronology a name that's blank, or that another has",
+      rules.new_chronology_names_are_free(before, after),
+    )
 
     kept_chronologies = tx.keeps_rule(
       "only someone who maintains a chronology can edit or delete it",

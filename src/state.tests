@@ -1,4 +1,5 @@
 import calls { Edit, Seen }
+import test_tabs
 import extra/data_table { Query }
 import server/scenarios { TestClient }
 import ../share/dating { InscribedDate }
@@ -132,5 +133,78 @@ test "a look-alike can be removed once nothing names it, and the other stays" wi
       Server.chronologies.delete(Seen.of(admin.send(Server.chronologies.get(all[2].id)).edition))
     )
     expect admin.send(Server.chronologies.list()) == all.filter(it => it != all[2])
+  })
+}
+
+test "of several rulers who match, the one written as typed is meant, or else the first listed"
+    with scenarios {
+  play(data: look_alike_storeroom, () => {
+    admin = signed_in("admin")
+    meanings: [(Name, Str?)] = [
+      (ahmose, ahmose),
+      (second_ahmose, second_ahmose),
+      ("أحمس\u{200e}", ahmose),
+      ("Ptolemy I، Soter", "Ptolemy I، Soter"),
+      ("ptolemy i، soter", "Ptolemy I, Soter"),
+      ("Armais\u{200f}", "Horemheb"),  // It's only a spelling of Ramesses I.
+      ("\u{200f}", "\u{200f}"),
+      ("\u{200e}", none),
+    ]
+
+    for (ruler, meant) in meanings {
+      expect admin.send(Server.readings.preview(InscribedDate { ruler }))?.date.ruler == meant
+    }
+  })
+}
+
+test "look-alikes that are already there don't let in any more" with scenarios {
+  play(data: look_alike_storeroom, () => {
+    admin = signed_in("admin")
+    expect admin.send(Server.rulers.add("أحمس\u{200e}", RulerDetails {})) fails e
+      and e.message == "That ruler is already listed, as أحمس."
+    expect admin.send(Server.rulers.add("\u{200e}", RulerDetails {})) fails e
+      and e.message == "Enter a name."
+
+    for (name, other) in [(ahmose, second_ahmose), (second_ahmose, ahmose)] {
+      change = Edit.of(RulerDetails {}, RulerDetails { spellings: [name] })
+      expect admin.send(Server.rulers.update(name, change)) fails e
+        and e.message.ends_with("already means {other}.")
+    }
+
+    second_high = copy admin.send(Server.chronologies.list())[2]
+    renaming = Edit.of(second_high.source, Source { name: each("High", "High\u{200e}") })
+    expect admin.send(Server.chronologies.update(second_high.id, renaming)) fails e
+      and e.message.starts_with("Another chronology is already called")
+    freed = Edit.of(second_high.source, Source { name: "Higher" })
+    expect admin.send(Server.chronologies.update(second_high.id, freed)).name == "Higher"
+  })
+}
+
+test "an object's form keeps the look-alike that it's recorded under" with scenarios, test_tabs {
+  play(data: look_alike_storeroom, () => {
+    admin = signed_in("admin")
+    id = object_id(admin, "A2")
+    tab = admin.open_tab("/objects/{id}/correct")
+    tab.type("Description", "Ring")
+    if each(true, false) {
+      tab.type("Ruler", second_ahmose)
+      tab.press("enter")
+    }
+
+    tab.click("Save")
+    expect admin.send(Server.objects.get(id)).current.record
+      == Record { ..stela("A2", second_ahmose, 3), title: "Ring" }
+  })
+}
+
+test "a ruler's dialog leaves their old spellings as they are" with scenarios, test_tabs {
+  play(data: look_alike_storeroom, () => {
+    admin = signed_in("admin")
+    tab = admin.open_tab("/rulers")
+    tab.click("Edit Horemheb")
+    tab.type("Other spellings", "Djeserkheperure, haremhab,")
+    tab.click("Save")
+    expect admin.send(Server.rulers.list())[0].details.spellings
+      == ["Haremhab", "Haremhab\u{200f}", "\u{200e}", "Armais", "Djeserkheperure"]
   })
 }

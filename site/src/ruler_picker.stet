@@ -31,10 +31,15 @@ pub view RulerPicker(text: Str, on.input: Text, ...Combobox) {
 // Whoever the server would take the name for comes first, so that Enter after "Seti I" doesn't pick
 // Seti II.
 fn matching(all: [NamedRuler], typed: Str) -> List<Text> {
-  (words, key) = (names.single_spaced(typed), names.key(typed))
-  meant = all.filter(ruler => known_as(ruler).any(it => names.key(it) == key))
+  (words, key) = (names.plain(typed), names.key(typed))
+  meant = all
+    .filter(ruler => {
+      ruler.name == typed
+        or (not key.is_empty() and known_as(ruler).any(it => names.key(it) == key))
+    })
+    .sorted_by(ruler => ruler.name != typed)
   others = all.filter(ruler => {
-    not meant.has(ruler) and known_as(ruler).any(it => text_search.contains(it, words))
+    not meant.has(ruler) and known_as(ruler).any(it => text_search.contains(names.plain(it), words))
   })
 
   var found = (meant + others).map(ruler => ruler.name)

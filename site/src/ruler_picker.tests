@@ -63,3 +63,20 @@ test "a ruler is offered first, however their name or spelling is typed" (
   if is_upper { typed = unicode.upper(typed) }
   expect matching(all, "{edge.text}{typed.replace(" ", gap.text)}{edge.text}").first() == name
 }
+
+test "of look-alikes, the one that's written as it was typed is first, or else the first listed" {
+  all = ["Ay", "Ay II", "Ay\u{200f}", "\u{200f}"].map(name => NamedRuler {
+    name,
+    details: RulerDetails {},
+  })
+
+  expect matching(all, "Ay\u{200f}") == ["Ay\u{200f}", "Ay", "Ay II"]
+  expect matching(all, each("Ay", "ay\u{200f}", "Ay\u{200e}")) == ["Ay", "Ay\u{200f}", "Ay II"]
+  expect matching(all, "\u{200f}").first() == "\u{200f}"
+  expect matching(all, each("", "\u{200e}")) == all.map(it => it.name)
+}
+
+test "a part of a name is matched with either comma, and without what's invisible" {
+  all = [NamedRuler { name: "Ptole\u{200b}my I، Soter", details: RulerDetails {} }]
+  expect matching(all, each("ptolemy i, s", "my\u{2060} I، So")).size == 1
+}

@@ -85,7 +85,8 @@ fn columns(may_edit: Bool) -> List<data_table.Column> {
   all
 }
 
-// People copy spellings from here, so these get none of mixed_text's marks, which count in a name.
+// People copy spellings from here, so these get none of mixed_text's marks, which would be saved
+// too.
 view RulerName(ruler: NamedRuler) {
   <div>
     <strong>{ruler.name}</strong>
