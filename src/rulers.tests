@@ -1,10 +1,13 @@
 import tasks
 import test_tabs { css }
 import unicode
+import extra/data_table { Query }
 import server/scenarios { TestClient }
 import ../share/dating { InscribedDate, Reign }
 import ../share/texts { ShortName }
 import ./account { signed_in }
+import ./catalog
+import ./comparisons
 import ./chronologies { Source, add_chronology, high_and_low }
 import ./main { play }
 import ./objects { pick, stela }
@@ -329,5 +332,33 @@ test "a new name with nothing visible is refused as blank, and such a spelling i
 
     admin.send(Server.rulers.add("Ay", RulerDetails { spellings: ["\u{200f}", "Eje"] }))
     expect admin.send(Server.rulers.list())[0].details.spellings == ["Eje"]
+  })
+}
+
+test "every search finds a ruler's name with either comma, and whatever is invisible in it"
+    with test_tabs {
+  play(() => {
+    admin = signed_in("admin")
+    forms: [Name] = [
+      "Ptolemy I, Soter",
+      "Ptolemy I، Soter",
+      "Pto\u{200b}lemy \u{2060} I, Soter\u{1}",
+    ]
+    listed = each(forms)
+    add_rulers(admin, [listed, "Ay"])
+    id = add_chronology(admin, "High", [(listed, 305, 23), ("Ay", 1339, 4)])
+    for i, ruler in [listed, "Ay"] { _ = admin.send(Server.objects.add(stela("A{i}", ruler, 1))) }
+    (ruler_tab, reign_tab) = (admin.open_tab("/rulers"), admin.open_tab("/chronologies/{id}"))
+    for typed in forms {
+      search = "stela {typed}"
+      expect admin.send(Server.catalog.page(Query { search })).found.rows.map(it => it.date.ruler)
+        == [listed]
+      expect admin.send(Server.comparisons.suggest(search)).map(it => it.date.ruler) == [listed]
+      ruler_tab.type("Search", typed)
+      reign_tab.type("Find a ruler", typed)
+      for tab in [copy ruler_tab, copy reign_tab] {
+        expect tab.count(css("tbody strong")) == 1 and tab.has_text(css("tbody"), "Soter")
+      }
+    }
   })
 }
