@@ -81,6 +81,7 @@ This goes for rulers' names and spellings, and for chronologies' names, wherever
 - Within a name, any run of ordinary spaces, no-break spaces (U+00A0), tabs, form feeds or line ends (CR and LF) counts as one space. It still counts, so "Seti I" and "SetiI" are two names.
 - Everything else counts: accents and Arabic vowel signs, other punctuation, Arabic or Latin digits, and other kinds of space within a name, such as a thin one.
 - A new name with nothing visible in it is refused as blank, and such a spelling is dropped.
+- A search finds a ruler's name with either comma, and whatever is invisible in it.
 
 ### Look-alikes that an earlier release saved
 - Each keeps its own objects and reigns, and can be edited or removed like any other. They're never merged, and one paste may have a line for each.

@@ -5,6 +5,7 @@ import text_search
 import extra/data_table { Query, ServerPage }
 import server/backend { User }
 import ../share/dating { Dating, InscribedDate, Reigns }
+import ../share/names
 import ../share/record { Record }
 import ./numbers
 import ./readings
@@ -71,7 +72,7 @@ spec fn is_asked_for(db: State, query: Query, id: Text) -> Bool {
   (ruler_names, warnings) = (query.filter_values("date"), query.filter_values("warning"))
   (ruler_names.is_empty() or ruler_names.has(recorded.date.ruler))
     and (warnings.is_empty() or any warning in warnings { deserves(db, recorded.date, warning) })
-    and (ids_with_number(db, query.search).has(id) or has_words(db, recorded, query.search_words()))
+    and (ids_with_number(db, query.search).has(id) or has_words(db, recorded, words_of(query)))
 }
 
 export query page(_: User, db: State, query: Query) -> CatalogPage {
@@ -118,7 +119,7 @@ pub fn search(db: State, query: Query) -> List<CatalogRow> {
 
   all_reigns = readings.all_reigns(db)
   (words, ruler_names, warnings) =
-    (query.search_words(), query.filter_values("date"), query.filter_values("warning"))
+    (words_of(query), query.filter_values("date"), query.filter_values("warning"))
   numbered = ids_with_number(db, query.search)
   var rows = List<CatalogRow>()
   for object in db.objects.all() {
@@ -159,13 +160,30 @@ fn row_of(id: Str, recorded: Record, all_reigns: [Reigns]) -> CatalogRow {
   }
 }
 
-// The words are in lower case, with no accents.
-fn has_words(db: State, recorded: Record, words: [Text]) -> Bool {
+// A search's words, in lower case and with no accents. Each is under the form that it would have in
+// a ruler's name, so that thousands of ways to type one word cost no more than one.
+type Words = Map<Text, List<Text>>
+
+fn words_of(query: Query) -> Words {
+  claim result.is_empty() == query.search_words().is_empty()
+
+  var words = Words()
+  for done, word in query.search_words() {
+    invariant words.is_empty() == (done == 0)
+
+    words.get_or_insert(names.plain(word), []).push(word)
+  }
+
+  words
+}
+
+fn has_words(db: State, recorded: Record, words: Words) -> Bool {
   if words.is_empty() { return true }
   Record { number, title, date, wording, findspot, note } = recorded
   spellings = db.rulers.get(date.ruler)?.spellings.join(" ") else ""
   text = text_search.fold("{number} {title} {date.text()} {spellings} {wording} {findspot} {note}")
-  words.all(word => text.contains(word))
+  known_as = text_search.fold(names.plain("{date.ruler} {spellings}"))
+  words.all((plain, typed) => known_as.contains(plain) or typed.all(word => text.contains(word)))
 }
 
 fn CatalogRow.has_warning(self, warning: Str) -> Bool {

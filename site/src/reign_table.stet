@@ -2,28 +2,32 @@
 import calls
 import fields
 import icons { Icon }
-import extra/data_table
+import extra/data_table { Query }
 import widgets/dialog
 import ../../share/calendar { Year }
 import ../../src/reigns { RulersReign }
+import ./name_search { found_by }
 import ./parts { RowButtons }
 import ./paste_dialog { PasteDialog }
 import ./reign_forms { NewReignDialog, ReignEditor }
 
 // `first` and `last` are the years' positions, so that their columns sort across the eras.
-data ReignRow { ruler: Text, first: Int, last: Int, length: Int }
+data ReignRow { ruler: Text, found_by: Text, first: Int, last: Int, length: Int }
 
 ReignRow is fields.Fields
 
 pub view ReignTable(id: Str, listed: [RulersReign], may_edit: Bool) {
+  var query = Query {}
   live rows = listed.map(it => ReignRow {
     ruler: it.ruler,
+    found_by: found_by(@query.search, [it.ruler]),
     first: it.reign.span().first.position(),
     last: it.reign.span().last.position(),
     length: it.reign.length,
   })
 
-  live table = data_table.table(@rows, row => row.ruler, columns(may_edit))
+  live table =
+    data_table.table(@rows, row => row.ruler, columns(may_edit), @query, on.query: @query = value)
   var is_adding = false
   var is_pasting = false
 
@@ -74,7 +78,7 @@ pub view ReignTable(id: Str, listed: [RulersReign], may_edit: Bool) {
 
 fn columns(may_edit: Bool) -> List<data_table.Column> {
   var all: List<data_table.Column> = [
-    data_table.column("ruler", "Ruler"),
+    data_table.column("ruler", "Ruler", also_shows: ["found_by"]),
     data_table.column("first", "Year 1", searchable: false),
     data_table.column("last", "Last year", searchable: false),
     data_table.column("length", "Length", searchable: false),

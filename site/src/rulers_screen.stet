@@ -2,15 +2,16 @@
 import calls
 import fields
 import icons { Icon }
-import extra/data_table { DataTable }
+import extra/data_table { DataTable, Query }
 import widgets/dialog
 import ../../src/account
 import ../../src/rulers { NamedRuler }
 import ./layout { Shell }
+import ./name_search { found_by }
 import ./parts { RowButtons }
 import ./ruler_forms { NewRulerDialog, RulerEditor }
 
-data RulerRow { name: Text, spellings: Text, dynasty: Text, objects: Int }
+data RulerRow { name: Text, spellings: Text, found_by: Text, dynasty: Text, objects: Int }
 
 RulerRow is fields.Fields
 
@@ -19,14 +20,17 @@ view RulersScreen() at "/rulers" in Shell {
   live listed = await Server.rulers.list()
   live counts = await Server.rulers.object_counts()
   live may_edit = @me.may.has(:edit_rulers)
+  var query = Query {}
   live rows = @listed.map(ruler => RulerRow {
     name: ruler.name,
     spellings: ruler.details.spellings.join(", "),
+    found_by: found_by(@query.search, [ruler.name] + ruler.details.spellings),
     dynasty: ruler.details.dynasty,
     objects: @counts.first_where(it => it.name == ruler.name)?.objects else 0,
   })
 
-  live table = data_table.table(@rows, row => row.name, columns(@may_edit))
+  live table =
+    data_table.table(@rows, row => row.name, columns(@may_edit), @query, on.query: @query = value)
   var is_adding = false
 
   // The dialog isn't in the ruler's row, which someone else's change may move off the page.
@@ -76,7 +80,7 @@ view RulersScreen() at "/rulers" in Shell {
 
 fn columns(may_edit: Bool) -> List<data_table.Column> {
   var all: List<data_table.Column> = [
-    data_table.column("name", "Ruler", also_shows: ["spellings"]),
+    data_table.column("name", "Ruler", also_shows: ["spellings", "found_by"]),
     data_table.column("dynasty", "Dynasty", filter: true),
     data_table.column("objects", "Objects", searchable: false),
   ]
@@ -100,7 +104,7 @@ view RulerName(ruler: NamedRuler) {
 }
 
 view ObjectCount(ruler: Str, count: Int) {
-  live filter = data_table.Query {}.with_filter("date", ruler, true).filter
+  live filter = Query {}.with_filter("date", ruler, true).filter
 
   if count == 0 {
     <span class="muted">"None"</span>
