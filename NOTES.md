@@ -1,10 +1,7 @@
 # Notes
 
 ## Open questions
-- **Should an admin be kept from a chronology altogether?** Today they can't add themselves as a maintainer, but they can invite a second address of their own and add that. The history shows it. The alternative is to let an admin choose only when no maintainer can still edit.
-- **Should an object's corrections be limited?** Today they aren't, and each one writes the object's whole history to the disk again. That's harmless for dozens, but a cataloger who made 600 of the largest size took 4 GB. The alternatives are a limit, or moving the histories to a table of their own.
-- **Should all of a chronology's history be readable?** Today it's all kept, but only the latest 50 lines are shown, and an edit of the citation or the note doesn't keep the old text.
-- **Should the download mark every inventory number as text?** Today one such as MAR12 or SEP 1 isn't marked, so a spreadsheet may open it as a date. The alternative puts a ' before every number, which Excel shows.
+None.
 
 ## Rules that must always hold
 
@@ -58,6 +55,7 @@ Only an admin is both a cataloger and a researcher. Nobody gets in without an in
 - A ruler's spellings are separated by commas or semicolons, Latin or Arabic.
 - What's typed in an object's form stays on that device, for that account, until it's saved or canceled. A place is never kept there.
 - Any cataloger can correct any object. Deleting an object or a chronology deletes its history too.
+- Anyone who is signed in can read a chronology's history, newest first and 50 lines at a time, back to its being entered. No line is missed or shown twice. New changes appear at the top meanwhile, but after 50 of them the list starts again from the latest.
 - A maintainer who is no longer a researcher stays listed, but can't edit.
 - A paste has up to 1,000 lines and 50,000 bytes, and is saved whole or not at all. A year with no era is BCE, a ruler who isn't listed is added, and reigns that it doesn't name stay as they are.
 - A pasted line's cells are separated by tabs, or if it has none, by Latin or Arabic commas. A year that's written as 1,290 is refused.

@@ -4,6 +4,12 @@ A dating reference for a Cairo storeroom. Catalogers record each object's date a
 
 It also converts dates in both directions, draws the chronologies side by side, takes reigns pasted from a spreadsheet, and keeps a history of each object and chronology. The screens are in English, and names, notes and numbers can be typed in Arabic. NOTES.md has the rules.
 
+## Limits
+- An admin can't make themselves a chronology's maintainer, but is trusted not to invite a second address of their own and add that. The history shows who was made a maintainer.
+- An object's corrections have no limit, and each one writes the object's whole history to the disk again. That's harmless for dozens, but 600 of the largest size took 4 GB.
+- A chronology's history says that its citation or its note was edited, but doesn't keep the old text.
+- The download doesn't mark an inventory number such as MAR12 as text, so a spreadsheet may open it as a date.
+
 ## Starting it
 You need Stet, and Node 22.15 or later.
 
