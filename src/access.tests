@@ -64,13 +64,13 @@ const not_for_readers = """
   /_calls/rulers/list /_calls/chronologies/list /_calls/chronologies/get /_calls/reigns/list
   /_calls/maintainers/team /_calls/objects/get /_calls/readings/* /_calls/catalog/*
   /_calls/samples/is_offered /_calls/comparisons/* /_calls/timeline/* /_calls/shelves/of
-  /_calls/rulers/object_counts
+  /_calls/rulers/object_counts /_calls/chronologies/history_before
   """
 
 const not_for_catalogers = """
   /_calls/chronologies/* /_calls/reigns/* /_calls/maintainers/* /_calls/pasting/*
   except /_calls/chronologies/list /_calls/chronologies/get /_calls/reigns/list
-  /_calls/maintainers/team
+  /_calls/maintainers/team /_calls/chronologies/history_before
   """
 
 const not_for_researchers = "/_calls/objects/* /_calls/shelves/set except /_calls/objects/get"

@@ -34,12 +34,21 @@ export query list(user: User, db: State) -> List<ListedChronology> {
 
 export query get(user: User, db: State, id: Text) -> ChronologyPage {
   saved = access.chronology(db, user, id)
-  history = db.amendments.all().under(id).reversed().limit(history_size).map(row => {
+  history = history_of(db, id, none)
+  ChronologyPage { listed: listed(db, user, id, saved), edition: edition_of(db, id), history }
+}
+
+// Reads on from a line of the history. That goes by its id, which a new change doesn't move.
+export query history_before(user: User, db: State, id: Text, line_id: Text) -> List<HistoryLine> {
+  _ = access.chronology(db, user, id)
+  history_of(db, id, (id, line_id))
+}
+
+fn history_of(db: State, id: Str, end: (Text, Text)?) -> List<HistoryLine> {
+  db.amendments.all().under(id).before(end).reversed().limit(history_size).map(row => {
     Amendment { author_id, made_at, summary } = row.value()
     HistoryLine { id: row.key().1, author: account.name_of(db, author_id), made_at, summary }
   })
-
-  ChronologyPage { listed: listed(db, user, id, saved), edition: edition_of(db, id), history }
 }
 
 // Returns whether every ruler, and every chronology but this one, is still as it was.

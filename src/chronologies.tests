@@ -1,6 +1,6 @@
 import tasks
-import test_tabs { css }
-import server/scenarios { TestClient, becomes_true }
+import test_tabs { BrowserTab, css }
+import server/scenarios { TestClient, anonymous, becomes_true }
 import ../share/dating { Reign, ReignLength, YearNumber }
 import ./account { signed_in }
 import ./main { play }
@@ -280,4 +280,95 @@ test "whatever a colleague does to the other rows, each edit that's under way ca
 
 fn paste(client: TestClient, id: Str, text: pasting.PastedText) {
   client.send(Server.pasting.save(id, text, Seen.of(client.send(Server.pasting.preview(id, text)))))
+}
+
+// ## A long history
+
+// Renames a chronology from "H{from}", one step at a time, to "H{to}".
+fn rename_through(client: TestClient, id: Str, from: Int, to: Int) {
+  for i in from..to {
+    change = Edit.of(Source { name: "H{i}" }, Source { name: "H{i + 1}" })
+    _ = client.send(Server.chronologies.update(id, change))
+  }
+}
+
+// Returns Hana, and her chronology with this many lines of history. It's between two others.
+fn long_history(size: Int) -> (TestClient, Text) {
+  hana = invited("hana", :researcher)
+  _ = add_chronology(hana, "Before", [])
+  id = add_chronology(hana, "H1", [])
+  _ = add_chronology(hana, "After", [])
+  rename_through(hana, id, 1, size)
+  (hana, id)
+}
+
+// The lines of a `long_history`, which are counted from the first.
+fn lines_from(newest: Int, oldest: Int) -> List<Text> {
+  List.filled_by(newest - oldest + 1, i => {
+    line = newest - i
+    if line == 1 { "Entered the chronology" } else { "Renamed it from H{line - 1} to H{line}" }
+  })
+}
+
+fn history_on(tab: BrowserTab) -> List<Text> { tab.texts(css(".history p")) }
+
+test "a reader reads on through a history, 50 lines at a time, back to the first" with test_tabs {
+  play(() => {
+    (_, id) = long_history(120)
+    tab = invited("rana").open_tab("/chronologies/{id}")
+    expect history_on(tab) == lines_from(120, 71)
+      and tab.is_visible("These are the latest 50 of 120.")
+    tab.click("Show earlier changes")
+    expect history_on(tab) == lines_from(120, 21)
+      and tab.is_visible("These are the latest 100 of 120.")
+    tab.click("Show earlier changes")
+    expect history_on(tab) == lines_from(120, 1) and not tab.is_visible("Show earlier changes")
+  })
+}
+
+test "no line of a history is missed or shown twice, whenever more changes are made"
+    with test_tabs {
+  set_time_limit(2m)
+  play(() => {
+    (hana, id) = long_history(120)
+    tab = invited("rana").open_tab("/chronologies/{id}")
+    (presses, newest, has_heard) = (each(0, 1, 2), each(121, 169, 171), each(true, false))
+    for _ in 0..presses { tab.click("Show earlier changes") }
+    if not has_heard { tab.set_network(:offline) }
+    rename_through(hana, id, 120, newest)
+    tab.set_network(:ok)
+    if has_heard { test_tabs.wait(15s) }
+    for _ in 0..4 {
+      if tab.is_visible("Show earlier changes") { tab.click("Show earlier changes") }
+      test_tabs.wait(15s)
+      expect history_on(tab) == lines_from(newest, newest - history_on(tab).size + 1)
+    }
+
+    expect history_on(tab) == lines_from(newest, 1)
+  })
+}
+
+test "a change that's made meanwhile doesn't cost a reader their place" with test_tabs {
+  play(() => {
+    (hana, id) = long_history(120)
+    tab = invited("rana").open_tab("/chronologies/{id}")
+    tab.click("Show earlier changes")
+    rename_through(hana, id, 120, 121)
+    expect becomes_true(15s, () => history_on(tab) == lines_from(121, 21))
+    tab.click("Show earlier changes")
+    expect history_on(tab) == lines_from(121, 1)
+  })
+}
+
+test "a history ends with its own first line, and only someone who is signed in can read it" {
+  play(() => {
+    size = each(50, 51, 100)
+    ((_, id), rana) = (long_history(size), invited("rana"))
+    oldest = copy rana.send(Server.chronologies.get(id)).history[49].id
+    reading = Server.chronologies.history_before(id, oldest)
+    expect rana.send(reading).map(it => it.summary) == lines_from(size - 50, 1)
+    expect anonymous().send(reading) fails e and e.kind is :signed_out
+    expect rana.send(Server.chronologies.history_before("gone", oldest)) fails e
+      and e.kind is :not_found
+  })
 }

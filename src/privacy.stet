@@ -38,6 +38,7 @@ pub type Call =
   | object_counts
   | all_chronologies
   | chronology(id: Text)
+  | history(id: Text, line_id: Text)
   | all_reigns(id: Text)
   | paste(id: Text, text: PastedText)
   | conversion(typed: InscribedDate?)
@@ -73,6 +74,8 @@ pub fn a_place_changes_no_reply(
     :object_counts => agree(before, after, db => rulers.object_counts(user, db))
     :all_chronologies => agree(before, after, db => chronologies.list(user, db))
     :chronology(id) => agree(before, after, db => chronologies.get(user, db, id))
+    :history(id, line_id) =>
+      agree(before, after, db => chronologies.history_before(user, db, id, line_id))
     :all_reigns(id) => agree(before, after, db => reigns.list(user, db, id))
     :paste(id, text) => agree(before, after, db => pasting.preview(user, db, id, text))
     :conversion(typed) => agree(before, after, db => readings.preview(user, db, typed))

@@ -16,6 +16,7 @@ from concurrent.futures import ThreadPoolExecutor
 OBJECTS = int(os.environ.get("OBJECTS", 3000))
 RULERS = 300
 CHRONOLOGIES = 8
+CHANGES = 1000
 LONGEST_PASTE = 1000
 LONGEST_QUERY = 32_000
 URL = os.environ["URL"]
@@ -107,6 +108,19 @@ def check(ids):
     # This is the longest paste that's allowed, in both lines and bytes.
     longest = add_chronology("Longest", [f"{n:045},1,1" for n in range(LONGEST_PASTE)])
     assert len(timed("reigns/list", id=longest)) == LONGEST_PASTE
+    check_history(add_chronology("Much edited", ["King 0, 3100, 10"]))
+
+
+def check_history(chronology):
+    for n in range(CHANGES):
+        text = f"King 0, {3101 + n}, 10"
+        plan = call("pasting/preview", id=chronology, text=text)
+        call("pasting/save", id=chronology, text=text, seen=plan)
+    lines = timed("chronologies/get", id=chronology)["history"]
+    while earlier := call("chronologies/history_before", id=chronology, line_id=lines[-1]["id"]):
+        lines += earlier
+    assert len(lines) == len({line["id"] for line in lines}) == CHANGES + 2
+    assert lines[-1]["summary"] == "Entered the chronology"
 
 
 with server({}):

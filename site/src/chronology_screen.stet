@@ -32,7 +32,7 @@ view ChronologyScreen(id: Text) at "/chronologies/{id}" in Shell {
     <ReignTable id={id} listed={@listed_reigns} may_edit={@page.listed.may_edit}/>
     <aside class="stack">
       <MaintainersCard id={id} team={@team}/>
-      <History lines={@page.history} total={@page.edition.revision}/>
+      <History id={id} latest={@page.history} total={@page.edition.revision}/>
     </aside>
   </div>
 }
@@ -65,21 +65,39 @@ view ChronologyButtons(page: ChronologyPage) {
   }
 }
 
-view History(lines: [HistoryLine], total: Int) {
+view History(id: Str, latest: [HistoryLine], total: Int) {
+  // All that was shown when someone last read on. A line never changes, so these stay true.
+  var kept: List<HistoryLine> = []
+  live lines = joined(latest, @kept)
+
+  fn read_on() {
+    shown = copy @lines
+    oldest = shown.last() else return
+    @kept = shown + await Server.chronologies.history_before(id, oldest.id)
+  }
+
   <section class="card">
     <h2>"History"</h2>
     <ol class="history">
-      for line in lines {
+      for line in @lines {
         <li>
           <p>{in_order(line.summary)}</p>
           <Byline author={line.author} made_at={line.made_at}/>
         </li>
       }
     </ol>
-    if total > lines.size {
-      <p class="muted">"These are the latest {lines.size} of {total}."</p>
+    if total > @lines.size {
+      <p class="muted">"These are the latest {@lines.size} of {total}."</p>
+      <div><button on.click={await read_on()}>"Show earlier changes"</button></div>
     }
   </section>
+}
+
+// Puts the changes that have been made since above the lines that were kept. If `latest` no longer
+// reaches those, there could be a gap between them, so they're left out.
+fn joined(latest: [HistoryLine], kept: [HistoryLine]) -> List<HistoryLine> {
+  newer = latest.find_where(it => it.id == kept.first()?.id) else return latest
+  latest[..newer] + kept
 }
 
 // A summary is saved as one text, in which a reign's years may follow a name and the last comma.
