@@ -133,11 +133,27 @@ export mutation delete(user: User, edit db: State, seen: Seen<Edition>) {
 
   claim if succeeds { not db.chronologies.has(seen.value.id) }
 
+  // Its history goes with it, and no other's does.
+  claim if succeeds {
+    every key: (Text, Text) {
+      db.amendments.row(key)
+        == if key.0 == seen.value.id { none } else { (old db).amendments.row(key) }
+    }
+  }
+
   id = seen.value.id
   _ = access.chronology_to_edit(db, user, id)
   seen.check_unchanged(edition_of(db, id))
   db.chronologies.remove(id)
-  for key in db.amendments.all().under(id).keys() { db.amendments.remove(key) }
+  keys = db.amendments.all().under(id).keys()
+  for done, key in keys {
+    invariant every line: (Text, Text) {
+      db.amendments.row(line)
+        == if keys[..done].has(line) { none } else { (old db).amendments.row(line) }
+    }
+
+    db.amendments.remove(key)
+  }
 }
 
 // Saves an edited chronology, with a line in its history.

@@ -150,6 +150,19 @@ test "of two maintainers who edit one thing at once, one is saved and the other 
   })
 }
 
+test "deleting a chronology deletes its history, and no other's" {
+  play(() => {
+    (admin, high, low) = high_and_low()
+    (highs, rows) = (admin.send(Server.chronologies.get(high)), scenarios.stored_rows("amendments"))
+    expect rows.size == 7 and rows.count(row => row.key.contains(low)) == 3
+    admin.send(
+      Server.chronologies.delete(Seen.of(admin.send(Server.chronologies.get(low)).edition))
+    )
+    expect scenarios.stored_rows("amendments") == rows.filter(row => row.key.contains(high))
+    expect admin.send(Server.chronologies.get(high)) == highs and highs.history.size == 4
+  })
+}
+
 fn latest_in_history(client: TestClient, id: Str) -> Text {
   copy client.send(Server.chronologies.get(id)).history[0].summary
 }
