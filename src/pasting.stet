@@ -45,6 +45,14 @@ export mutation save(
     }
   }
 
+  // Every line that the preview showed is saved, and each new ruler is listed with their dynasty.
+  claim if succeeds {
+    every shown in seen.value.changes {
+      saved_reign(db, id, shown.ruler) == shown.reign
+        and if shown.is_new_ruler { db.rulers.row(shown.ruler)?.dynasty == shown.dynasty }
+    }
+  }
+
   claim if succeeds { chronologies.changes_only_reigns(old db, db, id) }
 
   var chronology = access.chronology_to_edit(db, user, id)
@@ -69,9 +77,17 @@ export mutation save(
 
 fn plan_for(db: State, reigns: Reigns, text: Str) -> Plan {
   claim every change in result.changes { change.was == reigns.get(change.ruler) }
+  claim every i, change in result.changes {
+    every other in result.changes[..i] { other.ruler != change.ruler }
+  }
 
   var plan = Plan {}, rulers_so_far = Set<Text>(), new_keys = Set<Text>()
   for index, typed in text.lines() {
+    invariant every i, change in plan.changes {
+      rulers_so_far.has(change.ruler)
+        and every other in plan.changes[..i] { other.ruler != change.ruler }
+    }
+
     if typed.is_blank() { continue }
     line_number = index + 1
     line = reign_lines.read(typed) catch unreadable {

@@ -1,8 +1,9 @@
 import calls { Edit }
 import test_tabs { css }
 import server/scenarios
-import ./chronologies { hanas_chronology }
+import ./chronologies { hanas_chronology, high_and_low }
 import ./main { play }
+import ./objects { stela }
 import ./people { invited }
 import ./reigns
 import ./rulers { add_rulers }
@@ -40,6 +41,20 @@ test "a researcher sees what each pasted line would do, and then saves them all"
     expect tab.texts(css(".history p"))[0]
       == "Pasted 2 reigns. Changed Ay from 1339–1336 BCE to 1339–1335 BCE"
     expect hana.send(Server.rulers.list())[3].details.dynasty == "Roman"
+  })
+}
+
+test "a pasted reign that only starts in another year is saved" with test_tabs {
+  play(() => {
+    (admin, high, _) = high_and_low()
+    id = admin.send(Server.objects.add(stela("H27", "Horemheb", 27)))
+    tab = admin.open_tab("/chronologies/{high}")
+    tab.click("Paste reigns")
+    tab.type("Reigns to paste", "Horemheb, 1319, 28")
+    tab.click("Save 1 reign")
+    expect tab.texts(css("tbody tr"))[1] == "Horemheb 1319 BCE 1292 BCE 28 years"
+    tab.visit("/objects/{id}")
+    expect tab.texts(css(".year"))[0] == "1293 BCE"
   })
 }
 
