@@ -83,6 +83,24 @@ pub spec fn keeps_all(before: State, after: State) -> Bool {
   }
 }
 
+// Returns whether a ruler has the typed dynasty, goes by each typed spelling that's visible, and
+// has no other spelling. Those that they `had` stay as they were written, if they were left in.
+spec fn is_as_typed(name: Str, saved: Ruler, typed: RulerDetails, had: [Text]) -> Bool {
+  saved.dynasty == names.single_spaced(typed.dynasty)
+    and (every spelling in saved.spellings { typed.spellings.has(spelling) })
+    and every spelling in typed.spellings {
+      if had.has(spelling) {
+        saved.spellings.has(spelling)
+      } else {
+        names.is_blank(spelling)
+          or is_same(spelling, name)
+          or any it in saved.spellings { is_same(spelling, it) }
+      }
+    }
+}
+
+spec fn is_same(a: Str, b: Str) -> Bool { names.key(a) == names.key(b) }
+
 export mutation add(user: User, edit db: State, name: Name, details: RulerDetails) {
   claim identical(db.objects, (old db).objects)
     and identical(db.chronologies, (old db).chronologies)
@@ -110,6 +128,15 @@ export mutation update(
       and change.over(details_of(was)) returns _
       and db.rulers.has(name)
       and db.rulers.differs_only_at((old db).rulers, name)
+  }
+
+  // What was typed is saved, and that's what the form is told.
+  claim if succeeds {
+    (old db).rulers.row(name) is some(was)
+      and change.over(details_of(was)) returns typed
+      and db.rulers.row(name) is some(now)
+      and is_as_typed(name, now, typed, was.spellings)
+      and result == details_of(now)
   }
 
   access.permit(user, :edit_rulers)
@@ -153,9 +180,23 @@ fn check_is_unused(db: State, name: Str) {
 // Drops the new spellings that add nothing, and refuses one that's another ruler's. Those that the
 // ruler `had` can stay, even if an earlier release let in one that's blank or a look-alike.
 fn checked(db: State, name: Str, details: RulerDetails, had: [Text] = []) -> Ruler {
+  claim if succeeds { is_as_typed(name, result, details, had) }
+
   staying = details.spellings.filter(it => had.has(it))
-  var keys = Set.of(Ruler { spellings: staying }.keys(name)), spellings = List<Text>()
-  for spelling in details.spellings {
+  var spellings = List<Text>()
+  for done, spelling in details.spellings {
+    invariant every it in spellings { details.spellings.has(it) }
+    invariant every typed in details.spellings[..done] {
+      if had.has(typed) {
+        spellings.has(typed)
+      } else {
+        names.is_blank(typed)
+          or is_same(typed, name)
+          or (any it in staying { is_same(typed, it) })
+          or any it in spellings { is_same(typed, it) }
+      }
+    }
+
     if had.has(spelling) {
       if not spellings.has(spelling) { spellings.push(spelling) }
     } else if not names.is_blank(spelling) {
@@ -163,7 +204,11 @@ fn checked(db: State, name: Str, details: RulerDetails, had: [Text] = []) -> Rul
         fail calls.invalid("“{spelling}” already means {other}.")
       }
 
-      if keys.add(names.key(spelling)) { spellings.push(spelling) }
+      key = names.key(spelling)
+      is_known = key == names.key(name)
+        or staying.any(it => names.key(it) == key)
+        or spellings.any(it => names.key(it) == key)
+      if not is_known { spellings.push(spelling) }
     }
   }
 

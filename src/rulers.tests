@@ -74,6 +74,19 @@ test "a ruler goes by each spelling that's typed, and by those that they had" wi
   })
 }
 
+test "an edit that takes a spelling away saves just those that are left" {
+  play(() => {
+    mona = invited("mona", :cataloger)
+    (both, one) =
+      (RulerDetails { spellings: ["Haremhab", "Armais"] }, RulerDetails { spellings: ["Haremhab"] })
+    mona.send(Server.rulers.add("Horemheb", both))
+    expect mona.send(Server.rulers.update("Horemheb", Edit.of(both, one))) == one
+    expect mona.send(Server.rulers.list())[0].details == one
+    expect mona.send(Server.objects.add(stela("A1", "Armais", 1))) fails e
+      and e.message == "Armais isn't on the list of rulers."
+  })
+}
+
 test "a ruler's dialog stays open when someone else's new ruler moves them to the next page"
     with test_tabs {
   play(() => {
