@@ -137,8 +137,8 @@ export mutation delete(user: User, edit db: State, seen: Seen<ObjectEdition>) {
   db.forget_place(id)
 }
 
-// Returns whether every field is as it was typed, but for the ruler, who is the one that goes by
-// the typed name or spelling.
+// Returns whether every field is as it was typed, but for the ruler, who is the one that's meant
+// by the typed name or spelling.
 spec fn is_as_typed(db: State, saved: Record, typed: Record) -> Bool {
   saved.number == typed.number
     and saved.title == typed.title
@@ -146,7 +146,7 @@ spec fn is_as_typed(db: State, saved: Record, typed: Record) -> Bool {
     and saved.wording == typed.wording
     and saved.findspot == typed.findspot
     and saved.note == typed.note
-    and rulers.goes_by(db, saved.date.ruler, typed.date.ruler)
+    and rulers.is_meant(db, saved.date.ruler, typed.date.ruler)
 }
 
 // Returns the record to save, with its ruler under their listed name. No chronology is consulted,

@@ -46,19 +46,25 @@ fn holders_of(db: State, spelling: Str) -> List<Text> {
   db.rulers.all_with_key(it => it.spelling, names.key(spelling)).keys()
 }
 
-// Returns the name of the ruler who is meant by this name or spelling. That's the one whose name is
-// written just so, or else the first in the list who goes by it.
-pub fn find(db: State, spelling: Str) -> Name? {
-  claim if result is some(found) { goes_by(db, found, spelling) }
-  claim if db.rulers.has(spelling) {
-    result == spelling
-  } else if names.is_blank(spelling) {
-    result is none
-  } else {
-    every other: Text {
-      if goes_by(db, other, spelling) { result is some(found) and found <= other }
+// Of the rulers who go by what's typed, that means the one whose name is written just so, or else
+// the first in the list.
+pub spec fn is_meant(db: State, name: Str, typed: Str) -> Bool {
+  goes_by(db, name, typed)
+    and if db.rulers.row(typed) is not none {
+      name == typed
+    } else {
+      every other: Text {
+        if goes_by(db, other, typed) { name <= other }
+      }
     }
-  }
+}
+
+// Returns the name of the ruler who is meant by this name or spelling.
+pub fn find(db: State, spelling: Str) -> Name? {
+  claim if result is some(found) { is_meant(db, found, spelling) }
+  claim (result is none)
+    == (not db.rulers.has(spelling)
+      and (names.is_blank(spelling) or every other: Text { not goes_by(db, other, spelling) }))
 
   if db.rulers.has(spelling) { return as_name(spelling) }
 
