@@ -48,10 +48,12 @@ These proofs stop at the reply. How a year is written out, and what the screens 
 - A reader can't change the list of rulers. A ruler is never renamed, or removed while an object or a chronology names them.
 
 **Proved of each mutation that exists today:**
-- Entering or correcting an object saves every field as it was typed, the year included, and changes no other object. The ruler that's saved is a listed one who has the typed name or spelling.
+- Entering or correcting an object saves every field as it was typed, the year included, and changes no other object. The ruler that's saved is a listed one who has the typed name or spelling. Of several, it's the one whose name is written as it was typed, or else the first in the list.
 - A cataloger's entry is accepted if its number is free and its ruler is listed. So is their correction, if the record is still as they saw it.
 - Nobody's edit of an object, a ruler or a chronology overwrites a change that they haven't seen. An edit, a paste or a deletion only goes through if what it replaces is as the page says it was seen. That goes for an object's place too, when it's set or the object is deleted. Adding an object, a ruler, a chronology or a reign replaces nothing, and choosing a maintainer affects only that person. That the page sends what it really showed is only tested.
-- A maintainer, a reign, a chronology or an object is gone once its removal has been accepted. It's only tested that a paste saves all of its lines, and that an edit of a ruler saves what was typed.
+- A maintainer, a reign, a chronology or an object is gone once its removal has been accepted. Deleting a chronology deletes its history, and no other's.
+- A paste saves every reign that its preview showed as a change, and lists each new ruler with their dynasty. That the preview has every line of the text is only tested.
+- An edit of a ruler saves the dynasty as it was typed, but for its spacing. The ruler then goes by each typed spelling that's visible, and has no spelling that wasn't typed. One that they had is kept just as it was written, if it was left in.
 
 **Proved of inventory numbers,** in src/same_numbers.stet: invisible characters, the script of a digit, the kind or width of a gap, and a gap that isn't between two digits make no difference. A gap between digits is kept, and so is every visible character, in its order. The proof stops there. What's left goes to Stet's `unicode.name_key`, so it's only tested that case is ignored and that nothing else is then confused. So is which characters Unicode calls digits, spaces or invisible.
 
@@ -61,9 +63,9 @@ These proofs stop at the reply. How a year is written out, and what the screens 
 
 Neither covers timing, or what an open page is sent. A test shows that it's sent nothing when a place is noted, unless its user may know.
 
-**Checked on every change, and tested:** each ruler that an object or a chronology is given is listed, names are unique, a chronology has a maintainer, and only an admin sets someone else's name.
+**Checked on every change, and tested:** each ruler that an object or a chronology is given is listed, no ruler or chronology is given a name or a spelling that's blank or that another has, a chronology has a maintainer, and only an admin sets someone else's name.
 
-**Only tested:** the rest of the page, which names count as the same, opening an earlier release's storeroom, the timeline, finding who reigned in a year, reading pasted reigns, that other fair requests are accepted, sign-in and invitations, people acting at once, lost replies and restarts. test/full_storeroom.py tries the built server with 3,000 objects and 8 chronologies. With 20,000, the slowest call that it times took under 0.1 seconds. At that size the catalog works with 60 chronologies, but with 100 it's refused for lack of memory.
+**Only tested:** the rest of the page, which names count as the same or as blank, opening an earlier release's storeroom, reading on through a history, the timeline, finding who reigned in a year, reading pasted reigns, that other fair requests are accepted, sign-in and invitations, people acting at once, lost replies and restarts. test/full_storeroom.py tries the built server with 3,000 objects and 8 chronologies. With 20,000, the slowest call that it times took under 0.1 seconds. At that size the catalog works with 60 chronologies, but with 100 it's refused for lack of memory.
 
 ## The code
 - share/ has the calendar, the dating, the ordering and the comparing of names, as plain functions. Start there.
