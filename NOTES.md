@@ -9,7 +9,7 @@ None.
 | | Reader | Cataloger | Researcher | Admin |
 |-|-|-|-|-|
 | See objects, rulers and chronologies, and compare dates | yes | yes | yes | yes |
-| Enter and correct objects | | yes | | yes |
+| Enter and correct objects, by hand or by an import | | yes | | yes |
 | Delete an object | | one that they entered | | yes |
 | See and set where an object is kept | | yes | | yes |
 | Add rulers, edit their dynasty and spellings, and remove unused ones | | yes | yes | yes |
@@ -44,6 +44,11 @@ Only an admin is both a cataloger and a researcher. Nobody gets in without an in
 - Nobody's edit of an object, a ruler or a chronology overwrites a change that they haven't seen. Nor does a deletion, and an object's place counts as part of it.
 - Only catalogers and admins can learn where an object is kept, or whether that has been noted.
 
+### Imports
+- An import saves exactly what its preview showed, all of it or none.
+- Importing a fresh, unaltered download changes nothing.
+- An import does nothing that its user couldn't do by hand, and tells nobody where an object is kept who couldn't already know.
+
 ## Other rules that a user would notice
 - An object may have no year, as when only a cartouche survives. It then spans the whole reign, and is only put in order with another ruler's date outside that. Under a chronology that flags a year of its own ruler, either could be earlier.
 - A flagged year counts in a comparison as it's inscribed, and the answer says so.
@@ -62,6 +67,22 @@ Only an admin is both a cataloger and a researcher. Nobody gets in without an in
 - A search, with its filters and sort order, has up to 32,000 bytes.
 - The download puts a ' before any cell that a spreadsheet would run as a formula or change as a number, such as 3-4 or 007.
 - The samples are made up, and can only be loaded while there are no rulers or chronologies.
+
+### The file for an import
+- It's CSV in UTF-8, with or without a byte-order mark, and has up to 10,000 rows of objects and 5,000,000 bytes. Commas or semicolons separate its cells, whichever gives the headings a Number. It isn't kept, on the server or the device.
+- The headings are in any order, and are matched as names are. Only Number is required, and none of the eight may come twice. Any other column is ignored, and the preview names it.
+- A column is a chronology's, and so is ignored, if the next one has its heading with ": years beyond the reign", as in the download. So is the only column with that heading, wherever the other has been moved to.
+- A row with nothing visible in it is skipped, even above the headings, and still counts in the rows' numbers. A short row's missing cells are blank.
+- A cell is taken as written, spaces included. A ' is only removed where the download would have added it, so '007 is 007, but 'Ain Shams 2 keeps it.
+- A quotation mark that isn't written as a spreadsheet writes it gets the whole file refused, with its row, since the rows after it can't be told apart.
+
+### What an import does with a row
+- A free number makes a new object. A taken one, in any of its forms, means that object, which keeps its number as it's saved. A twin's number, or an old invisible one, has to be written exactly.
+- A missing column leaves its field alone, and a blank cell empties it. A ruler is never added, and a year is blank or a whole number.
+- A row is a mistake if it would be refused by hand, has more cells than there are headings, even blank ones, or repeats the number of an earlier row, even one that's a mistake. Twins may each have a row. An object with an invisible number can be moved, but not corrected.
+- Nothing is saved while there's a mistake. Rows that differ are only corrected if "Also correct the objects that differ" is ticked, which it isn't for each new file.
+- Entries and corrections have the same history and the same rights to delete as typed ones. An unchanged row, or a change of place alone, adds no history.
+- A save is refused, and previewed afresh, if it would now enter or correct anything but what was shown. As by hand, any change to a record stops its correction, and any change to a place stops its move. A change to a chronology, or to an object that's still left alone, stops nothing.
 
 ### When two inventory numbers are the same
 - They're the same if they differ only in case, in Arabic or Latin digits, in invisible direction marks, or in spaces of any kind. But a gap between two digits counts, however wide it is, and so does punctuation. So "TR 1 23", "TR 12 3", "TR 123" and "TR 1.23" are four numbers, and "tr1 23" is the first of them.
