@@ -35,13 +35,25 @@ pub fn sheet_of(db: State) -> csv.Writer {
     }
   }
 
-  // This keeps a spreadsheet from turning text such as 3-4 into a date. A year stays a number.
   first_row = headings(db)
-  var sheet = csv.Writer.for_people(',', List.filled(first_row.size, csv.ColumnFormat.words))
+  var sheet = blank_sheet(first_row.size)
   sheet.write_row(first_row)
   all_reigns = readings.all_reigns(db)
   for recorded in records_by_number(db) { sheet.write_row(cells_of(recorded, all_reigns)) }
   sheet
+}
+
+// This keeps a spreadsheet from turning text such as 3-4 into a date. A year stays a number.
+fn blank_sheet(columns: Size) -> csv.Writer {
+  csv.Writer.for_people(',', List.filled(columns, csv.ColumnFormat.words))
+}
+
+// Returns a cell as the download has it, with any ' that it adds.
+pub fn marked(cell: Str) -> Text {
+  var sheet = blank_sheet(1)
+  sheet.write_cell(cell)
+  rows = csv.rows(sheet.take_text(), ',') catch _ { panic("the library reads what it writes") }
+  rows[0][0]
 }
 
 fn records_by_number(db: State) -> List<Record> {
@@ -65,11 +77,13 @@ fn headings(db: State) -> List<Text> {
     invariant cells.size == own_size + 2 * done
     invariant every i in 0..done { cells[own_size + 2 * i] == chronologies[i].1.name }
 
-    cells.extend([chronology.name, "{chronology.name}: years beyond the reign"])
+    cells.extend([chronology.name, overrun_heading(chronology.name)])
   }
 
   cells
 }
+
+pub fn overrun_heading(chronology: Str) -> Text { "{chronology}: years beyond the reign" }
 
 // Returns whether a chronology's two cells give a date's calendar year, and how far over it is.
 spec fn shows(year: Text, years_over: Text, dated: Dating?) -> Bool {
