@@ -1,4 +1,6 @@
 // The columns and the limits of a register, which is a CSV file of objects to import.
+import ./record { Record }
+import ./texts { Label }
 
 pub table Column | heading: Str {
   number         | "Number"
@@ -13,3 +15,19 @@ pub table Column | heading: Str {
 
 pub const max_rows = 10_000
 pub const max_bytes = 5_000_000
+
+// All that a row can say about an object.
+pub data Item { record: Record, place: Label }
+
+pub fn Item.text(self, column: Column) -> Text {
+  match column {
+    :number => @record.number
+    :title => @record.title
+    :ruler => @record.date.ruler
+    :year => @record.date.year.map(it => "{it}") else ""
+    :wording => @record.wording
+    :findspot => @record.findspot
+    :note => @record.note
+    :place => @place
+  }
+}

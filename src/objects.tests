@@ -22,7 +22,7 @@ pub fn stela(number: InventoryNumber, ruler: Name, year: RegnalYear?) -> Record 
   Record { number, title: "Stela", date: InscribedDate { ruler, year } }
 }
 
-fn years(client: TestClient, id: Str) -> List<Text> {
+pub fn years(client: TestClient, id: Str) -> List<Text> {
   client.send(Server.objects.get(id)).readings.map(it => it.dating?.span.text() else "none")
 }
 
@@ -195,7 +195,7 @@ test "an object's own number can be retyped, and its history keeps the old form"
 }
 
 // A release that allowed twins saved this data folder, with the three `old_records` in it.
-const old_storeroom = embed "../test/old_storeroom/"
+pub const old_storeroom = embed "../test/old_storeroom/"
 
 const old_records: [Record] = [
   stela("JE 62028", "Ay", 1),

@@ -12,6 +12,7 @@ import ./account
 import ./catalog
 import ./chronologies
 import ./comparisons
+import ./importing
 import ./objects { ObjectEdition }
 import ./pasting { PastedText }
 import ./readings
@@ -46,6 +47,7 @@ pub type Call =
   | dynasty(name: Text)
   | me
   | samples_offer
+  | import_preview(bytes: List<u8>)
   | set_place(id: Text, change: Edit<Label>)
   | delete_object(seen: Seen<ObjectEdition>)
 
@@ -83,6 +85,7 @@ pub fn a_place_changes_no_reply(
     :dynasty(name) => agree(before, after, db => timeline.of(user, db, name))
     :me => agree(before, after, db => account.me(user, db))
     :samples_offer => agree(before, after, db => samples.is_offered(user, db))
+    :import_preview(bytes) => agree(before, after, db => importing.preview_of_file(user, db, bytes))
     :set_place(id, change) => agree(before, after, db => {
       var draft = copy db
 

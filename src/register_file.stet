@@ -8,6 +8,11 @@ import ./spreadsheet
 // `row_number` is what a spreadsheet shows. `cells` has one for each column that the file has.
 pub data Row { row_number: Int, cells: Map<Column, Text>, has_extra_cells: Bool = false }
 
+pub fn Row.number(self) -> Text { @cell(:number, none) }
+
+// If the file has no such column, this gives what `was` there, or else a blank.
+pub fn Row.cell(self, column: Column, was: Text?) -> Text { @cells.get(column) else was else "" }
+
 // `ignored` has the headings of the other columns, once each.
 pub data Sheet { rows: List<Row>, ignored: List<Text> }
 

@@ -6,6 +6,7 @@ import ./account_mail
 import ./catalog
 import ./chronologies
 import ./comparisons
+import ./importing
 import ./maintainers
 import ./objects
 import ./pasting
@@ -33,6 +34,7 @@ pub fn add(edit router: backend.Router) {
   catalog.add_routes(edit router)
   chronologies.add_routes(edit router)
   comparisons.add_routes(edit router)
+  importing.add_routes(edit router)
   maintainers.add_routes(edit router)
   objects.add_routes(edit router)
   pasting.add_routes(edit router)
