@@ -1,11 +1,11 @@
-import calls { Edit }
+import calls { Edit, Seen }
 import server/access_test { Customer }
 import server/scenarios { anonymous }
 import server/two_worlds
 import ../share/dating { Reign }
 import ./account { signed_in }
 import ./chronologies { add_chronology }
-import ./importing { preview_of, upload }
+import ./importing { saving, upload }
 import ./main { play }
 import ./objects { stela }
 import ./people { id_of, invited }
@@ -36,7 +36,7 @@ test "only an admin can tell what a member's email address is" with scenarios {
 
     _ = bo.send(Server.objects.add(stela("A1", "Ay", 1)))
     _ = bo.post_call(Server.samples.load())
-    _ = bo.post_call(Server.importing.preview(upload("Number,Place\nA1,Bay 4")))
+    _ = bo.send(saving(bo, "Number,Description,Ruler\nA2,Jar,Ay"))
   })
 }
 
@@ -56,7 +56,9 @@ test "readers and researchers can't tell where an object is kept" with scenarios
     for outsider in outsiders {
       _ = outsider.post_call(Server.objects.add(stela("A2", "Ay", 1)))
       _ = outsider.post_call(Server.samples.load())
-      _ = outsider.post_call(Server.importing.preview(upload("Number,Place\nA1,Bay 4")))
+      file = upload("Number,Place\nA1,Bay 4")
+      _ = outsider.post_call(Server.importing.preview(file))
+      _ = outsider.post_call(Server.importing.save(file, true, Seen.of("")))
     }
   })
 }
@@ -90,7 +92,7 @@ fn set_up_users(name: Str) -> Customer {
   _ = researcher.send(Server.chronologies.add(chronologies.Source { name: "{name} 2" }, id))
   researcher.send(Server.reigns.add(id, "{name} II", Reign { start: 1290, length: 5 }))
   _ = cataloger.send(Server.objects.add(stela(name, "{name} I", 3)))
-  _ = preview_of(cataloger, "Number,Description,Ruler\n{name} 2,Jar,{name} I")
+  _ = cataloger.send(saving(cataloger, "Number,Description,Ruler\n{name} 2,Jar,{name} I"))
   Customer {
     people: [copy cataloger, copy researcher],
     staff: [admin],

@@ -1,10 +1,11 @@
 // Importing a register from a spreadsheet. The cataloger sees what each row would do, and then all
 // of them are saved or none. Nothing keeps the file, so it's sent for each of those.
-import calls { Upload }
-import server/backend { Request, User }
+import calls { Seen, Upload }
+import server/backend { Request, Tx, User }
 import ../share/dating { InscribedDate }
 import ../share/register { Column, Item, max_bytes }
 import ./access
+import ./import_work
 import ./register_file { Row }
 import ./register_rows { Meaning, UnlistedRuler }
 import ./state { Chronology, database, State }
@@ -24,10 +25,13 @@ pub type Finding =
 // `number` is as it's saved, if the row means an object that's already there.
 pub data Line { row_number: Int, number: Text, finding: Finding }
 
+// `save` takes one of the two fingerprints, by whether the objects that differ are to be corrected.
 pub data Preview {
   lines: List<Line>,
   ignored_headings: List<Text>,
   unlisted_rulers: List<UnlistedRuler>,
+  without_corrections: Text,
+  with_corrections: Text,
 }
 
 // This saves nothing, and is only a mutation because a query can't take a file.
@@ -47,7 +51,37 @@ pub fn preview_of_file(user: User, db: State, bytes: [u8]) -> Preview {
     lines: List.filled_by(meanings.size, i => line_of(sheet.rows[i], meanings[i], chronologies)),
     ignored_headings: sheet.ignored,
     unlisted_rulers: register_rows.unlisted_rulers(db, sheet.rows),
+    without_corrections: import_work.of(meanings, false).fingerprint(),
+    with_corrections: import_work.of(meanings, true).fingerprint(),
   }
+}
+
+pub data Tally { entered: Int, corrected: Int, left_alone: Int }
+
+export mutation save(
+  user: User,
+  edit db: State,
+  edit tx: Tx,
+  file: Upload<max_bytes>,
+  also_correct: Bool,
+  seen: Seen<Text>,
+) -> Tally {
+  access.permit(user, :catalog)
+  meanings = register_rows.meanings(db, user, register_file.read(file.bytes).rows)
+  work = import_work.of(meanings, also_correct)
+  seen.check_unchanged(
+    work.fingerprint(),
+    message: "Nothing was saved, since someone has changed these objects or their rulers.",
+  )
+
+  if work.mistakes > 0 {
+    fail calls.invalid("Nothing can be saved while there's a mistake.")
+  }
+
+  import_work.carry_out(user, edit db, edit tx, work)
+  entered = work.entries.size
+  corrected = meanings.count(it => also_correct and it is :existing(_, was, now) and was != now)
+  Tally { entered, corrected, left_alone: meanings.size - entered - corrected }
 }
 
 fn line_of(row: Row, meaning: Meaning, chronologies: [Chronology]) -> Line {

@@ -1,12 +1,13 @@
 import calls { Edit }
+import tasks
 import extra/data_table { Query }
-import server/scenarios { TestClient }
+import server/scenarios { TestClient, kill, start }
 import ../share/record { Record }
 import ./account { signed_in }
 import ./catalog
 import ./chronologies { add_chronology }
 import ./main { play }
-import ./objects { old_storeroom, stela }
+import ./objects { old_storeroom, stela, years }
 import ./people { invited }
 import ./rulers { RulerDetails, add_rulers }
 import ./shelves
@@ -176,10 +177,14 @@ test "an object with an invisible number can be moved but not corrected, and a b
   })
 }
 
+// Returns whether each row of the download is unchanged, and saving it leaves every object as it
+// is.
 fn is_download_unchanged(client: TestClient) -> Bool {
-  lines = preview_of(client, client.get("/catalog.csv").body).lines
-  lines.size == client.send(Server.catalog.page(Query {})).found.total
-    and lines.all(it => it.finding is :unchanged(_))
+  (file, all) = (client.get("/catalog.csv").body, ids(client).values())
+  at_first = all.map(id => client.send(Server.objects.get(id)))
+  preview_of(client, file).lines.count(it => it.finding is :unchanged(_)) == all.size
+    and client.send(saving(client, file, also_correct: true)) == tally(0, 0, all.size)
+    and all.map(id => client.send(Server.objects.get(id))) == at_first
 }
 
 test "every row of a fresh download is unchanged, whatever its chronologies are called" {
@@ -207,10 +212,193 @@ test "every row of an earlier release's download is unchanged" {
   })
 }
 
-test "a reader or a researcher is refused a preview" {
+// ## Saving
+
+// Previews a file now, and returns the call that saves what that showed.
+pub fn saving(
+  client: TestClient,
+  file: Str,
+  also_correct: Bool = false,
+) -> calls.ExportCall<Tally> {
+  shown = preview_of(client, file)
+  seen = if also_correct { shown.with_corrections } else { shown.without_corrections }
+  Server.importing.save(upload(file), also_correct, Seen.of(seen))
+}
+
+fn tally(entered: Int, corrected: Int, left_alone: Int) -> Tally {
+  Tally { entered, corrected, left_alone }
+}
+
+// Returns the objects' ids, by their numbers.
+pub fn ids(client: TestClient) -> Map<Text, Text> {
+  Map.of(client.send(Server.catalog.page(Query {})).found.rows, row => (row.number, row.id))
+}
+
+fn delete(client: TestClient, id: Str) {
+  client.send(Server.objects.delete(Seen.of(client.send(Server.objects.get(id)).edition)))
+}
+
+pub fn correct(client: TestClient, id: Str, record: Record) {
+  was = client.send(Server.objects.get(id)).current.record
+  _ = client.send(Server.objects.correct(id, Edit.of(was, record)))
+}
+
+test "new rows are entered as if they'd been typed, and are then unchanged" {
   play(() => {
-    _ = storeroom()
-    expect preview_of(invited("omar", each(:reader, :researcher)), each("Number\nJE 1", "")) fails e
-      and e.kind is :forbidden
+    mona = storeroom().0
+    expect mona.send(saving(mona, two_new)) == tally(2, 0, 0)
+    (second, third) = (copy ids(mona)["JE 2"], copy ids(mona)["JE 3"])
+    pages = [second, third].map(id => mona.send(Server.objects.get(id)))
+    expect pages.map(it => it.current.record) == [je_2, je_3]
+    expect pages.map(it => it.edition.place else "hidden") == ["Shelf 9", ""]
+    expect pages.all(it => it.current.author == "mona" and it.earlier.is_empty())
+    expect years(mona, second) == ["1297 BCE", "1280 BCE"]
+    expect pages[0].readings[1].dating?.years_over == 13
+    expect years(mona, third)[0] == "1294–1280 BCE"
+
+    expect findings(mona, two_new) == ["2 unchanged", "4 unchanged"]
+    expect mona.send(saving(mona, two_new, also_correct: true)) == tally(0, 0, 2)
+    expect mona.send(Server.objects.get(second)) == pages[0]
+    for id in [second, third] { delete(mona, id) }
+    expect ids(mona).keys() == ["JE 1"]
+  })
+}
+
+test "a row that differs is only corrected if that's asked for, and keeps its history" {
+  play(() => {
+    (mona, _, id) = storeroom()
+    at_first = mona.send(Server.objects.get(id))
+    expect mona.send(saving(mona, one_differing)) == tally(0, 0, 1)
+    expect mona.send(Server.objects.get(id)) == at_first
+
+    expect mona.send(saving(mona, one_differing, also_correct: true)) == tally(0, 1, 0)
+    page = mona.send(Server.objects.get(id))
+    expect page.current.record == Record { ..stela("JE 1", "Horemheb", 4), findspot: "Karnak" }
+    expect years(mona, id)[0] == "1320 BCE" and page.edition.place == "Shelf 4"
+    expect page.current.author == "mona"
+    expect page.earlier.map(it => (it.record, it.author)) == [(je_1, "adel")]
+    expect delete(mona, id) fails e and e.kind is :forbidden
+  })
+}
+
+test "nothing is saved while there's a mistake" {
+  play(() => {
+    mona = storeroom().0
+    expect mona.send(saving(mona, six_mistakes, also_correct: each(true, false))) fails e
+      and e.message == "Nothing can be saved while there's a mistake."
+    expect ids(mona).size == 1 and mona.send(Server.rulers.list()).size == 2
+  })
+}
+
+type Meddling = takes_number | renumbers | respells | corrects | moves | deletes | edits_chronology
+
+// The file has a new row, and one that corrects JE 1 and moves it.
+table is_in_the_way(meddling: Meddling, also_correct: Bool) -> Bool {
+  :corrects or :moves | false => false
+  :edits_chronology   | _     => false
+  _                   | _     => true
+}
+
+test "a save is refused just when it would no longer do what was shown" {
+  play(() => {
+    ((mona, adel, id), admin) = (storeroom(), signed_in("admin"))
+    file = "Number,Description,Ruler,Place\nJE 2,Jar,Haremhab,\nJE 1,Slab,Horemheb,Shelf 7"
+    (meddling, also_correct) = (each(Meddling.all), each(true, false))
+    call = saving(mona, file, also_correct: also_correct)
+    match meddling {
+      :takes_number => _ = adel.send(Server.objects.add(stela("JE2", "Seti I", 1)))
+      :renumbers => correct(adel, id, Record { ..je_1, number: "JE 9" })
+      :respells => {
+        change = Edit.of(RulerDetails { spellings: ["Haremhab"] }, RulerDetails {})
+        _ = adel.send(Server.rulers.update("Horemheb", change))
+      }
+      :corrects => correct(adel, id, Record { ..je_1, note: "Mended" })
+      :moves => _ = adel.send(Server.shelves.set(id, Edit.of("Shelf 4", "Shelf 5")))
+      :deletes => delete(adel, id)
+      :edits_chronology => _ = add_chronology(admin, "Short", [("Horemheb", 1300, 1)])
+    }
+
+    if is_in_the_way(meddling, also_correct) {
+      download = mona.get("/catalog.csv").body
+      expect mona.send(call) fails e and e.code == "changed_elsewhere"
+      expect mona.get("/catalog.csv").body == download
+      expect mona.send(Server.shelves.of(id)) != "Shelf 7"
+    } else {
+      expect mona.send(call) == if also_correct { tally(1, 1, 0) } else { tally(1, 0, 1) }
+    }
+  })
+}
+
+test "work on other objects doesn't get in an import's way" {
+  play(() => {
+    (mona, adel, id) = storeroom()
+    call = saving(mona, two_new, also_correct: each(true, false))
+    correct(adel, id, Record { ..je_1, note: "Mended" })
+    _ = adel.send(Server.objects.add(stela("JE 4", "Seti I", 1)))
+    expect mona.send(call) == tally(2, 0, 0)
+  })
+}
+
+test "a row that was shown as unchanged never undoes a correction that came later" {
+  play(() => {
+    (mona, adel, id) = storeroom()
+    call = saving(mona, "Number,Note\nJE 1,Chipped", also_correct: true)
+    correct(adel, id, Record { ..je_1, note: "Mended" })
+    expect mona.send(call) fails e and e.code == "changed_elsewhere"
+  })
+}
+
+test "one preview doesn't do for another file, or for corrections that weren't asked for" {
+  play(() => {
+    mona = storeroom().0
+    for (shown, sent) in [
+      (two_new, two_new.replace("Shelf 9", "")),
+      (one_differing, one_differing),
+    ] {
+      seen = Seen.of(preview_of(mona, shown).without_corrections)
+      expect mona.send(Server.importing.save(upload(sent), true, seen)) fails e
+        and e.code == "changed_elsewhere"
+    }
+  })
+}
+
+test "of two catalogers who import one file at once, only one enters its objects" {
+  play(() => {
+    (mona, adel, _) = storeroom()
+    clients = [mona, adel]
+    saves = clients.map(client => saving(client, two_new))
+    simulate(only: [], () => {
+      replies = tasks.map_index(2, i => clients[i].post_call(saves[i]))
+      expect replies.count(reply => reply.status() == 200) == 1
+      expect replies.count(reply => reply.contains("changed_elsewhere")) == 1
+    })
+
+    expect ids(clients[0]).keys() == ["JE 1", "JE 2", "JE 3"]
+  })
+}
+
+test "an import is saved once, even if it's sent again after the server is killed" {
+  play(() => {
+    mona = storeroom().0
+    (same_call, call) = (mona.with_header("idempotency-key", "k1"), saving(mona, two_new))
+    expect same_call.send(call) == tally(2, 0, 0)
+    kill()
+    start([])
+    expect same_call.send(call) == tally(2, 0, 0) and ids(mona).size == 3
+  })
+}
+
+test "a change of place adds no history, and a reader or a researcher can't tell or import" {
+  play(() => {
+    ((mona, _, id), omar) = (storeroom(), invited("omar", each(:reader, :researcher)))
+    (file, told) = ("Number,Place\nJE 1,Shelf 7", omar.send(Server.objects.get(id)))
+    download = mona.get("/catalog.csv").body
+    expect findings(mona, file) == ["2 place Shelf 4>Shelf 7"]
+    call = saving(mona, file, also_correct: true)
+    expect preview_of(omar, each(file, "")) fails e and e.kind is :forbidden
+    expect omar.send(call) fails e and e.kind is :forbidden
+
+    expect mona.send(call) == tally(0, 1, 0) and mona.send(Server.shelves.of(id)) == "Shelf 7"
+    expect omar.send(Server.objects.get(id)) == told and mona.get("/catalog.csv").body == download
   })
 }
