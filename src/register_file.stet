@@ -66,7 +66,7 @@ fn fit_of(text: Str, separator: csv.Separator) -> (Bool, Int) {
   var reader = csv.reader(repaired, separator)
   has_row = next_row(edit reader) catch _ { false }
   if not has_row { return (false, 0) }
-  (reader.row.any(heading => column_called(heading) == :number), reader.row.size)
+  (reader.row.any(heading => column_with(names.key(heading)) == :number), reader.row.size)
 }
 
 // Moves on to the next row that isn't blank, and returns whether there is one.
@@ -100,21 +100,22 @@ fn as_written(cell: Text) -> Text {
 
 const columns_by_key = Map.of(Column.all, column => (names.key(column.heading), column))
 
-fn column_called(heading: Str) -> Column? { columns_by_key.get(names.key(heading)) }
+fn column_with(key: Str) -> Column? { columns_by_key.get(key) }
 
 // Returns the position of each column that's read, and the headings of those that aren't.
 fn columns_of(headings: [Text]) -> (Map<Column, Int>, List<Text>) {
-  of_chronologies = chronology_columns(headings)
+  keys = headings.map(it => names.key(it))
+  of_chronologies = chronology_columns(headings, keys)
   var positions = Map<Column, Int>(), ignored = Set<Text>()
   for at, heading in headings {
-    if not of_chronologies.has(at) and column_called(heading) is some(column) {
+    if not of_chronologies.has(at) and column_with(keys[at]) is some(column) {
       if positions.has(column) {
         fail calls.invalid("That file has two {column.heading} columns. Remove or rename one.")
       }
 
       positions[column] = at
     } else {
-      _ = ignored.add(if names.is_blank(heading) { "" } else { heading })
+      _ = ignored.add(if keys[at].is_empty() { "" } else { heading })
     }
   }
 
@@ -129,11 +130,11 @@ fn columns_of(headings: [Text]) -> (Map<Column, Int>, List<Text>) {
 
 // Returns the positions of the download's columns for chronologies, which may be called Place or
 // Note. They're known by their pairs of headings, since a chronology may have been renamed since.
-fn chronology_columns(headings: [Text]) -> Set<Int> {
+fn chronology_columns(headings: [Text], keys: [Text]) -> Set<Int> {
   // This goes from the right, as a chronology may even be called "Note: years beyond the reign".
   var found = Set<Int>()
   for at in reverse 1..headings.size {
-    if not found.has(at) and is_pair(headings[at - 1], headings[at]) {
+    if not found.has(at) and keys[at].has(':') and keys[at] == overrun_key(headings[at - 1]) {
       _ = found.add(at - 1)
       _ = found.add(at)
     }
@@ -142,8 +143,9 @@ fn chronology_columns(headings: [Text]) -> Set<Int> {
   // Someone may have moved the two columns of a pair apart.
   others = List.filled_by(headings.size, at => at).filter(at => not found.has(at))
   for column in Column.all {
-    if others.any(at => is_pair(column.heading, headings[at]))
-        and others.filter(at => column_called(headings[at]) == column) is [only] {
+    partner = overrun_key(column.heading)
+    if others.any(at => keys[at] == partner)
+        and others.filter(at => column_with(keys[at]) == column) is [only] {
       _ = found.add(only)
     }
   }
@@ -151,6 +153,4 @@ fn chronology_columns(headings: [Text]) -> Set<Int> {
   found
 }
 
-fn is_pair(first: Str, second: Str) -> Bool {
-  second.has(':') and names.key(second) == names.key(spreadsheet.overrun_heading(first))
-}
+fn overrun_key(heading: Str) -> Text { names.key(spreadsheet.overrun_heading(heading)) }

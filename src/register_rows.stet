@@ -66,7 +66,10 @@ fn meaning_of(db: State, user: User, row: Row, target: Target, earlier_row: Int?
     added = item_in(db, row, none, edit problems)
 
     // A row needs no more columns if it may be meant for an object that's already there.
-    if target is not :free(_) { problems.retain(it => it.column is some(c) and row.cells.has(c)) }
+    if target is not :free(_) {
+      problems.retain(it => it.column is some(c) and row.cells.has(c))
+    }
+
     return if problems.is_empty() and added is some(item) { :new(item) } else { :mistake(problems) }
   }
 
@@ -132,7 +135,8 @@ fn item_in(db: State, row: Row, was: Item?, edit problems: List<Problem>) -> Ite
 }
 
 fn rule_for(column: Column, row: Row) -> Text {
-  cell = row.cells.get(column) else return "A new object needs this, and the file has no such column."
+  cell =
+    row.cells.get(column) else return "A new object needs this, and the file has no such column."
   match column {
     :number => bad_number
     :title => "Say what it is, in up to 200 characters."

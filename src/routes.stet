@@ -34,7 +34,6 @@ pub fn add(edit router: backend.Router) {
   catalog.add_routes(edit router)
   chronologies.add_routes(edit router)
   comparisons.add_routes(edit router)
-  importing.add_routes(edit router)
   maintainers.add_routes(edit router)
   objects.add_routes(edit router)
   pasting.add_routes(edit router)
@@ -47,6 +46,9 @@ pub fn add(edit router: backend.Router) {
   shelves.add_routes(edit router)
   timeline.add_routes(edit router)
   spreadsheet.add_route(edit router)
+
+  // Even a small file may correct 10,000 long records, each of which is held before and after.
+  router.with(http.Options { memory: 1 << 30 }, group => importing.add_routes(edit group))
   backend.add_sign_out(edit router, database)
   router.background(() => account_mail.send_links(database))
 }

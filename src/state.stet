@@ -130,6 +130,9 @@ pub const store_options: saved_state.Options = saved_state.Options {
     names: :confirmed_emails,
     top_role: Role.admin.rank(),  // so that an admin who leaves can be removed by another
   },
+
+  // An import is one change, which writes the whole history of each object that it corrects.
+  max_change_bytes: 512 << 20,
 }
 
 pub State is saved_state.Stored {

@@ -1,11 +1,14 @@
 #!/usr/bin/env python3
 """Fills the built server as a large storeroom would, restarts it, and checks its answers.
 
+Then it imports the largest registers into another storeroom.
+
 It prints how long each answer took. For another size, set OBJECTS.
 """
 import contextlib
 import json
 import os
+import pathlib
 import subprocess
 import time
 import urllib.error
@@ -19,6 +22,8 @@ CHRONOLOGIES = 8
 CHANGES = 1000
 LONGEST_PASTE = 1000
 LONGEST_QUERY = 32_000
+MOST_ROWS = 10_000
+MOST_BYTES = 5_000_000
 URL = os.environ["URL"]
 ADMIN = {"ADMIN_EMAIL": "admin@example.com", "ADMIN_PASSWORD": "a-long-test-password"}
 
@@ -50,8 +55,12 @@ def wait_until_healthy():
 
 
 def call(export, **arguments):
-    headers = {"Content-Type": "application/json", "Idempotency-Key": str(uuid.uuid4())}
-    request = urllib.request.Request(f"{URL}/_calls/{export}", json.dumps(arguments).encode(), headers)
+    return post(export, "application/json", json.dumps(arguments).encode())
+
+
+def post(export, content_type, body):
+    headers = {"Content-Type": content_type, "Idempotency-Key": str(uuid.uuid4())}
+    request = urllib.request.Request(f"{URL}/_calls/{export}", body, headers)
     try:
         return json.load(opener.open(request))
     except urllib.error.HTTPError as error:
@@ -79,11 +88,15 @@ def add_object(number):
     return call("objects/add", typed=record)
 
 
-def fill():
+def add_chronologies():
     # Each reign is ten years long, and each chronology starts a year later than the one before.
     for shift in range(CHRONOLOGIES):
         reigns = [f"King {n}, {3100 - 10 * n - shift}, 10" for n in range(RULERS)]
         add_chronology(f"Scholar {shift}", reigns)
+
+
+def fill():
+    add_chronologies()
     with ThreadPoolExecutor(8) as pool:
         return list(pool.map(add_object, range(OBJECTS)))
 
@@ -123,6 +136,58 @@ def check_history(chronology):
     assert lines[-1]["summary"] == "Entered the chronology"
 
 
+def send_file(export, file, **arguments):
+    boundary = uuid.uuid4().hex
+    parts = [('name="arguments"', json.dumps({"file": 1, **arguments})), ('name="file"; filename="a.csv"', file)]
+    body = "".join(f"--{boundary}\r\nContent-Disposition: form-data; {head}\r\n\r\n{text}\r\n" for head, text in parts)
+    began = time.monotonic()
+    result = post(export, f"multipart/form-data; boundary={boundary}", f"{body}--{boundary}--\r\n".encode())
+    seconds = time.monotonic() - began
+    print(f"{export}, {len(file.encode()):,} bytes: {seconds * 1000:.0f} ms")
+    assert seconds < 10
+    return result
+
+
+def import_file(file):
+    shown = send_file("importing/preview", file)
+    assert shown["lines"][-1]["row_number"] == MOST_ROWS + 1
+    return send_file("importing/save", file, also_correct=True, seen=shown["with_corrections"])
+
+
+def register(prefix, note):
+    rows = (f"{prefix} {n},لوحة,king {n % RULERS},{n % 11 + 1},Bay {n},{note},Unread\r\n" for n in range(MOST_ROWS))
+    return "Number,Description,Ruler,Year of the reign,Place,Note,Material\r\n" + "".join(rows)
+
+
+def check_imports():
+    add_chronologies()
+    assert import_file(register("SR", "Worn."))["entered"] == MOST_ROWS
+    download = opener.open(f"{URL}/catalog.csv").read().decode()
+    assert import_file(download)["left_alone"] == MOST_ROWS
+    assert import_file(register("JE", "Worn. " * 25))["entered"] == MOST_ROWS
+    largest = register("JE", "م" * 222)
+    largest += "\n" * (MOST_BYTES - len(largest.encode()))
+    assert import_file(largest)["corrected"] == MOST_ROWS
+    assert send_file("importing/preview", "Number".ljust(MOST_BYTES, ","))["lines"] == []
+
+
+def check_no_file_is_kept():
+    kept = b"".join(path.read_bytes() for path in [pathlib.Path("server.log"), *pathlib.Path("imported").iterdir()])
+    assert b"Bay 9999" in kept and b"Unread" not in kept
+
+
+def check_long_records():
+    # Each correction writes the object's history too, so this small file changes over 80 MB.
+    long = "م" * 2000
+    for start in range(0, MOST_ROWS, 1000):
+        rows = "".join(f"L {n},Jar,King 1,{long}\n" for n in range(start, start + 1000))
+        file = f"Number,Description,Ruler,Note\n{rows}"
+        seen = send_file("importing/preview", file)["without_corrections"]
+        send_file("importing/save", file, also_correct=False, seen=seen)
+    years = "Number,Year of the reign\n" + "".join(f"L {n},2\n" for n in range(MOST_ROWS))
+    assert import_file(years)["corrected"] == MOST_ROWS
+
+
 with server({}):
     pass  # It has to start with no settings and no data.
 with server(ADMIN):
@@ -130,3 +195,10 @@ with server(ADMIN):
     object_ids = fill()
 with server({}):
     check(object_ids)
+with server({**ADMIN, "DATA": "imported"}):
+    call("account/sign_in", email=ADMIN["ADMIN_EMAIL"], password=ADMIN["ADMIN_PASSWORD"])
+    check_imports()
+with server({"DATA": "imported"}):
+    assert call("catalog/page", query={})["found"]["total"] == 2 * MOST_ROWS
+    check_no_file_is_kept()
+    check_long_records()
