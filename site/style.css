@@ -74,6 +74,19 @@ textarea { min-height: 3.5rem }
 .plan { max-height: 14rem; overflow: auto }
 .plan:empty { display: none }
 
+/* An import's preview */
+.file-name, .ignored, .findings td { overflow-wrap: anywhere }
+.findings td { flex-basis: 100%; vertical-align: baseline }
+.finding-cell { display: grid; gap: 0.375rem; justify-items: start; padding-block: 0.25rem; text-align: start }
+.finding-cell dl { display: flex; flex-wrap: wrap; gap: 0.375rem 1.5rem; margin: 0 }
+.finding-cell dl > div { display: block; min-width: 0 }
+.finding-cell dt { color: var(--muted-foreground); font-size: 0.78rem }
+.finding-cell dd { margin: 0; white-space: pre-wrap }
+.quoted { display: inline-block }
+@media (max-width: 40rem) {
+  .findings [role=tablist] { display: grid; grid-template-columns: 1fr 1fr; row-gap: 0 }
+}
+
 /* An object */
 .halves { display: grid; grid-template-columns: repeat(auto-fit, minmax(min(24rem, 100%), 1fr)); gap: 1.5rem; align-items: start }
 .eyebrow { color: var(--muted-foreground); font-size: 0.75rem; font-weight: 600; letter-spacing: 0.06em; text-transform: uppercase }

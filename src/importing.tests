@@ -1,5 +1,6 @@
 import calls { Edit }
 import tasks
+import test_tabs { BrowserTab, TabStorageArea, css }
 import extra/data_table { Query }
 import server/scenarios { TestClient, kill, start }
 import ../share/record { Record }
@@ -19,7 +20,7 @@ pub fn upload(bytes: [u8]) -> Upload<max_bytes> {
   Upload { client_file_name: "register.csv", client_content_type: "text/csv", bytes }
 }
 
-pub fn preview_of(client: TestClient, file: Str) -> Preview {
+fn preview_of(client: TestClient, file: Str) -> Preview {
   client.send(Server.importing.preview(upload(file)))
 }
 
@@ -38,7 +39,7 @@ fn findings(client: TestClient, file: Str) -> List<Text> {
   })
 }
 
-pub const je_1 = Record { ..stela("JE 1", "Horemheb", 3), findspot: "Karnak", note: "Chipped" }
+const je_1 = Record { ..stela("JE 1", "Horemheb", 3), findspot: "Karnak", note: "Chipped" }
 
 // Returns the cataloger who imports, the one who entered JE 1, and its id.
 pub fn storeroom() -> (TestClient, TestClient, Text) {
@@ -52,16 +53,16 @@ pub fn storeroom() -> (TestClient, TestClient, Text) {
   (invited("mona", :cataloger), adel, id)
 }
 
-pub const two_new = """
+const two_new = """
   ruler,NUMBER,Description,Year of the reign,Place,Material
   Haremhab,JE 2,"Graffito, in ink",٢٧,Shelf 9,Limestone
   ,,,,,
   Seti I,JE 3,خاتم
   """
 
-pub const one_differing = "Number;Year of the reign;Note\nje١;4;"
+const one_differing = "Number;Year of the reign;Note\nje١;4;"
 
-pub const six_mistakes = """
+const six_mistakes = """
   Number,Description,Ruler,Year of the reign,Note
   JE 4,Jar,Seti I,2,"Two
   lines"
@@ -230,7 +231,7 @@ fn tally(entered: Int, corrected: Int, left_alone: Int) -> Tally {
 }
 
 // Returns the objects' ids, by their numbers.
-pub fn ids(client: TestClient) -> Map<Text, Text> {
+fn ids(client: TestClient) -> Map<Text, Text> {
   Map.of(client.send(Server.catalog.page(Query {})).found.rows, row => (row.number, row.id))
 }
 
@@ -238,7 +239,7 @@ fn delete(client: TestClient, id: Str) {
   client.send(Server.objects.delete(Seen.of(client.send(Server.objects.get(id)).edition)))
 }
 
-pub fn correct(client: TestClient, id: Str, record: Record) {
+fn correct(client: TestClient, id: Str, record: Record) {
   was = client.send(Server.objects.get(id)).current.record
   _ = client.send(Server.objects.correct(id, Edit.of(was, record)))
 }
@@ -400,5 +401,176 @@ test "a change of place adds no history, and a reader or a researcher can't tell
 
     expect mona.send(call) == tally(0, 1, 0) and mona.send(Server.shelves.of(id)) == "Shelf 7"
     expect omar.send(Server.objects.get(id)) == told and mona.get("/catalog.csv").body == download
+  })
+}
+
+// ## Through the page
+
+pub fn choose(tab: BrowserTab, file: [u8]) {
+  tab.add_file("register.csv", "text/csv", file)
+  tab.type(css("input[type=file]"), "register.csv")
+}
+
+fn counts(tab: BrowserTab) -> List<Text> { tab.texts(css("[role=tab]")) }
+fn rows(tab: BrowserTab) -> List<Text> { tab.texts(css(".findings tbody tr")) }
+fn alerts(tab: BrowserTab) -> List<Text> { tab.texts(css(".alert")) }
+
+const tick = "Also correct the objects that differ"
+
+test "a cataloger previews a file from the catalog, and saves it once" with test_tabs {
+  play(() => {
+    mona = storeroom().0
+    tab = mona.open_tab("/")
+    tab.click("Import")
+    choose(tab, two_new)
+    expect counts(tab) == ["New 2", "Differs 0", "Unchanged 0", "Mistakes 0"]
+    expect tab.is_visible("Ignored columns: Material")
+    expect rows(tab) == [
+      "Row 2 JE 2 Description Graffito, in ink Ruler Horemheb Year of the reign 27 Place Shelf 9 "
+        + "The year is beyond the reign under Low",
+      "Row 4 JE 3 Description خاتم Ruler Seti I",
+    ]
+
+    tab.set_network(each(:ok, :lost_reply(1), :lost_request(1)))
+    tab.click("Save the import")
+    test_tabs.wait(2m)
+    expect alerts(tab) == ["Saved: 2 entered, 0 corrected and 0 left alone."]
+      and ids(mona).size == 3
+
+    choose(tab, two_new)
+    expect counts(tab) == ["New 0", "Differs 0", "Unchanged 2", "Mistakes 0"]
+    expect rows(tab) == ["Row 2 JE 2 Graffito, in ink", "Row 4 JE 3 خاتم"]
+  })
+}
+
+test "a row that differs is only corrected with the tick, which each file starts without"
+    with test_tabs {
+  play(() => {
+    (mona, _, id) = storeroom()
+    tab = mona.open_tab("/objects/import")
+    choose(tab, one_differing)
+    expect rows(tab)
+      == ["Row 2 JE 1 Stela Year of the reign “3” becomes “4” Note “Chipped” becomes a blank"]
+    tab.click(tick)
+    expect tab.is_visible("This will enter 0, correct 1 and leave 0 alone.")
+    match each(0..3) {
+      0 => {}
+      1 => tab.reload()
+      else => {
+        tab.click("Rulers")
+        tab.back()
+      }
+    }
+
+    choose(tab, one_differing)
+    expect not tab.is_checked(tick)
+    tab.click("Save the import")
+    expect alerts(tab) == ["Saved: 0 entered, 0 corrected and 1 left alone."]
+    expect years(mona, id)[0] == "1321 BCE"
+
+    choose(tab, one_differing)
+    tab.click(tick)
+    tab.click("Save the import")
+    expect alerts(tab) == ["Saved: 0 entered, 1 corrected and 0 left alone."]
+    expect years(mona, id)[0] == "1320 BCE"
+  })
+}
+
+test "mistakes are shown first, can't be saved, and go once their ruler is listed" with test_tabs {
+  play(() => {
+    mona = storeroom().0
+    tab = mona.open_tab("/objects/import")
+    choose(tab, six_mistakes)
+    expect counts(tab) == ["New 1", "Differs 0", "Unchanged 0", "Mistakes 6"]
+    expect rows(tab)[1..5] == [
+      "Row 5 JE 6 Ruler “ramses ii” That isn't on the list of rulers.",
+      "Row 6 JE 7 Year of the reign “2[x]” Enter a whole number from 1 to 9999, or leave it blank.",
+      "Row 7 JE4 Number “JE4” Row 2 has this number too.",
+      "Row 8 JE 8 Description Say what it is, in up to 200 characters.",
+    ]
+    expect tab.texts(css(".unlisted li")) == ["Ramses II 2 rows"]
+    expect not tab.is_visible("Save the import")
+
+    add_rulers(mona, ["Ramses II"])
+    test_tabs.wait(2s)
+    tab.click("Check the rulers again")
+    expect counts(tab) == ["New 3", "Differs 0", "Unchanged 0", "Mistakes 4"]
+    expect tab.count(css(".unlisted")) == 0
+  })
+}
+
+test "a save that's no longer what was shown is explained, and previewed afresh" with test_tabs {
+  play(() => {
+    (mona, adel, id) = storeroom()
+    tab = mona.open_tab("/objects/import")
+    choose(tab, one_differing)
+    tab.click(tick)
+    correct(adel, id, Record { ..je_1, note: "Mended" })
+    tab.click("Save the import")
+    expect alerts(tab) == [
+      "Nothing was saved, since someone has changed these objects or their rulers. "
+        + "That affects row 2. The preview now shows what the file would do.",
+    ]
+    expect rows(tab)[0].ends_with("Note “Mended” becomes a blank")
+    expect years(mona, id)[0] == "1321 BCE"
+
+    test_tabs.wait(1s)
+    tab.click("Save the import")
+    expect alerts(tab) == ["Saved: 0 entered, 1 corrected and 0 left alone."]
+  })
+}
+
+test "a file that's refused says why, and takes the last one's preview away" with test_tabs {
+  play(() => {
+    tab = storeroom().0.open_tab("/objects/import")
+    choose(tab, two_new)
+    (file, reason): (Text, Text) = match each(0..3) {
+      0 => ("PK\u{3}\u{4}", "That's a workbook, and not a CSV file.")
+      1 => ("Number".pad_end(5_000_001), "That file has more than 5,000,000 bytes.")
+      else => {
+        tab.set_network(:offline)
+        (two_new, "The server couldn't be reached.")
+      }
+    }
+
+    choose(tab, file)
+    test_tabs.wait(2m)
+    expect alerts(tab).any(it => it.starts_with(reason)) and counts(tab).is_empty()
+  })
+}
+
+test "every row of a long file can be reached" with test_tabs {
+  play(() => {
+    tab = storeroom().0.open_tab("/objects/import")
+    objects = List.filled_by(260, n => "A {n},Jar,Seti I\n").join("")
+    choose(tab, "Number,Description,Ruler\n{objects}JE 1,Stela,Horemheb")
+    expect counts(tab) == ["New 260", "Differs 0", "Unchanged 1", "Mistakes 0"]
+    tab.click("Page 11")
+    expect rows(tab).last() == "Row 261 A 259 Description Jar Ruler Seti I"
+    tab.click("Unchanged 1")
+    expect rows(tab) == ["Row 262 JE 1 Stela"]
+  })
+}
+
+test "the device keeps nothing of the file, even while its save is unanswered" with test_tabs {
+  play(() => {
+    tab = storeroom().0.open_tab("/objects/import")
+    choose(tab, two_new)
+    tab.set_network(:late_reply(20s))
+    tab.click("Save the import")
+    for area in TabStorageArea.all {
+      kept = tab.stored_keys(area).map(key => tab.stored(area, key) else "").join("")
+      expect not kept.contains("Shelf 9") and not kept.contains("Graffito")
+    }
+  })
+}
+
+test "a reader or a researcher isn't offered an import" with test_tabs {
+  play(() => {
+    tab = invited("omar", each(:reader, :researcher)).open_tab("/")
+    expect tab.is_visible("Download all") and not tab.is_visible("Import")
+    tab.visit("/objects/import")
+    expect tab.texts(css("h1")) == ["Only catalogers can enter or change an object."]
+    expect tab.count(css("input[type=file]")) == 0
   })
 }

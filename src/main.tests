@@ -4,6 +4,7 @@ import test_tabs { BrowserTab, css }
 import server/scenarios
 import ../share/record { Record }
 import ./chronologies { add_chronology }
+import ./importing { choose, storeroom }
 import ./objects { stela }
 import ./rulers { RulerDetails }
 import ./account { signed_in }                // so that stet eval has it
@@ -64,6 +65,16 @@ test "on every screen, Arabic text is set apart from what follows it" with scena
     tab.click("Paste reigns")
     tab.type("Reigns to paste", "آي\t1339\t5")
     expect tab.texts(css(".plan bdi")) == ["آي"]
+    tab.visit("/objects/import")
+    choose(
+      tab,
+      "Number,Description,Ruler,Year of the reign,المادة,الحجم\n١٢,لوحة,آي,١٠\n١٤,إناء,آي,١٠",
+    )
+    for kind in ["New 1", "Differs 1"] {
+      tab.click(kind)
+      expect tab.count(css(".findings .warning")) == 1 and run_ons(tab) == []
+    }
+
     tab.visit("/compare")
     tab.type("Object A", "لوحة")
     expect tab.count(css("[role=option]")) == 1 and run_ons(tab) == []

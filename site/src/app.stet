@@ -8,6 +8,7 @@ import ./chronologies_screen
 import ./chronology_screen
 import ./compare_screen
 import ./convert_screen
+import ./import_screen
 import ./object_forms
 import ./object_screen
 import ./people_screen

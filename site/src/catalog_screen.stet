@@ -52,6 +52,7 @@ view CatalogScreen(
       <p>"Each date as it's inscribed, and its calendar year under every chronology."</p>
     </hgroup>
     if @me.may.has(:catalog) {
+      <a class="button" href="/objects/import"><Icon name={icons.upload}/>"Import"</a>
       <a class="button primary" href="/objects/new"><Icon name={icons.plus}/>"Enter an object"</a>
     }
   </header>
