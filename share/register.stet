@@ -31,3 +31,10 @@ pub fn Item.text(self, column: Column) -> Text {
     :place => @place
   }
 }
+
+// A preview compares these texts, so no change is hidden from it.
+pub proof fn the_texts_leave_nothing_out(a: Item, b: Item) {
+  claim if a != b {
+    any column in Column.all { a.text(column) != b.text(column) }
+  }
+}

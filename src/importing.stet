@@ -43,6 +43,17 @@ export mutation preview(user: User, request: Request, file: Upload<max_bytes>) -
 }
 
 pub fn preview_of_file(user: User, db: State, bytes: [u8]) -> Preview {
+  claim if succeeds {
+    register_file.read(bytes) returns sheet
+      and register_rows.meanings(db, user, sheet.rows) returns all
+      and result.without_corrections == import_work.of(all, false).fingerprint()
+      and result.with_corrections == import_work.of(all, true).fingerprint()
+      and result.lines.size == all.size
+      and every i, line in result.lines {
+        line.row_number == sheet.rows[i].row_number and shows(line, all[i])
+      }
+  }
+
   access.permit(user, :catalog)
   sheet = register_file.read(bytes)
   meanings = register_rows.meanings(db, user, sheet.rows)
@@ -66,6 +77,15 @@ export mutation save(
   also_correct: Bool,
   seen: Seen<Text>,
 ) -> Tally {
+  // The work that's done is that of the file's rows, and has the fingerprint that was shown.
+  claim if succeeds {
+    register_file.read(file.bytes) returns sheet
+      and register_rows.meanings(old db, user, sheet.rows) returns all
+      and import_work.of(all, also_correct).fingerprint() == seen.value
+      and (every it in all { it is not :mistake(_) })
+      and import_work.of(all, also_correct).is_done(old db, db, user, tx.now)
+  }
+
   access.permit(user, :catalog)
   meanings = register_rows.meanings(db, user, register_file.read(file.bytes).rows)
   work = import_work.of(meanings, also_correct)
@@ -78,13 +98,36 @@ export mutation save(
     fail calls.invalid("Nothing can be saved while there's a mistake.")
   }
 
-  import_work.carry_out(user, edit db, edit tx, work)
+  work.carry_out(user, edit db, edit tx)
   entered = work.entries.size
   corrected = meanings.count(it => also_correct and it is :existing(_, was, now) and was != now)
   Tally { entered, corrected, left_alone: meanings.size - entered - corrected }
 }
 
+// Returns whether a line shows a new row's whole item, or just the fields that a row would change.
+spec fn shows(line: Line, meaning: Meaning) -> Bool {
+  match (line.finding, meaning) {
+    (:new(shown, _), :new(item)) => shown == item
+    (:unchanged(_), :existing(_, was, now)) => line.number == was.record.number and was == now
+    (:differs(_, shown, _), :existing(_, was, now)) =>
+      line.number == was.record.number and was != now and are_the_changes(shown, was, now)
+    (:mistake(_), :mistake(_)) => true
+    else => false
+  }
+}
+
+spec fn are_the_changes(shown: [Change], was: Item, now: Item) -> Bool {
+  (every it in shown {
+    it.was == was.text(it.column) and it.now == now.text(it.column)
+  })
+    and every column: Column {
+      (any it in shown { it.column == column }) == (was.text(column) != now.text(column))
+    }
+}
+
 fn line_of(row: Row, meaning: Meaning, chronologies: [Chronology]) -> Line {
+  claim result.row_number == row.row_number and shows(result, meaning)
+
   finding: Finding = match meaning {
     :new(item) => :new(item, flagging(chronologies, item.record.date))
     :existing(_, was, now) if was == now => :unchanged(was.record.title)
@@ -102,6 +145,8 @@ fn line_of(row: Row, meaning: Meaning, chronologies: [Chronology]) -> Line {
 }
 
 fn changes(was: Item, now: Item) -> List<Change> {
+  claim are_the_changes(result, was, now)
+
   Column.all
     .filter(column => was.text(column) != now.text(column))
     .map(column => Change { column, was: was.text(column), now: now.text(column) })

@@ -57,6 +57,13 @@ export mutation add(user: User, edit db: State, edit tx: Tx, typed: Record) -> T
       and db.objects.differs_only_at((old db).objects, result)
   }
 
+  claim if succeeds {
+    db.objects.row(result) is some(added)
+      and added.earlier.is_empty()
+      and added.current.author_id == user.id
+      and added.current.made_at == tx.now
+  }
+
   // A cataloger is only refused for the number or the ruler, and never for the year.
   claim if roles.with_rank(user.role) is :cataloger | :admin
       and rulers.find(old db, typed.date.ruler) is not none
@@ -86,6 +93,16 @@ export mutation correct(
       and change.over(was.current.record) returns typed
       and is_as_typed(old db, result, typed)
       and db.objects.row(id)?.current.record == result
+  }
+
+  // Unless nothing has changed, the record that was there goes into the history.
+  claim if succeeds {
+    (old db).objects.row(id) is some(was)
+      and db.objects.row(id) is some(now)
+      and (now == was
+        or (now.earlier == was.earlier + [was.current]
+          and now.current.author_id == user.id
+          and now.current.made_at == tx.now))
   }
 
   claim if roles.with_rank(user.role) is :cataloger | :admin

@@ -19,6 +19,10 @@ export mutation set(user: User, edit db: State, object_id: Text, change: Edit<La
       and access.place(db, user, object_id) == typed
   }
 
+  claim every other: Text {
+    other == object_id or access.place(db, user, other) == access.place(old db, user, other)
+  }
+
   claim identical(db.objects, (old db).objects)
 
   access.permit(user, :catalog)

@@ -27,12 +27,17 @@ fn count(lines: [Line], kind: Kind) -> Int { lines.count(it => kind_of(it.findin
 pub data Counts { new: Int, differing: Int, mistakes: Int }
 
 pub fn counts_of(lines: [Line]) -> Counts {
-  Counts { new: count(lines, :new), differing: count(lines, :differs), mistakes: count(lines, :mistake) }
+  Counts {
+    new: count(lines, :new),
+    differing: count(lines, :differs),
+    mistakes: count(lines, :mistake),
+  }
 }
 
 // Returns a sentence on the rows that two previews of one file show differently, if there are any.
 pub fn what_changed(before: [Line], after: [Line]) -> Text? {
-  rows = List.filled_by(min(before.size, after.size), at => at)
+  rows = List
+    .filled_by(min(before.size, after.size), at => at)
     .filter(at => before[at] != after[at])
     .map(at => after[at].row_number)
   first = try rows.first()
@@ -98,12 +103,19 @@ data Listed { at: Int, row_number: Int }
 Listed is fields.Fields
 
 view LineTable(lines: List<Line>, kind: Kind) {
-  live rows = List.filled_by(lines.size, at => Listed { at, row_number: lines[at].row_number })
+  live rows = List
+    .filled_by(lines.size, at => Listed { at, row_number: lines[at].row_number })
     .filter(it => kind_of(lines[it.at].finding) == kind)
   live columns = [
     data_table.column("row_number", "Row", sortable: false),
     data_table.column("number", "Number", sortable: false, cell_class: "wrap", has_data: false),
-    data_table.column("finding", kind.heading, sortable: false, cell_class: "wrap", has_data: false),
+    data_table.column(
+      "finding",
+      kind.heading,
+      sortable: false,
+      cell_class: "wrap",
+      has_data: false,
+    ),
   ]
 
   live table = data_table.table(@rows, it => "{it.row_number}", @columns)
@@ -162,7 +174,11 @@ view FindingCell(finding: Finding) {
 
 // The quotation marks show a space at either end, which may be all that differs.
 view Quoted(text: Str) {
-  if text.is_empty() { <span class="muted">"a blank"</span> } else { <span class="quoted" dir="auto">"“{text}”"</span> }
+  if text.is_empty() {
+    <span class="muted">"a blank"</span>
+  } else {
+    <span class="quoted" dir="auto">"“{text}”"</span>
+  }
 }
 
 view Flags(chronologies: [Text]) {

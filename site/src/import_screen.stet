@@ -61,7 +61,9 @@ view Importer() {
   fn show(file: File) {
     shown = await Server.importing.preview(file) catch e {
       is_lost = e.kind is :uncertain | :unreachable
-      refuse(if is_lost { "The server couldn't be reached. Choose the file again." } else { e.message })
+      refuse(
+        if is_lost { "The server couldn't be reached. Choose the file again." } else { e.message }
+      )
       return
     }
 
@@ -72,6 +74,8 @@ view Importer() {
     skip if running
 
     @objection = ""
+
+    // allow(unchecked-edit): no refresh changes a preview, which is only replaced after a press
     seen = Seen.of(if @also_correct { shown.with_corrections } else { shown.without_corrections })
     tally = await Server.importing.save(file, @also_correct, seen) catch e {
       if e.code != "changed_elsewhere" { fail e }
@@ -159,7 +163,9 @@ view SaveCard(shown: Preview, edit also_correct: Bool, is_busy: Bool, on.save) {
           <input type="checkbox" checked={edit @also_correct} disabled={is_busy}/>
           "Also correct the objects that differ"
         </label>
-        <p class="caption">"If this is an old copy of the register, that would undo your colleagues' work."</p>
+        <p class="caption">
+          "If this is an old copy of the register, that would undo your colleagues' work."
+        </p>
       }
       corrected = if @also_correct { @counts.differing } else { 0 }
       <p>
