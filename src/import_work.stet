@@ -57,9 +57,7 @@ pub fn of(meanings: [Meaning], also_correct: Bool) -> Work {
   claim result.is_for(meanings, also_correct)
 
   var work = Work {}
-  for done, meaning in meanings {
-    invariant work.is_for(meanings[..done], also_correct)
-
+  for meaning in meanings {
     match meaning {
       :new(item) => work.entries.push(item)
       :existing(id, was, now) => {
@@ -194,7 +192,6 @@ fn move_all(user: User, edit db: State, moves: Map<Text, (Label, Label)>) {
   }
 
   for id, (was, now) in moves {
-    invariant keeps_lists(old db, db) and identical(db.objects, (old db).objects)
     invariant every key: Text {
       done = if _rest.has(key) { none } else { moves.get(key) }
       is_moved(access.place(old db, user, key), access.place(db, user, key), done)

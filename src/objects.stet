@@ -62,6 +62,7 @@ export mutation add(user: User, edit db: State, edit tx: Tx, typed: Record) -> T
       and added.earlier.is_empty()
       and added.current.author_id == user.id
       and added.current.made_at == tx.now
+      and is_alone(db, result, added.current.record.number)
   }
 
   // A cataloger is only refused for the number or the ruler, and never for the year.
