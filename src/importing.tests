@@ -3,13 +3,15 @@ import tasks
 import test_tabs { BrowserTab, TabStorageArea, css }
 import extra/data_table { Query }
 import server/scenarios { TestClient, kill, start }
-import ../share/record { Record }
+import ../share/record { InventoryNumber, Record, Title }
+import ../share/texts { Label, Paragraph }
 import ./account { signed_in }
 import ./catalog
 import ./chronologies { add_chronology }
 import ./main { play }
-import ./objects { old_storeroom, stela, years }
+import ./objects { old_storeroom, pick, stela, years }
 import ./people { invited }
+import ./register_file { awkward_pieces }
 import ./rulers { RulerDetails, add_rulers }
 import ./shelves
 import ./state { look_alike_storeroom }
@@ -207,6 +209,28 @@ test "every row of a fresh download is unchanged, whatever its chronologies are 
   })
 }
 
+fn awkward_text() -> Text {
+  List.filled_by(Random.below(5), _ => pick(awkward_pieces)).join("")
+}
+
+test "a download of records that a spreadsheet would misread is unchanged" {
+  play(() => {
+    mona = storeroom().0
+    for n in 0..150 {
+      _ = mona.send(Server.objects.add(Record {
+        number: InventoryNumber.of("{awkward_text()}{1_000 + n}{awkward_text()}") else continue,
+        title: Title.of(awkward_text()) else "Jar",
+        date: je_1.date,
+        wording: Paragraph.of(awkward_text()) else continue,
+        findspot: Label.of(awkward_text()) else continue,
+        note: Paragraph.of(awkward_text()) else continue,
+      }))
+    }
+
+    expect ids(mona).size == 151 and is_download_unchanged(mona)
+  })
+}
+
 test "every row of an earlier release's download is unchanged" {
   play(data: if each(true, false) { old_storeroom } else { look_alike_storeroom }, () => {
     expect is_download_unchanged(signed_in("admin"))
@@ -232,7 +256,8 @@ fn tally(entered: Int, corrected: Int, left_alone: Int) -> Tally {
 
 // Returns the objects' ids, by their numbers.
 fn ids(client: TestClient) -> Map<Text, Text> {
-  Map.of(client.send(Server.catalog.page(Query {})).found.rows, row => (row.number, row.id))
+  found = client.send(Server.catalog.page(Query { page_size: 1_000 })).found.rows
+  Map.of(found, row => (row.number, row.id))
 }
 
 fn delete(client: TestClient, id: Str) {
@@ -386,6 +411,19 @@ test "an import is saved once, even if it's sent again after the server is kille
     kill()
     start([])
     expect same_call.send(call) == tally(2, 0, 0) and ids(mona).size == 3
+  })
+}
+
+test "an import is saved whole or not at all, whatever fails meanwhile" {
+  play(() => {
+    (mona, _, id) = storeroom()
+    file = "Number,Description,Ruler,Place\nJE 2,Jar,Seti I,\nJE 1,Slab,Horemheb,Shelf 7\nJE 3,Jar,Seti I"
+    call = saving(mona, file, also_correct: true)
+    var is_accepted = false
+    simulate(() => { is_accepted = mona.post_call(call).end is :status(200) })
+    page = mona.send(Server.objects.get(id))
+    saved = (ids(mona).size, Text(page.current.record.title), Text(page.edition.place else ""))
+    expect saved == (3, "Slab", "Shelf 7") or (not is_accepted and saved == (1, "Stela", "Shelf 4"))
   })
 }
 
