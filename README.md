@@ -2,9 +2,20 @@
 
 A dating reference for a Cairo storeroom. Catalogers record each object's date as it's inscribed, such as "Year 27 of Horemheb", and researchers enter published chronologies. The app shows the object's calendar year under every one, flags a year that's beyond the reign, and says whether the order of any two objects is agreed or depends on whose chronology you follow.
 
-It also converts dates in both directions, draws the chronologies side by side, takes reigns pasted from a spreadsheet, and keeps a history of each object and chronology. The screens are in English, and names, notes and numbers can be typed in Arabic. NOTES.md has the rules.
+It also converts dates in both directions, draws the chronologies side by side, takes reigns pasted from a spreadsheet, imports a register of objects, and keeps a history of each object and chronology. The screens are in English, and names, notes and numbers can be typed in Arabic. NOTES.md has the rules.
+
+## Importing a register
+A cataloger or an admin presses Import in the catalog, chooses a file that was saved as "CSV UTF-8", reads what each row would do, and saves it. This file imports once the samples are loaded, or its two rulers are listed:
+
+    Number,Description,Ruler,Year of the reign,Wording,Findspot,Note,Place
+    JE 2,"Graffito, in ink",Horemheb,٢٧,"Year 27, day 9",Medinet Habu,,Shelf 9
+    JE 3,خاتم,Seti I,,,,Only the cartouche survives,
+
+Only Number is required, though a new object also needs a description and a ruler. A row with a taken number means that object, and only corrects it if you tick "Also correct the objects that differ". So you can edit the download and import it again.
 
 ## Limits
+- An import has up to 10,000 objects and 5,000,000 bytes, so a larger download has to be split first. Its request may use 1 GiB of memory and write 512 MiB, which counts the whole history of each object that it corrects. Past that, it saves nothing.
+- A chronology that's called Place or Note is only told from the object's own column by its "years beyond the reign" column. If you delete just that one from a download, the calendar years are previewed as places or notes, or the file is refused.
 - An admin can't make themselves a chronology's maintainer, but is trusted not to invite a second address of their own and add that. The history shows who was made a maintainer.
 - An object's corrections have no limit, and each one writes the object's whole history to the disk again. That's harmless for dozens, but 600 of the largest size took 4 GB.
 - A chronology's history says that its citation or its note was edited, but doesn't keep the old text.
@@ -55,28 +66,37 @@ These proofs stop at the reply. How a year is written out, and what the screens 
 - A paste saves every reign that its preview showed as a change, and lists each new ruler with their dynasty. That the preview has every line of the text is only tested.
 - An edit of a ruler saves the dynasty as it was typed, but for its spacing. The ruler then goes by each typed spelling that's visible, and has no spelling that wasn't typed. One that they had is kept just as it was written, if it was left in.
 
+**Proved of an import,** from its rows' cells on:
+- A row that's called new has a free number. Any other that isn't a mistake means the object with that number, or among twins the one that's written exactly so, and no two rows mean one object. Each field is as its cell has it, the ruler being the one who's meant, and a missing column leaves its field alone.
+- The preview has a line for each row. It gives a new row's whole record and place, and for one that differs, just the fields that would change, before and after.
+- A save only goes through if no row is a mistake, and its work has the fingerprint that the page sends back from the preview. It then enters every new row, corrects and moves every object that differs if that was asked for, and changes no other object, place, ruler or chronology. Each entry and correction is in the user's name, and keeps the earlier record.
+- A row that has an object's record as the download does is never new, and never differs, even among twins and look-alikes.
+
+The fingerprint is a SHA-256 hash, so it's assumed that different work has a different one. That a failed save leaves nothing behind is the store's word, and is tested with crashes. These are only tested: reading the file into cells, and so that a whole download comes back as it was; reading a year's digits; that a fair row isn't called a mistake; the reasons, the flags and the counts; and that the file isn't kept.
+
 **Proved of inventory numbers,** in src/same_numbers.stet: invisible characters, the script of a digit, the kind or width of a gap, and a gap that isn't between two digits make no difference. A gap between digits is kept, and so is every visible character, in its order. The proof stops there. What's left goes to Stet's `unicode.name_key`, so it's only tested that case is ignored and that nothing else is then confused. So is which characters Unicode calls digits, spaces or invisible.
 
 **Proved of where objects are kept:**
 - Outside src/state.stet, only one function can read a place or tell whether one has been noted, and it answers only for a cataloger or an admin. That goes for routes that are added later too, by the claims in src/main.stet.
-- Noting, changing or forgetting a place makes no difference to a reader's or a researcher's reply or refusal, for each call that src/privacy.stet lists. Those are the download, setting a place, deleting an object, and all the queries but the two that list people. A test compares every route's replies with and without a place.
+- Noting, changing or forgetting a place makes no difference to a reader's or a researcher's reply or refusal, for each call that src/privacy.stet lists. Those are the download, setting a place, deleting an object, previewing an import, and all the queries but the two that list people. A test compares every route's replies with and without a place.
 
 Neither covers timing, or what an open page is sent. A test shows that it's sent nothing when a place is noted, unless its user may know.
 
 **Checked on every change, and tested:** each ruler that an object or a chronology is given is listed, no ruler or chronology is given a name or a spelling that's blank or that another has, a chronology has a maintainer, and only an admin sets someone else's name.
 
-**Only tested:** the rest of the page, which names count as the same or as blank, opening an earlier release's storeroom, reading on through a history, the timeline, finding who reigned in a year, reading pasted reigns, that other fair requests are accepted, sign-in and invitations, people acting at once, lost replies and restarts. test/full_storeroom.py tries the built server with 3,000 objects and 8 chronologies. With 20,000, the slowest call that it times took under 0.1 seconds. At that size the catalog works with 60 chronologies, but with 100 it's refused for lack of memory.
+**Only tested:** the rest of the page, which names count as the same or as blank, opening an earlier release's storeroom, reading on through a history, the timeline, finding who reigned in a year, reading pasted reigns, that other fair requests are accepted, sign-in and invitations, people acting at once, lost replies and restarts. test/full_storeroom.py tries the built server with 3,000 objects and 8 chronologies. With 20,000, the slowest call that it times took under 0.1 seconds. At that size the catalog works with 60 chronologies, but with 100 it's refused for lack of memory. It also imports the largest files, of 10,000 rows, and each preview or save took under a second.
 
 ## The code
 - share/ has the calendar, the dating, the ordering and the comparing of names, as plain functions. Start there.
 - src/ is the server. state.stet has what's saved, rules.stet how it may change, and access.stet who may do what. Most other files export what one screen calls.
 - site/ is the page, which starts in site/src/app.stet.
 
-The page uses Stet's look, data_table, combobox, dialog, menus, toasts, icons, avatar, drafts and relative_time. It leaves these, which might have fitted:
+The page uses Stet's look, data_table, combobox, dialog, menus, tabs, uploads' file button, toasts, icons, avatar, drafts and relative_time. It leaves these, which might have fitted:
 - sortable, since reigns go by their years and not by hand.
 - zoomable, since the drawings show one dynasty or two reigns at a time, and their labels have to stay readable.
 - diff_view, which compares documents, where a correction changes a few short fields.
-- tabs, since there may be thirty dynasties to choose from.
+- tabs on the timeline, since there may be thirty dynasties to choose from.
+- uploads' queue and drop zone, since an import has one file at a time, which isn't kept.
 - data_table's grid, since a pasted list has to add rows and be previewed as a whole.
 
 ## Putting it online

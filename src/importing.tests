@@ -13,6 +13,7 @@ import ./objects { old_storeroom, pick, stela, years }
 import ./people { invited }
 import ./register_file { awkward_pieces }
 import ./rulers { RulerDetails, add_rulers }
+import ./samples { with_samples }
 import ./shelves
 import ./state { look_alike_storeroom }
 
@@ -287,6 +288,18 @@ test "new rows are entered as if they'd been typed, and are then unchanged" {
     expect mona.send(Server.objects.get(second)) == pages[0]
     for id in [second, third] { delete(mona, id) }
     expect ids(mona).keys() == ["JE 1"]
+  })
+}
+
+test "the file in README.md imports beside the samples" {
+  play(() => {
+    file = """
+      Number,Description,Ruler,Year of the reign,Wording,Findspot,Note,Place
+      JE 2,"Graffito, in ink",Horemheb,٢٧,"Year 27, day 9",Medinet Habu,,Shelf 9
+      JE 3,خاتم,Seti I,,,,Only the cartouche survives,
+      """
+    admin = with_samples()
+    expect admin.send(saving(admin, file)) == tally(2, 0, 0)
   })
 }
 

@@ -24,8 +24,8 @@ import ./spreadsheet
 import ./state { State }
 import ./timeline
 
-// Every query that takes the State, the download, and the two mutations that touch the shelves. Add
-// a case for each new one.
+// Every query that takes the State, the download, an import's preview, and the two mutations that
+// touch the shelves themselves. Add a case for each new one.
 pub type Call =
   | place(id: Text)
   | object(id: Text)
