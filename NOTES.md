@@ -1,7 +1,7 @@
 # Notes
 
 ## Open questions
-None.
+- Should a reader's or a researcher's download have the Place column too? The ticket that added it only has cases for catalogers and admins, and only they may learn a place. So everyone else's download has no such column. A blank one would empty every place if a cataloger imported that file with the tick.
 
 ## Rules that must always hold
 
@@ -44,6 +44,10 @@ Only an admin is both a cataloger and a researcher. Nobody gets in without an in
 - Nobody's edit of an object, a ruler or a chronology overwrites a change that they haven't seen. Nor does a deletion, and an object's place counts as part of it.
 - Only catalogers and admins can learn where an object is kept, or whether that has been noted.
 
+### Downloads
+- A place in the download is that of the object in its row, exactly as it's noted.
+- Downloading changes nothing that's saved.
+
 ### Imports
 - An import saves exactly what its preview showed, all of it or none.
 - Importing a fresh, unaltered download changes nothing.
@@ -65,6 +69,7 @@ Only an admin is both a cataloger and a researcher. Nobody gets in without an in
 - A paste has up to 1,000 lines and 50,000 bytes, and is saved whole or not at all. A year with no era is BCE, a ruler who isn't listed is added, and reigns that it doesn't name stay as they are.
 - A pasted line's cells are separated by tabs, or if it has none, by Latin or Arabic commas. A year that's written as 1,290 is refused.
 - A search, with its filters and sort order, has up to 32,000 bytes.
+- A cataloger's or an admin's download has a Place column, straight after Note. A place is blank if none has been noted, or if it has been emptied.
 - The download puts a ' before any cell that a spreadsheet would run as a formula or change as a number, such as 3-4 or 007.
 - The samples are made up, and can only be loaded while there are no rulers or chronologies.
 
@@ -80,6 +85,7 @@ Only an admin is both a cataloger and a researcher. Nobody gets in without an in
 - A free number makes a new object. A taken one, in any of its forms, means that object, which keeps its number as it's saved. A twin's number, or an old invisible one, has to be written exactly.
 - A missing column leaves its field alone, and a blank cell empties it. A ruler is never added, and a year is blank or a whole number.
 - A row is a mistake if it would be refused by hand, has more cells than there are headings, even blank ones, or repeats the number of an earlier row, even one that's a mistake. Twins may each have a row. An object with an invisible number can be moved, but not corrected.
+- The preview's quotation marks face inward, around Arabic too. On a phone, a row's own fields have no label "Record" or "Changes" above them.
 - Nothing is saved while there's a mistake. Rows that differ are only corrected if "Also correct the objects that differ" is ticked, which it isn't for each new file.
 - Entries and corrections have the same history and the same rights to delete as typed ones. An unchanged row, or a change of place alone, adds no history.
 - A save is refused, and previewed afresh, if it would now enter or correct anything but what was shown. As by hand, any change to a record stops its correction, and any change to a place stops its move. A change to a chronology, or to an object that's still left alone, stops nothing.
