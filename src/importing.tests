@@ -444,14 +444,15 @@ test "a change of place adds no history, and a reader or a researcher can't tell
   play(() => {
     ((mona, _, id), omar) = (storeroom(), invited("omar", each(:reader, :researcher)))
     (file, told) = ("Number,Place\nJE 1,Shelf 7", omar.send(Server.objects.get(id)))
-    download = mona.get("/catalog.csv").body
+    (hers, his) = (mona.get("/catalog.csv").body, omar.get("/catalog.csv").body)
     expect findings(mona, file) == ["2 place Shelf 4>Shelf 7"]
     call = saving(mona, file, also_correct: true)
     expect preview_of(omar, each(file, "")) fails e and e.kind is :forbidden
     expect omar.send(call) fails e and e.kind is :forbidden
 
     expect mona.send(call) == tally(0, 1, 0) and mona.send(Server.shelves.of(id)) == "Shelf 7"
-    expect omar.send(Server.objects.get(id)) == told and mona.get("/catalog.csv").body == download
+    expect omar.send(Server.objects.get(id)) == told and omar.get("/catalog.csv").body == his
+    expect mona.get("/catalog.csv").body == hers.replace("Shelf 4", "Shelf 7")
   })
 }
 

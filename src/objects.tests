@@ -204,7 +204,7 @@ const old_records: [Record] = [
 ]
 
 // Returns every object's id, in the order that they were entered.
-fn all_ids(client: TestClient) -> List<Text> {
+pub fn all_ids(client: TestClient) -> List<Text> {
   client.send(Server.catalog.page(Query {})).found.rows.map(it => it.id).sorted()
 }
 

@@ -67,7 +67,7 @@ pub fn a_place_changes_no_reply(
     :place(id) => agree(before, after, db => shelves.of(user, db, id))
     :object(id) => agree(before, after, db => objects.get(user, db, id))
     :catalog_page(query) => agree(before, after, db => catalog.page(user, db, query))
-    :download => agree(before, after, db => spreadsheet.sheet_of(db))
+    :download => agree(before, after, db => spreadsheet.sheet_of(db, user))
     :comparison(a, b) => agree(before, after, db => comparisons.compare(user, db, a, b))
     :disputes(id) => agree(before, after, db => comparisons.disputes(user, db, id))
     :picked(id) => agree(before, after, db => comparisons.picked(user, db, id))

@@ -1,5 +1,5 @@
 // Where each object is kept. That would help a thief, so only catalogers and admins are told, and
-// it stays out of the search, the history and the spreadsheet.
+// it stays out of the search, the history and anyone else's download.
 import calls { Edit }
 import server/backend { User }
 import ../share/texts { Label }

@@ -1,11 +1,16 @@
 // The whole catalog as a file for a spreadsheet, with two columns for each chronology.
+//
+// Only someone who may know where objects are kept gets a Place column. A blank one wouldn't do for
+// the others, since importing their file would then empty every place.
 import csv
-import server/backend
-import server/http { Request, SignedIn }
+import server/backend { User }
+import server/http { Request }
 import server/sheets
 import server/verbs { Verbs }
 import ../share/dating { Dating, Reigns }
 import ../share/record { Record }
+import ../share/texts { Label }
+import ./access
 import ./readings
 import ./sorting
 import ./state { database, State }
@@ -14,32 +19,38 @@ const record_headings: List<Text> = [
   "Number", "Description", "Ruler", "Year of the reign", "Wording", "Findspot", "Note",
 ]
 
-// How many columns come before those of the chronologies.
-const own_size = record_headings.size
+// Returns how many columns come before those of the chronologies.
+spec fn own_size(has_place: Bool) -> Int {
+  if has_place { 8 } else { 7 }
+}
 
 pub fn add_route(edit router: backend.Router) {
-  router.read("GET /catalog.csv", (_: SignedIn<Text>, request: Request) => {
-    database.read(request, db => sheets.download("catalog.csv", sheet_of(db)))
+  router.read("GET /catalog.csv", (user: User, request: Request) => {
+    database.read(request, db => sheets.download("catalog.csv", sheet_of(db, user)))
   })
 }
 
-pub fn sheet_of(db: State) -> csv.Writer {
+pub fn sheet_of(db: State, user: User) -> csv.Writer {
   // The headings are written, and then one row for each object.
   claim csv.Writer.write_row.calls.size == 1 + db.objects.entries().size
   claim before csv.Writer.write_row(_, cells) {
     written = csv.Writer.write_row.calls.size
     if written == 0 {
-      cells == headings(db)
+      cells == headings(db, access.may(user, :catalog))
     } else {
-      cells == cells_of(records_by_number(db)[written - 1], readings.all_reigns(db))
+      (id, recorded) = records_by_number(db)[written - 1]
+      cells == cells_of(recorded, access.place(db, user, id), readings.all_reigns(db))
     }
   }
 
-  first_row = headings(db)
+  first_row = headings(db, access.may(user, :catalog))
   var sheet = blank_sheet(first_row.size)
   sheet.write_row(first_row)
   all_reigns = readings.all_reigns(db)
-  for recorded in records_by_number(db) { sheet.write_row(cells_of(recorded, all_reigns)) }
+  for (id, recorded) in records_by_number(db) {
+    sheet.write_row(cells_of(recorded, access.place(db, user, id), all_reigns))
+  }
+
   sheet
 }
 
@@ -56,26 +67,33 @@ pub fn marked(cell: Str) -> Text {
   rows[0][0]
 }
 
-fn records_by_number(db: State) -> List<Record> {
-  claim is_permutation(result, db.objects.entries().map(((_, object)) => object.current.record))
+// Each record comes with its object's id, since twins can't be told apart by their numbers.
+fn records_by_number(db: State) -> List<(Text, Record)> {
+  claim is_permutation(
+    result,
+    db.objects.entries().map(((id, object)) => (id, object.current.record)),
+  )
 
-  var records = db.objects.all().values().map(object => object.current.record)
-  prove identical(records, db.objects.entries().map(((_, object)) => object.current.record))
-  sorting.by_text(edit records, it => it.number)
+  var records = db.objects.all().to_list().map(((id, object)) => (id, object.current.record))
+  sorting.by_text(edit records, ((_, recorded)) => recorded.number)
   records
 }
 
-fn headings(db: State) -> List<Text> {
-  claim result.size == own_size + 2 * db.chronologies.entries().size
+fn headings(db: State, has_place: Bool) -> List<Text> {
+  spec own = own_size(has_place)
+  claim result.size == own + 2 * db.chronologies.entries().size
+  claim if has_place { result[6] == "Note" and result[7] == "Place" }
   claim every i, (_, chronology) in db.chronologies.entries() {
-    result[own_size + 2 * i] == chronology.name
+    result[own + 2 * i] == chronology.name
   }
 
   var cells = copy record_headings
+  if has_place { cells.push("Place") }
+  spec own_cells = cells
   chronologies = db.chronologies.all().to_list()
   for done, (_, chronology) in chronologies {
-    invariant cells.size == own_size + 2 * done
-    invariant every i in 0..done { cells[own_size + 2 * i] == chronologies[i].1.name }
+    invariant cells.size == own + 2 * done and cells[..own] == own_cells
+    invariant every i in 0..done { cells[own + 2 * i] == chronologies[i].1.name }
 
     cells.extend([chronology.name, overrun_heading(chronology.name)])
   }
@@ -92,8 +110,10 @@ spec fn shows(year: Text, years_over: Text, dated: Dating?) -> Bool {
     and years_over.bytes == if known.is_flagged() { signed_decimal(known.years_over) } else { [] }
 }
 
-fn cells_of(recorded: Record, all_reigns: [Reigns]) -> List<Text> {
-  claim result.size == own_size + 2 * all_reigns.size
+// `place` is none if the sheet has no column for it.
+fn cells_of(recorded: Record, place: Label?, all_reigns: [Reigns]) -> List<Text> {
+  spec own = own_size(place is not none)
+  claim result.size == own + 2 * all_reigns.size
   claim result[0] == recorded.number
     and result[1] == recorded.title
     and result[2] == recorded.date.ruler
@@ -101,22 +121,20 @@ fn cells_of(recorded: Record, all_reigns: [Reigns]) -> List<Text> {
   claim result[4] == recorded.wording
     and result[5] == recorded.findspot
     and result[6] == recorded.note
+  claim if place is some(noted) { result[7] == noted }
   claim every i, reigns in all_reigns {
-    shows(
-      result[own_size + 2 * i],
-      result[own_size + 2 * i + 1],
-      dating.under(reigns, recorded.date),
-    )
+    shows(result[own + 2 * i], result[own + 2 * i + 1], dating.under(reigns, recorded.date))
   }
 
   Record { number, title, date, wording, findspot, note } = recorded
   year = date.year.map(it => "{it}") else ""
   var cells: List<Text> = [number, title, date.ruler, year, wording, findspot, note]
+  if place is some(noted) { cells.push(noted) }
   spec own_cells = cells
   for done, reigns in all_reigns {
-    invariant cells.size == own_size + 2 * done and cells[..own_size] == own_cells
+    invariant cells.size == own + 2 * done and cells[..own] == own_cells
     invariant every i in 0..done {
-      shows(cells[own_size + 2 * i], cells[own_size + 2 * i + 1], dating.under(all_reigns[i], date))
+      shows(cells[own + 2 * i], cells[own + 2 * i + 1], dating.under(all_reigns[i], date))
     }
 
     cells.extend(dating_cells(dating.under(reigns, date)))

@@ -1,12 +1,16 @@
-import server/scenarios { anonymous }
+import calls { Edit, Seen }
+import server/scenarios { TestClient, anonymous }
 import ../share/dating { InscribedDate }
+import ../share/roles { Role }
 import ../share/texts { ShortName }
 import ./account { signed_in }
 import ./chronologies { add_chronology, hanas_chronology }
+import ./importing { storeroom }
 import ./main { play }
-import ./objects { stela }
-import ./people { invited }
+import ./objects { all_ids, old_storeroom, stela }
+import ./people { id_of, invited }
 import ./rulers { add_rulers }
+import ./shelves
 
 test "the spreadsheet has each record, with its years and flags" with scenarios {
   play(() => {
@@ -53,5 +57,123 @@ test "nothing that was typed is left for a spreadsheet to convert, and years sta
     cells = csv.rows(admin.get("/catalog.csv").body, ',').flat_map(row => row)
     expect not cells.has(typed) and cells.count(cell => cell == "'{typed}") == 7
     expect cells.has("7") and cells.has("1333 BCE") and cells.has("3")
+  })
+}
+
+// ## Places
+
+pub fn move(client: TestClient, id: Str, place: Label) {
+  was = client.send(Server.shelves.of(id)) else panic("only a cataloger moves objects")
+  _ = client.send(Server.shelves.set(id, Edit.of(was, place)))
+}
+
+// Returns the cataloger who downloads, the one who entered JE 1, JE 2 and JE 3, and their ids.
+pub fn three_objects() -> (TestClient, TestClient, List<Text>) {
+  (mona, adel, first) = storeroom()
+
+  // JE 3 comes before JE 2, so that the rows aren't in the order that they were saved.
+  third = adel.send(Server.objects.add(Record { ..stela("JE 3", "Seti I", none), title: "Ring" }))
+  second =
+    adel.send(Server.objects.add(Record { ..stela("JE 2", "Horemheb", 27), title: "Graffito" }))
+  move(adel, second, "رف ٩")
+  (mona, adel, [first, second, third])
+}
+
+pub fn downloaded(client: TestClient) -> List<List<Text>> {
+  csv.rows(client.get("/catalog.csv").body, ',')
+}
+
+pub fn places(client: TestClient) -> List<Text> { downloaded(client)[1..].map(cells => cells[7]) }
+
+const with_places = """
+  Number,Description,Ruler,Year of the reign,Wording,Findspot,Note,Place,High,High: years beyond the reign,Low,Low: years beyond the reign
+  JE 1,Stela,Horemheb,3,,Karnak,Chipped,Shelf 4,1321 BCE,,1304 BCE,
+  JE 2,Graffito,Horemheb,27,,,,رف ٩,1297 BCE,,1280 BCE,13
+  JE 3,Ring,Seti I,,,,,,1294–1280 BCE,,1290–1280 BCE,
+  """
+
+// This is also what everyone's download was before it had places.
+pub const without_places = """
+  Number,Description,Ruler,Year of the reign,Wording,Findspot,Note,High,High: years beyond the reign,Low,Low: years beyond the reign
+  JE 1,Stela,Horemheb,3,,Karnak,Chipped,1321 BCE,,1304 BCE,
+  JE 2,Graffito,Horemheb,27,,,,1297 BCE,,1280 BCE,13
+  JE 3,Ring,Seti I,,,,,1294–1280 BCE,,1290–1280 BCE,
+  """
+
+test "a cataloger's or an admin's download has each place, straight after the note" with scenarios {
+  play(() => {
+    for client in [three_objects().0, signed_in("admin")] {
+      expect downloaded(client) == csv.rows(with_places, ',')
+      reply = client.get("/catalog.csv")
+      expect reply.header("content-disposition").contains("catalog.csv")
+      expect reply.header("cache-control") == "private, no-store"
+    }
+  })
+}
+
+test "a reader's or a researcher's download has no Place column, even if they were a cataloger"
+    with scenarios {
+  play(() => {
+    (mona, role) = (three_objects().0, each(Role.reader, Role.researcher))
+    expect downloaded(invited("omar", role)) == csv.rows(without_places, ',')
+    expect places(mona)[0] == "Shelf 4"
+    signed_in("admin").send(Server.people.set_role(id_of("mona"), role))
+    expect downloaded(mona) == csv.rows(without_places, ',')
+  })
+}
+
+test "a place is as it's noted now, and isn't passed on with a deleted object's number"
+    with scenarios {
+  play(() => {
+    (mona, adel, all) = three_objects()
+    move(adel, all[0], "Shelf 7")
+    move(adel, all[1], "")
+    expect places(mona) == ["Shelf 7", "", ""]
+
+    page = adel.send(Server.objects.get(all[0]))
+    adel.send(Server.objects.delete(Seen.of(page.edition)))
+    _ = adel.send(Server.objects.add(page.current.record))
+    expect places(mona) == ["", "", ""]
+  })
+}
+
+test "a place is one cell, and gets a ' just where any other would" with scenarios {
+  play(() => {
+    (mona, _, id) = storeroom()
+    cells: [(Label, Str)] = [
+      ("3-4", "'3-4"),
+      ("007", "'007"),
+      ("=B2", "'=B2"),
+      ("'Ain Shams annex", "'Ain Shams annex"),
+      (`Bay 2, "top"`, `Bay 2, "top"`),
+      ("12", "12"),
+      (" ", " "),
+    ]
+
+    for (place, cell) in cells {
+      move(mona, id, place)
+      expect places(mona) == [cell]
+    }
+  })
+}
+
+test "twins each have their own place" with scenarios {
+  play(data: old_storeroom, () => {
+    admin = signed_in("admin")
+    for id in all_ids(admin) {
+      move(admin, id, "For {admin.send(Server.objects.get(id)).current.record.title}")
+    }
+
+    expect downloaded(admin)[1..].map(cells => "{cells[1]}: {cells[7]}").sorted()
+      == ["Jar: For Jar", "Ring: For Ring", "Stela: For Stela"]
+  })
+}
+
+test "downloading changes no object, history or place" with scenarios {
+  play(() => {
+    (mona, _, all) = three_objects()
+    at_first = all.map(id => mona.send(Server.objects.get(id)))
+    expect downloaded(mona) == downloaded(mona)
+    expect all.map(id => mona.send(Server.objects.get(id))) == at_first
   })
 }
