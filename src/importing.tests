@@ -4,7 +4,7 @@ import test_tabs { BrowserTab, TabStorageArea, css }
 import extra/data_table { Query }
 import server/scenarios { TestClient, kill, start }
 import ../share/record { InventoryNumber, Record, Title }
-import ../share/texts { Label, Paragraph }
+import ../share/texts { Label, Paragraph, ShortName }
 import ./account { signed_in }
 import ./catalog
 import ./chronologies { add_chronology }
@@ -15,6 +15,7 @@ import ./register_file { awkward_pieces }
 import ./rulers { RulerDetails, add_rulers }
 import ./samples { with_samples }
 import ./shelves
+import ./spreadsheet { downloaded, move, places, three_objects, without_places }
 import ./state { look_alike_storeroom }
 
 with scenarios
@@ -210,15 +211,28 @@ test "every row of a fresh download is unchanged, whatever its chronologies are 
   })
 }
 
+test "the Place column is told from a chronology's that comes straight after it" {
+  play(() => {
+    admin = signed_in("admin")
+    add_rulers(admin, ["Ay"])
+    name: ShortName = each("Place", "Place: years beyond the reign", "Note: years beyond the reign")
+    _ = add_chronology(admin, name, [("Ay", 1339, 4)])
+    move(admin, admin.send(Server.objects.add(stela("A1", "Ay", 7))), "Shelf 4")
+    expect is_download_unchanged(admin)
+    expect findings(admin, admin.get("/catalog.csv").body.replace("Shelf 4", "Shelf 7"))
+      == ["2 place Shelf 4>Shelf 7, {name}"]
+  })
+}
+
 fn awkward_text() -> Text {
   List.filled_by(Random.below(5), _ => pick(awkward_pieces)).join("")
 }
 
-test "a download of records that a spreadsheet would misread is unchanged" {
+test "a download of records and places that a spreadsheet would misread is unchanged" {
   play(() => {
     mona = storeroom().0
     for n in 0..150 {
-      _ = mona.send(Server.objects.add(Record {
+      id = mona.send(Server.objects.add(Record {
         number: InventoryNumber.of("{awkward_text()}{1_000 + n}{awkward_text()}") else continue,
         title: Title.of(awkward_text()) else "Jar",
         date: je_1.date,
@@ -226,6 +240,8 @@ test "a download of records that a spreadsheet would misread is unchanged" {
         findspot: Label.of(awkward_text()) else continue,
         note: Paragraph.of(awkward_text()) else continue,
       }))
+
+      move(mona, id, Label.of(awkward_text()) else panic("it's short"))
     }
 
     expect ids(mona).size == 151 and is_download_unchanged(mona)
@@ -234,7 +250,13 @@ test "a download of records that a spreadsheet would misread is unchanged" {
 
 test "every row of an earlier release's download is unchanged" {
   play(data: if each(true, false) { old_storeroom } else { look_alike_storeroom }, () => {
-    expect is_download_unchanged(signed_in("admin"))
+    admin = signed_in("admin")
+    expect is_download_unchanged(admin)
+    for _, id in ids(admin) {
+      move(admin, id, Label.of("Box {id}") else panic("it's short"))
+    }
+
+    expect is_download_unchanged(admin)
   })
 }
 
@@ -453,6 +475,36 @@ test "a change of place adds no history, and a reader or a researcher can't tell
     expect mona.send(call) == tally(0, 1, 0) and mona.send(Server.shelves.of(id)) == "Shelf 7"
     expect omar.send(Server.objects.get(id)) == told and omar.get("/catalog.csv").body == his
     expect mona.get("/catalog.csv").body == hers.replace("Shelf 4", "Shelf 7")
+  })
+}
+
+// ## Checking the shelves
+
+test "a download that's sorted by place and mended moves just those objects, and adds no history" {
+  play(() => {
+    (mona, _, all) = three_objects()
+    var sheet = downloaded(mona)
+    sheet[1..].sort_by(cells => cells[7][..])
+    expect sheet[1..].map(cells => cells[0]) == ["JE 3", "JE 1", "JE 2"]
+    sheet[1][7] = "Safe"
+    sheet[2][7] = "Shelf 7"
+
+    file = sheet.map(cells => cells.join(",")).join("\r\n")
+    expect findings(mona, file) == ["2 place >Safe", "3 place Shelf 4>Shelf 7", "4 unchanged"]
+    expect mona.send(saving(mona, file, also_correct: true)) == tally(0, 2, 1)
+    expect places(mona) == ["Shelf 7", "رف ٩", "Safe"]
+    expect all.all(id => mona.send(Server.objects.get(id)).earlier.is_empty())
+  })
+}
+
+test "an earlier release's download, or a reader's, leaves the places alone" {
+  play(() => {
+    mona = three_objects().0
+    for file in [Text(without_places), invited("rana").get("/catalog.csv").body] {
+      expect findings(mona, file) == ["2 unchanged", "3 unchanged", "4 unchanged"]
+      expect mona.send(saving(mona, file, also_correct: true)) == tally(0, 0, 3)
+      expect places(mona) == ["Shelf 4", "رف ٩", ""]
+    }
   })
 }
 

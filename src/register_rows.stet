@@ -95,8 +95,8 @@ pub spec fn is_ready(db: State, meaning: Meaning) -> Bool {
   }
 }
 
-// Returns whether a row has an object's record and no place, as the download's rows do.
-spec fn is_copy_of(row: Row, recorded: Record) -> Bool {
+// Returns whether a row has an object's record, and its place or none, as a download's rows do.
+spec fn is_copy_of(row: Row, recorded: Record, place: Label?) -> Bool {
   row.cells.get(:number) == recorded.number
     and row.cells.get(:title) == recorded.title
     and row.cells.get(:ruler) == recorded.date.ruler
@@ -105,14 +105,14 @@ spec fn is_copy_of(row: Row, recorded: Record) -> Bool {
     and row.cells.get(:wording) == recorded.wording
     and row.cells.get(:findspot) == recorded.findspot
     and row.cells.get(:note) == recorded.note
-    and not row.cells.has(:place)
+    and if row.cells.get(:place) is some(cell) { place is some(noted) and cell == noted } else { true }
 }
 
 // Such a row changes nothing, whatever twins and look-alikes there are.
 pub proof fn a_copy_changes_nothing(db: State, user: User, row: Row, id: Text, meaning: Meaning) {
   require db.objects.row(id)?.current.record is some(recorded)
     and db.rulers.has(recorded.date.ruler)
-    and is_copy_of(row, recorded)
+    and is_copy_of(row, recorded, access.place(db, user, id))
   require is_true_to(db, user, row, meaning)
   claim meaning is :mistake(_)
     or (meaning is :existing(meant, was, now) and meant == id and was == now)
