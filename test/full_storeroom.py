@@ -1,11 +1,13 @@
 #!/usr/bin/env python3
 """Fills the built server as a large storeroom would, restarts it, and checks its answers.
 
-Then it imports the largest registers into another storeroom.
+Then it imports the largest registers into another storeroom, and downloads their places.
 
 It prints how long each answer took. For another size, set OBJECTS.
 """
 import contextlib
+import csv
+import io
 import json
 import os
 import pathlib
@@ -155,7 +157,7 @@ def import_file(file):
 
 
 def register(prefix, note):
-    rows = (f"{prefix} {n},لوحة,king {n % RULERS},{n % 11 + 1},Bay {n},{note},Unread\r\n" for n in range(MOST_ROWS))
+    rows = (f"{prefix} {n},لوحة,king {n % RULERS},{n % 11 + 1},Bay {n} {prefix},{note},Unread\r\n" for n in range(MOST_ROWS))
     return "Number,Description,Ruler,Year of the reign,Place,Note,Material\r\n" + "".join(rows)
 
 
@@ -169,6 +171,17 @@ def check_imports():
     largest += "\n" * (MOST_BYTES - len(largest.encode()))
     assert import_file(largest)["corrected"] == MOST_ROWS
     assert send_file("importing/preview", "Number".ljust(MOST_BYTES, ","))["lines"] == []
+
+
+def check_places_are_downloaded():
+    began = time.monotonic()
+    file = opener.open(f"{URL}/catalog.csv").read()
+    seconds = time.monotonic() - began
+    print(f"catalog.csv, {len(file):,} bytes: {seconds * 1000:.0f} ms")
+    assert seconds < 1
+    rows = csv.DictReader(io.StringIO(file.decode("utf-8-sig"), newline=""))
+    expected = [(f"{prefix} {n}", f"Bay {n} {prefix}") for prefix in ["JE", "SR"] for n in range(MOST_ROWS)]
+    assert [(row["Number"], row["Place"]) for row in rows] == expected
 
 
 def check_no_file_is_kept():
@@ -200,5 +213,6 @@ with server({**ADMIN, "DATA": "imported"}):
     check_imports()
 with server({"DATA": "imported"}):
     assert call("catalog/page", query={})["found"]["total"] == 2 * MOST_ROWS
+    check_places_are_downloaded()
     check_no_file_is_kept()
     check_long_records()
