@@ -83,6 +83,12 @@ textarea { min-height: 3.5rem }
 .finding-cell dt { color: var(--muted-foreground); font-size: 0.78rem }
 .finding-cell dd { margin: 0; white-space: pre-wrap }
 .quoted { display: inline-block }
+
+/* Arabic that wraps is one block between its quotation marks, and starts beside the right one. */
+.quoted:has(> bdi:dir(rtl)) { display: inline; white-space: nowrap }
+.quoted > bdi:dir(rtl) { display: inline-block; max-width: calc(100% - 1em); white-space: pre-wrap }
+.quoted > bdi:dir(rtl) + span { vertical-align: top }
+
 @media (max-width: 40rem) {
   .findings [role=tablist] { display: grid; grid-template-columns: 1fr 1fr; row-gap: 0 }
 }

@@ -580,6 +580,30 @@ test "a row that differs is only corrected with the tick, which each file starts
   })
 }
 
+test "quotation marks face inward, and Arabic between them runs from right to left" with test_tabs {
+  play(() => {
+    tab = storeroom().0.open_tab("/objects/import")
+    tab.resize(each(390, 1200), 900)
+    for title in ["خاتم", "خاتم من الذهب، ".repeat(12) + "مكسور."] {
+      choose(tab, "Number,Description,Ruler\nJE 1,{title},Horemheb\nJE 4,Jar,Seti I")
+      tab.click("Differs 1")
+      expect tab.texts(css(".findings dd")) == ["“Stela” becomes “{title}”"]
+
+      opening = tab.bounding_boxes(css(".quoted > span", text: "“"))
+      closing = tab.bounding_boxes(css(".quoted > span", text: "”"))
+      texts = tab.bounding_boxes(css(".quoted > bdi"))
+      for i in 0..2 {
+        expect (opening[i].x + opening[i].width - texts[i].x).abs() < 1.0
+        expect (texts[i].x + texts[i].width - closing[i].x).abs() < 1.0
+      }
+
+      // Measuring has moved this test to Chromium, which alone works out a text's direction.
+      expect tab.texts(css(".quoted > :dir(rtl)")) == [title]
+      expect not tab.overflows_horizontally(css(".findings dd"))
+    }
+  })
+}
+
 test "mistakes are shown first, can't be saved, and go once their ruler is listed" with test_tabs {
   play(() => {
     mona = storeroom().0

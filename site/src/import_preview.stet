@@ -172,12 +172,13 @@ view FindingCell(finding: Finding) {
   </div>
 }
 
-// The quotation marks show a space at either end, which may be all that differs.
+// The quotation marks show a space at either end, which may be all that differs. They stand
+// outside the text's own direction, since right to left they'd change sides and face outward.
 view Quoted(text: Str) {
   if text.is_empty() {
     <span class="muted">"a blank"</span>
   } else {
-    <span class="quoted" dir="auto">"“{text}”"</span>
+    <span class="quoted"><span>"“"</span><bdi>{text}</bdi><span>"”"</span></span>
   }
 }
 
