@@ -93,6 +93,9 @@ textarea { min-height: 3.5rem }
   .findings [role=tablist] { display: grid; grid-template-columns: 1fr 1fr; row-gap: 0 }
 }
 
+/* A phone's card labels each cell, which above a row's own fields would read as a blank one. */
+.own-fields td:last-child::before { display: none }
+
 /* An object */
 .halves { display: grid; grid-template-columns: repeat(auto-fit, minmax(min(24rem, 100%), 1fr)); gap: 1.5rem; align-items: start }
 .eyebrow { color: var(--muted-foreground); font-size: 0.75rem; font-weight: 600; letter-spacing: 0.06em; text-transform: uppercase }

@@ -604,6 +604,39 @@ test "quotation marks face inward, and Arabic between them runs from right to le
   })
 }
 
+// The table's style sheet draws a card's labels, so one can only be told by the room that it takes.
+fn is_labeled(tab: BrowserTab) -> Bool {
+  cell = tab.bounding_box(css(".findings td:last-child"))
+  cell.height - tab.bounding_box(css(".finding-cell")).height > 10.0
+}
+
+test "on a phone, a new or differing row has no label above its own fields" with test_tabs {
+  play(() => {
+    tab = three_objects().0.open_tab("/objects/import")
+    choose(
+      tab,
+      "Number,Description,Ruler\nJE 1,خاتم,Horemheb\nJE 4,Jar,Seti I\nJE 3,Ring,Seti I\nJE 5",
+    )
+    kinds: [(Str, Str, Bool)] = [
+      ("New 1", "Record", false),
+      ("Differs 1", "Changes", false),
+      ("Unchanged 1", "Description", true),
+      ("Mistakes 1", "What's wrong", true),
+    ]
+
+    for (kind, heading, has_label) in kinds {
+      tab.click(kind)
+      tab.resize(1200, 900)
+      expect tab.texts(css(".findings thead th")) == ["Row", "Number", heading]
+      tab.resize(390, 900)
+      expect is_labeled(tab) == has_label
+    }
+
+    tab.click("New 1")
+    expect rows(tab) == ["Row 3 JE 4 Description Jar Ruler Seti I"]
+  })
+}
+
 test "mistakes are shown first, can't be saved, and go once their ruler is listed" with test_tabs {
   play(() => {
     mona = storeroom().0
