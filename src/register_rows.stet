@@ -105,7 +105,11 @@ spec fn is_copy_of(row: Row, recorded: Record, place: Label?) -> Bool {
     and row.cells.get(:wording) == recorded.wording
     and row.cells.get(:findspot) == recorded.findspot
     and row.cells.get(:note) == recorded.note
-    and if row.cells.get(:place) is some(cell) { place is some(noted) and cell == noted } else { true }
+    and if row.cells.get(:place) is some(cell) {
+      place is some(noted) and cell == noted
+    } else {
+      true
+    }
 }
 
 // Such a row changes nothing, whatever twins and look-alikes there are.

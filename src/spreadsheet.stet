@@ -9,6 +9,7 @@ import server/sheets
 import server/verbs { Verbs }
 import ../share/dating { Dating, Reigns }
 import ../share/record { Record }
+import ../share/roles
 import ../share/texts { Label }
 import ./access
 import ./readings
@@ -38,18 +39,29 @@ pub fn sheet_of(db: State, user: User) -> csv.Writer {
     if written == 0 {
       cells == headings(db, access.may(user, :catalog))
     } else {
-      (id, recorded) = records_by_number(db)[written - 1]
-      cells == cells_of(recorded, access.place(db, user, id), readings.all_reigns(db))
+      (recorded, place) = rows_by_number(db, user)[written - 1]
+      cells == cells_of(recorded, place, readings.all_reigns(db))
     }
   }
 
-  first_row = headings(db, access.may(user, :catalog))
+  // No cell slips under another's heading, and just catalogers and admins get the extra column.
+  claim before csv.Writer.write_row(_, cells) {
+    has_place = roles.with_rank(user.role) is :cataloger | :admin
+    cells.size == own_size(has_place) + 2 * db.chronologies.entries().size
+  }
+
+  sheet_with(
+    headings(db, access.may(user, :catalog)),
+    rows_by_number(db, user),
+    readings.all_reigns(db),
+  )
+}
+
+// This isn't given the State, so privacy.stet needn't look inside its loop.
+fn sheet_with(first_row: [Text], rows: [(Record, Label?)], all_reigns: [Reigns]) -> csv.Writer {
   var sheet = blank_sheet(first_row.size)
   sheet.write_row(first_row)
-  all_reigns = readings.all_reigns(db)
-  for (id, recorded) in records_by_number(db) {
-    sheet.write_row(cells_of(recorded, access.place(db, user, id), all_reigns))
-  }
+  for (recorded, place) in rows { sheet.write_row(cells_of(recorded, place, all_reigns)) }
 
   sheet
 }
@@ -67,16 +79,18 @@ pub fn marked(cell: Str) -> Text {
   rows[0][0]
 }
 
-// Each record comes with its object's id, since twins can't be told apart by their numbers.
-fn records_by_number(db: State) -> List<(Text, Record)> {
+// Returns each object's record, with its place if the user may know that.
+fn rows_by_number(db: State, user: User) -> List<(Record, Label?)> {
   claim is_permutation(
     result,
-    db.objects.entries().map(((id, object)) => (id, object.current.record)),
+    db.objects.entries().map(((id, object)) => (object.current.record, access.place(db, user, id))),
   )
 
-  var records = db.objects.all().to_list().map(((id, object)) => (id, object.current.record))
-  sorting.by_text(edit records, ((_, recorded)) => recorded.number)
-  records
+  var rows = db.objects.all()
+    .to_list()
+    .map(((id, object)) => (object.current.record, access.place(db, user, id)))
+  sorting.by_text(edit rows, ((recorded, _)) => recorded.number)
+  rows
 }
 
 fn headings(db: State, has_place: Bool) -> List<Text> {

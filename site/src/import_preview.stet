@@ -120,7 +120,12 @@ view LineTable(lines: List<Line>, kind: Kind) {
 
   live table = data_table.table(@rows, it => "{it.row_number}", @columns)
 
-  <data_table.Table table={@table} label={kind.label} empty={kind.if_none} class.own-fields={kind is :new | :differs}>
+  <data_table.Table
+    table={@table}
+    label={kind.label}
+    empty={kind.if_none}
+    class.own-fields={kind is :new | :differs}
+  >
     view cell(row, field) {
       line = lines.get(row.at) else return
       match field {
