@@ -13,13 +13,16 @@ A cataloger or an admin presses Import in the catalog, chooses a file that was s
 
 Only Number is required, though a new object also needs a description and a ruler. A row with a taken number means that object, and only corrects it if you tick "Also correct the objects that differ". So you can edit the download and import it again.
 
+## Checking the shelves
+As a cataloger or an admin, press "Download all", sort the whole sheet by its Place column, and walk along with the list. Then mend the places that were wrong, save it as "CSV UTF-8", and import it with "Also correct the objects that differ" ticked, once you've checked in the preview that it undoes nothing that a colleague has changed meanwhile.
+
 ## Limits
 - An import has up to 10,000 objects and 5,000,000 bytes, so a larger download has to be split first. Its request may use 1 GiB of memory and write 512 MiB, which counts the whole history of each object that it corrects. Past that, it saves nothing.
 - A chronology that's called Place or Note is only told from the object's own column by its "years beyond the reign" column. If you delete just that one from a download, the calendar years are previewed as places or notes, or the file is refused.
 - An admin can't make themselves a chronology's maintainer, but is trusted not to invite a second address of their own and add that. The history shows who was made a maintainer.
 - An object's corrections have no limit, and each one writes the object's whole history to the disk again. That's harmless for dozens, but 600 of the largest size took 4 GB.
 - A chronology's history says that its citation or its note was edited, but doesn't keep the old text.
-- The download doesn't mark an inventory number such as MAR12 as text, so a spreadsheet may open it as a date.
+- The download doesn't mark an inventory number or a place such as MAR12 as text, so a spreadsheet may open it as a date.
 
 ## Starting it
 You need Stet, and Node 22.15 or later.
@@ -47,7 +50,7 @@ The proofs are about calls that return, and take the word of Stet's store and ac
 - Compare and an object's screen answer for any objects that exist. They give those objects as they're recorded now, dated under every chronology, and Compare's verdict rests on all of them.
 - An object's disputes count just the objects whose order with it depends on the chronology, once each and never itself. Twenty of them are listed, or all if there are fewer.
 - The catalog answers any search that isn't too long. It finds just the objects that pass its search and filters, once each, and dates them under every chronology. Whether a search's words or number match an object, the order of the rows and the cut into pages are only tested.
-- The download is given one row for each object, with its record, and its year and flag under every chronology. Turning those cells into a file is only tested.
+- The download is given one row for each object, with its record, and its year and flag under every chronology. A cataloger's or an admin's also has that object's place as it's noted now, under Place and straight after Note, and nobody else's has that column. Turning those cells into a file is only tested. The compiler checks that its route can't save anything.
 
 These proofs stop at the reply. How a year is written out, and what the screens draw, are only tested.
 
@@ -70,7 +73,7 @@ These proofs stop at the reply. How a year is written out, and what the screens 
 - A row that's called new has a free number. Any other that isn't a mistake means the object with that number, or among twins the one that's written exactly so, and no two rows mean one object. Each field is as its cell has it, the ruler being the one who's meant, and a missing column leaves its field alone.
 - The preview has a line for each row. It gives a new row's whole record and place, and for one that differs, just the fields that would change, before and after.
 - A save only goes through if no row is a mistake, and its work has the fingerprint that the page sends back from the preview. It then enters every new row, corrects and moves every object that differs if that was asked for, and changes no other object, place, ruler or chronology. Each entry and correction is in the user's name, and keeps the earlier record.
-- A row that has an object's record as the download does is never new, and never differs, even among twins and look-alikes.
+- A row that has an object's record as the download does, with its place or with no such column, is never new, and never differs, even among twins and look-alikes.
 
 The fingerprint is a SHA-256 hash, so it's assumed that different work has a different one. That a failed save leaves nothing behind is the store's word, and is tested with crashes. These are only tested: reading the file into cells, and so that a whole download comes back as it was; reading a year's digits; that a fair row isn't called a mistake; the reasons, the flags and the counts; and that the file isn't kept.
 
@@ -84,7 +87,7 @@ Neither covers timing, or what an open page is sent. A test shows that it's sent
 
 **Checked on every change, and tested:** each ruler that an object or a chronology is given is listed, no ruler or chronology is given a name or a spelling that's blank or that another has, a chronology has a maintainer, and only an admin sets someone else's name.
 
-**Only tested:** the rest of the page, which names count as the same or as blank, opening an earlier release's storeroom, reading on through a history, the timeline, finding who reigned in a year, reading pasted reigns, that other fair requests are accepted, sign-in and invitations, people acting at once, lost replies and restarts. test/full_storeroom.py tries the built server with 3,000 objects and 8 chronologies. With 20,000, the slowest call that it times took under 0.1 seconds. At that size the catalog works with 60 chronologies, but with 100 it's refused for lack of memory. It also imports the largest files, of 10,000 rows, and each preview or save took under a second.
+**Only tested:** the rest of the page, which names count as the same or as blank, opening an earlier release's storeroom, reading on through a history, the timeline, finding who reigned in a year, reading pasted reigns, that other fair requests are accepted, sign-in and invitations, people acting at once, lost replies and restarts. test/full_storeroom.py tries the built server with 3,000 objects and 8 chronologies. With 20,000, the slowest call that it times took under 0.1 seconds. At that size the catalog works with 60 chronologies, but with 100 it's refused for lack of memory. It also imports the largest files, of 10,000 rows, and each preview or save took under a second. A download of 20,000 objects with their places took under 0.1 seconds.
 
 ## The code
 - share/ has the calendar, the dating, the ordering and the comparing of names, as plain functions. Start there.
