@@ -22,6 +22,7 @@ As a cataloger or an admin, press "Download all", sort the whole sheet by its Pl
 - An admin can't make themselves a chronology's maintainer, but is trusted not to invite a second address of their own and add that. The history shows who was made a maintainer.
 - An object's corrections have no limit, and each one writes the object's whole history to the disk again. That's harmless for dozens, but 600 of the largest size took 4 GB.
 - A chronology's history says that its citation or its note was edited, but doesn't keep the old text.
+- The download's request may use 1 GiB of memory too, and needs about three times the file's size.
 - The download doesn't mark an inventory number or a place such as MAR12 as text, so a spreadsheet may open it as a date.
 
 ## Starting it

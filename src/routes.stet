@@ -45,7 +45,9 @@ pub fn add(edit router: backend.Router) {
   samples.add_routes(edit router)
   shelves.add_routes(edit router)
   timeline.add_routes(edit router)
-  spreadsheet.add_route(edit router)
+
+  // The download holds every record and place, and copies them as it sorts them.
+  router.with(http.Options { memory: 1 << 30 }, group => spreadsheet.add_route(edit group))
 
   // Even a small file may correct 10,000 long records, each of which is held before and after.
   router.with(http.Options { memory: 1 << 30 }, group => importing.add_routes(edit group))

@@ -201,6 +201,15 @@ def check_long_records():
     assert import_file(years)["corrected"] == MOST_ROWS
 
 
+def check_long_download():
+    # With their places, these records need more memory than a request usually gets.
+    wording, place = "م" * 1600, "𓂀" * 200
+    for start in range(0, MOST_ROWS, 1000):
+        file = "Number,Wording,Place\n" + "".join(f"L {n},{wording},{place}\n" for n in range(start, start + 1000))
+        send_file("importing/save", file, also_correct=True, seen=send_file("importing/preview", file)["with_corrections"])
+    assert opener.open(f"{URL}/catalog.csv").read().count(place.encode()) == MOST_ROWS
+
+
 with server({}):
     pass  # It has to start with no settings and no data.
 with server(ADMIN):
@@ -216,3 +225,4 @@ with server({"DATA": "imported"}):
     check_places_are_downloaded()
     check_no_file_is_kept()
     check_long_records()
+    check_long_download()
