@@ -36,7 +36,9 @@ Open http://127.0.0.1:8081 and sign in. Press "Load the samples" to look around,
     stet test --scripts     # runs the tests, some of them in Chromium
 
 ## What's proved, and what's tested
-The proofs are about calls that return, and take the word of Stet's store and accounts.
+Two limits apply to all the proofs:
+- The proofs assume that Stet's store and accounts work, and that a call has enough time and memory. A call that's proved to answer can still be refused in a very large storeroom.
+- Apart from Compare's headlines, nothing is proved of the page. It's only tested that it shows the server's answers rightly, and that a form sends just what was shown and typed. So is how a year is written out.
 
 **Proved for every date and chronology,** in share/:
 - There is no year zero. Year 1 of a reign is its starting year, and each later one is the next on the calendar, with 1 CE straight after 1 BCE.
@@ -44,20 +46,20 @@ The proofs are about calls that return, and take the word of Stet's store and ac
 - An order is agreed exactly when two or more chronologies date both objects, and all of those give that order.
 - An order depends on the chronology exactly when one chronology puts an object first, and another that dates both doesn't put that object first. No date is in dispute with itself, and nor are two objects of one ruler.
 - An object with no year is never called earlier or later than another of the same ruler. If the chronology flags the other's year, either could be earlier.
-- The answer is "No chronology can put them in order" exactly when two or more date both, none puts either first, and at least one says that either could be earlier. That headline, "Agreed" and "It depends on the chronology" each go with the right verdict.
+- The answer is "No chronology can put them in order" exactly when two or more date both, none puts either first, and at least one says that either could be earlier.
+- On the page, that headline, "Agreed" and "It depends on the chronology" each appear just when they should. That the words after "Agreed" name the right object as the earlier is only tested.
 - A calendar year that's converted to a year of a reign converts back to itself.
 
 **Proved of the server's answers,** whatever is saved:
 - Compare and an object's screen answer for any objects that exist. They give those objects as they're recorded now, dated under every chronology, and Compare's verdict rests on all of them.
 - An object's disputes count just the objects whose order with it depends on the chronology, once each and never itself. Twenty of them are listed, or all if there are fewer.
 - The catalog answers any search that isn't too long. It finds just the objects that pass its search and filters, once each, and dates them under every chronology. Whether a search's words or number match an object, the order of the rows and the cut into pages are only tested.
-- The download is given one row for each object, with its record, and its year and flag under every chronology. A cataloger's or an admin's also has that object's place as it's noted now, under Place and straight after Note, and nobody else's has that column. Turning those cells into a file is only tested. The compiler checks that its route can't save anything.
-
-These proofs stop at the reply. How a year is written out, and what the screens draw, are only tested.
+- The download has one row for each object, with its record, and its year and flag under every chronology. The compiler checks that downloading can't save anything.
+- A cataloger's or an admin's download also has each object's place as it's noted now, under Place and straight after Note. Nobody else's has that column. Writing the cells as a file, with any ', is only tested, and so are the headings of the record's columns.
 
 **Proved for every change that the server can make,** in src/state.stet and src/rules.stet, and so for any mutation that's added later:
-- Only a researcher or an admin who maintains a chronology can edit or delete it. The one exception is that any admin may change who maintains it, without adding themselves.
-- A change to a chronology never alters or removes an object. Each one but its deletion adds to its history.
+- Only a chronology's maintainers can edit or delete it, and only while they're researchers or admins. The one exception is that any admin may change who maintains it, without adding their own account.
+- A change to a chronology never alters or removes an object. Unless it's a deletion, it adds a line to the chronology's history, in the name of whoever made it. What that line says is only tested.
 - Only catalogers and admins change objects or say where they're kept. A correction keeps the earlier record, and only an admin or the cataloger who entered an object can delete it.
 - No object is given an inventory number that's blank, or that another has.
 - A reader can't change the list of rulers. A ruler is never renamed, or removed while an object or a chronology names them.
@@ -65,20 +67,20 @@ These proofs stop at the reply. How a year is written out, and what the screens 
 **Proved of each mutation that exists today:**
 - Entering or correcting an object saves every field as it was typed, the year included, and changes no other object. The ruler that's saved is a listed one who has the typed name or spelling. Of several, it's the one whose name is written as it was typed, or else the first in the list.
 - A cataloger's entry is accepted if its number is free and its ruler is listed. So is their correction, if the record is still as they saw it.
-- Nobody's edit of an object, a ruler or a chronology overwrites a change that they haven't seen. An edit, a paste or a deletion only goes through if what it replaces is as the page says it was seen. That goes for an object's place too, when it's set or the object is deleted. Adding an object, a ruler, a chronology or a reign replaces nothing, and choosing a maintainer affects only that person. That the page sends what it really showed is only tested.
+- Nobody's edit of an object, a ruler or a chronology overwrites a change that they haven't seen. An edit, a paste or a deletion only goes through if what it replaces is as the page says it was seen. That goes for an object's place too, when it's set or the object is deleted. Adding an object, a ruler, a chronology or a reign replaces nothing, and choosing a maintainer affects only that person.
 - A maintainer, a reign, a chronology or an object is gone once its removal has been accepted. Deleting a chronology deletes its history, and no other's.
-- A paste saves every reign that its preview showed as a change, and lists each new ruler with their dynasty. That the preview has every line of the text is only tested.
+- A paste saves every reign that its preview showed as a change, and lists each new ruler with their dynasty. That the preview has every pasted line, and reads it rightly, is only tested.
 - An edit of a ruler saves the dynasty as it was typed, but for its spacing. The ruler then goes by each typed spelling that's visible, and has no spelling that wasn't typed. One that they had is kept just as it was written, if it was left in.
 
-**Proved of an import,** from its rows' cells on:
+**Proved of an import,** once its file has been read into cells:
 - A row that's called new has a free number. Any other that isn't a mistake means the object with that number, or among twins the one that's written exactly so, and no two rows mean one object. Each field is as its cell has it, the ruler being the one who's meant, and a missing column leaves its field alone.
 - The preview has a line for each row. It gives a new row's whole record and place, and for one that differs, just the fields that would change, before and after.
-- A save only goes through if no row is a mistake, and its work has the fingerprint that the page sends back from the preview. It then enters every new row, corrects and moves every object that differs if that was asked for, and changes no other object, place, ruler or chronology. Each entry and correction is in the user's name, and keeps the earlier record.
-- A row that has an object's record as the download does, with its place or with no such column, is never new, and never differs, even among twins and look-alikes.
+- A save only goes through if no row is a mistake, and its changes have the same checksum as those that were previewed. It then enters every new row, corrects and moves every object that differs if that was asked for, and changes no other object, place, ruler or chronology. Each entry and correction is in the user's name, and keeps the earlier record.
+- A row that repeats an object's whole record, and its place if there's such a column, never enters or changes anything, even among twins and look-alikes.
 
-The fingerprint is a SHA-256 hash, so it's assumed that different work has a different one. That a failed save leaves nothing behind is the store's word, and is tested with crashes. These are only tested: reading the file into cells, and so that a whole download comes back as it was; reading a year's digits; that a fair row isn't called a mistake; the reasons, the flags and the counts; and that the file isn't kept.
+So an import saves just what was previewed as long as different changes have different checksums. That's only tested: nothing proves that the checksum, a SHA-256 hash, takes in every change. Stet's store sees to it that a failed save leaves nothing behind, which is tested with crashes. These are only tested too: reading the file into cells, and so that a whole download comes back as it was; reading a year's digits; that a fair row isn't called a mistake; the reasons, the flags and the counts; and that the file isn't kept.
 
-**Proved of inventory numbers,** in src/same_numbers.stet: invisible characters, the script of a digit, the kind or width of a gap, and a gap that isn't between two digits make no difference. A gap between digits is kept, and so is every visible character, in its order. The proof stops there. What's left goes to Stet's `unicode.name_key`, so it's only tested that case is ignored and that nothing else is then confused. So is which characters Unicode calls digits, spaces or invisible.
+**Proved of inventory numbers,** in src/same_numbers.stet: invisible characters, the script of a digit, the kind or width of a gap, and a gap that isn't between two digits make no difference. A gap between digits is kept, and so is every visible character, in its order. The last step of comparing two numbers is Stet's `unicode.name_key`, and it's only tested that this ignores case and doesn't make different numbers match. Which characters count as digits, spaces or invisible is only tested too.
 
 **Proved of where objects are kept:**
 - Outside src/state.stet, only one function can read a place or tell whether one has been noted, and it answers only for a cataloger or an admin. That goes for routes that are added later too, by the claims in src/main.stet.
@@ -88,7 +90,7 @@ Neither covers timing, or what an open page is sent. A test shows that it's sent
 
 **Checked on every change, and tested:** each ruler that an object or a chronology is given is listed, no ruler or chronology is given a name or a spelling that's blank or that another has, a chronology has a maintainer, and only an admin sets someone else's name.
 
-**Only tested:** the rest of the page, which names count as the same or as blank, opening an earlier release's storeroom, reading on through a history, the timeline, finding who reigned in a year, reading pasted reigns, that other fair requests are accepted, sign-in and invitations, people acting at once, lost replies and restarts. test/full_storeroom.py tries the built server with 3,000 objects and 8 chronologies. With 20,000, the slowest call that it times took under 0.1 seconds. At that size the catalog works with 60 chronologies, but with 100 it's refused for lack of memory. It also imports the largest files, of 10,000 rows, and each preview or save took under a second. A download of 20,000 objects with their places took under 0.1 seconds.
+**Only tested:** the rest of the page, which names count as the same or as blank, opening an earlier release's storeroom, reading on through a history, the timeline, finding who reigned in a year, that other fair requests are accepted, sign-in and invitations, people acting at once, lost replies and restarts. test/full_storeroom.py tries the built server with 3,000 objects and 8 chronologies. With 20,000, the slowest call that it times took under 0.1 seconds. At that size the catalog works with 60 chronologies, but with 100 it's refused for lack of memory. It also imports the largest files, of 10,000 rows, and each preview or save took under a second. A download of 20,000 objects with their places took under 0.1 seconds.
 
 ## The code
 - share/ has the calendar, the dating, the ordering and the comparing of names, as plain functions. Start there.
