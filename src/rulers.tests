@@ -1,5 +1,5 @@
 import tasks
-import test_tabs { css }
+import test_tabs { BrowserTab, css, role }
 import unicode
 import extra/data_table { Query }
 import server/scenarios { TestClient }
@@ -15,6 +15,7 @@ import ./pasting { PastedText }
 import ./people { invited }
 import ./readings
 import ./reigns
+import ./samples { with_samples }
 
 with scenarios
 
@@ -373,5 +374,80 @@ test "every search finds a ruler's name with either comma, and whatever is invis
         expect tab.count(css("tbody strong")) == 1 and tab.has_text(css("tbody"), "Soter")
       }
     }
+  })
+}
+
+// ## Enter, where a ruler is typed
+
+// Opens a new object's form, and fills it in as far as the ruler.
+fn entering_jar(admin: TestClient, ruler: Str) -> BrowserTab {
+  tab = admin.open_tab("/objects/new")
+  tab.type("Inventory number", "SR 7")
+  tab.type("Description", "Jar")
+  tab.type("Ruler", ruler)
+  tab
+}
+
+fn rulers_of_jars(admin: TestClient) -> List<Text> {
+  found = admin.send(Server.catalog.page(Query { search: "SR 7" })).found.rows
+  found.filter(it => it.number == "SR 7").map(it => Text(it.date.ruler))
+}
+
+test "Enter doesn't file an object under a ruler whose name is only like the typed one"
+    with test_tabs {
+  play(() => {
+    (admin, typed) = (with_samples(), each("Amenhotep I", "Thutmose I", "horem"))
+    tab = entering_jar(admin, typed)
+    tab.press("enter")
+    tab.press("enter")
+    expect rulers_of_jars(admin) == []
+    expect tab.value("Ruler") == typed and tab.is_visible("{typed} isn't on the list of rulers.")
+  })
+}
+
+test "Enter doesn't convert a year of Thutmose II, or save his reign, as one of Thutmose III"
+    with test_tabs {
+  play(() => {
+    admin = with_samples()
+    tab = admin.open_tab("/convert")
+    tab.type("Ruler", "Thutmose II")
+    tab.press("enter")
+    expect tab.value("Ruler") == "Thutmose II" and tab.count(css(".year")) == 0
+
+    id = add_chronology(admin, "Empty", [])
+    tab.visit("/chronologies/{id}")
+    tab.click("Add a reign")
+    tab.type("Starting year", "1492")
+    tab.type("Length in years", "13")
+    tab.type(css("[name=ruler]"), "Thutmose II")
+    tab.press("enter")
+    tab.press("enter")
+    expect admin.send(Server.reigns.list(id)) == []
+    expect tab.is_visible("Thutmose II isn't on the list of rulers.")
+  })
+}
+
+test "Enter saves an object under the ruler whose whole name or spelling was typed" with test_tabs {
+  play(() => {
+    admin = with_samples()
+    (typed, listed) = each(("amenhotep iv", "Akhenaten"), ("Ramesses I", "Ramesses I"))
+    entering_jar(admin, typed).press("enter")
+    expect rulers_of_jars(admin) == [listed]
+  })
+}
+
+test "a suggestion is picked by the arrows and Enter, or by a click, and that saves nothing"
+    with test_tabs {
+  play(() => {
+    admin = with_samples()
+    tab = entering_jar(admin, "horem")
+    if each(true, false) {
+      tab.press("down")
+      tab.press("enter")
+    } else {
+      tab.click(role(:option, "Horemheb"))
+    }
+
+    expect tab.value("Ruler") == "Horemheb" and rulers_of_jars(admin) == []
   })
 }
