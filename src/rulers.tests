@@ -15,7 +15,7 @@ import ./pasting { PastedText }
 import ./people { invited }
 import ./readings
 import ./reigns
-import ./samples { with_samples }
+import ./samples { sample_id, with_samples }
 
 with scenarios
 
@@ -449,5 +449,50 @@ test "a suggestion is picked by the arrows and Enter, or by a click, and that sa
     }
 
     expect tab.value("Ruler") == "Horemheb" and rulers_of_jars(admin) == []
+  })
+}
+
+// The server is proved to save the ruler whom this field means, so the field is all that's left.
+// Its form lacks something else here, so that Enter never sends it.
+test "a ruler's field only ever has what was typed, or a suggestion that was moved to"
+    with test_tabs {
+  play(() => {
+    admin = with_samples()
+    known = admin.send(Server.rulers.list()).flat_map(it => [it.name] + it.details.spellings)
+    empty = add_chronology(admin, "Empty", [])
+    tab = admin.open_tab(
+      each(
+        "/objects/new",
+        "/objects/{sample_id(admin, 1)}/correct",
+        "/convert",
+        "/chronologies/{empty}",
+      )
+    )
+    if tab.is_visible("Add a reign") { tab.click("Add a reign") }
+    if tab.is_visible("Description") { tab.type("Description", "") }
+
+    field = css("[role=combobox]")
+    for _ in 0..25 {
+      letters = pick(known).chars.list()
+      typed = Text.from_chars(letters[..letters.size - Random.below(min(3, letters.size))])
+      tab.type(field, typed)
+      var meant = copy typed
+      match Random.below(4) {
+        0 => {
+          for _ in 0..=Random.below(3) { tab.press(pick(["down", "up"])) }
+          if tab.texts(css("[role=option][aria-selected=true]")) is [moved_to] { meant = moved_to }
+        }
+        1 => tab.hover(css("[role=option]:first-child"))
+        2 => {
+          tab.press("down")
+          tab.press("x")
+          tab.press("backspace")
+        }
+        else => tab.press(pick(["home", "end", "left"]))
+      }
+
+      tab.press("enter")
+      expect tab.value(field) == meant
+    }
   })
 }
