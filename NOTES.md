@@ -39,6 +39,7 @@ Only an admin is both a cataloger and a researcher. Nobody gets in without an in
 - Correcting an object keeps what it said before, with who recorded that and when.
 - Nobody can give an object an inventory number that another has, however it's typed.
 - Nothing that's already recorded is changed or lost by a new release. A storeroom that has twins, which are objects with the same number, or look-alikes, which are rulers or chronologies with the same name, opens with everything as it was.
+- An object or a reign is only saved under a ruler whose name or spelling was typed, or who was picked.
 - Nobody can add a name or a spelling that another ruler has, however it's typed.
 - A ruler is never renamed, and can't be removed while an object or a chronology names them.
 - Nobody's edit of an object, a ruler or a chronology overwrites a change that they haven't seen. Nor does a deletion, and an object's place counts as part of it.
@@ -60,6 +61,7 @@ Only an admin is both a cataloger and a researcher. Nobody gets in without an in
 - Reigns may overlap or leave gaps, as in a coregency.
 - Starting years, lengths and inscribed years are whole numbers from 1 to 9999, in the digits of any script.
 - A chronology counts from the moment that it's entered. There are no drafts.
+- In a ruler's field, Enter only takes a suggestion that has been moved to with the arrow keys. Otherwise it keeps what was typed, and may send the form. Compare's picker chooses an object and saves nothing, so there Enter takes the first.
 - An object that's entered under another spelling is saved under the ruler's listed name.
 - A ruler's spellings are separated by commas or semicolons, Latin or Arabic.
 - What's typed in an object's form stays on that device, for that account, until it's saved or canceled. A place is never kept there.

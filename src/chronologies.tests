@@ -206,6 +206,7 @@ test "a researcher enters a chronology and a reign that crosses the eras" with t
     tab.click("Create")
     tab.click("Add a reign")
     tab.type(css("[name=ruler]"), "aug")
+    tab.press("down")
     tab.press("enter")
     tab.type("Starting year", "0")
     tab.type("Length in years", "44")

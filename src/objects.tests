@@ -331,6 +331,7 @@ test "a cataloger is warned of a year beyond the reign, and saves it as it's ins
     tab.type("Inventory number", "SR 7")
     tab.type("Description", "Graffito")
     tab.type("Ruler", "horem")
+    tab.press("down")
     tab.press("enter")
     tab.type("Year of the reign", "15")
     expect tab.texts(css(".year")) == ["1321 BCE", "1292 BCE"]

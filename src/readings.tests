@@ -40,10 +40,12 @@ test "a calendar year is found in every reign that has it" with test_tabs {
   })
 }
 
-test "Enter picks the ruler whose whole name was typed, and not a longer one" with test_tabs {
+test "the first suggestion is the ruler whose whole name was typed, and not a longer one"
+    with test_tabs {
   play(() => {
     tab = with_samples().open_tab("/convert")
     tab.type("Ruler", each("Ramesses I", "ramses i"))
+    tab.press("down")
     tab.press("enter")
     expect tab.value("Ruler") == "Ramesses I"
   })
@@ -63,6 +65,7 @@ test "the picker knows a ruler whose name is typed with two spaces" with test_ta
     tab = with_samples().open_tab("/convert")
     tab.type("Ruler", "Ramesses  I")
     expect not tab.is_visible("Nobody by that name. Add them under Rulers.")
+    tab.press("down")
     tab.press("enter")
     expect tab.value("Ruler") == "Ramesses I"
   })

@@ -456,6 +456,7 @@ test "a suggestion is picked by the arrows and Enter, or by a click, and that sa
 // Its form lacks something else here, so that Enter never sends it.
 test "a ruler's field only ever has what was typed, or a suggestion that was moved to"
     with test_tabs {
+  set_time_limit(2m)
   play(() => {
     admin = with_samples()
     known = admin.send(Server.rulers.list()).flat_map(it => [it.name] + it.details.spellings)

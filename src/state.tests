@@ -188,6 +188,7 @@ test "an object's form keeps the look-alike that it's recorded under" with scena
     tab.type("Description", "Ring")
     if each(true, false) {
       tab.type("Ruler", second_ahmose)
+      tab.press("down")
       tab.press("enter")
     }
 

@@ -6,7 +6,8 @@ import ../../src/rulers { NamedRuler }
 
 const most_options = 50
 
-// `on.input` is given what's typed or picked. The server decides whom that means.
+// `on.input` is given what's typed or picked. The server decides whom that means. No suggestion
+// starts out active, since the first may be another king: "Thutmose I" finds Thutmose III.
 pub view RulerPicker(text: Str, on.input: Text, ...Combobox) {
   live listed = Server.rulers.list()
 
@@ -16,7 +17,7 @@ pub view RulerPicker(text: Str, on.input: Text, ...Combobox) {
       <Combobox
         text={text}
         options={matching(@listed else [], text)}
-        mode={:auto_highlight}
+        mode={:suggest}
         no_options="Nobody by that name. Add them under Rulers."
         on.input={on.input(value)}
         on.pick={on.input(value)}
@@ -28,8 +29,7 @@ pub view RulerPicker(text: Str, on.input: Text, ...Combobox) {
   </div>
 }
 
-// Whoever the server would take the name for comes first, so that Enter after "Seti I" doesn't pick
-// Seti II.
+// Whoever the server would take the name for comes first, so that "Seti I" is above Seti II.
 fn matching(all: [NamedRuler], typed: Str) -> List<Text> {
   (words, key) = (names.plain(typed), names.key(typed))
   meant = all
