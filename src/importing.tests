@@ -184,7 +184,7 @@ test "an object with an invisible number can be moved but not corrected, and a b
 
 // Returns whether each row of the download is unchanged, and saving it leaves every object as it
 // is.
-fn is_download_unchanged(client: TestClient) -> Bool {
+pub fn is_download_unchanged(client: TestClient) -> Bool {
   (file, all) = (client.get("/catalog.csv").body, ids(client).values())
   at_first = all.map(id => client.send(Server.objects.get(id)))
   preview_of(client, file).lines.count(it => it.finding is :unchanged(_)) == all.size
