@@ -1,10 +1,11 @@
 // What a form that edits something saved shows, and what it changes.
-import test_tabs { BrowserTab, css }
+import test_tabs { BrowserTab, css, role }
 import server/scenarios { TestClient }
 import ../share/record { Record }
+import ../share/register { Column, Item }
 import ./importing { is_download_unchanged, saving }
 import ./main { play }
-import ./objects { all_ids }
+import ./objects { all_ids, pick }
 import ./samples { with_samples }
 import ./shelves
 
@@ -63,5 +64,76 @@ test "Save with nothing typed leaves every line break as it was imported" with t
     }
 
     expect admin.send(Server.objects.get(id)) == imported and is_download_unchanged(admin)
+  })
+}
+
+// What may stand between two words, and how a field of one line or of several shows it.
+table Gap    | recorded: Str | in_line: Str | in_paragraph: Str {
+  line_feed  | "\n"          | " "          | "\n"
+  windows    | "\r\n"        | " "          | "\n"
+  old_mac    | "\r"          | " "          | "\n"
+  blank_line | "\r\n\n"      | "  "         | "\n\n"
+  reversed   | "\n\r"        | "  "         | "\n\n"
+  indented   | " \n\t"       | "  \t"       | " \n\t"
+  spaces     | "  "          | "  "         | "  "
+}
+
+const text_fields: [(Column, Str)] = [
+  (:number, "Inventory number"),
+  (:title, "Description"),
+  (:wording, "Wording of the date"),
+  (:findspot, "Findspot"),
+  (:note, "Note"),
+  (:place, "Kept at"),
+]
+
+// Returns some text as it's recorded, and as this column's field should show it.
+fn some_text(column: Column, start: Str) -> (Text, Text) {
+  var recorded = "", shown = ""
+  for word in [pick([start, "ب{start}"]), pick(["12", "رف"]), pick(["", "m down"])] {
+    gap = pick(Gap.all)
+    recorded.add("{gap.recorded}{word}")
+    shown.add("{if column is :wording | :note { gap.in_paragraph } else { gap.in_line }}{word}")
+  }
+
+  (recorded, shown)
+}
+
+// This is one long scene, since a test's parameters would get only a few short ones.
+test "whatever was imported, a field that's edited is saved as it's seen, and no other changes"
+    with test_tabs {
+  play(() => {
+    admin = with_samples()
+    tab = admin.open_tab("/")
+    for n in 0..10 {
+      texts = text_fields.map(((column, _)) => some_text(column, "A{n}"))
+      headings = text_fields.map(((column, _)) => column.heading).join(",")
+      cells = texts.map(((recorded, _)) => "\"{recorded}\"").join(",")
+      _ = admin.send(saving(admin, "{headings},Ruler\n{cells},Ay"))
+      id = all_ids(admin).last() else panic("it was imported")
+
+      var expected = texts.map(((recorded, _)) => recorded)
+      tab.visit("/objects/{id}/correct")
+      for i, (column, label) in text_fields {
+        if column is :place {
+          if Random.below(2) == 0 { tab.reload() }  // The draft has to come back just as it was.
+          tab.click("Save")
+          tab.click("Set place")
+        }
+
+        field = role(:field, label)
+        expect tab.value(field) == texts[i].1
+        if Random.below(2) == 0 {
+          tab.press_in(field, "x")
+          expected[i] = tab.value(field)
+          expect expected[i].replace("x", "") == texts[i].1 and expected[i] != texts[i].1
+        }
+      }
+
+      tab.click("Save")
+      page = admin.send(Server.objects.get(id))
+      saved = Item { record: page.current.record, place: page.edition.place else "" }
+      expect text_fields.map(((column, _)) => saved.text(column)) == expected
+    }
   })
 }
