@@ -64,6 +64,7 @@ Only an admin is both a cataloger and a researcher. Nobody gets in without an in
 - In a ruler's field, Enter only takes a suggestion that has been moved to with the arrow keys. Otherwise it keeps what was typed, and may send the form. Compare's picker chooses an object and saves nothing, so there Enter takes the first.
 - An object that's entered under another spelling is saved under the ruler's listed name.
 - A ruler's spellings are separated by commas or semicolons, Latin or Arabic.
+- An import may put line breaks in a number, a description, a findspot or a place. A form shows each LF, CR or CR LF there as one space. A field that's edited is saved as it's then seen, and any other stays exactly as it's recorded. The wording and the note keep their lines.
 - What's typed in an object's form stays on that device, for that account, until it's saved or canceled. A place is never kept there.
 - Any cataloger can correct any object. Deleting an object or a chronology deletes its history too.
 - Anyone who is signed in can read a chronology's history, newest first and 50 lines at a time, back to its being entered. No line is missed or shown twice. New changes appear at the top meanwhile, but after 50 of them the list starts again from the latest.

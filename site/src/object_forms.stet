@@ -7,7 +7,7 @@ import ../../share/record { Record }
 import ../../src/objects
 import ../../src/readings
 import ./layout { Shell }
-import ./parts { Field }
+import ./parts { Field, on_one_line }
 import ./reading_chart { ReadingChart }
 import ./ruler_picker { RulerPicker }
 
@@ -86,8 +86,22 @@ view CorrectionScreen(id: Text) at "/objects/{id}/correct" in Shell {
 }
 
 view RecordFields(edit typed: Draft<Record>) {
-  <Field label="Inventory number" value={edit @typed.number} required autofocus/>
-  <Field label="Description" dir="auto" value={edit @typed.title} required/>
+  <Field
+    label="Inventory number"
+    value={on_one_line(@typed.number.text())}
+    on.input={editing.enter(edit @typed.number, value)}
+    form-part={edit @typed.number}
+    required
+    autofocus
+  />
+  <Field
+    label="Description"
+    dir="auto"
+    value={on_one_line(@typed.title.text())}
+    on.input={editing.enter(edit @typed.title, value)}
+    form-part={edit @typed.title}
+    required
+  />
   <div class="fields">
     <RulerPicker
       text={@typed.date.ruler.text()}
@@ -111,7 +125,13 @@ view RecordFields(edit typed: Draft<Record>) {
       ></textarea>
     </label>
   </div>
-  <Field label="Findspot" dir="auto" value={edit @typed.findspot}/>
+  <Field
+    label="Findspot"
+    dir="auto"
+    value={on_one_line(@typed.findspot.text())}
+    on.input={editing.enter(edit @typed.findspot, value)}
+    form-part={edit @typed.findspot}
+  />
   <div><label>"Note" <textarea dir="auto" value={edit @typed.note}></textarea></label></div>
 }
 

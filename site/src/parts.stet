@@ -8,6 +8,12 @@ import ./mixed_text { isolated }
 // the div.
 pub view Field(label: Str, ...input) {<div><label>{label} <input .../></label></div>}
 
+// Returns what an input should show of a draft's text. An import may have put line breaks in it,
+// which an input would drop. The draft keeps them until the person edits that field.
+pub fn on_one_line(text: Str) -> Text {
+  text.replace("\r\n", " ").replace("\r", " ").replace("\n", " ")
+}
+
 // A name in the oval that enclosed a king's.
 pub view Cartouche(name: Str) { <span class="cartouche" dir="auto">{name}</span> }
 

@@ -3,7 +3,7 @@ import editing { Draft }
 import icons { Icon }
 import ../../share/texts { Label }
 import ../../src/shelves
-import ./parts { FormButtons }
+import ./parts { FormButtons, on_one_line }
 
 pub view ShelfCard(object_id: Str, place: Label) {
   var is_editing = false
@@ -40,7 +40,9 @@ view ShelfForm(object_id: Str, place: Label, on.close) {
       <input
         aria-label="Kept at"
         placeholder="Room 2, bay 4, box 17"
-        value={edit @draft}
+        value={on_one_line(@draft.text())}
+        on.input={editing.enter(edit @draft, value)}
+        form-part={edit @draft}
         autofocus
       />
     </div>
