@@ -1,4 +1,5 @@
 // What a form that edits something saved shows, and what it changes.
+import calls { Edit }
 import test_tabs { BrowserTab, css, role }
 import server/scenarios { TestClient }
 import ../share/record { Record }
@@ -6,6 +7,8 @@ import ../share/register { Column, Item }
 import ./importing { is_download_unchanged, saving }
 import ./main { play }
 import ./objects { all_ids, pick }
+import ./people { invited }
+import ./rulers { RulerDetails }
 import ./samples { with_samples }
 import ./shelves
 
@@ -135,5 +138,67 @@ test "whatever was imported, a field that's edited is saved as it's seen, and no
       saved = Item { record: page.current.record, place: page.edition.place else "" }
       expect text_fields.map(((column, _)) => saved.text(column)) == expected
     }
+  })
+}
+
+// ## A colleague's change
+
+fn spellings_of_ay(client: TestClient) -> List<Text> {
+  (client.send(Server.rulers.list()).first_where(it => it.name == "Ay")
+    else panic("he's a sample")).details.spellings
+}
+
+fn respell_ay(client: TestClient, spellings: List<Text>) {
+  was = RulerDetails { dynasty: "Dynasty 18", spellings: spellings_of_ay(client) }
+  _ = client.send(Server.rulers.update("Ay", Edit.of(was, RulerDetails { ..was, spellings })))
+}
+
+// Returns a phone on which Eje has been added to Ay, and not yet saved.
+fn adding_eje(admin: TestClient) -> BrowserTab {
+  tab = admin.open_tab("/rulers")
+  tab.resize(390, 800)
+  tab.click("Edit Ay")
+  tab.type("Other spellings", "Eje,")
+  tab
+}
+
+fn is_said(tab: BrowserTab, words: Str) -> Bool { tab.has_text(css("dialog"), words) }
+
+test "a ruler's dialog shows a colleague's spellings before it asks whose to keep" with test_tabs {
+  play(() => {
+    (admin, mona) = (with_samples(), invited("mona", :cataloger))
+    tab = adding_eje(admin)
+    expect not is_said(tab, "while you were editing")
+    respell_ay(mona, ["Aya", "آي", "Aye"])
+    tab.click("Save")
+    expect is_said(tab, "are now “Aya”, “آي”, “Aye”.")
+    expect spellings_of_ay(mona) == ["Aya", "آي", "Aye"]
+    expect not tab.overflows_horizontally(css("dialog"))
+
+    if each(true, false) {
+      tab.click("Use theirs")
+      expect tab.texts(css(".chip > :first-child")) == ["Aya", "آي", "Aye"]
+      return
+    }
+
+    tab.click("Keep mine")
+    if each(true, false) {
+      respell_ay(mona, ["Aya", "آي", "Aye", "Aja"])
+      tab.click("Save")
+      expect is_said(tab, "are now “Aya”, “آي”, “Aye”, “Aja”.")
+      tab.click("Keep mine")
+    }
+
+    tab.click("Save")
+    expect spellings_of_ay(mona) == ["Aya", "آي", "Eje"]
+  })
+}
+
+test "a ruler's dialog says so if a colleague has removed every spelling" with test_tabs {
+  play(() => {
+    tab = adding_eje(with_samples())
+    respell_ay(invited("mona", :cataloger), [])
+    tab.click("Save")
+    expect is_said(tab, "there are now none.") and tab.is_visible("Keep mine")
   })
 }
