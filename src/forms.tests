@@ -4,12 +4,13 @@ import test_tabs { BrowserTab, css, role }
 import server/scenarios { TestClient }
 import ../share/record { Record }
 import ../share/register { Column, Item }
+import ./chronologies
 import ./importing { is_download_unchanged, saving }
 import ./main { play }
 import ./objects { all_ids, pick }
 import ./people { invited }
 import ./rulers { RulerDetails }
-import ./samples { with_samples }
+import ./samples { sample_id, with_samples }
 import ./shelves
 
 with scenarios
@@ -200,5 +201,86 @@ test "a ruler's dialog says so if a colleague has removed every spelling" with t
     respell_ay(invited("mona", :cataloger), [])
     tab.click("Save")
     expect is_said(tab, "there are now none.") and tab.is_visible("Keep mine")
+  })
+}
+
+// Every form that edits what a colleague can change too. `opening` is its button.
+table EditForm | opening: Str {
+  record       | "Correct"
+  place        | "Set place"
+  ruler        | "Edit Ay"
+  reign        | "Edit Ay"
+  source       | "Edit description"
+}
+
+// A form's field, what I enter there, and each thing that a colleague might.
+data Clash { label: Text, mine: Text, theirs: List<Text> }
+
+fn clash(label: Str, mine: Str, theirs: List<Text>) -> Clash { Clash { label, mine, theirs } }
+
+// Returns a text of this many characters, whose news is at its very end.
+fn ending_anew(size: Int) -> Text { "new".pad_start(size, 'a') }
+
+fn clashes_in(form: EditForm) -> List<Clash> {
+  (label, paragraph): (List<Text>, List<Text>) =
+    (["رف ٩", ending_anew(200), ""], ["Worn", ending_anew(2_000), ""])
+  match form {
+    :record => [
+      clash("Inventory number", "A 1", [ending_anew(40)]),
+      clash("Description", "Jar", [ending_anew(200)]),
+      clash("Ruler", "Ay", ["Seti I"]),
+      clash("Year of the reign", "1", ["2", ""]),
+      clash("Wording of the date", "Mine", paragraph),
+      clash("Findspot", "Mine", label),
+      clash("Note", "Mine", paragraph),
+    ]
+    :place => [clash("Kept at", "Mine", label)]
+    :ruler => [clash("Dynasty or period", "Mine", label), clash("Other spellings", "Eje", ["Aye"])]
+    :reign => [
+      clash("Starting year", "1300", ["1301"]),
+      clash("Era", "", []),  // There are only two, so two people who change it agree.
+      clash("Length in years", "7", ["8"]),
+    ]
+    :source => [
+      clash("Short name", "Mine", [ending_anew(30)]),
+      clash("Citation", "Mine", paragraph),
+      clash("Note", "Mine", paragraph),
+    ]
+  }
+}
+
+fn enter(tab: BrowserTab, label: Str, text: Str) {
+  tab.type(role(:field, label), "")
+  if not text.is_empty() { tab.paste(role(:field, label), text) }
+  tab.press("tab")
+}
+
+test "every form shows the whole of a colleague's change before it offers to replace it"
+    with test_tabs {
+  set_time_limit(2m)
+  play(() => {
+    (admin, form) = (with_samples(), each(EditForm.all))
+    address = match form {
+      :record | :place => "/objects/{sample_id(admin, 1)}"
+      :ruler => "/rulers"
+      :reign | :source => "/chronologies/{admin.send(Server.chronologies.list())[0].id}"
+    }
+
+    (my_tab, their_tab) = (admin.open_tab(address), admin.open_tab(address))
+    for Clash { label, mine, theirs } in clashes_in(form) {
+      for entry in theirs {
+        for (tab, text) in [(copy my_tab, copy mine), (copy their_tab, copy entry)] {
+          tab.click(form.opening)
+          expect tab.count(css("form :is(input, textarea, select)")) == clashes_in(form).size
+          enter(tab, label, text)
+        }
+
+        their_tab.click("Save")
+        my_tab.click("Save")
+        expect my_tab.is_visible("Keep mine")
+        expect my_tab.has_text(css("form"), if entry.is_empty() { "a blank" } else { "“{entry}”" })
+        my_tab.click("Cancel")
+      }
+    }
   })
 }
