@@ -43,6 +43,7 @@ Only an admin is both a cataloger and a researcher. Nobody gets in without an in
 - Nobody can add a name or a spelling that another ruler has, however it's typed.
 - A ruler is never renamed, and can't be removed while an object or a chronology names them.
 - Nobody's edit of an object, a ruler or a chronology overwrites a change that they haven't seen. Nor does a deletion, and an object's place counts as part of it.
+- Saving a form changes only the fields that were edited, and never replaces a colleague's change that it didn't show.
 - Only catalogers and admins can learn where an object is kept, or whether that has been noted.
 
 ### Downloads
@@ -63,6 +64,7 @@ Only an admin is both a cataloger and a researcher. Nobody gets in without an in
 - A chronology counts from the moment that it's entered. There are no drafts.
 - In a ruler's field, Enter only takes a suggestion that has been moved to with the arrow keys. Otherwise it keeps what was typed, and may send the form. Compare's picker chooses an object and saves nothing, so there Enter takes the first.
 - An object that's entered under another spelling is saved under the ruler's listed name.
+- Before a form offers "Keep mine", it shows the whole of what's now saved in that field, or says that it's blank. For a ruler's spellings, it lists them all, or says that there are none. "Keep mine" then replaces them, and doesn't merge.
 - A ruler's spellings are separated by commas or semicolons, Latin or Arabic.
 - An import may put line breaks in a number, a description, a findspot or a place. A form shows each LF, CR or CR LF there as one space. A field that's edited is saved as it's then seen, and any other stays exactly as it's recorded. The wording and the note keep their lines.
 - What's typed in an object's form stays on that device, for that account, until it's saved or canceled. A place is never kept there.

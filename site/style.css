@@ -38,6 +38,13 @@ main > .prose { margin-block: -0.5rem 1.5rem }
 textarea { min-height: 3.5rem }
 @media (max-width: 56rem) { .with-aside { grid-template-columns: minmax(0, 1fr) } }
 
+/* Stet's message after a field only has buttons while it's asking "Keep mine" or "Use theirs". */
+div:has(> .theirs) { display: grid; grid-template-columns: minmax(0, 1fr) }
+.theirs { display: none; margin-top: 0.375rem; color: var(--destructive); white-space: pre-wrap; overflow-wrap: anywhere }
+.field-error:has(button) + .theirs { display: block }
+.field-error:has(+ .theirs) { order: 1 }
+.field-error:has(+ .theirs) > span:has(+ button) { display: none }
+
 .history { display: grid; gap: 0.75rem; max-height: 26rem; margin: 0; padding: 0; overflow: auto; list-style: none }
 .history > li { margin: 0; padding-inline-start: 0.75rem; border-inline-start: 2px solid var(--border) }
 .history small { color: var(--muted-foreground) }

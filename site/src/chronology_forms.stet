@@ -4,6 +4,7 @@ import router
 import widgets/dialog
 import ../../src/chronologies { ListedChronology, Source }
 import ./parts { Field, FormButtons }
+import ./theirs { TheirText }
 
 pub view NewChronologyDialog(others: [ListedChronology], on.close) {
   var draft = Draft<Source>.blank()
@@ -46,16 +47,20 @@ pub view SourceEditor(chronology: ListedChronology, on.close) {
         on.close()
       }
     >
-      <SourceFields source={edit @draft}/>
+      <SourceFields source={edit @draft} saved={chronology.source}/>
       <FormButtons save="Save" on.cancel={on.close()}/>
     </form>
   </dialog.Dialog>
 }
 
-view SourceFields(edit source: Draft<Source>) {
+view SourceFields(edit source: Draft<Source>, saved: Source? = none) {
   <Field label="Short name" value={edit @source.name} placeholder="Author and year" required/>
   <div>
     <label>"Citation" <textarea dir="auto" value={edit @source.citation}></textarea></label>
+    <TheirText saved={saved?.citation}/>
   </div>
-  <div><label>"Note" <textarea dir="auto" value={edit @source.note}></textarea></label></div>
+  <div>
+    <label>"Note" <textarea dir="auto" value={edit @source.note}></textarea></label>
+    <TheirText saved={saved?.note}/>
+  </div>
 }

@@ -7,6 +7,7 @@ import ../../share/register { Column }
 import ../../src/importing { Finding, Line }
 import ../../src/register_rows { UnlistedRuler }
 import ./mixed_text { comma_list }
+import ./parts { Quoted }
 
 table Kind  | label: Str  | heading: Str   | if_none: Str {
   new       | "New"       | "Record"       | "No row is new."
@@ -175,16 +176,6 @@ view FindingCell(finding: Finding) {
       </dl>
     }
   </div>
-}
-
-// The quotation marks show a space at either end, which may be all that differs. They stand
-// outside the text's own direction, since right to left they'd change sides and face outward.
-view Quoted(text: Str) {
-  if text.is_empty() {
-    <span class="muted">"a blank"</span>
-  } else {
-    <span class="quoted"><span>"“"</span><bdi>{text}</bdi><span>"”"</span></span>
-  }
 }
 
 view Flags(chronologies: [Text]) {

@@ -10,6 +10,7 @@ import ./layout { Shell }
 import ./parts { Field, on_one_line }
 import ./reading_chart { ReadingChart }
 import ./ruler_picker { RulerPicker }
+import ./theirs { TheirText }
 
 view NewObjectScreen() at "/objects/new" in Shell {
   var draft = Draft<Record>.blank()
@@ -66,7 +67,7 @@ view CorrectionScreen(id: Text) at "/objects/{id}/correct" in Shell {
         router.push("/objects/{id}")
       }
     >
-      <RecordFields typed={edit @draft}/>
+      <RecordFields typed={edit @draft} saved={@page.current.record}/>
       <drafts.Autosave name="correction"/>
       <footer>
         <button class="primary">"Save"</button>
@@ -85,23 +86,21 @@ view CorrectionScreen(id: Text) at "/objects/{id}/correct" in Shell {
   </div>
 }
 
-view RecordFields(edit typed: Draft<Record>) {
+view RecordFields(edit typed: Draft<Record>, saved: Record? = none) {
   <Field
     label="Inventory number"
     value={on_one_line(@typed.number.text())}
     on.input={editing.enter(edit @typed.number, value)}
     form-part={edit @typed.number}
     required
-    autofocus
-  />
+    autofocus saved={saved?.number}/>
   <Field
     label="Description"
     dir="auto"
     value={on_one_line(@typed.title.text())}
     on.input={editing.enter(edit @typed.title, value)}
     form-part={edit @typed.title}
-    required
-  />
+    required saved={saved?.title}/>
   <div class="fields">
     <RulerPicker
       text={@typed.date.ruler.text()}
@@ -112,8 +111,7 @@ view RecordFields(edit typed: Draft<Record>) {
       label="Year of the reign"
       inputmode="numeric"
       placeholder="Blank if it's lost"
-      value={edit @typed.date.year}
-    />
+      value={edit @typed.date.year} saved={saved.map(it => it.date.year.map(year => "{year}") else "")}/>
   </div>
   <div>
     <label>
@@ -124,15 +122,18 @@ view RecordFields(edit typed: Draft<Record>) {
         value={edit @typed.wording}
       ></textarea>
     </label>
+    <TheirText saved={saved?.wording}/>
   </div>
   <Field
     label="Findspot"
     dir="auto"
     value={on_one_line(@typed.findspot.text())}
     on.input={editing.enter(edit @typed.findspot, value)}
-    form-part={edit @typed.findspot}
-  />
-  <div><label>"Note" <textarea dir="auto" value={edit @typed.note}></textarea></label></div>
+    form-part={edit @typed.findspot} saved={saved?.findspot}/>
+  <div>
+    <label>"Note" <textarea dir="auto" value={edit @typed.note}></textarea></label>
+    <TheirText saved={saved?.note}/>
+  </div>
 }
 
 view Preview(date: InscribedDate?) {

@@ -3,15 +3,28 @@ import icons { Icon }
 import locale
 import widgets/relative_time { RelativeTime }
 import ./mixed_text { isolated }
+import ./theirs { TheirText }
 
 // An input and its label. If what's typed is refused, Stet puts the reason after the label, inside
-// the div.
-pub view Field(label: Str, ...input) {<div><label>{label} <input .../></label></div>}
+// the div. `saved` is the text that the field would replace, if a colleague can change that too.
+pub view Field(label: Str, saved: Str? = none, ...input) {
+  <div><label>{label} <input .../></label><TheirText saved={saved.map(on_one_line)}/></div>
+}
 
 // Returns what an input should show of a draft's text. An import may have put line breaks in it,
 // which an input would drop. The draft keeps them until the person edits that field.
 pub fn on_one_line(text: Str) -> Text {
   text.replace("\r\n", " ").replace("\r", " ").replace("\n", " ")
+}
+
+// The quotation marks show a space at either end, which may be all that differs. They stand
+// outside the text's own direction, since right to left they'd change sides and face outward.
+pub view Quoted(text: Str) {
+  if text.is_empty() {
+    <span class="muted">"a blank"</span>
+  } else {
+    <span class="quoted"><span>"“"</span><bdi>{text}</bdi><span>"”"</span></span>
+  }
 }
 
 // A name in the oval that enclosed a king's.

@@ -4,6 +4,7 @@ import widgets/combobox
 import widgets/dialog
 import ../../src/rulers { NamedRuler, RulerDetails }
 import ./parts { Field, FormButtons }
+import ./theirs { TheirSpellings }
 
 pub view NewRulerDialog(on.close) {
   var draft = Draft<RulerDetails>.blank()
@@ -44,28 +45,31 @@ pub view RulerEditor(ruler: NamedRuler, on.close) {
         on.close()
       }
     >
-      <RulerFields ruler={edit @draft}/>
+      <RulerFields ruler={edit @draft} saved={ruler.details}/>
       <FormButtons save="Save" on.cancel={on.close()}/>
     </form>
   </dialog.Dialog>
 }
 
-view RulerFields(edit ruler: Draft<RulerDetails>) {
+view RulerFields(edit ruler: Draft<RulerDetails>, saved: RulerDetails? = none) {
   live chosen = @ruler.spellings.map(it => combobox.Option { value: it.text(), label: it.text() })
 
-  <Field label="Dynasty or period" value={edit @ruler.dynasty} placeholder="Dynasty 18"/>
-  <div class="field" form-part={edit @ruler.spellings}>
-    <label for="spellings">"Other spellings"</label>
-    <combobox.MultiSelect
-      id="spellings"
-      allows_custom={true}
-      options={[]}
-      chosen={@chosen}
-      on.change={@ruler.spellings.set(spellings_in(value, @chosen))}
-    />
-    <small class="muted">
-      "In any language, with commas between them. A search finds these too."
-    </small>
+  <Field label="Dynasty or period" value={edit @ruler.dynasty} placeholder="Dynasty 18" saved={saved?.dynasty}/>
+  <div>
+    <div class="field" form-part={edit @ruler.spellings}>
+      <label for="spellings">"Other spellings"</label>
+      <combobox.MultiSelect
+        id="spellings"
+        allows_custom={true}
+        options={[]}
+        chosen={@chosen}
+        on.change={@ruler.spellings.set(spellings_in(value, @chosen))}
+      />
+      <small class="muted">
+        "In any language, with commas between them. A search finds these too."
+      </small>
+    </div>
+    if saved is some(details) { <TheirSpellings saved={details.spellings}/> }
   </div>
 }
 

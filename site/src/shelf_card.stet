@@ -4,6 +4,7 @@ import icons { Icon }
 import ../../share/texts { Label }
 import ../../src/shelves
 import ./parts { FormButtons, on_one_line }
+import ./theirs { TheirText }
 
 pub view ShelfCard(object_id: Str, place: Label) {
   var is_editing = false
@@ -45,6 +46,7 @@ view ShelfForm(object_id: Str, place: Label, on.close) {
         form-part={edit @draft}
         autofocus
       />
+      <TheirText saved={on_one_line(place)}/>
     </div>
     <FormButtons save="Save" on.cancel={on.close()}/>
   </form>

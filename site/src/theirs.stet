@@ -1,0 +1,31 @@
+// Showing what a colleague has saved, before "Keep mine" can replace it.
+//
+// Put one of these straight after a field's label. The style sheet only shows it while Stet is
+// asking about that field, and then in place of Stet's own sentence.
+import ./parts { Quoted }
+
+// `saved` is none in a form that adds something.
+pub view TheirText(saved: Str?) {
+  if saved is some(text) and not is_quoted_in_full(text) {
+    <small class="theirs" role="alert">
+      "This changed to " <Quoted text={text}/> " while you were editing."
+    </small>
+  }
+}
+
+pub view TheirSpellings(saved: [Text]) {
+  <small class="theirs" role="alert">
+    "The spellings changed while you were editing, and "
+    if saved.is_empty() { "there are now none" } else { "are now " }
+    for i, spelling in saved key i {
+      if i > 0 { ", " }
+      <Quoted text={spelling}/>
+    }
+    "."
+  </small>
+}
+
+// Stet's sentence doesn't mention a blank, cuts a long text short, and runs its lines together.
+fn is_quoted_in_full(text: Str) -> Bool {
+  not text.is_blank() and text.size <= 160 and not text.has('\n')
+}
