@@ -2,11 +2,12 @@
 import calls { Edit }
 import test_tabs { BrowserTab, css }
 import server/scenarios
-import ../share/record { Record }
+import ../share/record { InventoryNumber, Record }
 import ./chronologies { add_chronology }
 import ./importing { choose, storeroom }
 import ./objects { stela }
 import ./rulers { RulerDetails }
+import ./spreadsheet { downloaded }
 import ./account { signed_in }                // so that stet eval has it
 import ./samples { sample_id, with_samples }  // so that stet eval has them
 import ./people { invited }                   // so that stet eval has it
@@ -78,5 +79,50 @@ test "on every screen, Arabic text is set apart from what follows it" with scena
     tab.visit("/compare")
     tab.type("Object A", "لوحة")
     expect tab.count(css("[role=option]")) == 1 and run_ons(tab) == []
+  })
+}
+
+// ## The direction of an inventory number
+
+// Returns how often the page has this text with nothing to set it apart from what's around it. A
+// browser runs text that is set apart in the direction of its first letter.
+fn loose_copies(tab: BrowserTab, text: Str) -> Int {
+  shown = (tab.texts(css("body")) + [tab.title()]).join("\n")
+  expect shown.contains(text)
+  unmarked = shown.replace("\u{2068}{text}\u{2069}", "").split_text(text).list().size - 1
+  unmarked - tab.texts(css("bdi", text: text)).size
+}
+
+test "a number runs from right to left just if its first letter is Arabic"
+    with scenarios, test_tabs {
+  set_time_limit(2m)
+  play(() => {
+    admin = with_samples()
+    tab = admin.open_tab("/")
+    tab.resize(each(1280, 390), 800)
+    arabic: List<InventoryNumber> = ["12/ب/3", "12 ب", "ب 12", "12 ب 3", "ب 3 12"]
+    for number in arabic + ["JE 12/3", "12 3"] {
+      id = admin.send(Server.objects.add(stela(number, "Ay", 1)))
+      expect downloaded(admin).any(cells => cells[0] == number)
+      is_arabic = arabic.has(number)
+
+      // Measuring moves this test to Chromium, which alone works out a text's direction.
+      tab.visit("/")
+      expect not tab.overflows_horizontally(css("html"))
+      expect tab.texts(css(".row-link :dir(rtl)")) == if is_arabic { [Text(number)] } else { [] }
+
+      tab.visit("/objects/{id}/correct")
+      expect tab.value("Inventory number") == number
+      expect (tab.count(css("input:dir(rtl)")) == 1) == is_arabic
+      expect not is_arabic or loose_copies(tab, number) == 0
+
+      tab.visit("/compare?first={id}&second={sample_id(admin, 1)}")
+      expect not is_arabic or loose_copies(tab, number) == 0
+
+      tab.visit("/objects/{id}")
+      tab.click("Delete")
+      expect not is_arabic or loose_copies(tab, number) == 0
+      tab.click("Delete it")
+    }
   })
 }
