@@ -5,7 +5,7 @@ import server/scenarios
 import ../share/record { InventoryNumber, Record }
 import ./chronologies { add_chronology }
 import ./importing { choose, storeroom }
-import ./objects { stela }
+import ./objects { pick, stela }
 import ./rulers { RulerDetails }
 import ./spreadsheet { downloaded }
 import ./account { signed_in }                // so that stet eval has it
@@ -123,6 +123,60 @@ test "a number runs from right to left just if its first letter is Arabic"
       tab.click("Delete")
       expect not is_arabic or loose_copies(tab, number) == 0
       tab.click("Delete it")
+    }
+  })
+}
+
+test "on every screen, a number with any Arabic in it is set apart" with scenarios, test_tabs {
+  play(() => {
+    admin = with_samples()
+    tab = admin.open_tab("/")
+    for n in 1..=4 {
+      var parts: List<Text> = ["{n}9", pick(["3", "٣", "JE"])]
+      parts.insert(Random.below(3), pick(["ب", "ق.م"]))
+      number = InventoryNumber.of(parts.join(pick(["/", " ", "-", ", "]))) else panic("it's short")
+
+      // A colleague gives an object this number while it's being corrected here.
+      first = stela("A{n}", "Akhenaten", 5)
+      id = admin.send(Server.objects.add(first))
+      tab.visit("/objects/{id}/correct")
+      tab.type("Inventory number", "B{n}")
+      _ = admin.send(Server.objects.correct(id, Edit.of(first, Record { ..first, number })))
+      tab.click("Save")
+      expect tab.is_visible("Keep mine") and loose_copies(tab, number) == 0
+      tab.click("Use theirs")
+      expect tab.attribute("Inventory number", "dir") == "auto"
+
+      // The order of Sample 3 and this object is disputed, and Sample 1 is earlier.
+      for address in [
+        "/",
+        "/objects/{sample_id(admin, 3)}",
+        "/compare?first={id}&second={sample_id(admin, 1)}",
+        "/objects/{id}",
+      ] {
+        tab.visit(address)
+        expect loose_copies(tab, number) == 0
+      }
+
+      tab.click("Set place")
+      expect tab.attribute(css("input"), "dir") == "auto"  // A place can be numbered like that too.
+      tab.click("Delete")
+      expect loose_copies(tab, number) == 0
+
+      tab.visit("/compare")
+      tab.type("Object A", number)
+      expect loose_copies(tab, number) == 0 and tab.attribute("Object A", "dir") == "auto"
+
+      tab.visit("/objects/import")
+      for (written, rest) in [
+        (Text(number), "Stela,Akhenaten"),              // unchanged
+        (Text(number), "Jar,Ay"),                       // differs
+        ("{number}0", "Jar,Ay"),                        // new
+        (Text(number), "Jar,Ay\n\"{number}\",Jar,Ay"),  // a mistake
+      ] {
+        choose(tab, "Number,Description,Ruler\n\"{written}\",{rest}")
+        expect loose_copies(tab, written) == 0
+      }
     }
   })
 }
