@@ -99,6 +99,7 @@ Only an admin is both a cataloger and a researcher. Nobody gets in without an in
 - They're the same if they differ only in case, in Arabic or Latin digits, in invisible direction marks, or in spaces of any kind. But a gap between two digits counts, however wide it is, and so does punctuation. So "TR 1 23", "TR 12 3", "TR 123" and "TR 1.23" are four numbers, and "tr1 23" is the first of them.
 - Digits of any other script match too, such as the Persian ۶. Other invisible characters, such as a zero-width space or a soft hyphen, are ignored as direction marks are, and make no gap. Accents count, however they're typed.
 - A number that's taken is refused with the description of the object that has it, and one with nothing visible in it is refused as blank. That goes for entering and correcting alike.
+- A number is drawn the same way everywhere: from right to left if its first letter is Arabic, and otherwise from left to right. So is a place, and a search as it's typed.
 - A number is saved and shown as it was typed, and an object's own number can be corrected to another form of itself.
 - Either twin can be deleted, or corrected to a free number. Its other fields can be corrected while its number stays exactly as it is, but it can't be given another form of that number. An old object whose number is invisible has to be given one when it's next corrected.
 - Searching for a whole number, in any of its forms, finds the object in the catalog, and puts it first in Compare's picker. Twins both come first, starting with one that's written exactly as it was typed.

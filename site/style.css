@@ -36,6 +36,10 @@ main > header button:not(.primary, .ghost), main > header .button:not(.primary) 
 main > .prose { margin-block: -0.5rem 1.5rem }
 .maintainers > li, .people > li { gap: 0.75rem; align-items: center }
 textarea { min-height: 3.5rem }
+
+/* These are Stet's own, so they can't be given dir="auto": a table's search, and an unsaved draft. */
+input[type=search], .draft dd { unicode-bidi: plaintext }
+
 @media (max-width: 56rem) { .with-aside { grid-template-columns: minmax(0, 1fr) } }
 
 /* Stet's message after a field only has buttons while it's asking "Keep mine" or "Use theirs". */

@@ -103,7 +103,10 @@ test "a number runs from right to left just if its first letter is Arabic"
     arabic: List<InventoryNumber> = ["12/ب/3", "12 ب", "ب 12", "12 ب 3", "ب 3 12"]
     for number in arabic + ["JE 12/3", "12 3"] {
       id = admin.send(Server.objects.add(stela(number, "Ay", 1)))
-      expect downloaded(admin).any(cells => cells[0] == number)
+
+      // A spreadsheet would take 12 3 for a number, so the download marks it, as it does 007.
+      cell = if number == "12 3" { "'12 3" } else { "{number}" }
+      expect downloaded(admin).any(cells => cells[0] == cell)
       is_arabic = arabic.has(number)
 
       // Measuring moves this test to Chromium, which alone works out a text's direction.

@@ -117,7 +117,7 @@ fn columns(shown: CatalogPage) -> List<Column> {
 
 view Cell(row: CatalogRow, field: Str, headings: [Heading]) {
   match field {
-    "number" => <a class="row-link" href="/objects/{row.id}">{row.number}</a>
+    "number" => <a class="row-link" href="/objects/{row.id}"><bdi>{row.number}</bdi></a>
     "title" => <bdi>{row.title}</bdi>
     "date" => <span class="regnal">{row.date.text()}</span>
     "warning" => "{warnings_about(row)}"

@@ -62,6 +62,7 @@ view ObjectSearch(label: Str, on.pick: Text) {
 
   <Combobox
     aria-label={label}
+    dir="auto"
     placeholder="Search by number, description or ruler"
     text={@typed}
     options={@found else []}

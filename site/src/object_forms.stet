@@ -7,6 +7,7 @@ import ../../share/record { Record }
 import ../../src/objects
 import ../../src/readings
 import ./layout { Shell }
+import ./mixed_text { isolated }
 import ./parts { Field, on_one_line }
 import ./reading_chart { ReadingChart }
 import ./ruler_picker { RulerPicker }
@@ -50,10 +51,10 @@ view CorrectionScreen(id: Text) at "/objects/{id}/correct" in Shell {
   live page = await Server.objects.get(id)
   var draft = Draft.of(@page.current.record)
 
-  <title>"Correct {@page.current.record.number}"</title>
+  <title>"Correct {isolated(@page.current.record.number)}"</title>
   <header>
     <hgroup>
-      <h1>"Correct {@page.current.record.number}"</h1>
+      <h1>"Correct {isolated(@page.current.record.number)}"</h1>
       <p>"What it says now will stay in its history."</p>
     </hgroup>
   </header>
@@ -89,6 +90,7 @@ view CorrectionScreen(id: Text) at "/objects/{id}/correct" in Shell {
 view RecordFields(edit typed: Draft<Record>, saved: Record? = none) {
   <Field
     label="Inventory number"
+    dir="auto"
     value={on_one_line(@typed.number.text())}
     on.input={editing.enter(edit @typed.number, value)}
     form-part={edit @typed.number}

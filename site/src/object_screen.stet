@@ -8,7 +8,7 @@ import ../../src/comparisons { Disputes }
 import ../../src/objects { ObjectPage }
 import ../../src/shelves
 import ./layout { Shell }
-import ./mixed_text { comma_list }
+import ./mixed_text { comma_list, isolated }
 import ./object_history { ObjectHistory }
 import ./parts { Cartouche }
 import ./reading_chart { ReadingChart }
@@ -113,7 +113,7 @@ view ObjectButtons(page: ObjectPage) {
         class="ghost"
         on.click={
           if await dialog.confirm(
-            "Delete {page.current.record.number}?",
+            "Delete {isolated(page.current.record.number)}?",
             detail: "Its record and its history go for good.",
             accept: "Delete it",
             is_destructive: true,

@@ -40,6 +40,7 @@ view ShelfForm(object_id: Str, place: Label, on.close) {
     <div>
       <input
         aria-label="Kept at"
+        dir="auto"
         placeholder="Room 2, bay 4, box 17"
         value={on_one_line(@draft.text())}
         on.input={editing.enter(edit @draft, value)}

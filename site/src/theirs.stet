@@ -2,11 +2,12 @@
 //
 // Put one of these straight after a field's label. The style sheet only shows it while Stet is
 // asking about that field, and then in place of Stet's own sentence.
+import ./mixed_text { isolated }
 import ./parts { Quoted }
 
 // `saved` is none in a form that adds something.
 pub view TheirText(saved: Str?) {
-  if saved is some(text) and not is_quoted_in_full(text) {
+  if saved is some(text) and not is_quoted_well(text) {
     <small class="theirs" role="alert">
       "This changed to " <Quoted text={text}/> " while you were editing."
     </small>
@@ -25,7 +26,8 @@ pub view TheirSpellings(saved: [Text]) {
   </small>
 }
 
-// Stet's sentence doesn't mention a blank, cuts a long text short, and runs its lines together.
-fn is_quoted_in_full(text: Str) -> Bool {
-  not text.is_blank() and text.size <= 160 and not text.has('\n')
+// Stet's sentence doesn't mention a blank, cuts a long text short, runs its lines together, and
+// doesn't set Arabic apart.
+fn is_quoted_well(text: Str) -> Bool {
+  not text.is_blank() and text.size <= 160 and not text.has('\n') and isolated(text) == text
 }
