@@ -478,6 +478,42 @@ test "a change of place adds no history, and a reader or a researcher can't tell
   })
 }
 
+test "the download's own ' goes from a cell that has been edited, and any other stays" {
+  play(() => {
+    (mona, _, id) = storeroom()
+    for (cell, imported) in [
+      ("Damage:\n'- chipped\n- cracked", "Damage:\n- chipped\n- cracked"),
+      ("'- chipped\n- worn", "- chipped\n- worn"),
+      ("Room 3;'=A;=B", "Room 3;=A;=B"),
+      ("'Ain Shams 2\n'- chipped", "'Ain Shams 2\n- chipped"),
+      ("Damage:\n''- chipped\n- cracked", "Damage:\n'- chipped\n- cracked"),
+      ("'007", "007"),
+      ("'007 b", "'007 b"),
+    ] {
+      file = "Number,Note,Place\nJE 1,\"{cell}\",\"{cell}\""
+      expect preview_of(mona, file).lines[0].finding is :differs(_, changed, _)
+        and changed.map(it => it.now) == [imported, imported]
+      _ = mona.send(saving(mona, file, also_correct: true))
+      page = mona.send(Server.objects.get(id))
+      expect page.current.record.note == imported and page.edition.place == imported
+    }
+  })
+}
+
+test "a typed ' is doubled where the download marks a cell, and comes back as it was" {
+  play(() => {
+    mona = storeroom().0
+    notes: List<Paragraph> = ["Damage:\n'- chipped", "'Ain Shams 2\n- chipped", "Room 3;=A;=B"]
+    for i, note in notes {
+      _ = mona.send(Server.objects.add(Record { ..stela("SR {i}", "Seti I", 1), note }))
+    }
+
+    expect downloaded(mona)[2..].map(cells => cells[6])
+      == ["Damage:\n''- chipped", "''Ain Shams 2\n'- chipped", "Room 3;'=A;'=B"]
+    expect is_download_unchanged(mona)
+  })
+}
+
 // ## Checking the shelves
 
 test "a download that's sorted by place and mended moves just those objects, and adds no history" {
