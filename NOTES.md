@@ -75,7 +75,7 @@ Only an admin is both a cataloger and a researcher. Nobody gets in without an in
 - A pasted line's cells are separated by tabs, or if it has none, by Latin or Arabic commas. A year that's written as 1,290 is refused.
 - A search, with its filters and sort order, has up to 32,000 bytes.
 - A cataloger's or an admin's download has a Place column, straight after Note. A place is blank if none has been noted, or if it has been emptied.
-- The download puts a ' before any cell that a spreadsheet would run as a formula or change as a number, such as 3-4 or 007.
+- The download puts a ' before any cell that a spreadsheet would run as a formula or change as a number, such as 3-4, 12 3 or 007. It also puts one inside a cell, where a line or a part after a comma, a semicolon or a tab would run as a formula. A typed ' that stands in such a place is doubled.
 - The samples are made up, and can only be loaded while there are no rulers or chronologies.
 
 ### The file for an import
@@ -83,7 +83,7 @@ Only an admin is both a cataloger and a researcher. Nobody gets in without an in
 - The headings are in any order, and are matched as names are. Only Number is required, and none of the eight may come twice. Any other column is ignored, and the preview names it.
 - A column is a chronology's, and so is ignored, if the next one has its heading with ": years beyond the reign", as in the download. So is the only column with that heading, wherever the other has been moved to.
 - A row with nothing visible in it is skipped, even above the headings, and still counts in the rows' numbers. A short row's missing cells are blank.
-- A cell is taken as written, spaces included. A ' is only removed where the download would have added it, so '007 is 007, but 'Ain Shams 2 keeps it.
+- A cell is taken as written, spaces and line breaks included. Each ' that stands where the download would add one is removed, whether or not the rest of the cell has its marks, and every other stays. So '007 is 007 and `3;'=A;=B` is `3;=A;=B`, but 'Ain Shams 2 and '007 b keep theirs.
 - A quotation mark that isn't written as a spreadsheet writes it gets the whole file refused, with its row, since the rows after it can't be told apart.
 
 ### What an import does with a row

@@ -23,6 +23,7 @@ As a cataloger or an admin, press "Download all", sort the whole sheet by its Pl
 - An object's corrections have no limit, and each one writes the object's whole history to the disk again. That's harmless for dozens, but 600 of the largest size took 4 GB.
 - A chronology's history says that its citation or its note was edited, but doesn't keep the old text.
 - The download's request may use 1 GiB of memory too, and needs about three times the file's size.
+- An import only removes a ' that stands where the download would add one. So one that your edit has left with no purpose stays: if you change the download's `'007` to `'007 b`, that's what is saved. The preview shows it.
 - An inventory number is drawn from right to left if its first letter is Arabic, and otherwise from left to right. One with letters of both scripts may still mislead: its parts can be drawn in another order than they were typed, so two different numbers can look alike.
 - The download doesn't mark an inventory number or a place such as MAR12 as text, so a spreadsheet may open it as a date.
 

@@ -89,12 +89,19 @@ fn unreadable(row_number: Int, kind: csv.ErrorKind) -> calls.CallError {
   calls.invalid("Row {row_number} {fault}. Mend that row, or save the file again as “CSV UTF-8”.")
 }
 
-// Removes any ' that the download adds. The library also removes some that it doesn't, such as the
-// one in 'Ain Shams 2, so its answer is only used if the download would turn that into this cell.
+// Removes each ' that stands where the download would add one. The library does that within a cell,
+// but also takes some from its start that the download doesn't add, as in 'Ain Shams 2.
 fn as_written(cell: Text) -> Text {
   unmarked = csv.unescape_formula(cell)
-  if unmarked != cell and spreadsheet.marked(unmarked) == cell { unmarked } else { cell }
+  left = leading_marks(unmarked)
+  if left < leading_marks(cell) and leading_marks(spreadsheet.marked(unmarked)) == left {
+    "'{unmarked}"
+  } else {
+    unmarked
+  }
 }
+
+fn leading_marks(cell: Str) -> Int { cell.bytes.find_where(it => it != '\'') else cell.size }
 
 // ## Headings
 
