@@ -1,7 +1,7 @@
 # Notes
 
 ## Open questions
-- Should a reader's or a researcher's download have the Place column too? The ticket that added it only has cases for catalogers and admins, and only they may learn a place. So everyone else's download has no such column. A blank one would empty every place if a cataloger imported that file with the tick.
+- Should the number 12 3 be downloaded with no '? The ticket on drawing numbers says that it's downloaded just as it was typed, but also that the download stays as it is. It stays, so it has '12 3, which keeps a spreadsheet from changing it, and which an import reads as 12 3.
 
 ## Rules that must always hold
 
@@ -72,9 +72,9 @@ Only an admin is both a cataloger and a researcher. Nobody gets in without an in
 - Anyone who is signed in can read a chronology's history, newest first and 50 lines at a time, back to its being entered. No line is missed or shown twice. New changes appear at the top meanwhile, but after 50 of them the list starts again from the latest.
 - A maintainer who is no longer a researcher stays listed, but can't edit.
 - A paste has up to 1,000 lines and 50,000 bytes, and is saved whole or not at all. A year with no era is BCE, a ruler who isn't listed is added, and reigns that it doesn't name stay as they are.
-- A pasted line's cells are separated by tabs, or if it has none, by Latin or Arabic commas. A year that's written as 1,290 is refused.
+- A pasted line's cells are separated by tabs, or if it has none, by Latin or Arabic commas. A year that's written as 1,290 is refused if a plain whole number follows it as the length. Otherwise it may be read as the year 1 and a length of 290.
 - A search, with its filters and sort order, has up to 32,000 bytes.
-- A cataloger's or an admin's download has a Place column, straight after Note. A place is blank if none has been noted, or if it has been emptied.
+- A cataloger's or an admin's download has a Place column, straight after Note, and a reader's or a researcher's has no such column. A place is blank if none has been noted, or if it has been emptied.
 - The download puts a ' before any cell that a spreadsheet would run as a formula or change as a number, such as 3-4, 12 3 or 007. It also puts one inside a cell, where a line or a part after a comma, a semicolon or a tab would run as a formula. A typed ' that stands in such a place is doubled.
 - The samples are made up, and can only be loaded while there are no rulers or chronologies.
 

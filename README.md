@@ -21,6 +21,7 @@ As a cataloger or an admin, press "Download all", sort the whole sheet by its Pl
 - A chronology that's called Place or Note is only told from the object's own column by its "years beyond the reign" column. If you delete just that one from a download, the calendar years are previewed as places or notes, or the file is refused.
 - An admin can't make themselves a chronology's maintainer, but is trusted not to invite a second address of their own and add that. The history shows who was made a maintainer.
 - An object's corrections have no limit, and each one writes the object's whole history to the disk again. That's harmless for dozens, but 600 of the largest size took 4 GB.
+- In a paste of reigns, a year that's written as 1,290 isn't always caught. `Seti I, 1,290, 12 years` is read as a reign of 290 years from 1 BCE. The preview shows how each line was read, so check its years before you save.
 - A chronology's history says that its citation or its note was edited, but doesn't keep the old text.
 - The download's request may use 1 GiB of memory too, and needs about three times the file's size.
 - An import only removes a ' that stands where the download would add one. So one that your edit has left with no purpose stays: if you change the download's `'007` to `'007 b`, that's what is saved. The preview shows it.
@@ -40,7 +41,7 @@ Open http://127.0.0.1:8081 and sign in. Press "Load the samples" to look around,
 ## What's proved, and what's tested
 Two limits apply to all the proofs:
 - The proofs assume that Stet's store and accounts work, and that a call has enough time and memory. A call that's proved to answer can still be refused in a very large storeroom.
-- Apart from Compare's headlines, nothing is proved of the page. It's only tested that it shows the server's answers rightly, and that a form sends just what was shown and typed. So is how a year is written out.
+- Apart from Compare's headlines, nothing is proved of the page. It's only tested that it shows the server's answers rightly, that a form sends just what was shown, typed or picked, and that it shows a colleague's change before it replaces one. So are how a year is written out, and the direction in which a number is drawn.
 
 **Proved for every date and chronology,** in share/:
 - There is no year zero. Year 1 of a reign is its starting year, and each later one is the next on the calendar, with 1 CE straight after 1 BCE.
@@ -80,7 +81,7 @@ Two limits apply to all the proofs:
 - A save only goes through if no row is a mistake, and its changes have the same checksum as those that were previewed. It then enters every new row, corrects and moves every object that differs if that was asked for, and changes no other object, place, ruler or chronology. Each entry and correction is in the user's name, and keeps the earlier record.
 - A row that repeats an object's whole record, and its place if there's such a column, never enters or changes anything, even among twins and look-alikes.
 
-So an import saves just what was previewed as long as different changes have different checksums. That's only tested: nothing proves that the checksum, a SHA-256 hash, takes in every change. Stet's store sees to it that a failed save leaves nothing behind, which is tested with crashes. These are only tested too: reading the file into cells, and so that a whole download comes back as it was; reading a year's digits; that a fair row isn't called a mistake; the reasons, the flags and the counts; and that the file isn't kept.
+So an import saves just what was previewed as long as different changes have different checksums. That's only tested: nothing proves that the checksum, a SHA-256 hash, takes in every change. Stet's store sees to it that a failed save leaves nothing behind, which is tested with crashes. These are only tested too: reading the file into cells, with the removal of each ', and so that a whole download comes back as it was; reading a year's digits; that a fair row isn't called a mistake; the reasons, the flags and the counts; and that the file isn't kept.
 
 **Proved of inventory numbers,** in src/same_numbers.stet: invisible characters, the script of a digit, the kind or width of a gap, and a gap that isn't between two digits make no difference. A gap between digits is kept, and so is every visible character, in its order. The last step of comparing two numbers is Stet's `unicode.name_key`, and it's only tested that this ignores case and doesn't make different numbers match. Which characters count as digits, spaces or invisible is only tested too.
 
