@@ -53,7 +53,7 @@ pub view SourceEditor(chronology: ListedChronology, on.close) {
   </dialog.Dialog>
 }
 
-view SourceFields(edit source: Draft<Source>, saved: Source? = none) {
+view SourceFields(edit source: Draft<Source>, saved: read Source? = none) {
   <Field label="Short name" value={edit @source.name} placeholder="Author and year" required/>
   <div>
     <label>"Citation" <textarea dir="auto" value={edit @source.citation}></textarea></label>

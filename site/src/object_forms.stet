@@ -87,7 +87,7 @@ view CorrectionScreen(id: Text) at "/objects/{id}/correct" in Shell {
   </div>
 }
 
-view RecordFields(edit typed: Draft<Record>, saved: Record? = none) {
+view RecordFields(edit typed: Draft<Record>, saved: read Record? = none) {
   <Field
     label="Inventory number"
     dir="auto"
@@ -95,14 +95,18 @@ view RecordFields(edit typed: Draft<Record>, saved: Record? = none) {
     on.input={editing.enter(edit @typed.number, value)}
     form-part={edit @typed.number}
     required
-    autofocus saved={saved?.number}/>
+    autofocus
+    saved={saved?.number}
+  />
   <Field
     label="Description"
     dir="auto"
     value={on_one_line(@typed.title.text())}
     on.input={editing.enter(edit @typed.title, value)}
     form-part={edit @typed.title}
-    required saved={saved?.title}/>
+    required
+    saved={saved?.title}
+  />
   <div class="fields">
     <RulerPicker
       text={@typed.date.ruler.text()}
@@ -113,7 +117,9 @@ view RecordFields(edit typed: Draft<Record>, saved: Record? = none) {
       label="Year of the reign"
       inputmode="numeric"
       placeholder="Blank if it's lost"
-      value={edit @typed.date.year} saved={saved.map(it => it.date.year.map(year => "{year}") else "")}/>
+      value={edit @typed.date.year}
+      saved={saved.map(it => it.date.year.map(year => "{year}") else "")}
+    />
   </div>
   <div>
     <label>
@@ -131,7 +137,9 @@ view RecordFields(edit typed: Draft<Record>, saved: Record? = none) {
     dir="auto"
     value={on_one_line(@typed.findspot.text())}
     on.input={editing.enter(edit @typed.findspot, value)}
-    form-part={edit @typed.findspot} saved={saved?.findspot}/>
+    form-part={edit @typed.findspot}
+    saved={saved?.findspot}
+  />
   <div>
     <label>"Note" <textarea dir="auto" value={edit @typed.note}></textarea></label>
     <TheirText saved={saved?.note}/>

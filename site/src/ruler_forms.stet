@@ -51,10 +51,15 @@ pub view RulerEditor(ruler: NamedRuler, on.close) {
   </dialog.Dialog>
 }
 
-view RulerFields(edit ruler: Draft<RulerDetails>, saved: RulerDetails? = none) {
+view RulerFields(edit ruler: Draft<RulerDetails>, saved: read RulerDetails? = none) {
   live chosen = @ruler.spellings.map(it => combobox.Option { value: it.text(), label: it.text() })
 
-  <Field label="Dynasty or period" value={edit @ruler.dynasty} placeholder="Dynasty 18" saved={saved?.dynasty}/>
+  <Field
+    label="Dynasty or period"
+    value={edit @ruler.dynasty}
+    placeholder="Dynasty 18"
+    saved={saved?.dynasty}
+  />
   <div>
     <div class="field" form-part={edit @ruler.spellings}>
       <label for="spellings">"Other spellings"</label>
