@@ -388,6 +388,13 @@ fn entering_jar(admin: TestClient, ruler: Str) -> BrowserTab {
   tab
 }
 
+// Without the wait, the page would drop the second as a double press.
+fn press_enter_twice(tab: BrowserTab) {
+  tab.press("enter")
+  test_tabs.wait(2s)
+  tab.press("enter")
+}
+
 fn rulers_of_jars(admin: TestClient) -> List<Text> {
   found = admin.send(Server.catalog.page(Query { search: "SR 7" })).found.rows
   found.filter(it => it.number == "SR 7").map(it => Text(it.date.ruler))
@@ -398,8 +405,7 @@ test "Enter doesn't file an object under a ruler whose name is only like the typ
   play(() => {
     (admin, typed) = (with_samples(), each("Amenhotep I", "Thutmose I", "horem"))
     tab = entering_jar(admin, typed)
-    tab.press("enter")
-    tab.press("enter")
+    press_enter_twice(tab)
     expect rulers_of_jars(admin) == []
     expect tab.value("Ruler") == typed and tab.is_visible("{typed} isn't on the list of rulers.")
   })
@@ -420,8 +426,7 @@ test "Enter doesn't convert a year of Thutmose II, or save his reign, as one of 
     tab.type("Starting year", "1492")
     tab.type("Length in years", "13")
     tab.type(css("[name=ruler]"), "Thutmose II")
-    tab.press("enter")
-    tab.press("enter")
+    press_enter_twice(tab)
     expect admin.send(Server.reigns.list(id)) == []
     expect tab.is_visible("Thutmose II isn't on the list of rulers.")
   })
