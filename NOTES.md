@@ -46,6 +46,10 @@ Only an admin is both a cataloger and a researcher. Nobody gets in without an in
 - Saving a form changes only the fields that were edited, and never replaces a colleague's change that it didn't show.
 - Only catalogers and admins can learn where an object is kept, or whether that has been noted.
 
+### What the page says
+- Searching for an object and picking it never says that something may be unsaved.
+- Text that was typed in order to save it is kept, or its writer is told that it was lost.
+
 ### Downloads
 - A place in the download is that of the object in its row, exactly as it's noted.
 - Downloading changes nothing that's saved.

@@ -147,6 +147,9 @@ div:has(> .theirs) { display: grid; grid-template-columns: minmax(0, 1fr) }
 .pickers { align-items: stretch }
 section.picker { grid-template-columns: auto minmax(0, 1fr) auto; align-items: center; min-height: 5.75rem }
 .picker p { margin: 0 }
+/* On a phone, a search field's icons would cut its placeholder short. */
+.picker input { padding-inline: 0.625rem; background-image: none }
+.picker input::-webkit-search-cancel-button { display: none }
 .picker .regnal { font-size: 1.3rem }
 .letter { display: inline-grid; flex: none; place-items: center; width: 1.6em; height: 1.6em; border: 1.5px solid var(--gold); border-radius: 50%; font-weight: 600 }
 .picker > .letter { font-size: 1.25rem }

@@ -114,6 +114,7 @@ type Sequel = enter | arrows | click | slow_pick | back | link | reload | nothin
 
 // This is one long scene, since a test's parameters would get only a few short ones.
 test "however a search in Compare ends, it picks just what was chosen, and there's no notice" {
+  set_time_limit(2m)
   play(() => {
     admin = with_samples()
     tab = pick([admin, invited("rana")]).open_tab("/compare")

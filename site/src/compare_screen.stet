@@ -1,6 +1,6 @@
 // Picking two objects, to see which came first.
 import icons { Icon }
-import widgets/combobox { Combobox }
+import widgets/combobox
 import ../../src/comparisons { Mention }
 import ./layout { Shell }
 import ./mixed_text { comma_list }
@@ -56,25 +56,39 @@ view ObjectPicker(letter: Str, chosen: Mention?, on.pick: Text?) {
   </section>
 }
 
+// When a field goes, Stet warns that its text may not have been saved, unless it's type="search".
+// A Combobox can't be given that type, so this hangs the same list off an input of its own.
 view ObjectSearch(label: Str, on.pick: Text) {
   var typed = ""
   live found = Server.comparisons.suggest(@typed)
+  live list = combobox.choices(@found else [], mode: :auto_highlight, on.pick: on.pick(value.id))
+  live no_options = if @found is none or @typed.is_empty() { "" } else { "No object matches that." }
 
-  <Combobox
+  <input
+    type="search"
+    role="combobox"
     aria-label={label}
+    aria-autocomplete="list"
+    aria-expanded={@list.is_showing}
+    aria-controls={@list.id}
+    aria-activedescendant={@list.active_id}
+    autocomplete="off"
     dir="auto"
     placeholder="Search by number, description or ruler"
-    text={@typed}
-    options={@found else []}
-    mode={:auto_highlight}
-    no_options={if @found is none { "" } else { "No object matches that." }}
-    on.input={@typed = value}
-    on.pick={on.pick(value.id)}
-  >
+    value={edit @typed}
+    on.input={@list.start_over()}
+    on.click={@list.open()}
+    on.keydown={
+      // Escape only closes the list, where a browser would also empty a search field.
+      if not @list.press(event) and event.key == "Escape" { event.prevent_default() }
+    }
+    on.blur={@list.close()}
+  />
+  <combobox.Listbox list={@list} no_options={@no_options}>
     view row(object) {
       <div>
         {comma_list([object.number, object.title])}<small class="under">{object.date.text()}</small>
       </div>
     }
-  </Combobox>
+  </combobox.Listbox>
 }
