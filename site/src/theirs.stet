@@ -9,7 +9,7 @@ import ./parts { Quoted }
 pub view TheirText(saved: Str?) {
   if saved is some(text) and not is_quoted_well(text) {
     <small class="theirs" role="alert">
-      "This changed to " <Quoted text={text}/> " while you were editing."
+      <span>"This changed to "</span><Quoted text={text}/><span>" while you were editing."</span>
     </small>
   }
 }

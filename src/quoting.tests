@@ -1,0 +1,143 @@
+// How a sentence that quotes a text is drawn. These tests measure it, and so run in Chromium.
+import calls { Edit }
+import test_tabs { BoundingBox, BrowserTab, css }
+import server/scenarios { TestClient }
+import ../share/record { Record }
+import ../share/texts { Paragraph }
+import ./chronologies { Source }
+import ./importing { choose }
+import ./main { play }
+import ./objects
+import ./samples { sample_id, with_samples }
+
+with scenarios, test_tabs
+
+// In pixels, give or take one or two.
+const line_height = 20.0
+
+fn lines_in(height: F64) -> Int { (height / line_height).round().to_int_clamped(-999, 999) }
+
+// Returns how many lines below the last line of `earlier` the first line of `later` is.
+fn lines_down(earlier: BoundingBox, later: BoundingBox) -> Int {
+  lines_in(later.y - (earlier.y + earlier.height)) + 1
+}
+
+// Selects a sentence's own words, and each quoted text and its two marks.
+fn pieces_of(sentence: Str) -> Text {
+  css("{sentence} > span:not(.quoted), {sentence} > .quoted > *")
+}
+
+// Expects each piece of a sentence to begin below the one before it, or else on its last line and
+// to its right.
+fn expect_in_order(tab: BrowserTab, sentence: Str) {
+  boxes = tab.bounding_boxes(pieces_of(sentence))
+  for i in 1..boxes.size {
+    (earlier, later) = (boxes[i - 1], boxes[i])
+    expect lines_down(earlier, later) >= 0
+
+    // A piece of several lines has one box around them all, which doesn't say where they end.
+    if lines_down(earlier, later) == 0 and lines_in(max(earlier.height, later.height)) == 1 {
+      expect later.x > earlier.x + earlier.width - 1.0
+    }
+  }
+
+  expect not tab.overflows_horizontally(css(sentence))
+}
+
+fn lines_of_quotes(tab: BrowserTab, sentence: Str) -> List<Int> {
+  tab.bounding_boxes(css("{sentence} > .quoted > bdi")).map(it => lines_in(it.height))
+}
+
+fn expect_right_to_left(tab: BrowserTab, sentence: Str, is_arabic: Bool) {
+  expect tab.count(css("{sentence} > .quoted > bdi:dir({if is_arabic { "ltr" } else { "rtl" }})"))
+    == 0
+  expect tab.count(css("{sentence} > .quoted > span:dir(rtl)")) == 0  // A mark would be mirrored.
+}
+
+fn note_sample_7(client: TestClient, note: Paragraph) {
+  id = sample_id(client, 7)
+  was = client.send(Server.objects.get(id)).current.record
+  _ = client.send(Server.objects.correct(id, Edit.of(was, Record { ..was, note })))
+}
+
+type Noted = object | chronology
+
+// Returns a tab in which a note has been typed, and not yet saved.
+fn typing_a_note(admin: TestClient, noted: Noted) -> BrowserTab {
+  tab = admin.open_tab(match noted {
+    :object => "/objects/{sample_id(admin, 7)}"
+    :chronology => "/chronologies/{admin.send(Server.chronologies.list())[0].id}"
+  })
+
+  tab.click(if noted is :object { "Correct" } else { "Edit description" })
+  tab.type("Note", "Mine")
+  tab
+}
+
+fn save_their_note(colleague: TestClient, noted: Noted, note: Paragraph) {
+  if noted is :object { return note_sample_7(colleague, note) }
+  listed = colleague.send(Server.chronologies.list())[0]
+  change = Edit.of(listed.source, Source { ..listed.source, note })
+  _ = colleague.send(Server.chronologies.update(listed.id, change))
+}
+
+const their_change = ".field-error + .theirs"
+const previewed_change = ".findings dd"
+
+test "a colleague's note of several lines is read in order, before the buttons" {
+  set_time_limit(2m)
+  play(() => {
+    (admin, noted) = (with_samples(), each(Noted.all))
+    tab = typing_a_note(admin, noted)
+    notes: [(Paragraph, Int, Bool)] = [
+      ("Worn\nChipped\nMended", 3, false), ("مكسور\nمرمم", 2, true),
+    ]
+    for (note, lines, is_arabic) in notes {
+      save_their_note(admin, noted, note)
+      tab.click("Save")
+      for width in [1280, 390] {
+        tab.resize(width, 900)
+        expect tab.texts(pieces_of(their_change))
+          == ["This changed to", "“", note.replace("\n", " "), "”", "while you were editing."]
+        expect_in_order(tab, their_change)
+        expect lines_of_quotes(tab, their_change) == [lines]
+        expect_right_to_left(tab, their_change, is_arabic)
+        sentence = tab.bounding_box(css(their_change))
+        expect ["Keep mine", "Use theirs"].all(it => lines_down(sentence, tab.bounding_box(it)) > 0)
+      }
+
+      tab.click("Keep mine")
+    }
+  })
+}
+
+test "a previewed change to a note is read in order, and a short one stays on one line" {
+  set_time_limit(2m)
+  play(() => {
+    admin = with_samples()
+    tab = admin.open_tab("/objects/import")
+    changes: [(Paragraph, Str, [Int], Bool)] = [
+      ("Worn\nChipped\nMended", "Worn\nCracked", [3, 2], false),
+      ("", "Worn\nCracked", [2], false),
+      ("Chipped", "Worn", [1, 1], false),
+      ("مكسور\nمرمم", "مكسور\nمشقوق", [2, 2], true),
+      ("", "مكسور\nمرمم", [2], true),
+    ]
+
+    for (was, now, lines, is_arabic) in changes {
+      note_sample_7(admin, was)
+      choose(tab, "Number,Note\nSample 7,\"{now}\"")
+      before = if was.is_empty() { "a blank" } else { "“{was}”" }
+      for width in [1280, 390] {
+        tab.resize(width, 900)
+        expect tab.texts(css(previewed_change)) == ["{before} becomes “{now}”".replace("\n", " ")]
+        expect_in_order(tab, previewed_change)
+        expect lines_of_quotes(tab, previewed_change) == lines
+        expect_right_to_left(tab, previewed_change, is_arabic)
+        if was == "Chipped" {
+          expect lines_in(tab.bounding_box(css(previewed_change)).height) == 1
+        }
+      }
+    }
+  })
+}
