@@ -149,7 +149,7 @@ fn spellings_of_ay(client: TestClient) -> List<Text> {
     else panic("he's a sample")).details.spellings
 }
 
-fn respell_ay(client: TestClient, spellings: List<Text>) {
+pub fn respell_ay(client: TestClient, spellings: List<Text>) {
   was = RulerDetails { dynasty: "Dynasty 18", spellings: spellings_of_ay(client) }
   _ = client.send(Server.rulers.update("Ay", Edit.of(was, RulerDetails { ..was, spellings })))
 }

@@ -7,7 +7,8 @@ import ../share/texts { Paragraph }
 import ./chronologies { Source }
 import ./importing { choose }
 import ./main { play }
-import ./objects
+import ./forms { respell_ay }
+import ./objects { pick }
 import ./samples { sample_id, with_samples }
 
 with scenarios, test_tabs
@@ -138,6 +139,91 @@ test "a previewed change to a note is read in order, and a short one stays on on
           expect lines_in(tab.bounding_box(css(previewed_change)).height) == 1
         }
       }
+    }
+  })
+}
+
+// ## Any text, in any sentence
+
+// Returns a line in either script or both, which may be too long for the screen.
+fn some_line(most_words: Int) -> Text {
+  words: [Str] = pick([["Worn", "(rim),"], ["مكسور", "مرمم،"], ["12", "رف"], ["Worn", "مكسور"]])
+  List.filled_by(pick([1, 2, most_words]), _ => pick(words)).join(pick([" ", " ", ""]))
+}
+
+fn some_text() -> Paragraph {
+  lines = List.filled_by(pick([1, 1, 2, 3]), _ => some_line(40))
+  Paragraph.of(lines.join(pick(["\n", "\r\n", "\n\n"]))) else panic("it's short")
+}
+
+fn some_width() -> Int { pick([390, 1280, 320 + Random.below(900)]) }
+
+fn expect_quoted(tab: BrowserTab, sentence: Str, texts: [Text]) {
+  expect tab.texts(css("{sentence} bdi")) == texts.map(it => it.words().list().join(" "))
+  expect_in_order(tab, sentence)
+  for i, lines in lines_of_quotes(tab, sentence) { expect lines >= texts[i].lines().size }
+}
+
+// These are long scenes, since a test's parameters would get only a few short ones.
+test "whatever a colleague saved, a form quotes all of it in order, at any width" {
+  set_time_limit(2m)
+  play(() => {
+    (admin, noted) = (with_samples(), each(Noted.all))
+    tab = typing_a_note(admin, noted)
+    for n in 0..8 {
+      // Stet's own sentence quotes a short Latin line, and has no parts to measure.
+      note = Paragraph.of("{some_text()} ب{n}") else panic("it's short")
+      save_their_note(admin, noted, note)
+      tab.resize(some_width(), 900)
+      tab.click("Save")
+      expect_quoted(tab, their_change, [note])
+      tab.click("Keep mine")
+    }
+  })
+}
+
+test "whatever spellings a colleague saved, a ruler's dialog quotes them in order, at any width" {
+  set_time_limit(2m)
+  play(() => {
+    admin = with_samples()
+    tab = admin.open_tab("/rulers")
+    tab.click("Edit Ay")
+    tab.type("Other spellings", "Eje,")
+    for _ in 0..5 {
+      spellings = List.filled_by(4, i => "{some_line(14)}{i}")
+      respell_ay(admin, spellings)
+      tab.resize(some_width(), 900)
+      tab.click("Save")
+      expect_quoted(tab, their_change, spellings)
+      tab.click("Keep mine")
+    }
+  })
+}
+
+// Returns a file that has these cells in one column, for Sample 1 and those after it.
+fn file_of(heading: Str, cells: [Text]) -> Text {
+  rows = List.filled_by(cells.size, i => "Sample {i + 1},\"{cells[i]}\"")
+  "Number,{heading}\n{rows.join("\n")}"
+}
+
+fn in_previewed_row(i: Int) -> Text { ".findings tbody tr:nth-child({i + 1}) dd" }
+
+test "whatever a file has, its preview quotes each change and mistake in order, at any width" {
+  set_time_limit(2m)
+  play(() => {
+    admin = with_samples()
+    was = List.filled_by(13, _ => Text(some_text()))
+    now = List.filled_by(13, _ => "{some_text()}.")
+    tab = admin.open_tab("/objects/import")
+    choose(tab, file_of("Note", was))
+    tab.click("Also correct the objects that differ")
+    tab.click("Save the import")
+    for width in [1280, 390, some_width()] {
+      tab.resize(width, 900)
+      choose(tab, file_of("Note", now))
+      for i in 0..13 { expect_quoted(tab, in_previewed_row(i), [was[i], now[i]]) }
+      choose(tab, file_of("Year of the reign", now))
+      for i in 0..13 { expect_quoted(tab, in_previewed_row(i), [now[i]]) }
     }
   })
 }

@@ -16,8 +16,10 @@ pub view TheirText(saved: Str?) {
 
 pub view TheirSpellings(saved: [Text]) {
   <small class="theirs" role="alert">
-    "The spellings changed while you were editing, and "
-    if saved.is_empty() { "there are now none" } else { "are now " }
+    <span>
+      "The spellings changed while you were editing, and "
+      if saved.is_empty() { "there are now none" } else { "are now " }
+    </span>
     for i, spelling in saved key i {
       if i > 0 { ", " }
       <Quoted text={spelling}/>
