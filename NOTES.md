@@ -1,7 +1,8 @@
 # Notes
 
 ## Open questions
-- Should the number 12 3 be downloaded with no '? The ticket on drawing numbers says that it's downloaded just as it was typed, but also that the download stays as it is. It stays, so it has '12 3, which keeps a spreadsheet from changing it, and which an import reads as 12 3.
+- Does "a sentence that quotes a text shows all of it" cover a cell that's a mistake? The preview gives only its first 160 bytes and "…", since such a cell may be as long as the file, and is never saved. That stays as it is.
+- Should an object's history show a quoted text's line breaks? It has every word in order, but draws a line break or a run of spaces as one space. The ticket on quoted texts doesn't name it, so it stays as it is.
 
 ## Rules that must always hold
 
@@ -49,6 +50,7 @@ Only an admin is both a cataloger and a researcher. Nobody gets in without an in
 ### What the page says
 - Searching for an object and picking it never says that something may be unsaved.
 - Text that was typed in order to save it is kept, or its writer is told that it was lost.
+- A sentence that quotes a text shows all of it, in the order that it's read, at any width. The text never begins above the words before it, and the words after it never begin above its last line.
 
 ### Downloads
 - A place in the download is that of the object in its row, exactly as it's noted.
@@ -69,6 +71,7 @@ Only an admin is both a cataloger and a researcher. Nobody gets in without an in
 - In a ruler's field, Enter only takes a suggestion that has been moved to with the arrow keys. Otherwise it keeps what was typed, and may send the form. Compare's picker chooses an object and saves nothing, so there Enter takes the first.
 - An object that's entered under another spelling is saved under the ruler's listed name.
 - Before a form offers "Keep mine", it shows the whole of what's now saved in that field, or says that it's blank. For a ruler's spellings, it lists them all, or says that there are none. "Keep mine" then replaces them, and doesn't merge.
+- In that message and in an import's preview, a quoted text that has line breaks or has to wrap stands on lines of its own. Its opening mark is on its first line and its closing mark on its last, around Arabic too.
 - A ruler's spellings are separated by commas or semicolons, Latin or Arabic.
 - An import may put line breaks in a number, a description, a findspot or a place. A form shows each LF, CR or CR LF there as one space. A field that's edited is saved as it's then seen, and any other stays exactly as it's recorded. The wording and the note keep their lines.
 - What's typed in an object's form stays on that device, for that account, until it's saved or canceled. A place is never kept there.

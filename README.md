@@ -41,7 +41,7 @@ Open http://127.0.0.1:8081 and sign in. Press "Load the samples" to look around,
 ## What's proved, and what's tested
 Two limits apply to all the proofs:
 - The proofs assume that Stet's store and accounts work, and that a call has enough time and memory. A call that's proved to answer can still be refused in a very large storeroom.
-- Apart from Compare's headlines, nothing is proved of the page. It's only tested that it shows the server's answers rightly, that a form sends just what was shown, typed or picked, and that it shows a colleague's change before it replaces one. So are how a year is written out, the direction in which a number is drawn, and that a search is never called unsaved.
+- Apart from Compare's headlines, nothing is proved of the page. It's only tested that it shows the server's answers rightly, that a form sends just what was shown, typed or picked, and that it shows a colleague's change before it replaces one. So are how a year is written out, the direction in which a number is drawn, that a quoted text is drawn in order, and that a search is never called unsaved.
 
 **Proved for every date and chronology,** in share/:
 - There is no year zero. Year 1 of a reign is its starting year, and each later one is the next on the calendar, with 1 CE straight after 1 BCE.

@@ -44,10 +44,21 @@ input[type=search], .draft dd { unicode-bidi: plaintext }
 
 /* Stet's message after a field only has buttons while it's asking "Keep mine" or "Use theirs". */
 div:has(> .theirs) { display: grid; grid-template-columns: minmax(0, 1fr) }
-.theirs { display: none; margin-top: 0.375rem; color: var(--destructive); white-space: pre-wrap; overflow-wrap: anywhere }
+.theirs { display: none; margin-top: 0.375rem; color: var(--destructive); overflow-wrap: anywhere }
 .field-error:has(button) + .theirs { display: block }
 .field-error:has(+ .theirs) { order: 1 }
 .field-error:has(+ .theirs) > span:has(+ button) { display: none }
+
+/* A quoted text only shares a line with its sentence if it fits on one. If it wraps, it fills the width. */
+.quoted { display: inline-block; white-space: pre-wrap }
+.quoted.several-lines { display: block }
+
+/* Arabic is one block, with a quotation mark hanging beside its first line and another beside its last. */
+.quoted:has(> bdi:dir(rtl)) { padding-inline: 0.5em; white-space: nowrap }
+.quoted:has(> bdi:dir(rtl)) > span { display: inline-block; width: 0.5em }
+.quoted > span:has(+ bdi:dir(rtl)) { margin-left: -0.5em; text-align: right; vertical-align: top }
+.quoted > bdi:dir(rtl) { display: inline-block; max-width: 100%; white-space: pre-wrap }
+.quoted > bdi:dir(rtl) + span { margin-right: -0.5em }
 
 .history { display: grid; gap: 0.75rem; max-height: 26rem; margin: 0; padding: 0; overflow: auto; list-style: none }
 .history > li { margin: 0; padding-inline-start: 0.75rem; border-inline-start: 2px solid var(--border) }
@@ -92,13 +103,8 @@ div:has(> .theirs) { display: grid; grid-template-columns: minmax(0, 1fr) }
 .finding-cell dl { display: flex; flex-wrap: wrap; gap: 0.375rem 1.5rem; margin: 0 }
 .finding-cell dl > div { display: block; min-width: 0 }
 .finding-cell dt { color: var(--muted-foreground); font-size: 0.78rem }
-.finding-cell dd { margin: 0; white-space: pre-wrap }
-.quoted { display: inline-block }
-
-/* Arabic that wraps is one block between its quotation marks, and starts beside the right one. */
-.quoted:has(> bdi:dir(rtl)) { display: inline; white-space: nowrap }
-.quoted > bdi:dir(rtl) { display: inline-block; max-width: calc(100% - 1em); white-space: pre-wrap }
-.quoted > bdi:dir(rtl) + span { vertical-align: top }
+.finding-cell dd { margin: 0 }
+.finding-cell dd:not(:has(> .quoted)) { white-space: pre-wrap }
 
 @media (max-width: 40rem) {
   .findings [role=tablist] { display: grid; grid-template-columns: 1fr 1fr; row-gap: 0 }

@@ -13,8 +13,8 @@ import ./samples { sample_id, with_samples }
 
 with scenarios, test_tabs
 
-// In pixels, give or take one or two.
-const line_height = 20.0
+// In pixels, to the nearest half, in both a form and a preview.
+const line_height = 18.5
 
 fn lines_in(height: F64) -> Int { (height / line_height).round().to_int_clamped(-999, 999) }
 
@@ -223,7 +223,11 @@ test "whatever a file has, its preview quotes each change and mistake in order, 
       choose(tab, file_of("Note", now))
       for i in 0..13 { expect_quoted(tab, in_previewed_row(i), [was[i], now[i]]) }
       choose(tab, file_of("Year of the reign", now))
-      for i in 0..13 { expect_quoted(tab, in_previewed_row(i), [now[i]]) }
+      for i, cell in now {
+        // A cell that's a mistake may be as long as the file, so the server only sends its start.
+        start = if cell.size > 160 { "{cell.first_bytes(160)}…" } else { copy cell }
+        expect_quoted(tab, in_previewed_row(i), [start])
+      }
     }
   })
 }

@@ -23,7 +23,9 @@ pub view Quoted(text: Str) {
   if text.is_empty() {
     <span class="muted">"a blank"</span>
   } else {
-    <span class="quoted"><span>"“"</span><bdi>{text}</bdi><span>"”"</span></span>
+    <span class="quoted" class.several-lines={text.has('\n')}>
+      <span>"“"</span><bdi>{text}</bdi><span>"”"</span>
+    </span>
   }
 }
 
