@@ -231,3 +231,27 @@ test "whatever a file has, its preview quotes each change and mistake in order, 
     }
   })
 }
+
+// ## Line breaks and spaces
+
+test "a preview shows a line break that's a lone CR, or that ends an Arabic note" {
+  play(() => {
+    tab = with_samples().open_tab("/objects/import")
+    choose(tab, file_of("Note", ["Worn\rChipped", "مكسور\n"]))
+    expect lines_of_quotes(tab, previewed_change) == [2, 2]
+  })
+}
+
+test "a form shows the spaces in a colleague's short note" {
+  play(() => {
+    admin = with_samples()
+    tab = typing_a_note(admin, :object)
+    note_sample_7(admin, "Worn    out")
+    tab.click("Save")
+    spaced = tab.bounding_box(css("{their_change} bdi")).width
+    tab.click("Keep mine")
+    note_sample_7(admin, "Worn  out")
+    tab.click("Save")
+    expect tab.bounding_box(css("{their_change} bdi")).width < spaced
+  })
+}
