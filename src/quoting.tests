@@ -15,6 +15,7 @@ with scenarios, test_tabs
 
 // In pixels, to the nearest half, in both a form and a preview.
 const line_height = 18.5
+const space_width = 3.5
 
 fn lines_in(height: F64) -> Int { (height / line_height).round().to_int_clamped(-999, 999) }
 
@@ -45,8 +46,11 @@ fn expect_in_order(tab: BrowserTab, sentence: Str) {
   expect not tab.overflows_horizontally(css(sentence))
 }
 
+// Counts from each opening mark to its closing one, since a text's own box leaves out an empty
+// line.
 fn lines_of_quotes(tab: BrowserTab, sentence: Str) -> List<Int> {
-  tab.bounding_boxes(css("{sentence} > .quoted > bdi")).map(it => lines_in(it.height))
+  marks = tab.bounding_boxes(css("{sentence} > .quoted > span"))
+  List.filled_by(marks.size / 2, i => lines_down(marks[2 * i], marks[2 * i + 1]) + 1)
 }
 
 fn expect_right_to_left(tab: BrowserTab, sentence: Str, is_arabic: Bool) {
@@ -253,5 +257,53 @@ test "a form shows the spaces in a colleague's short note" {
     note_sample_7(admin, "Worn  out")
     tab.click("Save")
     expect tab.bounding_box(css("{their_change} bdi")).width < spaced
+  })
+}
+
+// The room that a quoted text takes.
+data Room { lines: Int, width: F64 }
+
+fn room_in(tab: BrowserTab, sentence: Str) -> Room {
+  expect_in_order(tab, sentence)
+  Room {
+    lines: lines_of_quotes(tab, sentence)[0],
+    width: tab.bounding_box(css("{sentence} bdi")).width,
+  }
+}
+
+// Has a preview and a form quote a word with `gap` before it, after it, and between two of it.
+fn rooms_with(
+  admin: TestClient,
+  preview: BrowserTab,
+  form: BrowserTab,
+  word: Str,
+  gap: Str,
+) -> List<Room> {
+  notes: List<Text> = ["{gap}{word}", "{word}{gap}", "{word}{gap}{word}"]
+  choose(preview, file_of("Note", notes))
+  var rooms = List<Room>()
+  for i, note in notes {
+    note_sample_7(admin, Paragraph.of(note) else panic("it's short"))
+    form.click("Save")
+    rooms += [room_in(preview, in_previewed_row(i)), room_in(form, their_change)]
+    form.click("Keep mine")
+  }
+
+  rooms
+}
+
+test "every line break and space takes its room, wherever it stands in a quoted text" {
+  set_time_limit(2m)
+  play(() => {
+    (admin, word) = (with_samples(), each("Worn", "ورد"))
+    (preview, form) = (admin.open_tab("/objects/import"), typing_a_note(admin, :object))
+    for (gap, lines) in [("\n", 2), ("\r\n", 2), ("\r", 2), ("\n\r", 3)] {
+      expect rooms_with(admin, preview, form, word, gap).all(it => it.lines == lines)
+    }
+
+    two = rooms_with(admin, preview, form, word, "  ")
+    for i, five in rooms_with(admin, preview, form, word, "     ") {
+      expect five.lines == 1 and ((five.width - two[i].width) / space_width).round() == 3.0
+    }
   })
 }
