@@ -71,7 +71,7 @@ Only an admin is both a cataloger and a researcher. Nobody gets in without an in
 - In a ruler's field, Enter only takes a suggestion that has been moved to with the arrow keys. Otherwise it keeps what was typed, and may send the form. Compare's picker chooses an object and saves nothing, so there Enter takes the first.
 - An object that's entered under another spelling is saved under the ruler's listed name.
 - Before a form offers "Keep mine", it shows the whole of what's now saved in that field, or says that it's blank. For a ruler's spellings, it lists them all, or says that there are none. "Keep mine" then replaces them, and doesn't merge.
-- In that message and in an import's preview, a quoted text that has line breaks or has to wrap stands on lines of its own. Its opening mark is on its first line and its closing mark on its last, around Arabic too.
+- In that message and in an import's preview, a quoted text keeps its spaces, and each LF, CR or CR LF starts a line. If it has several lines or has to wrap, it stands on lines of its own. Its opening mark is on its first line and its closing mark on its last, around Arabic too.
 - A ruler's spellings are separated by commas or semicolons, Latin or Arabic.
 - An import may put line breaks in a number, a description, a findspot or a place. A form shows each LF, CR or CR LF there as one space. A field that's edited is saved as it's then seen, and any other stays exactly as it's recorded. The wording and the note keep their lines.
 - What's typed in an object's form stays on that device, for that account, until it's saved or canceled. A place is never kept there.

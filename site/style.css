@@ -59,6 +59,7 @@ div:has(> .theirs) { display: grid; grid-template-columns: minmax(0, 1fr) }
 .quoted > span:has(+ bdi:dir(rtl)) { margin-left: -0.5em; text-align: right; vertical-align: top }
 .quoted > bdi:dir(rtl) { display: inline-block; max-width: 100%; white-space: pre-wrap }
 .quoted > bdi:dir(rtl) + span { margin-right: -0.5em }
+.several-lines > bdi:dir(rtl)::after { content: "\200b" }  /* An empty last line would have no height. */
 
 .history { display: grid; gap: 0.75rem; max-height: 26rem; margin: 0; padding: 0; overflow: auto; list-style: none }
 .history > li { margin: 0; padding-inline-start: 0.75rem; border-inline-start: 2px solid var(--border) }

@@ -13,9 +13,10 @@ pub view Field(label: Str, saved: Str? = none, ...input) {
 
 // Returns what an input should show of a draft's text. An import may have put line breaks in it,
 // which an input would drop. The draft keeps them until the person edits that field.
-pub fn on_one_line(text: Str) -> Text {
-  text.replace("\r\n", " ").replace("\r", " ").replace("\n", " ")
-}
+pub fn on_one_line(text: Str) -> Text { with_line_feeds(text).replace("\n", " ") }
+
+// A browser draws nothing for a lone CR.
+fn with_line_feeds(text: Str) -> Text { text.replace("\r\n", "\n").replace("\r", "\n") }
 
 // The quotation marks show a space at either end, which may be all that differs. They stand
 // outside the text's own direction, since right to left they'd change sides and face outward.
@@ -23,8 +24,9 @@ pub view Quoted(text: Str) {
   if text.is_empty() {
     <span class="muted">"a blank"</span>
   } else {
-    <span class="quoted" class.several-lines={text.has('\n')}>
-      <span>"“"</span><bdi>{text}</bdi><span>"”"</span>
+    shown = with_line_feeds(text)
+    <span class="quoted" class.several-lines={shown.has('\n')}>
+      <span>"“"</span><bdi>{shown}</bdi><span>"”"</span>
     </span>
   }
 }
