@@ -156,7 +156,9 @@ view FindingCell(finding: Finding) {
           for change in changes key change.column.name {
             <div>
               <dt>{change.column.heading}</dt>
-              <dd><Quoted text={change.was}/><span>" becomes "</span><Quoted text={change.now}/></dd>
+              <dd>
+                <Quoted text={change.was}/><span>" becomes "</span><Quoted text={change.now}/>
+              </dd>
             </div>
           }
         </dl>

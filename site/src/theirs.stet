@@ -31,5 +31,8 @@ pub view TheirSpellings(saved: [Text]) {
 // Stet's sentence doesn't mention a blank, cuts a long text short, closes up its lines and its
 // spaces, and doesn't set Arabic apart.
 fn is_quoted_well(text: Str) -> Bool {
-  not text.is_blank() and text.size <= 160 and text.words().list().join(" ") == text and isolated(text) == text
+  not text.is_blank()
+    and text.size <= 160
+    and text.words().list().join(" ") == text
+    and isolated(text) == text
 }
