@@ -3,16 +3,16 @@ import server/access_test { Customer }
 import server/scenarios { anonymous }
 import server/two_worlds
 import ../share/dating { Reign }
-import ./account { signed_in }
-import ./chronologies { add_chronology }
+import ./chronologies
 import ./importing { saving, upload }
 import ./main { play }
 import ./objects { stela }
-import ./people { id_of, invited }
+import ./people
 import ./reigns
-import ./rulers { add_rulers }
 import ./samples
 import ./shelves
+import ./helpers/research { add_chronology, add_rulers }
+import ./helpers/users { id_of, invited, signed_in }
 
 // Everyone works on the same data, so this tests the roles. It finds each export by itself.
 test "each route refuses the roles that it isn't for" with scenarios {

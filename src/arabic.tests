@@ -3,14 +3,17 @@ import calls { Edit }
 import test_tabs { BrowserTab, css }
 import server/scenarios
 import ../share/record { InventoryNumber, Record }
-import ./account { signed_in }
-import ./chronologies { add_chronology }
+import ./account
 import ./importing { choose }
 import ./main { play }
-import ./objects { pick, stela }
+import ./objects { stela }
 import ./rulers { RulerDetails }
-import ./samples { sample_id, with_samples }
+import ./samples { sample_id }
 import ./spreadsheet { downloaded }
+import ./helpers/chance { pick }
+import ./helpers/research { add_chronology }
+import ./helpers/storerooms { with_samples }
+import ./helpers/users { signed_in }
 
 with scenarios, test_tabs
 

@@ -1,12 +1,13 @@
 import calls { Edit }
 import test_tabs { BrowserTab, css, wait }
 import server/scenarios { TestClient }
-import ./chronologies { add_chronology, hanas_chronology }
 import ./comparisons
 import ./main { play }
 import ./objects { stela }
-import ./people { invited }
 import ./rulers { RulerDetails }
+import ./helpers/research { add_chronology }
+import ./helpers/storerooms { hanas_chronology }
+import ./helpers/users { invited }
 
 with scenarios
 

@@ -2,49 +2,16 @@ import tasks
 import test_tabs { BrowserTab, css }
 import server/scenarios { TestClient, anonymous, becomes_true }
 import ../share/dating { Reign, ReignLength, YearNumber }
-import ./account { signed_in }
 import ./main { play }
-import ./pasting
-import ./people { id_of, invited }
+import ./people
 import ./reigns
-import ./rulers { add_rulers }
+import ./rulers
 import ./maintainers
+import ./helpers/research { add_chronology, add_rulers, paste }
+import ./helpers/storerooms { hanas_chronology, high_and_low }
+import ./helpers/users { id_of, invited, signed_in }
 
 with scenarios
-
-// Each reign is a ruler, a starting year BCE and a length. Returns the chronology's id.
-pub fn add_chronology(
-  client: TestClient,
-  name: ShortName,
-  all_reigns: [(Str, YearNumber, ReignLength)],
-) -> Text {
-  id = client.send(Server.chronologies.add(Source { name }, none))
-  for (ruler, start, length) in all_reigns {
-    client.send(Server.reigns.add(id, ruler, Reign { start, length }))
-  }
-
-  id
-}
-
-// Returns the researcher Hana, and the id of her chronology.
-pub fn hanas_chronology() -> (TestClient, Text) {
-  hana = invited("hana", :researcher)
-  add_rulers(hana, ["Ay", "Horemheb", "Seti I"])
-  id = add_chronology(hana, "High", [("Horemheb", 1335, 27), ("Ay", 1339, 4)])
-  (hana, id)
-}
-
-// Two chronologies that give Horemheb and Ramesses I different lengths. Returns the admin, who
-// maintains both, and the ids of High and Low.
-pub fn high_and_low() -> (TestClient, Text, Text) {
-  admin = signed_in("admin")
-  add_rulers(admin, ["Horemheb", "Ramesses I", "أحمس"])
-  high = add_chronology(admin, "High", [
-    ("Horemheb", 1323, 28), ("Ramesses I", 1295, 2), ("أحمس", 1550, 26),
-  ])
-  low = add_chronology(admin, "Low", [("Horemheb", 1306, 14), ("Ramesses I", 1292, 1)])
-  (admin, high, low)
-}
 
 test "nobody but its maintainer can change a chronology, not even an admin" {
   play(() => {
@@ -290,10 +257,6 @@ test "whatever a colleague does to the other rows, each edit that's under way ca
         .map(it => it.name)
       == ["King 34"]
   })
-}
-
-fn paste(client: TestClient, id: Str, text: pasting.PastedText) {
-  client.send(Server.pasting.save(id, text, Seen.of(client.send(Server.pasting.preview(id, text)))))
 }
 
 // ## A long history

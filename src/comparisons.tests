@@ -3,14 +3,13 @@ import test_tabs { BrowserTab, css, wait }
 import server/scenarios { TestClient }
 import ../share/dating { Reign }
 import ../share/record { InventoryNumber }
-import ./account { signed_in }
-import ./chronologies { add_chronology, hanas_chronology, high_and_low }
 import ./main { play }
 import ./objects { stela }
-import ./people { invited }
 import ./reigns
-import ./rulers { add_rulers }
-import ./samples { sample_id, with_samples }
+import ./samples { sample_id }
+import ./helpers/research { add_chronology, add_rulers }
+import ./helpers/storerooms { hanas_chronology, high_and_low, with_samples }
+import ./helpers/users { invited, signed_in }
 
 with scenarios
 

@@ -7,11 +7,13 @@ import ../share/register { Column, Item }
 import ./chronologies
 import ./importing { is_download_unchanged, saving }
 import ./main { play }
-import ./objects { all_ids, pick }
-import ./people { invited }
-import ./rulers { RulerDetails }
-import ./samples { sample_id, with_samples }
+import ./objects { all_ids }
+import ./samples { sample_id }
 import ./shelves
+import ./helpers/chance { pick }
+import ./helpers/research { respell_ay, spellings_of_ay }
+import ./helpers/storerooms { with_samples }
+import ./helpers/users { invited }
 
 with scenarios
 
@@ -92,7 +94,7 @@ const text_fields: [(Column, Str)] = [
 ]
 
 // Returns some text as it's recorded, and as this column's field should show it.
-fn some_text(column: Column, start: Str) -> (Text, Text) {
+fn some_gapped_text(column: Column, start: Str) -> (Text, Text) {
   var recorded = "", shown = ""
   for word in [pick([start, "ب{start}"]), pick(["12", "رف"]), pick(["", "m down"])] {
     gap = pick(Gap.all)
@@ -110,7 +112,7 @@ test "whatever was imported, a field that's edited is saved as it's seen, and no
     admin = with_samples()
     tab = admin.open_tab("/")
     for n in 0..10 {
-      texts = text_fields.map(((column, _)) => some_text(column, "A{n}"))
+      texts = text_fields.map(((column, _)) => some_gapped_text(column, "A{n}"))
       headings = text_fields.map(((column, _)) => column.heading).join(",")
       cells = texts.map(((recorded, _)) => "\"{recorded}\"").join(",")
       _ = admin.send(saving(admin, "{headings},Ruler\n{cells},Ay"))
@@ -143,16 +145,6 @@ test "whatever was imported, a field that's edited is saved as it's seen, and no
 }
 
 // ## A colleague's change
-
-fn spellings_of_ay(client: TestClient) -> List<Text> {
-  (client.send(Server.rulers.list()).first_where(it => it.name == "Ay")
-    else panic("he's a sample")).details.spellings
-}
-
-pub fn respell_ay(client: TestClient, spellings: List<Text>) {
-  was = RulerDetails { dynasty: "Dynasty 18", spellings: spellings_of_ay(client) }
-  _ = client.send(Server.rulers.update("Ay", Edit.of(was, RulerDetails { ..was, spellings })))
-}
 
 // Returns a phone on which Eje has been added to Ay, and not yet saved.
 fn adding_eje(admin: TestClient) -> BrowserTab {

@@ -5,18 +5,16 @@ import extra/data_table { Query }
 import server/scenarios { TestClient, kill, start }
 import ../share/record { InventoryNumber, Record, Title }
 import ../share/texts { Label, Paragraph, ShortName }
-import ./account { signed_in }
 import ./catalog
-import ./chronologies { add_chronology }
 import ./main { play }
-import ./objects { old_storeroom, pick, stela, years }
-import ./people { invited }
-import ./register_file { awkward_pieces }
-import ./rulers { RulerDetails, add_rulers }
-import ./samples { with_samples }
+import ./objects { stela, years }
+import ./rulers { RulerDetails }
 import ./shelves
 import ./spreadsheet { downloaded, move, places, three_objects, without_places }
-import ./state { look_alike_storeroom }
+import ./helpers/chance { awkward_pieces, pick }
+import ./helpers/research { add_chronology, add_rulers }
+import ./helpers/storerooms { look_alike_storeroom, old_storeroom, with_samples }
+import ./helpers/users { invited, signed_in }
 
 with scenarios
 

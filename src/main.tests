@@ -1,8 +1,8 @@
 // Scenes run the real main on a simulated network, disk and clock.
 import server/scenarios
-import ./account { signed_in }                // so that stet eval has it
-import ./samples { sample_id, with_samples }  // so that stet eval has them
-import ./people { invited }                   // so that stet eval has it
+import ./samples { sample_id }                 // so that stet eval has it
+import ./helpers/storerooms { with_samples }   // so that stet eval has it
+import ./helpers/users { invited, signed_in }  // so that stet eval has them
 
 // Starts the server and runs a scene. Put any settings that the server needs here, as in "LIMIT=5".
 // `data` has the files that its data folder starts with.

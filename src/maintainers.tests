@@ -2,11 +2,11 @@ import tasks
 import test_tabs { css }
 import server/scenarios
 import ../share/dating { Reign }
-import ./account { signed_in }
-import ./chronologies { hanas_chronology }
 import ./main { play }
-import ./people { id_of, invited }
+import ./people
 import ./reigns
+import ./helpers/storerooms { hanas_chronology }
+import ./helpers/users { id_of, invited, signed_in }
 
 with scenarios
 

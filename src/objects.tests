@@ -6,15 +6,16 @@ import server/scenarios { TestClient, anonymous, kill, start }
 import ../share/dating { InscribedDate, RegnalYear, Reign }
 import ../share/record { InventoryNumber, Title }
 import ../share/texts { Name }
-import ./account { signed_in }
 import ./catalog
 import ./comparisons
-import ./chronologies { add_chronology, hanas_chronology }
+import ./chronologies
 import ./main { play }
-import ./people { invited }
 import ./reigns
-import ./rulers { add_rulers }
-import ./samples { with_samples }
+import ./rulers
+import ./helpers/chance { pick }
+import ./helpers/research { add_chronology, add_rulers }
+import ./helpers/storerooms { hanas_chronology, old_storeroom, with_samples }
+import ./helpers/users { invited, signed_in }
 
 with scenarios
 
@@ -194,9 +195,7 @@ test "an object's own number can be retyped, and its history keeps the old form"
   })
 }
 
-// A release that allowed twins saved this data folder, with the three `old_records` in it.
-pub const old_storeroom = embed "../test/old_storeroom/"
-
+// The objects in `old_storeroom`.
 const old_records: [Record] = [
   stela("JE 62028", "Ay", 1),
   Record { ..stela("JE62028", "Ay", 2), title: "Ring" },
@@ -264,7 +263,7 @@ const spaces: [Str] = [" ", "  ", "\t", "\u{a0}", "\u{2003}", "\u{202f}"]
 const marks: [Str] = ["\u{200e}", "\u{200f}", "\u{61c}", "\u{202b}", "\u{202c}", "\u{2067}"]
 
 // Returns one of the many ways in which someone might type a number.
-fn some_typing_of(number: Str) -> InventoryNumber {
+fn some_typing_of_number(number: Str) -> InventoryNumber {
   var typed = "", follows_digit = false
   for c in number.chars {
     if Random.below(3) == 0 { typed.add(pick(marks)) }
@@ -283,8 +282,6 @@ fn some_typing_of(number: Str) -> InventoryNumber {
   InventoryNumber.of(typed + pick(["", pick(spaces), pick(marks)])) else panic("they're all short")
 }
 
-pub fn pick<T: Copy>(choices: [T]) -> T { choices[Random.below(choices.size)] }
-
 // This is one long scene, since a test's parameters would get only a few short ones.
 test "however numbers are typed, each has one object, which a search finds" {
   play(() => {
@@ -293,7 +290,7 @@ test "however numbers are typed, each has one object, which a search finds" {
     var holders = Map<Text, (Text, Text)>()  // for each number, its object's id and what was typed
     for _ in 0..150 {
       (number, other) = (pick(distinct_numbers), pick(distinct_numbers))
-      typed = some_typing_of(number)
+      typed = some_typing_of_number(number)
       if copy holders.get(other) is some((id, _)) and Random.below(3) > 0 {
         is_free = number == other or not holders.has(number)
         expect (renumbering(admin, id, typed) is none) == is_free
@@ -307,7 +304,7 @@ test "however numbers are typed, each has one object, which a search finds" {
         holders[number] = (admin.send(Server.objects.add(stela(typed, "Ay", 1))), typed)
       }
 
-      (holder, search) = (copy holders[number], some_typing_of(number))
+      (holder, search) = (copy holders[number], some_typing_of_number(number))
       found = admin.send(Server.catalog.page(Query { search })).found.rows
       expect found.any(row => (row.id, row.number) == holder)
       expect admin.send(Server.comparisons.suggest(search)).first()?.id == holder.0

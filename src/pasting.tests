@@ -1,12 +1,13 @@
 import calls { Edit }
 import test_tabs { css }
 import server/scenarios
-import ./chronologies { hanas_chronology, high_and_low }
 import ./main { play }
 import ./objects { stela }
-import ./people { invited }
 import ./reigns
-import ./rulers { add_rulers }
+import ./rulers
+import ./helpers/research { add_rulers }
+import ./helpers/storerooms { hanas_chronology, high_and_low }
+import ./helpers/users { invited }
 
 with scenarios
 

@@ -1,22 +1,10 @@
 import tasks
 import test_tabs { open_tab }
 import server/scenarios { TestClient, anonymous, checkpoint }
-import ./account { mailed_code, signed_in }
+import ./account
 import ./main { play }
 import ./reset
-
-// Returns someone whom the admin has invited, and who has signed in.
-pub fn invited(name: Str, role: Role = :reader) -> TestClient {
-  (admin, since) = (signed_in("admin"), checkpoint())
-  admin.send(Server.people.invite(name, "{name}@example.com", role))
-  anonymous().send(Server.reset.set_password(mailed_code(name, since), "a-password"))
-  signed_in(name)
-}
-
-pub fn id_of(name: Str) -> Text {
-  everyone = signed_in("admin").send(Server.people.list())
-  copy (everyone.first_where(it => it.email == "{name}@example.com") else panic("not listed")).id
-}
+import ./helpers/users { id_of, invited, mailed_code, signed_in }
 
 test "an admin invites a cataloger, makes them a reader, and disables them"
     with scenarios, test_tabs {

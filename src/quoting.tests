@@ -7,9 +7,11 @@ import ../share/texts { Paragraph }
 import ./chronologies { Source }
 import ./importing { choose }
 import ./main { play }
-import ./forms { respell_ay }
-import ./objects { pick }
-import ./samples { sample_id, with_samples }
+import ./objects
+import ./samples { sample_id }
+import ./helpers/chance { pick }
+import ./helpers/research { respell_ay }
+import ./helpers/storerooms { with_samples }
 
 with scenarios, test_tabs
 
@@ -155,7 +157,7 @@ fn some_line(most_words: Int) -> Text {
   List.filled_by(pick([1, 2, most_words]), _ => pick(words)).join(pick([" ", " ", ""]))
 }
 
-fn some_text() -> Paragraph {
+fn some_paragraph() -> Paragraph {
   lines = List.filled_by(pick([1, 1, 2, 3]), _ => some_line(40))
   Paragraph.of(lines.join(pick(["\n", "\r\n", "\n\n"]))) else panic("it's short")
 }
@@ -176,7 +178,7 @@ test "whatever a colleague saved, a form quotes all of it in order, at any width
     tab = typing_a_note(admin, noted)
     for n in 0..8 {
       // Stet's own sentence quotes a short Latin line, and has no parts to measure.
-      note = Paragraph.of("{some_text()} ب{n}") else panic("it's short")
+      note = Paragraph.of("{some_paragraph()} ب{n}") else panic("it's short")
       save_their_note(admin, noted, note)
       tab.resize(some_width(), 900)
       tab.click("Save")
@@ -216,8 +218,8 @@ test "whatever a file has, its preview quotes each change and mistake in order, 
   set_time_limit(2m)
   play(() => {
     admin = with_samples()
-    was = List.filled_by(13, _ => Text(some_text()))
-    now = List.filled_by(13, _ => "{some_text()}.")
+    was = List.filled_by(13, _ => Text(some_paragraph()))
+    now = List.filled_by(13, _ => "{some_paragraph()}.")
     tab = admin.open_tab("/objects/import")
     choose(tab, file_of("Note", was))
     tab.click("Also correct the objects that differ")

@@ -1,3 +1,5 @@
+import ./helpers/chance { awkward_pieces }
+
 // Returns each row as its number and then its cells, in the order of the file's columns.
 fn rows_in(text: Str) -> List<Text> {
   read(text).rows.map(row => "{row.row_number}: {row.cells.values().join("|")}")
@@ -55,11 +57,6 @@ test "a ' is only removed where the download adds one" {
   kept: Text = each("'Tis a stela", "'Ain Shams 2", "'JE 1", "'12", "'", "''", "007", "=1+1")
   expect as_written(kept) == kept
 }
-
-pub const awkward_pieces: [Str] = [
-  "'", "'", "=", "+", "-", "@", ",", ";", "\t", "\n", "\r", "\"", " ", "0", "7", ".", "E", "true",
-  "a", "٣", "خ", "\u{200f}", "\u{feff}", "\u{a0}", "＝", "%",
-]
 
 test "any cell that the download writes is read back as it was" (picks: List<u8>) {
   text = picks.map(it => awkward_pieces[Int(it) % awkward_pieces.size]).join("")

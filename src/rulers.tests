@@ -5,23 +5,21 @@ import extra/data_table { Query }
 import server/scenarios { TestClient }
 import ../share/dating { InscribedDate, Reign }
 import ../share/texts { ShortName }
-import ./account { signed_in }
 import ./catalog
 import ./comparisons
-import ./chronologies { Source, add_chronology, high_and_low }
+import ./chronologies { Source }
 import ./main { play }
-import ./objects { pick, stela }
+import ./objects { stela }
 import ./pasting { PastedText }
-import ./people { invited }
 import ./readings
 import ./reigns
-import ./samples { sample_id, with_samples }
+import ./samples { sample_id }
+import ./helpers/chance { pick }
+import ./helpers/research { add_chronology, add_rulers }
+import ./helpers/storerooms { high_and_low, with_samples }
+import ./helpers/users { invited, signed_in }
 
 with scenarios
-
-pub fn add_rulers(client: TestClient, ruler_names: [Str]) {
-  for name in ruler_names { client.send(Server.rulers.add(name, RulerDetails {})) }
-}
 
 test "a cataloger adds a ruler, finds them by another spelling, edits and removes them"
     with test_tabs {
@@ -250,7 +248,7 @@ const unseen: [Str] = [
 ]
 
 // Returns one of the many ways in which someone might type a name.
-fn some_typing_of(name: Str) -> ShortName {
+fn some_typing_of_name(name: Str) -> ShortName {
   var typed = Text(pick(["", pick(unseen), " {pick(unseen)} "]))
   for c in name.chars {
     match c {
@@ -281,7 +279,7 @@ test "however a name is typed, every call takes it for the one that's listed" {
 
     for i in 0..60 {
       (name, spelling) = pick(known_rulers)
-      typed = some_typing_of(pick([name, spelling]))
+      typed = some_typing_of_name(pick([name, spelling]))
       id = admin.send(Server.objects.add(stela("A{i}", typed, 1)))
       expect admin.send(Server.objects.get(id)).current.record.date.ruler == name
       expect admin.send(Server.readings.preview(InscribedDate { ruler: typed }))?.date.ruler == name
@@ -302,7 +300,7 @@ test "however a name is typed, every call takes it for the one that's listed" {
         expect reply.text_at("message").ends_with("already means {name}.")
       }
 
-      source = Source { name: some_typing_of(name) }
+      source = Source { name: some_typing_of_name(name) }
       for reply in [
         admin.post_call(Server.chronologies.add(source, none)),
         admin.post_call(
@@ -313,7 +311,7 @@ test "however a name is typed, every call takes it for the one that's listed" {
       }
 
       twice: PastedText =
-        "{some_typing_of("Pepi, I")}\t2300\t1\n{some_typing_of("Pepi, I")}\t2200\t1"
+        "{some_typing_of_name("Pepi, I")}\t2300\t1\n{some_typing_of_name("Pepi, I")}\t2200\t1"
       expect admin.send(Server.pasting.preview(empty, twice)).mistakes.map(it => it.line_number)
         == [2]
     }

@@ -4,9 +4,9 @@ import server/saved_state
 import ../share/dating { Reign }
 import ../share/record { InventoryNumber }
 import ../share/roles { Role }
+import ../share/texts
 import ./objects { stela }
 import ./state { Amendment, empty_state, Object, Ruler }
-import ../share/texts
 
 // Hana maintains the chronology "high", which lists Ay. Mona has entered a stela of Seti I.
 fn storeroom() -> State {

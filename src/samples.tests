@@ -1,19 +1,11 @@
 import test_tabs { css }
 import extra/data_table { Query }
 import server/scenarios { TestClient }
-import ./account { signed_in }
 import ./catalog
 import ./main { play }
-import ./people { invited }
+import ./helpers/users { invited, signed_in }
 
 with scenarios
-
-// Returns the admin.
-pub fn with_samples() -> TestClient {
-  admin = signed_in("admin")
-  admin.send(Server.samples.load())
-  admin
-}
 
 pub fn sample_id(client: TestClient, number: Int) -> Text {
   rows = client.send(Server.catalog.page(Query {})).found.rows

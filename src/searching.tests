@@ -3,9 +3,10 @@ import test_tabs { BrowserTab, css, role, wait }
 import server/scenarios { TestClient }
 import ./main { play }
 import ./chronologies
-import ./objects { pick }
-import ./people { invited }
-import ./samples { sample_id, with_samples }
+import ./samples { sample_id }
+import ./helpers/chance { pick }
+import ./helpers/storerooms { with_samples }
+import ./helpers/users { invited }
 
 with scenarios, test_tabs
 

@@ -1,11 +1,13 @@
 import calls { Seen }
 import test_tabs { TabStorageArea, css }
 import server/scenarios
-import ./chronologies { add_chronology }
 import ./main { play }
-import ./people { id_of, invited }
-import ./samples { sample_id, with_samples }
+import ./people
+import ./samples { sample_id }
 import ./objects
+import ./helpers/research { add_chronology }
+import ./helpers/storerooms { with_samples }
+import ./helpers/users { id_of, invited }
 
 with scenarios
 

@@ -3,14 +3,14 @@ import server/scenarios { TestClient, anonymous }
 import ../share/dating { InscribedDate }
 import ../share/roles { Role }
 import ../share/texts { ShortName }
-import ./account { signed_in }
-import ./chronologies { add_chronology, hanas_chronology }
 import ./importing { storeroom }
 import ./main { play }
-import ./objects { all_ids, old_storeroom, stela }
-import ./people { id_of, invited }
-import ./rulers { add_rulers }
+import ./objects { all_ids, stela }
+import ./people
 import ./shelves
+import ./helpers/research { add_chronology, add_rulers }
+import ./helpers/storerooms { hanas_chronology, old_storeroom }
+import ./helpers/users { id_of, invited, signed_in }
 
 test "the spreadsheet has each record, with its years and flags" with scenarios {
   play(() => {

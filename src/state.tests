@@ -3,7 +3,6 @@ import test_tabs
 import extra/data_table { Query }
 import server/scenarios { TestClient }
 import ../share/dating { InscribedDate }
-import ./account { signed_in }
 import ./catalog
 import ./chronologies { Source }
 import ./main { play }
@@ -13,12 +12,12 @@ import ./readings
 import ./reigns
 import ./rulers { RulerDetails }
 import ./shelves
+import ./helpers/research { paste }
+import ./helpers/storerooms { corrected_storeroom, look_alike_storeroom }
+import ./helpers/users { signed_in }
 
 // Only this module can build a State, since its shelves are private.
 pub fn empty_state() -> State { State {} }
-
-// An earlier release saved this data folder. Its made-up data has a row in every table.
-const corrected_storeroom = embed "../test/corrected_storeroom/"
 
 test "an earlier release's records open with their history, places and spellings" with scenarios {
   play(data: corrected_storeroom, () => {
@@ -46,10 +45,6 @@ test "an earlier release's records open with their history, places and spellings
 }
 
 // ## Names that look alike
-
-// A release that counted invisible characters and Arabic commas in a name saved this data folder.
-// Its data is made up, and the first test below lists it.
-pub const look_alike_storeroom = embed "../test/look_alike_storeroom/"
 
 const ahmose = "أحمس"
 const second_ahmose = "أحمس\u{200f}"
@@ -113,7 +108,7 @@ test "one paste can give each look-alike a reign of its own" with scenarios {
     admin = signed_in("admin")
     id = copy admin.send(Server.chronologies.list())[2].id
     text: pasting.PastedText = "{second_ahmose}, 1539, 25\n{ahmose}, 1550, 26\n\u{200f}, 1400, 1"
-    admin.send(Server.pasting.save(id, text, Seen.of(admin.send(Server.pasting.preview(id, text)))))
+    paste(admin, id, text)
     expect admin.send(Server.reigns.list(id)).map(it => (it.ruler, it.reign.start))
       == [(ahmose, 1550), (second_ahmose, 1539), ("\u{200f}", 1400)]
   })

@@ -1,7 +1,7 @@
 import test_tabs { css }
 import server/scenarios
 import ./main { play }
-import ./samples { with_samples }
+import ./helpers/storerooms { with_samples }
 
 with scenarios
 
