@@ -6,11 +6,12 @@ import ../share/dating { Reign }
 import ./chronologies
 import ./importing { saving, upload }
 import ./main { play }
-import ./objects { stela }
+import ./objects
 import ./people
 import ./reigns
 import ./samples
 import ./shelves
+import ./helpers/cataloging { stela }
 import ./helpers/research { add_chronology, add_rulers }
 import ./helpers/users { id_of, invited, signed_in }
 

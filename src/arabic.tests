@@ -6,10 +6,10 @@ import ../share/record { InventoryNumber, Record }
 import ./account
 import ./importing { choose }
 import ./main { play }
-import ./objects { stela }
+import ./objects
 import ./rulers { RulerDetails }
-import ./samples { sample_id }
 import ./spreadsheet { downloaded }
+import ./helpers/cataloging { correct, object_id, stela }
 import ./helpers/chance { pick }
 import ./helpers/research { add_chronology }
 import ./helpers/storerooms { with_samples }
@@ -107,7 +107,7 @@ test "a number runs from right to left just if its first letter is Arabic" {
       expect (tab.count(css("input:dir(rtl)")) == 1) == is_arabic
       expect not is_arabic or loose_copies(tab, number) == 0
 
-      tab.visit("/compare?first={id}&second={sample_id(admin, 1)}")
+      tab.visit("/compare?first={id}&second={object_id(admin, "Sample 1")}")
       expect not is_arabic or loose_copies(tab, number) == 0
 
       tab.visit("/objects/{id}")
@@ -129,11 +129,10 @@ test "on every screen, a number with any Arabic in it is set apart" {
       number = InventoryNumber.of(parts.join(pick(["/", " ", "-", ", "]))) else panic("it's short")
 
       // A colleague gives an object this number while it's being corrected here.
-      first = stela("A{n}", "Akhenaten", 5)
-      id = admin.send(Server.objects.add(first))
+      id = admin.send(Server.objects.add(stela("A{n}", "Akhenaten", 5)))
       tab.visit("/objects/{id}/correct")
       tab.type("Inventory number", "B{n}")
-      _ = admin.send(Server.objects.correct(id, Edit.of(first, Record { ..first, number })))
+      _ = correct(admin, id, it => Record { ..it, number })
       tab.click("Save")
       expect tab.is_visible("Keep mine") and loose_copies(tab, number) == 0
       tab.click("Use theirs")
@@ -142,8 +141,8 @@ test "on every screen, a number with any Arabic in it is set apart" {
       // The order of Sample 3 and this object is disputed, and Sample 1 is earlier.
       for address in [
         "/",
-        "/objects/{sample_id(admin, 3)}",
-        "/compare?first={id}&second={sample_id(admin, 1)}",
+        "/objects/{object_id(admin, "Sample 3")}",
+        "/compare?first={id}&second={object_id(admin, "Sample 1")}",
         "/objects/{id}",
       ] {
         tab.visit(address)

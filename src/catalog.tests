@@ -3,8 +3,9 @@ import test_tabs { BrowserTab, css, wait }
 import server/scenarios { TestClient }
 import ./comparisons
 import ./main { play }
-import ./objects { stela }
+import ./objects
 import ./rulers { RulerDetails }
+import ./helpers/cataloging { stela }
 import ./helpers/research { add_chronology }
 import ./helpers/storerooms { hanas_chronology }
 import ./helpers/users { invited }

@@ -4,9 +4,9 @@ import server/scenarios { TestClient }
 import ../share/dating { Reign }
 import ../share/record { InventoryNumber }
 import ./main { play }
-import ./objects { stela }
+import ./objects
 import ./reigns
-import ./samples { sample_id }
+import ./helpers/cataloging { object_id, stela }
 import ./helpers/research { add_chronology, add_rulers }
 import ./helpers/storerooms { hanas_chronology, high_and_low, with_samples }
 import ./helpers/users { invited, signed_in }
@@ -14,7 +14,9 @@ import ./helpers/users { invited, signed_in }
 with scenarios
 
 fn comparing(client: TestClient, first: Int, second: Int) -> BrowserTab {
-  client.open_tab("/compare?first={sample_id(client, first)}&second={sample_id(client, second)}")
+  client.open_tab(
+    "/compare?first={object_id(client, "Sample {first}")}&second={object_id(client, "Sample {second}")}"
+  )
 }
 
 fn verdict_on(tab: BrowserTab) -> List<Text> { tab.texts(css(".verdict h2, .verdict p")) }
@@ -117,7 +119,7 @@ test "an object with no year isn't put in order with another from its reign" wit
   play(() => {
     admin = with_samples()
     id = admin.send(Server.objects.add(stela("A1", "Tutankhamun", 4)))
-    tab = admin.open_tab("/compare?first={id}&second={sample_id(admin, 6)}")
+    tab = admin.open_tab("/compare?first={id}&second={object_id(admin, "Sample 6")}")
     expect verdict_on(tab)[0] == "No chronology can put them in order"
     expect tab.texts(css(".finding")).all(it => it == "Could be either")
   })
@@ -180,11 +182,11 @@ test "an object's screen lists those whose order with it is disputed" with test_
     admin = with_samples()
     add_rulers(admin, ["Teti"])
     _ = admin.send(Server.objects.add(stela("Undated", "Teti", 1)))
-    tab = admin.open_tab("/objects/{sample_id(admin, 10)}")
+    tab = admin.open_tab("/objects/{object_id(admin, "Sample 10")}")
     expect tab.texts(css(".disputes a")) == ["Sample 11, Block statue of a priest"]
     tab.click("Sample 11, Block statue of a priest")
     expect verdict_on(tab)[1] == "Under Sample Low, Sample 10 is earlier than Sample 11."
-    tab.visit("/objects/{sample_id(admin, 1)}")
+    tab.visit("/objects/{object_id(admin, "Sample 1")}")
     expect tab.count(css(".disputes")) == 0
   })
 }

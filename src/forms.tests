@@ -7,9 +7,9 @@ import ../share/register { Column, Item }
 import ./chronologies
 import ./importing { is_download_unchanged, saving }
 import ./main { play }
-import ./objects { all_ids }
-import ./samples { sample_id }
+import ./objects
 import ./shelves
+import ./helpers/cataloging { all_ids, object_id }
 import ./helpers/chance { pick }
 import ./helpers/research { respell_ay, spellings_of_ay }
 import ./helpers/storerooms { with_samples }
@@ -253,7 +253,7 @@ test "every form shows the whole of a colleague's change before it offers to rep
   play(() => {
     (admin, form) = (with_samples(), each(EditForm.all))
     address = match form {
-      :record | :place => "/objects/{sample_id(admin, 1)}"
+      :record | :place => "/objects/{object_id(admin, "Sample 1")}"
       :ruler => "/rulers"
       :reign | :source => "/chronologies/{admin.send(Server.chronologies.list())[0].id}"
     }

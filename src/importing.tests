@@ -1,16 +1,15 @@
 import calls { Edit }
 import tasks
 import test_tabs { BrowserTab, TabStorageArea, css }
-import extra/data_table { Query }
 import server/scenarios { TestClient, kill, start }
 import ../share/record { InventoryNumber, Record, Title }
 import ../share/texts { Label, Paragraph, ShortName }
-import ./catalog
 import ./main { play }
-import ./objects { stela, years }
+import ./objects
 import ./rulers { RulerDetails }
 import ./shelves
-import ./spreadsheet { downloaded, move, places, three_objects, without_places }
+import ./spreadsheet { downloaded, places, three_objects, without_places }
+import ./helpers/cataloging { all_ids, all_numbers, correct, delete, move, object_id, stela, years }
 import ./helpers/chance { awkward_pieces, pick }
 import ./helpers/research { add_chronology, add_rulers }
 import ./helpers/storerooms { look_alike_storeroom, old_storeroom, with_samples }
@@ -51,7 +50,7 @@ pub fn storeroom() -> (TestClient, TestClient, Text) {
   _ = add_chronology(admin, "High", [("Horemheb", 1323, 28), ("Seti I", 1294, 15)])
   _ = add_chronology(admin, "Low", [("Horemheb", 1306, 14), ("Seti I", 1290, 11)])
   id = adel.send(Server.objects.add(je_1))
-  _ = adel.send(Server.shelves.set(id, Edit.of("", "Shelf 4")))
+  move(adel, id, "Shelf 4")
   (invited("mona", :cataloger), adel, id)
 }
 
@@ -183,7 +182,7 @@ test "an object with an invisible number can be moved but not corrected, and a b
 // Returns whether each row of the download is unchanged, and saving it leaves every object as it
 // is.
 pub fn is_download_unchanged(client: TestClient) -> Bool {
-  (file, all) = (client.get("/catalog.csv").body, ids(client).values())
+  (file, all) = (client.get("/catalog.csv").body, all_ids(client))
   at_first = all.map(id => client.send(Server.objects.get(id)))
   preview_of(client, file).lines.count(it => it.finding is :unchanged(_)) == all.size
     and client.send(saving(client, file, also_correct: true)) == tally(0, 0, all.size)
@@ -242,7 +241,7 @@ test "a download of records and places that a spreadsheet would misread is uncha
       move(mona, id, Label.of(awkward_text()) else panic("it's short"))
     }
 
-    expect ids(mona).size == 151 and is_download_unchanged(mona)
+    expect all_ids(mona).size == 151 and is_download_unchanged(mona)
   })
 }
 
@@ -250,7 +249,7 @@ test "every row of an earlier release's download is unchanged" {
   play(data: if each(true, false) { old_storeroom } else { look_alike_storeroom }, () => {
     admin = signed_in("admin")
     expect is_download_unchanged(admin)
-    for _, id in ids(admin) {
+    for id in all_ids(admin) {
       move(admin, id, Label.of("Box {id}") else panic("it's short"))
     }
 
@@ -275,26 +274,11 @@ fn tally(entered: Int, corrected: Int, left_alone: Int) -> Tally {
   Tally { entered, corrected, left_alone }
 }
 
-// Returns the objects' ids, by their numbers.
-fn ids(client: TestClient) -> Map<Text, Text> {
-  found = client.send(Server.catalog.page(Query { page_size: 1_000 })).found.rows
-  Map.of(found, row => (row.number, row.id))
-}
-
-fn delete(client: TestClient, id: Str) {
-  client.send(Server.objects.delete(Seen.of(client.send(Server.objects.get(id)).edition)))
-}
-
-fn correct(client: TestClient, id: Str, record: Record) {
-  was = client.send(Server.objects.get(id)).current.record
-  _ = client.send(Server.objects.correct(id, Edit.of(was, record)))
-}
-
 test "new rows are entered as if they'd been typed, and are then unchanged" {
   play(() => {
     mona = storeroom().0
     expect mona.send(saving(mona, two_new)) == tally(2, 0, 0)
-    (second, third) = (copy ids(mona)["JE 2"], copy ids(mona)["JE 3"])
+    (second, third) = (object_id(mona, "JE 2"), object_id(mona, "JE 3"))
     pages = [second, third].map(id => mona.send(Server.objects.get(id)))
     expect pages.map(it => it.current.record) == [je_2, je_3]
     expect pages.map(it => it.edition.place else "hidden") == ["Shelf 9", ""]
@@ -307,7 +291,7 @@ test "new rows are entered as if they'd been typed, and are then unchanged" {
     expect mona.send(saving(mona, two_new, also_correct: true)) == tally(0, 0, 2)
     expect mona.send(Server.objects.get(second)) == pages[0]
     for id in [second, third] { delete(mona, id) }
-    expect ids(mona).keys() == ["JE 1"]
+    expect all_numbers(mona) == ["JE 1"]
   })
 }
 
@@ -345,7 +329,7 @@ test "nothing is saved while there's a mistake" {
     mona = storeroom().0
     expect mona.send(saving(mona, six_mistakes, also_correct: each(true, false))) fails e
       and e.message == "Nothing can be saved while there's a mistake."
-    expect ids(mona).size == 1 and mona.send(Server.rulers.list()).size == 2
+    expect all_ids(mona).size == 1 and mona.send(Server.rulers.list()).size == 2
   })
 }
 
@@ -366,13 +350,13 @@ test "a save is refused just when it would no longer do what was shown" {
     call = saving(mona, file, also_correct: also_correct)
     match meddling {
       :takes_number => _ = adel.send(Server.objects.add(stela("JE2", "Seti I", 1)))
-      :renumbers => correct(adel, id, Record { ..je_1, number: "JE 9" })
+      :renumbers => _ = correct(adel, id, it => Record { ..it, number: "JE 9" })
       :respells => {
         change = Edit.of(RulerDetails { spellings: ["Haremhab"] }, RulerDetails {})
         _ = adel.send(Server.rulers.update("Horemheb", change))
       }
-      :corrects => correct(adel, id, Record { ..je_1, note: "Mended" })
-      :moves => _ = adel.send(Server.shelves.set(id, Edit.of("Shelf 4", "Shelf 5")))
+      :corrects => _ = correct(adel, id, it => Record { ..it, note: "Mended" })
+      :moves => move(adel, id, "Shelf 5")
       :deletes => delete(adel, id)
       :edits_chronology => _ = add_chronology(admin, "Short", [("Horemheb", 1300, 1)])
     }
@@ -392,7 +376,7 @@ test "work on other objects doesn't get in an import's way" {
   play(() => {
     (mona, adel, id) = storeroom()
     call = saving(mona, two_new, also_correct: each(true, false))
-    correct(adel, id, Record { ..je_1, note: "Mended" })
+    _ = correct(adel, id, it => Record { ..it, note: "Mended" })
     _ = adel.send(Server.objects.add(stela("JE 4", "Seti I", 1)))
     expect mona.send(call) == tally(2, 0, 0)
   })
@@ -402,7 +386,7 @@ test "a row that was shown as unchanged never undoes a correction that came late
   play(() => {
     (mona, adel, id) = storeroom()
     call = saving(mona, "Number,Note\nJE 1,Chipped", also_correct: true)
-    correct(adel, id, Record { ..je_1, note: "Mended" })
+    _ = correct(adel, id, it => Record { ..it, note: "Mended" })
     expect mona.send(call) fails e and e.code == "changed_elsewhere"
   })
 }
@@ -432,7 +416,7 @@ test "of two catalogers who import one file at once, only one enters its objects
       expect replies.count(reply => reply.contains("changed_elsewhere")) == 1
     })
 
-    expect ids(clients[0]).keys() == ["JE 1", "JE 2", "JE 3"]
+    expect all_numbers(clients[0]) == ["JE 1", "JE 2", "JE 3"]
   })
 }
 
@@ -443,7 +427,7 @@ test "an import is saved once, even if it's sent again after the server is kille
     expect same_call.send(call) == tally(2, 0, 0)
     kill()
     start([])
-    expect same_call.send(call) == tally(2, 0, 0) and ids(mona).size == 3
+    expect same_call.send(call) == tally(2, 0, 0) and all_ids(mona).size == 3
   })
 }
 
@@ -455,7 +439,7 @@ test "an import is saved whole or not at all, whatever fails meanwhile" {
     var is_accepted = false
     simulate(() => { is_accepted = mona.post_call(call).end is :status(200) })
     page = mona.send(Server.objects.get(id))
-    saved = (ids(mona).size, Text(page.current.record.title), Text(page.edition.place else ""))
+    saved = (all_ids(mona).size, Text(page.current.record.title), Text(page.edition.place else ""))
     expect saved == (3, "Slab", "Shelf 7") or (not is_accepted and saved == (1, "Stela", "Shelf 4"))
   })
 }
@@ -573,7 +557,7 @@ test "a cataloger previews a file from the catalog, and saves it once" with test
     tab.click("Save the import")
     test_tabs.wait(2m)
     expect alerts(tab) == ["Saved: 2 entered, 0 corrected and 0 left alone."]
-      and ids(mona).size == 3
+      and all_ids(mona).size == 3
 
     choose(tab, two_new)
     expect counts(tab) == ["New 0", "Differs 0", "Unchanged 2", "Mistakes 0"]
@@ -700,7 +684,7 @@ test "a save that's no longer what was shown is explained, and previewed afresh"
     tab = mona.open_tab("/objects/import")
     choose(tab, one_differing)
     tab.click(tick)
-    correct(adel, id, Record { ..je_1, note: "Mended" })
+    _ = correct(adel, id, it => Record { ..it, note: "Mended" })
     tab.click("Save the import")
     expect alerts(tab) == [
       "Nothing was saved, since someone has changed these objects or their rulers. "

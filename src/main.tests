@@ -1,6 +1,6 @@
 // Scenes run the real main on a simulated network, disk and clock.
 import server/scenarios
-import ./samples { sample_id }                 // so that stet eval has it
+import ./helpers/cataloging { object_id }      // so that stet eval has it
 import ./helpers/storerooms { with_samples }   // so that stet eval has it
 import ./helpers/users { invited, signed_in }  // so that stet eval has them
 

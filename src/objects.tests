@@ -5,27 +5,19 @@ import extra/data_table { Query }
 import server/scenarios { TestClient, anonymous, kill, start }
 import ../share/dating { InscribedDate, RegnalYear, Reign }
 import ../share/record { InventoryNumber, Title }
-import ../share/texts { Name }
 import ./catalog
 import ./comparisons
 import ./chronologies
 import ./main { play }
 import ./reigns
 import ./rulers
+import ./helpers/cataloging { all_ids, correct, delete, stela, years }
 import ./helpers/chance { pick }
 import ./helpers/research { add_chronology, add_rulers }
 import ./helpers/storerooms { hanas_chronology, old_storeroom, with_samples }
 import ./helpers/users { invited, signed_in }
 
 with scenarios
-
-pub fn stela(number: InventoryNumber, ruler: Name, year: RegnalYear?) -> Record {
-  Record { number, title: "Stela", date: InscribedDate { ruler, year } }
-}
-
-pub fn years(client: TestClient, id: Str) -> List<Text> {
-  client.send(Server.objects.get(id)).readings.map(it => it.dating?.span.text() else "none")
-}
 
 test "an object is dated under every chronology, and flagged by those that end too soon" {
   play(() => {
@@ -63,8 +55,7 @@ test "only catalogers enter or correct objects, and a stranger can't see one" {
     other = invited("omar", each(:reader, :researcher))
     page = other.send(Server.objects.get(id))
     expect not page.may_correct and not page.may_delete
-    change = Edit.of(page.current.record, stela("A1", "Ay", 3))
-    expect other.send(Server.objects.correct(id, change)) fails e and e.kind is :forbidden
+    expect correct(other, id, _ => stela("A1", "Ay", 3)) fails e and e.kind is :forbidden
     expect other.send(Server.objects.add(stela("A2", "Ay", 1))) fails e and e.kind is :forbidden
     expect other.send(Server.objects.delete(Seen.of(page.edition))) fails e and e.kind is :forbidden
     expect anonymous().send(Server.objects.get(id)) fails e and e.kind is :signed_out
@@ -76,7 +67,7 @@ test "any cataloger can correct an object, but only its first one or an admin ca
     (_, mona, adel) = (hanas_chronology(), invited("mona", :cataloger), invited("adel", :cataloger))
     id = mona.send(Server.objects.add(stela("A1", "Ay", 4)))
     stale = mona.send(Server.objects.get(id)).edition
-    _ = adel.send(Server.objects.correct(id, Edit.of(stela("A1", "Ay", 4), stela("A1", "Ay", 3))))
+    _ = correct(adel, id, _ => stela("A1", "Ay", 3))
     page = adel.send(Server.objects.get(id))
     expect page.earlier.map(it => it.record) == [stela("A1", "Ay", 4)] and not page.may_delete
     expect adel.send(Server.objects.delete(Seen.of(page.edition))) fails e and e.kind is :forbidden
@@ -134,8 +125,8 @@ test "a year zero is refused even if the page is bypassed" {
 // ## Inventory numbers
 
 // Returns what's said at the number's field, or none if the call is accepted.
-fn objection<T: Owned>(client: TestClient, call: calls.ExportCall<T>) -> Text? {
-  _ = client.send(call) catch e {
+fn objection<T: Owned>(call: fn() -> T fails calls.CallError) -> Text? {
+  _ = call() catch e {
     expect e.kind is :invalid and e.field == "number"
     return e.message
   }
@@ -144,12 +135,11 @@ fn objection<T: Owned>(client: TestClient, call: calls.ExportCall<T>) -> Text? {
 }
 
 fn entering(client: TestClient, number: InventoryNumber, title: Title = "Stela") -> Text? {
-  objection(client, Server.objects.add(Record { ..stela(number, "Ay", 1), title }))
+  objection(() => client.send(Server.objects.add(Record { ..stela(number, "Ay", 1), title })))
 }
 
 fn renumbering(client: TestClient, id: Str, number: InventoryNumber) -> Text? {
-  saved = client.send(Server.objects.get(id)).current.record
-  objection(client, Server.objects.correct(id, Edit.of(saved, Record { ..saved, number })))
+  objection(() => correct(client, id, it => Record { ..it, number }))
 }
 
 test "a number that's taken is refused however it's typed, when entering or correcting" {
@@ -202,11 +192,6 @@ const old_records: [Record] = [
   Record { ..stela("\u{200f}", "Ay", 3), title: "Jar" },
 ]
 
-// Returns every object's id, in the order that they were entered.
-pub fn all_ids(client: TestClient) -> List<Text> {
-  client.send(Server.catalog.page(Query {})).found.rows.map(it => it.id).sorted()
-}
-
 test "a storeroom that has twins opens as it was, and either can be corrected or deleted" {
   play(data: old_storeroom, () => {
     admin = signed_in("admin")
@@ -234,8 +219,8 @@ test "a twin keeps its number while it's corrected, but can't be given another f
     admin = signed_in("admin")
     ids = all_ids(admin)
     for i in 0..2 {
-      noted = Record { ..old_records[i], note: "Has a twin." }
-      expect admin.send(Server.objects.correct(ids[i], Edit.of(old_records[i], noted))) == noted
+      expect correct(admin, ids[i], it => Record { ..it, note: "Has a twin." })
+        == Record { ..old_records[i], note: "Has a twin." }
     }
 
     expect renumbering(admin, ids[0], "JE62028") == "That's the number of “Ring”."
@@ -309,7 +294,7 @@ test "however numbers are typed, each has one object, which a search finds" {
       expect found.any(row => (row.id, row.number) == holder)
       expect admin.send(Server.comparisons.suggest(search)).first()?.id == holder.0
       if Random.below(4) == 0 {
-        admin.send(Server.objects.delete(Seen.of(admin.send(Server.objects.get(holder.0)).edition)))
+        delete(admin, holder.0)
         _ = holders.swap_remove(number)
       }
     }
@@ -500,7 +485,7 @@ test "a correction that was kept doesn't replace one that was saved meanwhile" w
     tab = mona.open_tab("/objects/{id}/correct")
     tab.type("Year of the reign", "3")
     tab.click("Rulers")
-    _ = adel.send(Server.objects.correct(id, Edit.of(stela("A1", "Ay", 4), stela("A1", "Ay", 2))))
+    _ = correct(adel, id, _ => stela("A1", "Ay", 2))
     tab.visit("/objects/{id}/correct")
     expect tab.value("Year of the reign") == "3"
     tab.click("Save")

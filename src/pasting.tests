@@ -2,9 +2,10 @@ import calls { Edit }
 import test_tabs { css }
 import server/scenarios
 import ./main { play }
-import ./objects { stela }
+import ./objects
 import ./reigns
 import ./rulers
+import ./helpers/cataloging { stela }
 import ./helpers/research { add_rulers }
 import ./helpers/storerooms { hanas_chronology, high_and_low }
 import ./helpers/users { invited }

@@ -7,8 +7,7 @@ import ../share/texts { Paragraph }
 import ./chronologies { Source }
 import ./importing { choose }
 import ./main { play }
-import ./objects
-import ./samples { sample_id }
+import ./helpers/cataloging { correct, object_id }
 import ./helpers/chance { pick }
 import ./helpers/research { respell_ay }
 import ./helpers/storerooms { with_samples }
@@ -61,18 +60,12 @@ fn expect_right_to_left(tab: BrowserTab, sentence: Str, is_arabic: Bool) {
   expect tab.count(css("{sentence} > .quoted > span:dir(rtl)")) == 0  // A mark would be mirrored.
 }
 
-fn note_sample_7(client: TestClient, note: Paragraph) {
-  id = sample_id(client, 7)
-  was = client.send(Server.objects.get(id)).current.record
-  _ = client.send(Server.objects.correct(id, Edit.of(was, Record { ..was, note })))
-}
-
 type Noted = object | chronology
 
 // Returns a tab in which a note has been typed, and not yet saved.
 fn typing_a_note(admin: TestClient, noted: Noted) -> BrowserTab {
   tab = admin.open_tab(match noted {
-    :object => "/objects/{sample_id(admin, 7)}"
+    :object => "/objects/{object_id(admin, "Sample 7")}"
     :chronology => "/chronologies/{admin.send(Server.chronologies.list())[0].id}"
   })
 
@@ -81,11 +74,15 @@ fn typing_a_note(admin: TestClient, noted: Noted) -> BrowserTab {
   tab
 }
 
-fn save_their_note(colleague: TestClient, noted: Noted, note: Paragraph) {
-  if noted is :object { return note_sample_7(colleague, note) }
-  listed = colleague.send(Server.chronologies.list())[0]
-  change = Edit.of(listed.source, Source { ..listed.source, note })
-  _ = colleague.send(Server.chronologies.update(listed.id, change))
+fn save_note(client: TestClient, noted: Noted, note: Paragraph) {
+  match noted {
+    :object => _ = correct(client, object_id(client, "Sample 7"), it => Record { ..it, note })
+    :chronology => {
+      listed = client.send(Server.chronologies.list())[0]
+      change = Edit.of(listed.source, Source { ..listed.source, note })
+      _ = client.send(Server.chronologies.update(listed.id, change))
+    }
+  }
 }
 
 const their_change = ".field-error + .theirs"
@@ -100,7 +97,7 @@ test "a colleague's note of several lines is read in order, before the buttons" 
       ("Worn\nChipped\nMended", 3, false), ("مكسور\nمرمم", 2, true),
     ]
     for (note, lines, is_arabic) in notes {
-      save_their_note(admin, noted, note)
+      save_note(admin, noted, note)
       tab.click("Save")
       for width in [1280, 390] {
         tab.resize(width, 900)
@@ -132,7 +129,7 @@ test "a previewed change to a note is read in order, and a short one stays on on
     ]
 
     for (was, now, lines, is_arabic) in changes {
-      note_sample_7(admin, was)
+      save_note(admin, :object, was)
       choose(tab, "Number,Note\nSample 7,\"{now}\"")
       before = if was.is_empty() { "a blank" } else { "“{was}”" }
       for width in [1280, 390] {
@@ -179,7 +176,7 @@ test "whatever a colleague saved, a form quotes all of it in order, at any width
     for n in 0..8 {
       // Stet's own sentence quotes a short Latin line, and has no parts to measure.
       note = Paragraph.of("{some_paragraph()} ب{n}") else panic("it's short")
-      save_their_note(admin, noted, note)
+      save_note(admin, noted, note)
       tab.resize(some_width(), 900)
       tab.click("Save")
       expect_quoted(tab, their_change, [note])
@@ -252,11 +249,11 @@ test "a form shows the spaces in a colleague's short note" {
   play(() => {
     admin = with_samples()
     tab = typing_a_note(admin, :object)
-    note_sample_7(admin, "Worn    out")
+    save_note(admin, :object, "Worn    out")
     tab.click("Save")
     spaced = tab.bounding_box(css("{their_change} bdi")).width
     tab.click("Keep mine")
-    note_sample_7(admin, "Worn  out")
+    save_note(admin, :object, "Worn  out")
     tab.click("Save")
     expect tab.bounding_box(css("{their_change} bdi")).width < spaced
   })
@@ -285,7 +282,7 @@ fn rooms_with(
   choose(preview, file_of("Note", notes))
   var rooms = List<Room>()
   for i, note in notes {
-    note_sample_7(admin, Paragraph.of(note) else panic("it's short"))
+    save_note(admin, :object, Paragraph.of(note) else panic("it's short"))
     form.click("Save")
     rooms += [room_in(preview, in_previewed_row(i)), room_in(form, their_change)]
     form.click("Keep mine")

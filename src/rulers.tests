@@ -9,11 +9,11 @@ import ./catalog
 import ./comparisons
 import ./chronologies { Source }
 import ./main { play }
-import ./objects { stela }
+import ./objects
 import ./pasting { PastedText }
 import ./readings
 import ./reigns
-import ./samples { sample_id }
+import ./helpers/cataloging { catalog_rows, object_id, stela }
 import ./helpers/chance { pick }
 import ./helpers/research { add_chronology, add_rulers }
 import ./helpers/storerooms { high_and_low, with_samples }
@@ -394,8 +394,9 @@ fn press_enter_twice(tab: BrowserTab) {
 }
 
 fn rulers_of_jars(admin: TestClient) -> List<Text> {
-  found = admin.send(Server.catalog.page(Query { search: "SR 7" })).found.rows
-  found.filter(it => it.number == "SR 7").map(it => Text(it.date.ruler))
+  catalog_rows(admin, search: "SR 7")
+    .filter(it => it.number == "SR 7")
+    .map(it => Text(it.date.ruler))
 }
 
 test "Enter doesn't file an object under a ruler whose name is only like the typed one"
@@ -467,7 +468,7 @@ test "a ruler's field only ever has what was typed, or a suggestion that was mov
     tab = admin.open_tab(
       each(
         "/objects/new",
-        "/objects/{sample_id(admin, 1)}/correct",
+        "/objects/{object_id(admin, "Sample 1")}/correct",
         "/convert",
         "/chronologies/{empty}",
       )

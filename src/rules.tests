@@ -5,11 +5,11 @@ import ../share/dating { Reign }
 import ../share/record { InventoryNumber }
 import ../share/roles { Role }
 import ../share/texts
-import ./objects { stela }
 import ./state { Amendment, empty_state, Object, Ruler }
+import ./helpers/cataloging { stela }
 
 // Hana maintains the chronology "high", which lists Ay. Mona has entered a stela of Seti I.
-fn storeroom() -> State {
+fn first_state() -> State {
   var start = empty_state()
   for name in ["Ay", "Seti I", "Teti"] { start.rulers.insert(name, Ruler {}) }
   var high = Chronology { name: "High", maintainers: ["hana"] }
@@ -28,9 +28,9 @@ fn amendment_by(author_id: Str) -> Amendment {
   Amendment { author_id, made_at: Moment.epoch(), summary: "Something" }
 }
 
-// Returns whether the rules let someone make this edit to the `storeroom`.
+// Returns whether the rules let someone make this edit to the `first_state`.
 fn is_allowed(user_id: Str, role: Role, make_edit: fn(edit State)) -> Bool {
-  before = storeroom()
+  before = first_state()
   var after = copy before, tx = saved_state.fake_tx(user_id, Moment.epoch(), role.rank())
   make_edit(edit after)
   saved_state.run_rules(before, after, edit tx)
@@ -60,7 +60,7 @@ test "a ruler is never renamed" {
   // Nor are they merged into one who's already listed.
   expect not is_allowed("hana", :admin, db => {
     db.rulers.remove("Seti I")
-    correct(edit db, entry_by("hana", "Teti"))
+    put_correction(edit db, entry_by("hana", "Teti"))
   })
 
   expect not is_allowed("hana", :admin, db => {
@@ -139,18 +139,22 @@ test "every ruler that's named is listed" {
   expect not may_amend("hana", :researcher, high => { high.reigns["Nobody"] = reign })
   expect is_allowed("hana", :researcher, db => db.rulers.remove("Teti"))
   expect not is_allowed("hana", :researcher, db => db.rulers.remove(each("Ay", "Seti I")))
-  expect not is_allowed("mona", :cataloger, db => correct(edit db, entry_by("mona", "Nobody")))
+  expect not is_allowed(
+    "mona",
+    :cataloger,
+    db => put_correction(edit db, entry_by("mona", "Nobody")),
+  )
 }
 
-fn correct(edit db: State, current: Entry) {
+fn put_correction(edit db: State, current: Entry) {
   db.objects.put("stela", Object { current, earlier: [entry_by("mona", "Seti I")] })
 }
 
 test "only catalogers change objects, and a correction keeps what was there" {
   adels = entry_by("adel", "Ay")
-  expect is_allowed("adel", each(:cataloger, :admin), db => correct(edit db, adels))
-  expect not is_allowed("adel", each(:reader, :researcher), db => correct(edit db, adels))
-  expect not is_allowed("mona", :cataloger, db => correct(edit db, adels))
+  expect is_allowed("adel", each(:cataloger, :admin), db => put_correction(edit db, adels))
+  expect not is_allowed("adel", each(:reader, :researcher), db => put_correction(edit db, adels))
+  expect not is_allowed("mona", :cataloger, db => put_correction(edit db, adels))
   expect not is_allowed("adel", :cataloger, db => db.objects.put("stela", Object {
     current: adels,
   }))
@@ -170,10 +174,10 @@ test "nobody gives an object a number that's blank, or that another has" {
     expect is_allowed("mona", :cataloger, db => db.objects.insert("jar", added)) == is_free
   }
 
-  expect is_allowed("mona", :cataloger, db => correct(edit db, numbered("a 1")))
+  expect is_allowed("mona", :cataloger, db => put_correction(edit db, numbered("a 1")))
   expect not is_allowed("mona", :cataloger, db => {
     db.objects.insert("jar", Object { current: numbered("A2") })
-    correct(edit db, numbered("a 2"))
+    put_correction(edit db, numbered("a 2"))
   })
 }
 
@@ -181,7 +185,7 @@ test "editing a chronology never changes what a cataloger recorded" {
   expect not is_allowed("hana", :admin, db => {
     db.chronologies.remove("high")
     if each(true, false) {
-      correct(edit db, entry_by("hana", "Ay"))
+      put_correction(edit db, entry_by("hana", "Ay"))
     } else {
       db.objects.remove("stela")
     }

@@ -1,16 +1,9 @@
 import test_tabs { css }
-import extra/data_table { Query }
 import server/scenarios { TestClient }
-import ./catalog
 import ./main { play }
 import ./helpers/users { invited, signed_in }
 
 with scenarios
-
-pub fn sample_id(client: TestClient, number: Int) -> Text {
-  rows = client.send(Server.catalog.page(Query {})).found.rows
-  copy (rows.first_where(it => it.number == "Sample {number}") else panic("not a sample")).id
-}
 
 test "only an admin loads the samples, and only into an empty storeroom" with test_tabs {
   play(() => {

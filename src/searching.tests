@@ -3,7 +3,7 @@ import test_tabs { BrowserTab, css, role, wait }
 import server/scenarios { TestClient }
 import ./main { play }
 import ./chronologies
-import ./samples { sample_id }
+import ./helpers/cataloging { object_id }
 import ./helpers/chance { pick }
 import ./helpers/storerooms { with_samples }
 import ./helpers/users { invited }
@@ -47,7 +47,8 @@ test "a reader who picks two objects with the keys gets no notice, then or later
     }
 
     expect headline(tab) == ["It depends on the chronology"] and notices(tab) == []
-    expect tab.address() == "/compare?first={sample_id(admin, 3)}&second={sample_id(admin, 4)}"
+    expect tab.address()
+      == "/compare?first={object_id(admin, "Sample 3")}&second={object_id(admin, "Sample 4")}"
     wait(1m)
     expect notices(tab) == []
     tab.click("Rulers")
@@ -72,7 +73,7 @@ test "clicking a suggestion brings up no notice, and nor does a reload" {
 test "changing an object starts a new search, with no notice" {
   play(() => {
     admin = with_samples()
-    tab = at_each_width(admin, "/objects/{sample_id(admin, 3)}")
+    tab = at_each_width(admin, "/objects/{object_id(admin, "Sample 3")}")
     tab.click("Compare with…")
     pick_first(tab, "Object B", "Sample 4")
     tab.click("Change object B")
@@ -96,10 +97,10 @@ test "picking one object leaves the search for the other" {
 test "a place that was being typed is still quoted when its object is deleted" {
   play(() => {
     admin = with_samples()
-    tab = at_each_width(admin, "/objects/{sample_id(admin, 3)}")
+    tab = at_each_width(admin, "/objects/{object_id(admin, "Sample 3")}")
     tab.click("Set place")
     tab.type(role(:field, "Kept at"), "Shelf 3")
-    delete_at(invited("omar", :admin), "/objects/{sample_id(admin, 3)}")
+    delete_at(invited("omar", :admin), "/objects/{object_id(admin, "Sample 3")}")
     wait(15s)
     expect notices(tab) == [
       "This page has changed, and your text may not have been saved. You had typed: “Shelf 3” Dismiss",
@@ -179,7 +180,7 @@ test "no search is called unsaved when a colleague deletes what its screen is ab
   play(() => {
     admin = with_samples()
     chronology = "/chronologies/{admin.send(Server.chronologies.list())[0].id}"
-    object = sample_id(admin, 3)
+    object = object_id(admin, "Sample 3")
     (address, field, deleted) = each(
       ("/compare?first={object}", "Object B", "/objects/{object}"),
       (copy chronology, "Find a ruler", copy chronology),

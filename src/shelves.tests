@@ -3,8 +3,8 @@ import test_tabs { TabStorageArea, css }
 import server/scenarios
 import ./main { play }
 import ./people
-import ./samples { sample_id }
 import ./objects
+import ./helpers/cataloging { delete, object_id }
 import ./helpers/research { add_chronology }
 import ./helpers/storerooms { with_samples }
 import ./helpers/users { id_of, invited }
@@ -13,7 +13,7 @@ with scenarios
 
 test "a cataloger notes where an object is kept, and nobody else is told" with test_tabs {
   play(() => {
-    (id, mona) = (sample_id(with_samples(), 1), invited("mona", :cataloger))
+    (id, mona) = (object_id(with_samples(), "Sample 1"), invited("mona", :cataloger))
     tab = mona.open_tab("/objects/{id}")
     expect tab.texts(css(".shelf")) == ["Not noted yet"]
     tab.click("Set place")
@@ -34,9 +34,9 @@ test "a cataloger notes where an object is kept, and nobody else is told" with t
 test "deleting an object forgets where it was kept, and no other's place" {
   play(() => {
     admin = with_samples()
-    (gone, kept) = (sample_id(admin, 1), sample_id(admin, 2))
+    (gone, kept) = (object_id(admin, "Sample 1"), object_id(admin, "Sample 2"))
     for id in [gone, kept] { _ = admin.send(Server.shelves.set(id, Edit.of("", "Bay 4"))) }
-    admin.send(Server.objects.delete(Seen.of(admin.send(Server.objects.get(gone)).edition)))
+    delete(admin, gone)
     expect admin.send(Server.shelves.of(gone)) == ""
       and admin.send(Server.shelves.of(kept)) == "Bay 4"
   })
@@ -45,7 +45,7 @@ test "deleting an object forgets where it was kept, and no other's place" {
 test "an object isn't deleted by someone who hasn't seen the place that was just noted" {
   play(() => {
     (admin, mona) = (with_samples(), invited("mona", :cataloger))
-    id = sample_id(admin, 1)
+    id = object_id(admin, "Sample 1")
     stale = admin.send(Server.objects.get(id)).edition
     _ = mona.send(Server.shelves.set(id, Edit.of("", "Bay 4")))
     expect admin.send(Server.objects.delete(Seen.of(stale))) fails e
@@ -58,7 +58,7 @@ test "a cataloger notes a place and then deletes the object, and their device ke
     with test_tabs {
   play(() => {
     admin = with_samples()
-    id = sample_id(admin, 1)
+    id = object_id(admin, "Sample 1")
     tab = admin.open_tab("/objects/{id}")
     tab.click("Set place")
     tab.type(css("input"), "Bay 4")
@@ -78,7 +78,7 @@ test "a cataloger notes a place and then deletes the object, and their device ke
 test "an open page is sent nothing about a place, once its user may not know" with test_tabs {
   play(() => {
     (admin, mona) = (with_samples(), invited("mona", :cataloger))
-    id = sample_id(admin, 1)
+    id = object_id(admin, "Sample 1")
     tab = mona.open_tab("/objects/{id}")
     admin.send(Server.people.set_role(id_of("mona"), each(:reader, :researcher)))
     test_tabs.wait(3s)

@@ -5,9 +5,9 @@ import ../share/roles { Role }
 import ../share/texts { ShortName }
 import ./importing { storeroom }
 import ./main { play }
-import ./objects { all_ids, stela }
+import ./objects
 import ./people
-import ./shelves
+import ./helpers/cataloging { all_ids, move, stela }
 import ./helpers/research { add_chronology, add_rulers }
 import ./helpers/storerooms { hanas_chronology, old_storeroom }
 import ./helpers/users { id_of, invited, signed_in }
@@ -61,11 +61,6 @@ test "nothing that was typed is left for a spreadsheet to convert, and years sta
 }
 
 // ## Places
-
-pub fn move(client: TestClient, id: Str, place: Label) {
-  was = client.send(Server.shelves.of(id)) else panic("only a cataloger moves objects")
-  _ = client.send(Server.shelves.set(id, Edit.of(was, place)))
-}
 
 // Returns the cataloger who downloads, the one who entered JE 1, JE 2 and JE 3, and their ids.
 pub fn three_objects() -> (TestClient, TestClient, List<Text>) {

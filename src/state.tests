@@ -1,17 +1,16 @@
 import calls { Edit, Seen }
 import test_tabs
-import extra/data_table { Query }
 import server/scenarios { TestClient }
 import ../share/dating { InscribedDate }
-import ./catalog
 import ./chronologies { Source }
 import ./main { play }
-import ./objects { stela }
+import ./objects
 import ./pasting
 import ./readings
 import ./reigns
 import ./rulers { RulerDetails }
 import ./shelves
+import ./helpers/cataloging { catalog_rows, correct, object_id, stela }
 import ./helpers/research { paste }
 import ./helpers/storerooms { corrected_storeroom, look_alike_storeroom }
 import ./helpers/users { signed_in }
@@ -22,7 +21,7 @@ pub fn empty_state() -> State { State {} }
 test "an earlier release's records open with their history, places and spellings" with scenarios {
   play(data: corrected_storeroom, () => {
     admin = signed_in("admin")
-    id = copy admin.send(Server.catalog.page(Query { search: "je12" })).found.rows[0].id
+    id = copy catalog_rows(admin, search: "je12")[0].id
     entered = Record {
       number: "JE ١٢",
       title: "لوحة",
@@ -49,10 +48,6 @@ test "an earlier release's records open with their history, places and spellings
 const ahmose = "أحمس"
 const second_ahmose = "أحمس\u{200f}"
 
-fn object_id(client: TestClient, number: Str) -> Text {
-  copy client.send(Server.catalog.page(Query { search: number })).found.rows[0].id
-}
-
 test "a storeroom that has look-alike names opens as it was" with scenarios {
   play(data: look_alike_storeroom, () => {
     admin = signed_in("admin")
@@ -69,7 +64,7 @@ test "a storeroom that has look-alike names opens as it was" with scenarios {
     expect admin.send(Server.chronologies.list()).map(it => it.source.name)
       == ["High", "Low", "High\u{200f}", "\u{200f}"]
 
-    rows = admin.send(Server.catalog.page(Query {})).found.rows
+    rows = catalog_rows(admin)
     expect rows.map(it => it.date.ruler) == [ahmose, second_ahmose, "\u{200f}"]
     expect rows.map(row => row.datings.map(it => it?.span.text() else "-").join(" "))
       == ["1548 BCE - - -", "- 1537 BCE - -", "- - - -"]
@@ -81,9 +76,8 @@ test "each look-alike can be edited, and keeps its objects and its spellings" wi
     admin = signed_in("admin")
     for number in ["A1", "A2", "A3"] {
       id = object_id(admin, number)
-      saved = admin.send(Server.objects.get(id)).current.record
-      ring = Record { ..saved, title: "Ring" }
-      expect admin.send(Server.objects.correct(id, Edit.of(saved, ring))) == ring
+      ring = Record { ..admin.send(Server.objects.get(id)).current.record, title: "Ring" }
+      expect correct(admin, id, _ => ring) == ring
     }
 
     for ruler in admin.send(Server.rulers.list()) {
