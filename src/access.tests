@@ -4,7 +4,7 @@ import server/scenarios { anonymous }
 import server/two_worlds
 import ../share/dating { Reign }
 import ./chronologies
-import ./importing { saving, upload }
+import ./importing
 import ./main { play }
 import ./objects
 import ./people
@@ -12,6 +12,7 @@ import ./reigns
 import ./samples
 import ./shelves
 import ./helpers/cataloging { stela }
+import ./helpers/registers { saving, upload }
 import ./helpers/research { add_chronology, add_rulers }
 import ./helpers/users { id_of, invited, signed_in }
 

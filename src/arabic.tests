@@ -4,13 +4,12 @@ import test_tabs { BrowserTab, css }
 import server/scenarios
 import ../share/record { InventoryNumber, Record }
 import ./account
-import ./importing { choose }
 import ./main { play }
 import ./objects
 import ./rulers { RulerDetails }
-import ./spreadsheet { downloaded }
 import ./helpers/cataloging { correct, object_id, stela }
 import ./helpers/chance { pick }
+import ./helpers/registers { choose, downloaded }
 import ./helpers/research { add_chronology }
 import ./helpers/storerooms { with_samples }
 import ./helpers/users { signed_in }

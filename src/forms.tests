@@ -5,12 +5,12 @@ import server/scenarios { TestClient }
 import ../share/record { Record }
 import ../share/register { Column, Item }
 import ./chronologies
-import ./importing { is_download_unchanged, saving }
 import ./main { play }
 import ./objects
 import ./shelves
 import ./helpers/cataloging { all_ids, object_id }
 import ./helpers/chance { pick }
+import ./helpers/registers { is_download_unchanged, saving }
 import ./helpers/research { respell_ay, spellings_of_ay }
 import ./helpers/storerooms { with_samples }
 import ./helpers/users { invited }

@@ -5,10 +5,10 @@ import server/scenarios { TestClient }
 import ../share/record { Record }
 import ../share/texts { Paragraph }
 import ./chronologies { Source }
-import ./importing { choose }
 import ./main { play }
 import ./helpers/cataloging { correct, object_id }
 import ./helpers/chance { pick }
+import ./helpers/registers { choose }
 import ./helpers/research { respell_ay }
 import ./helpers/storerooms { with_samples }
 

@@ -3,13 +3,15 @@ import server/scenarios { TestClient, anonymous }
 import ../share/dating { InscribedDate }
 import ../share/roles { Role }
 import ../share/texts { ShortName }
-import ./importing { storeroom }
 import ./main { play }
 import ./objects
 import ./people
 import ./helpers/cataloging { all_ids, move, stela }
+import ./helpers/registers { downloaded, places }
 import ./helpers/research { add_chronology, add_rulers }
-import ./helpers/storerooms { hanas_chronology, old_storeroom }
+import ./helpers/storerooms {
+  hanas_chronology, old_storeroom, one_object, three_objects, without_places,
+}
 import ./helpers/users { id_of, invited, signed_in }
 
 test "the spreadsheet has each record, with its years and flags" with scenarios {
@@ -62,37 +64,11 @@ test "nothing that was typed is left for a spreadsheet to convert, and years sta
 
 // ## Places
 
-// Returns the cataloger who downloads, the one who entered JE 1, JE 2 and JE 3, and their ids.
-pub fn three_objects() -> (TestClient, TestClient, List<Text>) {
-  (mona, adel, first) = storeroom()
-
-  // JE 3 comes before JE 2, so that the rows aren't in the order that they were saved.
-  third = adel.send(Server.objects.add(Record { ..stela("JE 3", "Seti I", none), title: "Ring" }))
-  second =
-    adel.send(Server.objects.add(Record { ..stela("JE 2", "Horemheb", 27), title: "Graffito" }))
-  move(adel, second, "رف ٩")
-  (mona, adel, [first, second, third])
-}
-
-pub fn downloaded(client: TestClient) -> List<List<Text>> {
-  csv.rows(client.get("/catalog.csv").body, ',')
-}
-
-pub fn places(client: TestClient) -> List<Text> { downloaded(client)[1..].map(cells => cells[7]) }
-
 const with_places = """
   Number,Description,Ruler,Year of the reign,Wording,Findspot,Note,Place,High,High: years beyond the reign,Low,Low: years beyond the reign
   JE 1,Stela,Horemheb,3,,Karnak,Chipped,Shelf 4,1321 BCE,,1304 BCE,
   JE 2,Graffito,Horemheb,27,,,,رف ٩,1297 BCE,,1280 BCE,13
   JE 3,Ring,Seti I,,,,,,1294–1280 BCE,,1290–1280 BCE,
-  """
-
-// This is also what everyone's download was before it had places.
-pub const without_places = """
-  Number,Description,Ruler,Year of the reign,Wording,Findspot,Note,High,High: years beyond the reign,Low,Low: years beyond the reign
-  JE 1,Stela,Horemheb,3,,Karnak,Chipped,1321 BCE,,1304 BCE,
-  JE 2,Graffito,Horemheb,27,,,,1297 BCE,,1280 BCE,13
-  JE 3,Ring,Seti I,,,,,1294–1280 BCE,,1290–1280 BCE,
   """
 
 test "a cataloger's or an admin's download has each place, straight after the note" with scenarios {
@@ -134,7 +110,7 @@ test "a place is as it's noted now, and isn't passed on with a deleted object's 
 
 test "a place is one cell, and gets a ' just where any other would" with scenarios {
   play(() => {
-    (mona, _, id) = storeroom()
+    (mona, _, id) = one_object()
     cells: [(Label, Str)] = [
       ("3-4", "'3-4"),
       ("007", "'007"),
