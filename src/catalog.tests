@@ -7,7 +7,7 @@ import ./objects
 import ./rulers { RulerDetails }
 import ./helpers/cataloging { stela }
 import ./helpers/research { add_chronology }
-import ./helpers/storerooms { hanas_chronology }
+import ./helpers/storerooms { hanas_chronology, with_samples }
 import ./helpers/users { invited }
 
 with scenarios
@@ -112,5 +112,26 @@ test "a search, a filter or a sort order that would keep the server busy is refu
     expect mona.send(Server.catalog.page(query)) fails e and e.message == "That search is too long."
     expect mona.send(Server.comparisons.suggest(words)) fails e
       and e.message == "That search is too long."
+  })
+}
+
+test "inscribed dates go by ruler, year and number, and the other way is exactly reversed"
+    with test_tabs {
+  play(() => {
+    admin = with_samples()
+    for entered in [
+      stela("A 10", "Ay", 2), stela("A 9", "Ay", 2), stela("A 1", "Ay", 10),
+      stela("A 2", "Ay", none),
+    ] {
+      _ = admin.send(Server.objects.add(entered))
+    }
+
+    tab = admin.open_tab("/")
+    tab.click(css("th button", text: "Inscribed date"))
+    ascending = numbers(tab)
+    expect ascending.size == 17
+    expect ascending.join(", ").contains("Sample 13, A 2, A 9, A 10, A 1, Sample 7,")
+    tab.click(css("th button", text: "Inscribed date"))
+    expect numbers(tab) == ascending.reversed()
   })
 }

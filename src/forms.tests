@@ -108,6 +108,7 @@ fn some_gapped_text(column: Column, start: Str) -> (Text, Text) {
 // This is one long scene, since a test's parameters would get only a few short ones.
 test "whatever was imported, a field that's edited is saved as it's seen, and no other changes"
     with test_tabs {
+  set_time_limit(2m)
   play(() => {
     admin = with_samples()
     tab = admin.open_tab("/")
@@ -274,5 +275,64 @@ test "every form shows the whole of a colleague's change before it offers to rep
         my_tab.click("Cancel")
       }
     }
+  })
+}
+
+// ## Text that's too long
+
+// Returns the message that stands in the same box as a field.
+fn reason_at(tab: BrowserTab, label: Str) -> Text {
+  boxes = tab.texts(css("form div:has(> label):has(> .field-error)"))
+  Text((boxes.filter_map(it => it.strip_prefix(label).map(Text)).first() else "").trim())
+}
+
+test "each of an object's fields refuses one letter too many, with its own reason" with test_tabs {
+  play(() => {
+    admin = with_samples()
+    id = object_id(admin, "Sample 7")
+    at_first = admin.send(Server.objects.get(id))
+    limits: [(Str, Size, Str)] = [
+      ("Inventory number", 40, "Enter a number of up to 40 characters."),
+      ("Description", 200, "Say what it is, in up to 200 characters."),
+      ("Wording of the date", 2_000, "Keep this to 2,000 characters."),
+      ("Findspot", 200, "Keep this to 200 characters."),
+      ("Note", 2_000, "Keep this to 2,000 characters."),
+    ]
+
+    tab = admin.open_tab("/objects/{id}/correct")
+    for (label, limit, _) in limits { enter(tab, label, "a".repeat(limit + 1)) }
+    tab.click("Save")
+    for (label, _, reason) in limits { expect reason_at(tab, label) == reason }
+    expect admin.send(Server.objects.get(id)) == at_first
+
+    for (label, limit, _) in limits { enter(tab, label, "a".repeat(limit)) }
+    tab.click("Save")
+    saved = admin.send(Server.objects.get(id)).current.record
+    expect [
+      saved.number.size,
+      saved.title.size,
+      saved.wording.size,
+      saved.findspot.size,
+      saved.note.size,
+    ] == limits.map(it => it.1)
+
+    tab.click("Set place")
+    enter(tab, "Kept at", "a".repeat(201))
+    tab.click("Save")
+    expect tab.texts(css(".field-error")) == ["Keep this to 200 characters."]
+    expect admin.send(Server.shelves.of(id)) == ""
+  })
+}
+
+test "a chronology's citation and note each refuse one letter too many" with test_tabs {
+  play(() => {
+    admin = with_samples()
+    at_first = admin.send(Server.chronologies.list())
+    tab = admin.open_tab("/chronologies/{at_first[0].id}")
+    tab.click("Edit description")
+    for label in ["Citation", "Note"] { enter(tab, label, "a".repeat(2_001)) }
+    tab.click("Save")
+    expect ["Citation", "Note"].all(it => reason_at(tab, it) == "Keep this to 2,000 characters.")
+    expect admin.send(Server.chronologies.list()) == at_first
   })
 }

@@ -6,7 +6,7 @@ import ./main { play }
 import ./helpers/cataloging { all_ids, correct, years }
 import ./helpers/registers { choose, one_differing, six_mistakes, two_new }
 import ./helpers/research { add_rulers }
-import ./helpers/storerooms { one_object, three_objects }
+import ./helpers/storerooms { one_object, three_objects, with_samples }
 import ./helpers/users { invited }
 
 with scenarios, test_tabs
@@ -228,5 +228,19 @@ test "a reader or a researcher isn't offered an import" {
     tab.visit("/objects/import")
     expect tab.texts(css("h1")) == ["Only catalogers can enter or change an object."]
     expect tab.count(css("input[type=file]")) == 0
+  })
+}
+
+test "the screen says what a file needs, and a new row is told of each column that it lacks" {
+  play(() => {
+    tab = with_samples().open_tab("/objects/import")
+    expect tab.is_visible(
+      "Save the register as “CSV UTF-8”, with up to 10,000 objects. Its first row needs the heading Number, and may have Description, Ruler, Year of the reign, Wording, Findspot, Note and Place."
+    )
+
+    choose(tab, "Number\nN 1\nSample 1")
+    expect counts(tab) == ["New 0", "Differs 0", "Unchanged 1", "Mistakes 1"]
+    needed = "A new object needs this, and the file has no such column."
+    expect rows(tab) == ["Row 2 N 1 Description {needed} Ruler {needed}"]
   })
 }

@@ -11,7 +11,7 @@ import ./chronologies
 import ./main { play }
 import ./reigns
 import ./rulers
-import ./helpers/cataloging { all_ids, correct, delete, stela, years }
+import ./helpers/cataloging { all_ids, correct, delete, object_id, stela, years }
 import ./helpers/chance { pick }
 import ./helpers/research { add_chronology, add_rulers }
 import ./helpers/storerooms { hanas_chronology, old_storeroom, with_samples }
@@ -408,6 +408,37 @@ test "two catalogers correct one object, and the second is asked before replacin
     monas.click("Delete")
     monas.click("Delete it")
     expect mona.send(Server.objects.get(id)) fails e and e.kind is :not_found
+  })
+}
+
+test "a correction of every field is one entry in the history, with a line for each"
+    with test_tabs {
+  play(() => {
+    admin = with_samples()
+    tab = admin.open_tab("/objects/{object_id(admin, "Sample 7")}/correct")
+    for (label, text) in [
+      ("Inventory number", "JE 7"),
+      ("Description", "Graffito"),
+      ("Ruler", "Ay"),
+      ("Year of the reign", ""),
+      ("Wording of the date", ""),
+      ("Findspot", "Thebes"),
+      ("Note", "Worn"),
+    ] {
+      tab.type(label, text)
+    }
+
+    tab.click("Save")
+    expect tab.count(css(".history li")) == 2
+    expect tab.texts(css(".history p")) == [
+      "Number: “Sample 7” became “JE 7”",
+      "Description: “Ink graffito from a statue” became “Graffito”",
+      "Date: “Year 27 of Horemheb” became “Reign of Ay”",
+      "Wording: “Year 27, first month of Shemu, day 9” became a blank",
+      "Findspot: “Medinet Habu” became “Thebes”",
+      "Note: a blank became “Worn”",
+      "Entered as Year 27 of Horemheb",
+    ]
   })
 }
 

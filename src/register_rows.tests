@@ -5,7 +5,7 @@ import ./main { play }
 import ./helpers/registers {
   findings, je_2, je_3, one_differing, preview_of, six_mistakes, two_new,
 }
-import ./helpers/storerooms { old_storeroom, one_object }
+import ./helpers/storerooms { old_storeroom, one_object, with_samples }
 import ./helpers/users { signed_in }
 
 with scenarios
@@ -105,5 +105,65 @@ test "an object with an invisible number can be moved but not corrected, and a b
     for number in ["\u{200f}", "\u{200e}", ""] {
       expect bad_columns(admin, "Number,Note\n{number},Worn") == [[:number]]
     }
+  })
+}
+
+// ## Which reasons a mistake has
+
+test "each cell that's over its limit has its own reason, in the order of the columns" {
+  play(() => {
+    admin = with_samples()
+    headings = "Number,Description,Ruler,Year of the reign,Wording,Findspot,Note,Place"
+    too_long = [41, 201, 101, 2_001, 201, 2_001, 201].map(it => "a".repeat(it))
+    row = (too_long[..3] + ["10000"] + too_long[3..]).join(",")
+    expect preview_of(admin, "{headings}\n{row}").lines[0].finding is :mistake(all)
+      and all.map(it => "{it.column?.heading else ""}: {it.reason}") == [
+        "Number: Enter a number of up to 40 characters.",
+        "Description: Say what it is, in up to 200 characters.",
+        "Ruler: Enter a name of up to 100 characters.",
+        "Year of the reign: Enter a whole number from 1 to 9999, or leave it blank.",
+        "Wording: Keep this to 2,000 characters.",
+        "Findspot: Keep this to 200 characters.",
+        "Note: Keep this to 2,000 characters.",
+        "Place: Keep this to 200 characters.",
+      ]
+
+    longest = too_long.map(it => Text(it[1..]))
+    fitting = (longest[..2] + ["Ay", "9999"] + longest[3..]).join(",")
+    expect preview_of(admin, "{headings}\n{fitting}").lines[0].finding is :new(_, _)
+  })
+}
+
+test "only a row with a free number is told of the columns that a new object needs" {
+  play(() => {
+    needed = "A new object needs this, and the file has no such column."
+    expect findings(with_samples(), "Number\nN 1\nSample 1\nn1") == [
+      "2 title: {needed}, ruler: {needed}",
+      "3 unchanged",
+      "4 number: Row 2 has this number too., title: {needed}, ruler: {needed}",
+    ]
+  })
+}
+
+test "a number that's repeated and too long has just the first of those reasons" {
+  play(() => {
+    row = "{"a".repeat(41)},Jar,Ay"
+    expect findings(with_samples(), "Number,Description,Ruler\n{row}\n{row}") == [
+      "2 number: Enter a number of up to 40 characters.",
+      "3 number: Row 2 has this number too.",
+    ]
+  })
+}
+
+test "an invisible number is only in the way of a correction whose cells are all good" {
+  play(data: old_storeroom, () => {
+    file = "Number,Year of the reign\n\u{200f},0\n\u{200f},9\n,0"
+    bad_year = "year: Enter a whole number from 1 to 9999, or leave it blank."
+    expect findings(signed_in("admin"), file) == [
+      "2 {bad_year}",
+      "3 number: Row 2 has this number too., "
+        + "number: This object's number is invisible. Give it a number by hand before correcting it.",
+      "4 number: Enter a number of up to 40 characters., {bad_year}",
+    ]
   })
 }
