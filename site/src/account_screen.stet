@@ -3,8 +3,8 @@ import editing { Draft }
 import widgets/toasts
 import ../../share/texts { Name }
 import ../../src/account
+import ./form_parts { Field }
 import ./layout { Shell }
-import ./parts { Field }
 
 view AccountScreen() at "/account" in Shell {
   live me = await Server.account.me()

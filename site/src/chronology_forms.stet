@@ -3,8 +3,7 @@ import editing { Draft }
 import router
 import widgets/dialog
 import ../../src/chronologies { ListedChronology, Source }
-import ./parts { Field, FormButtons }
-import ./theirs { TheirText }
+import ./form_parts { Field, FormButtons, ParagraphField }
 
 pub view NewChronologyDialog(others: [ListedChronology], on.close) {
   var draft = Draft<Source>.blank()
@@ -55,12 +54,6 @@ pub view SourceEditor(chronology: ListedChronology, on.close) {
 
 view SourceFields(edit source: Draft<Source>, saved: read Source? = none) {
   <Field label="Short name" value={edit @source.name} placeholder="Author and year" required/>
-  <div>
-    <label>"Citation" <textarea dir="auto" value={edit @source.citation}></textarea></label>
-    <TheirText saved={saved?.citation}/>
-  </div>
-  <div>
-    <label>"Note" <textarea dir="auto" value={edit @source.note}></textarea></label>
-    <TheirText saved={saved?.note}/>
-  </div>
+  <ParagraphField label="Citation" part={edit @source.citation} saved={saved?.citation}/>
+  <ParagraphField label="Note" part={edit @source.note} saved={saved?.note}/>
 }

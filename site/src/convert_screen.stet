@@ -4,8 +4,9 @@ import ../../share/dating { InscribedDate, RegnalYear, YearNumber }
 import ../../share/digits { whole_number }
 import ../../share/texts { Name }
 import ../../src/readings { Throne }
+import ./form_parts { Field }
 import ./layout { Shell }
-import ./parts { ChronologyName, Field }
+import ./parts { ChronologyName }
 import ./reading_chart { ReadingChart }
 import ./ruler_picker { RulerPicker }
 

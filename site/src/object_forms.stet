@@ -6,12 +6,11 @@ import ../../share/dating { InscribedDate }
 import ../../share/record { Record }
 import ../../src/objects
 import ../../src/readings
+import ./form_parts { Field, InventoryNumberField, LabelField, ParagraphField, TitleField }
 import ./layout { Shell }
 import ./mixed_text { isolated }
-import ./parts { Field, on_one_line }
 import ./reading_chart { ReadingChart }
 import ./ruler_picker { RulerPicker }
-import ./theirs { TheirText }
 
 view NewObjectScreen() at "/objects/new" in Shell {
   var draft = Draft<Record>.blank()
@@ -88,25 +87,14 @@ view CorrectionScreen(id: Text) at "/objects/{id}/correct" in Shell {
 }
 
 view RecordFields(edit typed: Draft<Record>, saved: read Record? = none) {
-  <Field
+  <InventoryNumberField
     label="Inventory number"
-    dir="auto"
-    value={on_one_line(@typed.number.text())}
-    on.input={editing.enter(edit @typed.number, value)}
-    form-part={edit @typed.number}
+    part={edit @typed.number}
+    saved={saved?.number}
     required
     autofocus
-    saved={saved?.number}
   />
-  <Field
-    label="Description"
-    dir="auto"
-    value={on_one_line(@typed.title.text())}
-    on.input={editing.enter(edit @typed.title, value)}
-    form-part={edit @typed.title}
-    required
-    saved={saved?.title}
-  />
+  <TitleField label="Description" part={edit @typed.title} saved={saved?.title} required/>
   <div class="fields">
     <RulerPicker
       text={@typed.date.ruler.text()}
@@ -121,29 +109,14 @@ view RecordFields(edit typed: Draft<Record>, saved: read Record? = none) {
       saved={saved.map(it => it.date.year.map(year => "{year}") else "")}
     />
   </div>
-  <div>
-    <label>
-      "Wording of the date"
-      <textarea
-        dir="auto"
-        placeholder="Year 5, third month of Shemu, day 9"
-        value={edit @typed.wording}
-      ></textarea>
-    </label>
-    <TheirText saved={saved?.wording}/>
-  </div>
-  <Field
-    label="Findspot"
-    dir="auto"
-    value={on_one_line(@typed.findspot.text())}
-    on.input={editing.enter(edit @typed.findspot, value)}
-    form-part={edit @typed.findspot}
-    saved={saved?.findspot}
+  <ParagraphField
+    label="Wording of the date"
+    part={edit @typed.wording}
+    saved={saved?.wording}
+    placeholder="Year 5, third month of Shemu, day 9"
   />
-  <div>
-    <label>"Note" <textarea dir="auto" value={edit @typed.note}></textarea></label>
-    <TheirText saved={saved?.note}/>
-  </div>
+  <LabelField label="Findspot" part={edit @typed.findspot} saved={saved?.findspot}/>
+  <ParagraphField label="Note" part={edit @typed.note} saved={saved?.note}/>
 }
 
 view Preview(date: InscribedDate?) {

@@ -2,21 +2,8 @@
 import icons { Icon }
 import locale
 import widgets/relative_time { RelativeTime }
+import ./line_breaks { with_line_feeds }
 import ./mixed_text { isolated }
-import ./theirs { TheirText }
-
-// An input and its label. If what's typed is refused, Stet puts the reason after the label, inside
-// the div. `saved` is the text that the field would replace, if a colleague can change that too.
-pub view Field(label: Str, saved: Str? = none, ...input) {
-  <div><label>{label} <input .../></label><TheirText saved={saved.map(on_one_line)}/></div>
-}
-
-// Returns what an input should show of a draft's text. An import may have put line breaks in it,
-// which an input would drop. The draft keeps them until the person edits that field.
-pub fn on_one_line(text: Str) -> Text { with_line_feeds(text).replace("\n", " ") }
-
-// A browser draws nothing for a lone CR.
-fn with_line_feeds(text: Str) -> Text { text.replace("\r\n", "\n").replace("\r", "\n") }
 
 // The quotation marks show a space at either end, which may be all that differs. They stand
 // outside the text's own direction, since right to left they'd change sides and face outward.
@@ -40,13 +27,6 @@ pub view Byline(author: Str, made_at: Moment) {
     "{isolated(author)}, " <RelativeTime at={made_at} is_past={true}/>
     " · {locale.date_time(made_at)}"
   </small>
-}
-
-pub view FormButtons(save: Str, on.cancel) {
-  <footer>
-    <button class="primary">{save}</button>
-    <button type="button" on.click={on.cancel()}>"Cancel"</button>
-  </footer>
 }
 
 // The buttons at the end of a table's row.

@@ -5,8 +5,8 @@ import widgets/menus
 import widgets/toasts
 import ../../share/roles { Role }
 import ../../src/people { Person }
+import ./form_parts { Field }
 import ./layout { Shell }
-import ./parts { Field }
 
 view PeopleScreen() at "/people" in Shell {
   live everyone = await Server.people.list()

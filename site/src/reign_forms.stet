@@ -4,7 +4,7 @@ import widgets/dialog
 import ../../share/calendar { Era }
 import ../../share/dating { Reign }
 import ../../src/reigns { RulersReign }
-import ./parts { Field, FormButtons }
+import ./form_parts { Field, FormButtons }
 import ./ruler_picker { RulerPicker }
 
 pub view NewReignDialog(id: Str, on.close) {

@@ -1,8 +1,8 @@
 // A form that asks for a link by email, and the form that a reset link or an invitation opens.
 import router
 import ../../src/reset
+import ./form_parts { Field }
 import ./layout { Doorway }
-import ./parts { Field }
 
 view ForgotPassword() at "/forgot-password" in Doorway {
   var is_sent = false

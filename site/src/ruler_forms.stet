@@ -3,7 +3,7 @@ import editing { Draft }
 import widgets/combobox
 import widgets/dialog
 import ../../src/rulers { NamedRuler, RulerDetails }
-import ./parts { Field, FormButtons }
+import ./form_parts { Field, FormButtons }
 import ./theirs { TheirSpellings }
 
 pub view NewRulerDialog(on.close) {

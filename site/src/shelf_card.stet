@@ -3,8 +3,7 @@ import editing { Draft }
 import icons { Icon }
 import ../../share/texts { Label }
 import ../../src/shelves
-import ./parts { FormButtons, on_one_line }
-import ./theirs { TheirText }
+import ./form_parts { FormButtons, LabelField }
 
 pub view ShelfCard(object_id: Str, place: Label) {
   var is_editing = false
@@ -37,18 +36,14 @@ view ShelfForm(object_id: Str, place: Label, on.close) {
       on.close()
     }
   >
-    <div>
-      <input
-        aria-label="Kept at"
-        dir="auto"
-        placeholder="Room 2, bay 4, box 17"
-        value={on_one_line(@draft.text())}
-        on.input={editing.enter(edit @draft, value)}
-        form-part={edit @draft}
-        autofocus
-      />
-      <TheirText saved={on_one_line(place)}/>
-    </div>
+    <LabelField
+      label="Kept at"
+      shows_label={false}
+      part={edit @draft}
+      saved={place}
+      placeholder="Room 2, bay 4, box 17"
+      autofocus
+    />
     <FormButtons save="Save" on.cancel={on.close()}/>
   </form>
 }

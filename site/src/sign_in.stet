@@ -1,6 +1,7 @@
 // Signing in, which loads the page afresh at the same address.
 import ../../src/account
-import ./parts { Cartouche, Field }
+import ./form_parts { Field }
+import ./parts { Cartouche }
 
 pub view SignInForm() {
   <div class="sign-in stack">

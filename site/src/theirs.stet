@@ -1,7 +1,7 @@
 // Showing what a colleague has saved, before "Keep mine" can replace it.
 //
-// Put one of these straight after a field's label. The style sheet only shows it while Stet is
-// asking about that field, and then in place of Stet's own sentence.
+// One of these stands straight after a field's label, as in form_parts.stet. The style sheet only
+// shows it while Stet is asking about that field, and then instead of Stet's own sentence.
 import ./mixed_text { isolated }
 import ./parts { Quoted }
 
