@@ -18,7 +18,7 @@ import ./sign_in { SignInForm }
 
 const config = site.Config {}
 
-// This takes a screen's place if there's no such address, or if a query that the screen awaits is
+// This stands in for a screen if there's no such address, or if a query that the screen awaits is
 // refused.
 view ErrorPage(error: CallError) at else in Doorway {
   // If a session has just ended, the layout is already offering a sign-in.

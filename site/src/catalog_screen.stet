@@ -68,12 +68,12 @@ view CatalogScreen(
         <Cell row={row} field={field} headings={@shown.headings}/>
       }
       view header(index, column) {
-        place = @shown.headings.find_where(it => it.id == column.field)
+        chronology_index = @shown.headings.find_where(it => it.id == column.field)
         <data_table.Header
           table={@table}
           index={index}
           column={column}
-          class={if place is some(at) { "year-heading ink-{ink(at)}" }}
+          class={if chronology_index is some(at) { "year-heading ink-{ink(at)}" }}
         />
       }
     </data_table.Table>
@@ -121,8 +121,8 @@ view Cell(row: CatalogRow, field: Str, headings: [Heading]) {
     "title" => <bdi>{row.title}</bdi>
     "date" => <span class="regnal">{row.date.text()}</span>
     "warning" => "{warnings_about(row)}"
-    else => if headings.find_where(it => it.id == field) is some(place) {
-      <YearCell dated={row.datings.get(place) else none}/>
+    else => if headings.find_where(it => it.id == field) is some(index) {
+      <YearCell dated={row.datings.get(index) else none}/>
     }
   }
 }

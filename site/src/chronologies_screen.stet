@@ -31,7 +31,7 @@ view ChronologiesScreen(edit dynasty: Text = "") at "/chronologies" in Shell {
     <p class="empty">"There are no chronologies yet. A researcher can enter the first."</p>
   }
   <ul class="cards">
-    for i, chronology in @listed { <ChronologyCard chronology={chronology} place={i}/> }
+    for index, chronology in @listed { <ChronologyCard chronology={chronology} index={index}/> }
   </ul>
   if not @drawn.rows.is_empty() {
     <TimelineChart drawn={@drawn} on.choose={@dynasty = value}/>
@@ -41,11 +41,11 @@ view ChronologiesScreen(edit dynasty: Text = "") at "/chronologies" in Shell {
   }
 }
 
-view ChronologyCard(chronology: ListedChronology, place: Int) {
+view ChronologyCard(chronology: ListedChronology, index: Int) {
   <li class="card chronology-card">
     <h2>
       <a href="/chronologies/{chronology.id}">
-        <ChronologyName name={chronology.source.name} place={place}/>
+        <ChronologyName name={chronology.source.name} index={index}/>
       </a>
     </h2>
     <p class="citation" dir="auto">{chronology.source.citation}</p>

@@ -75,10 +75,10 @@ view FromCalendar() {
 view ThroneList(all: [Throne]) {
   if all.is_empty() { <p class="empty">"There are no chronologies yet."</p> }
   <ul class="chart thrones">
-    for place, throne in all {
+    for index, throne in all {
       <li>
         <a href="/chronologies/{throne.chronology_id}">
-          <ChronologyName name={throne.chronology} place={place}/>
+          <ChronologyName name={throne.chronology} index={index}/>
         </a>
         <div>
           for reigning in throne.rulers {

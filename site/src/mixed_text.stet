@@ -1,7 +1,7 @@
 // Putting what people typed into English sentences. Left alone, a browser lays out an Arabic name,
 // the comma after it and any number that follows as one run from right to left.
 
-// Returns the text between two invisible marks that keep it in its place, if it needs them.
+// Returns the text between two invisible marks that set it apart, if it needs them.
 pub fn isolated(typed: Str) -> Text {
   if typed.chars.list().any(can_reorder) { "\u{2068}{typed}\u{2069}" } else { typed }
 }

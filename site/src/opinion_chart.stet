@@ -14,11 +14,11 @@ pub view OpinionChart(comparison: Comparison) {
     <section class="card">
       <h2>"Under each chronology"</h2>
       <ul class="chart opinions">
-        for place, opinion in comparison.opinions {
-          <li class="ink-{ink(place)}">
+        for index, opinion in comparison.opinions {
+          <li class="ink-{ink(index)}">
             <div>
               <a href="/chronologies/{opinion.chronology_id}">
-                <ChronologyName name={opinion.chronology} place={place}/>
+                <ChronologyName name={opinion.chronology} index={index}/>
               </a>
               <strong class="finding">{finding(opinion)}</strong>
             </div>

@@ -41,9 +41,9 @@ pub view RowButtons(name: Str, on.change, on.remove) {
   </div>
 }
 
-// A chronology has the same color on every screen, which goes by its place in the list of them all.
-pub fn ink(place: Int) -> Int { place % 6 + 1 }
+// A chronology has the same color on every screen, which goes by its index in the list of them all.
+pub fn ink(index: Int) -> Int { index % 6 + 1 }
 
-pub view ChronologyName(name: Str, place: Int) {
-  <span class="chronology-name ink-{ink(place)}" dir="auto">{name}</span>
+pub view ChronologyName(name: Str, index: Int) {
+  <span class="chronology-name ink-{ink(index)}" dir="auto">{name}</span>
 }

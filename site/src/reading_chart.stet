@@ -13,11 +13,11 @@ pub view ReadingChart(ruler: Str, all: [Reading]) {
     <p class="empty">"There are no chronologies yet, so this date has no calendar year."</p>
   }
   <ul class="chart">
-    for place, reading in all {
-      <li class="ink-{ink(place)}">
+    for index, reading in all {
+      <li class="ink-{ink(index)}">
         <div>
           <a href="/chronologies/{reading.chronology_id}">
-            <ChronologyName name={reading.chronology} place={place}/>
+            <ChronologyName name={reading.chronology} index={index}/>
           </a>
           if reading.dating is some(dated) { <strong class="year">{dated.span.text()}</strong> }
         </div>

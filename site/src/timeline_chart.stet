@@ -15,8 +15,8 @@ pub view TimelineChart(drawn: Timeline, on.choose: Text) {
       </select>
     </div>
     <p class="row">
-      for place, name in drawn.chronologies key place {
-        <ChronologyName name={name} place={place}/>
+      for index, name in drawn.chronologies key index {
+        <ChronologyName name={name} index={index}/>
       }
     </p>
     <ul class="chart timeline">
@@ -24,12 +24,12 @@ pub view TimelineChart(drawn: Timeline, on.choose: Text) {
         <li>
           <span class="regnal">{row.ruler}</span>
           <div>
-            for place, name in drawn.chronologies key place {
+            for index, name in drawn.chronologies key index {
               <Strand
                 line={@line}
                 chronology={name}
-                place={place}
-                reign={row.reigns.get(place) else none}
+                index={index}
+                reign={row.reigns.get(index) else none}
               />
             }
           </div>
@@ -40,8 +40,8 @@ pub view TimelineChart(drawn: Timeline, on.choose: Text) {
   </section>
 }
 
-view Strand(line: Axis, chronology: Str, place: Int, reign: Reign?) {
-  <div class="strand ink-{ink(place)}" title={chronology}>
+view Strand(line: Axis, chronology: Str, index: Int, reign: Reign?) {
+  <div class="strand ink-{ink(index)}" title={chronology}>
     <small>
       <span class="sr-only">"{chronology}: "</span>{reign?.span().text() else "Not listed"}
     </small>
