@@ -23,6 +23,9 @@ pub fn InscribedDate.text(self) -> Text {
   if @year is some(year) { "Year {year} of {@ruler}" } else { "Reign of {@ruler}" }
 }
 
+// The year as a field or a cell has it, which is blank if there's none.
+pub fn InscribedDate.year_text(self) -> Text { @year.map(it => "{it}") else "" }
+
 // What one chronology makes of an inscribed date. `years_over` is how far the inscribed year lies
 // beyond the reign's length.
 pub data Dating { reign: Reign, span: Span, years_over: Int }

@@ -2,7 +2,7 @@
 import calls
 import csv
 import ../share/names
-import ../share/register { Column, max_rows }
+import ../share/register { Column, max_rows, overrun_heading }
 import ./spreadsheet
 
 // `row_number` is what a spreadsheet shows. `cells` has one for each column that the file has.
@@ -160,4 +160,4 @@ fn chronology_columns(headings: [Text], keys: [Text]) -> Set<Int> {
   found
 }
 
-fn overrun_key(heading: Str) -> Text { names.key(spreadsheet.overrun_heading(heading)) }
+fn overrun_key(heading: Str) -> Text { names.key(overrun_heading(heading)) }

@@ -9,6 +9,7 @@ import server/sheets
 import server/verbs { Verbs }
 import ../share/dating { Dating, Reigns }
 import ../share/record { Record }
+import ../share/register { Column, overrun_heading }
 import ../share/roles
 import ../share/texts { Label }
 import ./access
@@ -16,11 +17,15 @@ import ./readings
 import ./sorting
 import ./state { database, State }
 
-const record_headings: List<Text> = [
-  "Number", "Description", "Ruler", "Year of the reign", "Wording", "Findspot", "Note",
-]
+const columns_without_place: List<Column> = Column.all.filter(it => it is not :place)
 
-// Returns how many columns come before those of the chronologies.
+// Returns the columns that come before those of the chronologies.
+fn own_columns(has_place: Bool) -> [Column] {
+  if has_place { Column.all } else { columns_without_place }
+}
+
+// Returns how many of those there are. The claims count and order them for themselves, so that a
+// slip in Column would be caught.
 spec fn own_size(has_place: Bool) -> Int {
   if has_place { 8 } else { 7 }
 }
@@ -101,8 +106,7 @@ fn headings(db: State, has_place: Bool) -> List<Text> {
     result[own + 2 * i] == chronology.name
   }
 
-  var cells = copy record_headings
-  if has_place { cells.push("Place") }
+  var cells = own_columns(has_place).map(column => Text(column.heading))
   spec own_cells = cells
   chronologies = db.chronologies.all().to_list()
   for done, (_, chronology) in chronologies {
@@ -114,8 +118,6 @@ fn headings(db: State, has_place: Bool) -> List<Text> {
 
   cells
 }
-
-pub fn overrun_heading(chronology: Str) -> Text { "{chronology}: years beyond the reign" }
 
 // Returns whether a chronology's two cells give a date's calendar year, and how far over it is.
 spec fn shows(year: Text, years_over: Text, dated: Dating?) -> Bool {
@@ -140,18 +142,15 @@ fn cells_of(recorded: Record, place: Label?, all_reigns: [Reigns]) -> List<Text>
     shows(result[own + 2 * i], result[own + 2 * i + 1], dating.under(reigns, recorded.date))
   }
 
-  Record { number, title, date, wording, findspot, note } = recorded
-  year = date.year.map(it => "{it}") else ""
-  var cells: List<Text> = [number, title, date.ruler, year, wording, findspot, note]
-  if place is some(noted) { cells.push(noted) }
+  var cells = own_columns(place is not none).map(column => column.cell(recorded, place else ""))
   spec own_cells = cells
   for done, reigns in all_reigns {
     invariant cells.size == own + 2 * done and cells[..own] == own_cells
     invariant every i in 0..done {
-      shows(cells[own + 2 * i], cells[own + 2 * i + 1], dating.under(all_reigns[i], date))
+      shows(cells[own + 2 * i], cells[own + 2 * i + 1], dating.under(all_reigns[i], recorded.date))
     }
 
-    cells.extend(dating_cells(dating.under(reigns, date)))
+    cells.extend(dating_cells(dating.under(reigns, recorded.date)))
   }
 
   cells

@@ -106,7 +106,7 @@ view RecordFields(edit typed: Draft<Record>, saved: read Record? = none) {
       inputmode="numeric"
       placeholder="Blank if it's lost"
       value={edit @typed.date.year}
-      saved={saved.map(it => it.date.year.map(year => "{year}") else "")}
+      saved={saved?.date.year_text()}
     />
   </div>
   <ParagraphField
