@@ -3,7 +3,7 @@ import calls
 import csv
 import ../share/names
 import ../share/register { Column, max_rows, overrun_heading }
-import ./spreadsheet
+import ./cell_marks { as_written }
 
 // `row_number` is what a spreadsheet shows. `cells` has one for each column that the file has.
 pub data Row { row_number: Int, cells: Map<Column, Text>, has_extra_cells: Bool = false }
@@ -88,20 +88,6 @@ fn unreadable(row_number: Int, kind: csv.ErrorKind) -> calls.CallError {
 
   calls.invalid("Row {row_number} {fault}. Mend that row, or save the file again as “CSV UTF-8”.")
 }
-
-// Removes each ' that stands where the download would add one. The library does that within a cell,
-// but also takes some from its start that the download doesn't add, as in 'Ain Shams 2.
-fn as_written(cell: Text) -> Text {
-  unmarked = csv.unescape_formula(cell)
-  left = leading_marks(unmarked)
-  if left < leading_marks(cell) and leading_marks(spreadsheet.marked(unmarked)) == left {
-    "'{unmarked}"
-  } else {
-    unmarked
-  }
-}
-
-fn leading_marks(cell: Str) -> Int { cell.bytes.find_where(it => it != '\'') else cell.size }
 
 // ## Headings
 

@@ -13,6 +13,7 @@ import ../share/register { Column, overrun_heading }
 import ../share/roles
 import ../share/texts { Label }
 import ./access
+import ./cell_marks
 import ./readings
 import ./sorting
 import ./state { database, State }
@@ -64,24 +65,11 @@ pub fn sheet_of(db: State, user: User) -> csv.Writer {
 
 // This isn't given the State, so privacy.stet needn't look inside its loop.
 fn sheet_with(first_row: [Text], rows: [(Record, Label?)], all_reigns: [Reigns]) -> csv.Writer {
-  var sheet = blank_sheet(first_row.size)
+  var sheet = cell_marks.marking_sheet(first_row.size)
   sheet.write_row(first_row)
   for (recorded, place) in rows { sheet.write_row(cells_of(recorded, place, all_reigns)) }
 
   sheet
-}
-
-// This keeps a spreadsheet from turning text such as 3-4 into a date. A year stays a number.
-fn blank_sheet(columns: Size) -> csv.Writer {
-  csv.Writer.for_people(',', List.filled(columns, csv.ColumnFormat.words))
-}
-
-// Returns a cell as the download has it, with any ' that it adds.
-pub fn marked(cell: Str) -> Text {
-  var sheet = blank_sheet(1)
-  sheet.write_cell(cell)
-  rows = csv.rows(sheet.take_text(), ',') catch _ { panic("the library reads what it writes") }
-  rows[0][0]
 }
 
 // Returns each object's record, with its place if the user may know that.
