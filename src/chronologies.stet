@@ -2,6 +2,7 @@
 import calls { Edit, Seen }
 import server/backend { Tx, User }
 import ../share/names
+import ../share/refusals
 import ../share/texts { Paragraph, ShortName }
 import ./access
 import ./account
@@ -179,7 +180,7 @@ fn summary_of(was: Source, now: Source) -> Text {
 fn check_name(db: State, id: Str, name: Str) {
   // ShortName can't refuse an invisible name itself, since earlier releases saved some.
   if names.is_blank(name) {
-    fail calls.invalid("Enter a name of up to 30 characters.", field: "name")
+    fail calls.invalid(refusals.short_name, field: "name")
   }
 
   if db.chronologies.all_with_key(it => it.name, names.key(name)).keys().any(it => it != id) {

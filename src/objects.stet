@@ -2,6 +2,7 @@
 import calls { Edit, Seen }
 import server/backend { Tx, User }
 import ../share/record { Record }
+import ../share/refusals
 import ../share/roles
 import ../share/texts { Label }
 import ./access
@@ -199,7 +200,7 @@ pub fn check_number(db: State, id: Str, number: Str) {
   // InventoryNumber can't refuse an invisible number itself, since earlier releases saved some.
   key = numbers.key(number)
   if key.is_empty() {
-    fail calls.invalid("Enter a number of up to 40 characters.", field: "number")
+    fail calls.invalid(refusals.inventory_number, field: "number")
   }
 
   // An object that has a twin can still be corrected in other ways.

@@ -4,6 +4,7 @@ import calls { Seen }
 import server/backend { Tx, User }
 import ../share/dating { Reign, Reigns }
 import ../share/names
+import ../share/refusals
 import ../share/texts { Label }
 import ./access
 import ./chronologies
@@ -103,7 +104,7 @@ fn plan_for(db: State, reigns: Reigns, text: Str) -> Plan {
     is_repeated =
       not rulers_so_far.add(ruler) or (listed is none and not new_keys.add(names.key(ruler)))
     if listed is none and names.is_blank(ruler) {
-      plan.mistakes.push(Mistake { line_number, reason: reign_lines.no_name })
+      plan.mistakes.push(Mistake { line_number, reason: refusals.pasted_name })
     } else if is_repeated {
       plan.mistakes.push(Mistake { line_number, reason: "{ruler} is on an earlier line too." })
     } else if was == line.reign {

@@ -4,6 +4,7 @@ import ../share/dating { InscribedDate, RegnalYear }
 import ../share/digits { whole_number }
 import ../share/names
 import ../share/record { InventoryNumber, Record, Title }
+import ../share/refusals
 import ../share/register { Column, Item }
 import ../share/texts { Label, Name, Paragraph }
 import ./access
@@ -196,8 +197,6 @@ fn target_of(db: State, number: Str) -> Target {
   }
 }
 
-const bad_number = "Enter a number of up to 40 characters."
-
 fn meaning_of(db: State, user: User, row: Row, target: Target, earlier_row: Int?) -> Meaning {
   proved require is_target(db, row.number(), target)
   claim is_true_to(db, user, row, result) and is_ready(db, result)
@@ -238,7 +237,7 @@ fn meaning_of(db: State, user: User, row: Row, target: Target, earlier_row: Int?
 
 fn objection(target: Target, earlier_row: Int?) -> Text? {
   match target {
-    :blank => bad_number
+    :blank => refusals.inventory_number
     :twins => "Several objects have this number. Write it exactly as the one that you mean has it."
     :object(_) | :free(_) => earlier_row.map(it => "Row {it} has this number too.")
   }
@@ -293,13 +292,13 @@ fn rule_for(column: Column, row: Row) -> Text {
   cell =
     row.cells.get(column) else return "A new object needs this, and the file has no such column."
   match column {
-    :number => bad_number
-    :title => "Say what it is, in up to 200 characters."
+    :number => refusals.inventory_number
+    :title => refusals.title
     :ruler if is_a_name(cell) => "That isn't on the list of rulers."
-    :ruler => "Enter a name of up to 100 characters."
-    :year => "Enter a whole number from 1 to 9999, or leave it blank."
-    :wording | :note => "Keep this to 2,000 characters."
-    :findspot | :place => "Keep this to 200 characters."
+    :ruler => refusals.name
+    :year => refusals.imported_year
+    :wording | :note => refusals.paragraph
+    :findspot | :place => refusals.label
   }
 }
 

@@ -3,13 +3,12 @@ import ../share/calendar { Era }
 import ../share/dating { Reign, ReignLength, YearNumber }
 import ../share/digits { whole_number }
 import ../share/names
+import ../share/refusals
 import ../share/texts { Label, Name }
 
 pub data ReignLine { ruler: Name, reign: Reign, dynasty: Label }
 
 pub data Unreadable { reason: Text }
-
-pub const no_name = "Begin with a name of up to 100 characters."
 
 pub fn read(line: Str) -> ReignLine {
   var cells = cells_of(line).map(cell => names.single_spaced(cell))
@@ -18,11 +17,11 @@ pub fn read(line: Str) -> ReignLine {
     fail Unreadable { reason: "Give a ruler, a starting year and a length." }
   }
 
-  ruler = Name.of(cells[0]) else fail Unreadable { reason: no_name }
+  ruler = Name.of(cells[0]) else fail Unreadable { reason: refusals.pasted_name }
   (start, era) = starting_year(cells[1])
     else fail Unreadable { reason: "Write the year as in 1290 BCE or 14 CE. There is no year 0." }
   length = ReignLength.of(whole_number(cells[2]) else 0)
-    else fail Unreadable { reason: "Write the length as a whole number of years, from 1 to 9999." }
+    else fail Unreadable { reason: refusals.pasted_length }
   dynasty = Label.of(cells.get(3) else "")
     else fail Unreadable { reason: "That dynasty's name is too long." }
   ReignLine { ruler, reign: Reign { start, era, length }, dynasty }

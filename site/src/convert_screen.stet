@@ -2,6 +2,7 @@
 import ../../share/calendar { Era }
 import ../../share/dating { InscribedDate, RegnalYear, YearNumber }
 import ../../share/digits { whole_number }
+import ../../share/refusals
 import ../../share/texts { Name }
 import ../../src/readings { Throne }
 import ./form_parts { Field }
@@ -36,7 +37,7 @@ view FromReign() {
       <Field label="Year of the reign" inputmode="numeric" value={edit @typed_year}/>
     </div>
     if @is_mistyped {
-      <p class="danger" role="status">"Enter a year from 1 to 9999. A reign begins with year 1."</p>
+      <p class="danger" role="status">{refusals.regnal_year}</p>
     } else if @preview is some(some(found)) {
       <ReadingChart ruler={found.date.ruler} all={found.readings}/>
     } else {
@@ -65,7 +66,7 @@ view FromCalendar() {
     if @typed.is_blank() {
       <p class="muted">"Enter a year, to see who each chronology has on the throne."</p>
     } else if @number is none {
-      <p class="danger" role="status">"Enter a year from 1 to 9999. There is no year 0."</p>
+      <p class="danger" role="status">{refusals.year_number}</p>
     } else if @thrones is some(all) {
       <ThroneList all={all}/>
     }
