@@ -208,31 +208,40 @@ fn meaning_of(db: State, user: User, row: Row, target: Target, earlier_row: Int?
     return :mistake([Problem { column: none, reason }])
   }
 
-  var problems = List<Problem>()
-  if objection(target, earlier_row) is some(reason) {
-    problems.push(Problem { column: :number, reason })
-  }
+  was = if target is :object(id) { some(saved_item(db, user, id)) } else { none }
+  fields = fields_in(db, row, was)
+  problems = Column.all.filter_map(column => {
+    reason_at(column, row, fields, target, earlier_row).map(reason => Problem { column, reason })
+  })
 
-  :object(id) = target else {
-    added = item_in(db, row, none, edit problems)
-
-    // A row needs no more columns if it may be meant for an object that's already there.
-    if target is not :free(_) {
-      problems.retain(it => it.column is some(c) and row.cells.has(c))
-    }
-
-    return if problems.is_empty() and added is some(item) { :new(item) } else { :mistake(problems) }
-  }
-
-  place = access.place(db, user, id) else panic("a cataloger may know")
-  was = Item { record: db.record(id), place }
-  now = item_in(db, row, was, edit problems) else return :mistake(problems)
-  if now.record != was.record and numbers.key(was.record.number).is_empty() {
+  now = fields.item() else return :mistake(problems)
+  if was is some(saved)
+      and now.record != saved.record
+      and numbers.key(saved.record.number).is_empty() {
     reason = "This object's number is invisible. Give it a number by hand before correcting it."
-    problems.push(Problem { column: :number, reason })
+    return :mistake(problems + [Problem { column: :number, reason }])
   }
 
-  if problems.is_empty() { :existing(id, was, now) } else { :mistake(problems) }
+  if not problems.is_empty() { return :mistake(problems) }
+  if target is :object(id) and was is some(saved) { :existing(id, saved, now) } else { :new(now) }
+}
+
+fn saved_item(db: State, user: User, id: Str) -> Item {
+  place = access.place(db, user, id) else panic("a cataloger may know")
+  Item { record: db.record(id), place }
+}
+
+// ## What's wrong with a row
+
+// Returns the first thing that's wrong in a column, if anything is.
+fn reason_at(column: Column, row: Row, fields: Fields, target: Target, earlier_row: Int?) -> Text? {
+  if column is :number and objection(target, earlier_row) is some(reason) { return reason }
+  if fields.is_good(column) { return none }
+  if row.cells.get(column) is some(cell) { return refusal_of(column, cell) }
+
+  // A row needs no more columns if it may be meant for an object that's already there.
+  if target is :twins | :blank { return none }
+  "A new object needs this, and the file has no such column."
 }
 
 fn objection(target: Target, earlier_row: Int?) -> Text? {
@@ -243,37 +252,64 @@ fn objection(target: Target, earlier_row: Int?) -> Text? {
   }
 }
 
-// Returns what a row makes of the item that `was` there, or else adds a problem for each bad cell.
-fn item_in(db: State, row: Row, was: Item?, edit problems: List<Problem>) -> Item? {
-  claim if result is some(now) { follows(db, row, was, now) }
-  claim problems.size >= old problems.size
-
-  number = InventoryNumber.of(was?.record.number else row.number())
-  title = Title.of(row.cell(:title, was?.record.title))
-  ruler = ruler_called(db, row.cell(:ruler, was?.record.date.ruler))
-  year = year_in(row, was?.record.date.year)
-  wording = Paragraph.of(row.cell(:wording, was?.record.wording))
-  findspot = Label.of(row.cell(:findspot, was?.record.findspot))
-  note = Paragraph.of(row.cell(:note, was?.record.note))
-  place = Label.of(row.cell(:place, was?.place))
-
-  checks: [(Column, Bool)] = [
-    (:number, number is none),
-    (:title, title is none),
-    (:ruler, ruler is none),
-    (:year, year is :unreadable),
-    (:wording, wording is none),
-    (:findspot, findspot is none),
-    (:note, note is none),
-    (:place, place is none),
-  ]
-
-  for (column, is_bad) in checks {
-    if is_bad and not problems.any(it => it.column == column) {
-      problems.push(Problem { column, reason: rule_for(column, row) })
-    }
+fn refusal_of(column: Column, bad_cell: Str) -> Text {
+  match column {
+    :number => refusals.inventory_number
+    :title => refusals.title
+    :ruler if is_a_name(bad_cell) => "That isn't on the list of rulers."
+    :ruler => refusals.name
+    :year => refusals.imported_year
+    :wording | :note => refusals.paragraph
+    :findspot | :place => refusals.label
   }
+}
 
+// ## Reading a row's cells
+
+// What a row gives each field. That's none, or an unreadable year, if it can't be saved.
+type Fields {
+  number: InventoryNumber?,
+  title: Title?,
+  ruler: Name?,
+  year: YearCell,
+  wording: Paragraph?,
+  findspot: Label?,
+  note: Paragraph?,
+  place: Label?,
+}
+
+// `was` is the item that the row means, if it's already there.
+fn fields_in(db: State, row: Row, was: Item?) -> Fields {
+  claim if result.item() is some(now) { follows(db, row, was, now) }
+
+  Fields {
+    number: InventoryNumber.of(was?.record.number else row.number()),
+    title: Title.of(row.cell(:title, was?.record.title)),
+    ruler: ruler_called(db, row.cell(:ruler, was?.record.date.ruler)),
+    year: year_in(row, was?.record.date.year),
+    wording: Paragraph.of(row.cell(:wording, was?.record.wording)),
+    findspot: Label.of(row.cell(:findspot, was?.record.findspot)),
+    note: Paragraph.of(row.cell(:note, was?.record.note)),
+    place: Label.of(row.cell(:place, was?.place)),
+  }
+}
+
+fn Fields.is_good(self, column: Column) -> Bool {
+  match column {
+    :number => @number is not none
+    :title => @title is not none
+    :ruler => @ruler is not none
+    :year => @year is not :unreadable
+    :wording => @wording is not none
+    :findspot => @findspot is not none
+    :note => @note is not none
+    :place => @place is not none
+  }
+}
+
+// Returns none unless every field is good.
+fn Fields.item(take self) -> Item? {
+  Fields { number, title, ruler, year, wording, findspot, note, place } = take self
   :read(regnal_year) = year else return none
   Item {
     record: Record {
@@ -285,20 +321,6 @@ fn item_in(db: State, row: Row, was: Item?, edit problems: List<Problem>) -> Ite
       note: try note,
     },
     place: try place,
-  }
-}
-
-fn rule_for(column: Column, row: Row) -> Text {
-  cell =
-    row.cells.get(column) else return "A new object needs this, and the file has no such column."
-  match column {
-    :number => refusals.inventory_number
-    :title => refusals.title
-    :ruler if is_a_name(cell) => "That isn't on the list of rulers."
-    :ruler => refusals.name
-    :year => refusals.imported_year
-    :wording | :note => refusals.paragraph
-    :findspot | :place => refusals.label
   }
 }
 
@@ -314,6 +336,8 @@ fn year_in(row: Row, was: RegnalYear?) -> YearCell {
   number = whole_number(cell) else return :unreadable
   :read(RegnalYear.of(number) else return :unreadable)
 }
+
+// ## Rulers who aren't listed
 
 // `name` is as the first of their rows has it.
 pub data UnlistedRuler { key name: Text, rows: Int }
