@@ -179,9 +179,7 @@ fn summary_of(was: Source, now: Source) -> Text {
 
 fn check_name(db: State, id: Str, name: Str) {
   // ShortName can't refuse an invisible name itself, since earlier releases saved some.
-  if names.is_blank(name) {
-    fail calls.invalid(refusals.short_name, field: "name")
-  }
+  if names.is_blank(name) { fail calls.invalid(refusals.short_name, field: "name") }
 
   if db.chronologies.all_with_key(it => it.name, names.key(name)).keys().any(it => it != id) {
     fail calls.invalid("Another chronology is already called {name}.", field: "name")

@@ -9,7 +9,7 @@ import ../share/record { Record }
 import ../share/register { Item }
 import ../share/texts { Label }
 import ./access
-import ./objects
+import ./objects { keeps_lists }
 import ./register_rows { Meaning }
 import ./shelves
 import ./state { Entry, Object, State }
@@ -113,8 +113,7 @@ spec fn is_entered(db: State, user: User, id: Str, item: Item, at: Moment) -> Bo
 
 // Returns whether all the work has been done, in the user's name, and nothing else has.
 pub spec fn Work.is_done(self, before: State, after: State, user: User, at: Moment) -> Bool {
-  identical(after.rulers, before.rulers)
-    and identical(after.chronologies, before.chronologies)
+  keeps_lists(before, after)
     and (every item in @entries {
       any id: Text {
         before.objects.row(id) is none and is_entered(after, user, id, item, at)
@@ -150,10 +149,6 @@ pub fn Work.carry_out(self, user: User, edit db: State, edit tx: Tx) {
   correct_all(user, edit db, edit tx, @corrections)
   move_all(user, edit db, @moves)
   enter_all(user, edit db, edit tx, @entries)
-}
-
-spec fn keeps_lists(before: State, after: State) -> Bool {
-  identical(after.rulers, before.rulers) and identical(after.chronologies, before.chronologies)
 }
 
 fn correct_all(user: User, edit db: State, edit tx: Tx, corrections: Map<Text, (Record, Record)>) {

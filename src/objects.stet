@@ -48,13 +48,13 @@ export query get(user: User, db: State, id: Text) -> ObjectPage {
 }
 
 export mutation add(user: User, edit db: State, edit tx: Tx, typed: Record) -> Text {
-  claim identical(db.rulers, (old db).rulers) and identical(db.chronologies, (old db).chronologies)
+  claim keeps_lists(old db, db)
 
   claim if succeeds {
     not (old db).objects.has(result)
       and db.objects.row(result) is some(added)
       and is_as_typed(old db, added.current.record, typed)
-      and is_alone(db, result, typed.number)
+      and is_alone(db, result, added.current.record.number)
       and db.objects.differs_only_at((old db).objects, result)
   }
 
@@ -63,7 +63,6 @@ export mutation add(user: User, edit db: State, edit tx: Tx, typed: Record) -> T
       and added.earlier.is_empty()
       and added.current.author_id == user.id
       and added.current.made_at == tx.now
-      and is_alone(db, result, added.current.record.number)
   }
 
   // A cataloger is only refused for the number or the ruler, and never for the year.
@@ -87,7 +86,7 @@ export mutation correct(
   id: Text,
   change: Edit<Record>,
 ) -> Record {
-  claim identical(db.rulers, (old db).rulers) and identical(db.chronologies, (old db).chronologies)
+  claim keeps_lists(old db, db)
 
   // The cataloger saw the record that they replace, and what they typed is saved.
   claim if succeeds {
@@ -138,7 +137,7 @@ pub proof fn an_edit_needs_what_was_seen(saw: Record, typed: Record, saved: Reco
 }
 
 export mutation delete(user: User, edit db: State, seen: Seen<ObjectEdition>) {
-  claim identical(db.rulers, (old db).rulers) and identical(db.chronologies, (old db).chronologies)
+  claim keeps_lists(old db, db)
 
   // All that goes with the object is as it was seen.
   claim if succeeds {
@@ -154,6 +153,11 @@ export mutation delete(user: User, edit db: State, seen: Seen<ObjectEdition>) {
   seen.check_unchanged(edition_of(db, user, id, saved))
   db.objects.remove(id)
   db.forget_place(id)
+}
+
+// Returns whether the rulers and the chronologies are just as they were.
+pub spec fn keeps_lists(before: State, after: State) -> Bool {
+  identical(after.rulers, before.rulers) and identical(after.chronologies, before.chronologies)
 }
 
 // Returns whether every field is as it was typed, but for the ruler, who is the one that's meant
