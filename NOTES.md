@@ -65,7 +65,6 @@ Only an admin is both a cataloger and a researcher. A maintainer who is no longe
 - A paste has up to 1,000 lines and 50,000 bytes, and is saved whole or not at all. A year with no era is BCE, a ruler who isn't listed is added, and reigns that it doesn't name stay as they are.
 - A pasted line's cells are separated by tabs, or if it has none, by Latin or Arabic commas. A year that's written as 1,290 is refused if a plain whole number follows it as the length.
 - A search, with its filters and sort order, has up to 32,000 bytes.
-- The samples are made up, and can only be loaded while there are no rulers or chronologies.
 
 ### The register's file
 - A file to import may have a byte-order mark. Commas or semicolons separate its cells, whichever gives the headings a Number. It isn't kept, on the server or the device.

@@ -1,8 +1,34 @@
 # In Whose Reign
 
-A dating reference for a Cairo storeroom. Catalogers record each object's date as it's inscribed, such as "Year 27 of Horemheb", and researchers enter published chronologies. The app shows the object's calendar year under every one, flags a year that's beyond the reign, and says whether the order of any two objects is agreed or depends on whose chronology you follow.
+This is a dating reference for a Cairo storeroom. An ancient inscription often gives a year of a ruler's reign, such as "Year 27 of Horemheb", and scholars disagree about when each reign began. So catalogers record each object's date just as it's inscribed, and researchers enter the published chronologies, each of which is a list of reigns with their starting years and lengths.
 
-It also converts dates in both directions, draws the chronologies side by side, takes reigns pasted from a spreadsheet, imports a register of objects, and keeps a history of each object and chronology. The screens are in English, and names, notes and numbers can be typed in Arabic. NOTES.md has the rules.
+The app then shows each object's calendar year under every chronology, and flags a year that's beyond the end of the reign. For any two objects, it says whether their order is agreed or depends on whose chronology you follow.
+
+It also converts dates in both directions, draws the chronologies side by side, and keeps a history of each object and chronology. The screens are in English, and names, notes and numbers can be typed in Arabic. NOTES.md has the rules in detail.
+
+## Starting it
+You need Stet, and Node 22.15 or later. Run this in the project's folder, with an address and a password of your own:
+
+    ADMIN_EMAIL=you@example.com ADMIN_PASSWORD='a long password' stet run --watch
+
+Open http://127.0.0.1:8081, and sign in with those. You are then the admin, who can do the work of both a cataloger and a researcher. The server starts with no settings too, but nobody can sign in before there's an admin.
+
+To let others in, invite them under People. Until mail is set up, `stet run` prints each invitation's link for you to pass on. The built server only prints it with SMTP=log, and otherwise can't invite anyone until it can send mail.
+
+## Dating an object
+1. Press "Load the samples" in the catalog. They are made up, and can only be loaded while there are no rulers or chronologies.
+2. Open Sample 7, which is inscribed with Year 27 of Horemheb. The three chronologies date it like this, and the last flags it, since it gives Horemheb only 15 years.
+
+   | Chronology | Calendar year | Flag |
+   |-|-|-|
+   | Sample High | 1303 BCE | |
+   | Sample Middle | 1297 BCE | |
+   | Sample Low | 1280 BCE | 12 years beyond the reign |
+
+3. Go to Compare, and pick Sample 3 and Sample 4. The answer is "It depends on the chronology", since Sample 4 is the earlier under Sample High, and Sample 3 is the earlier under the other two.
+4. To date an object of your own, press "Enter an object" in the catalog. Give it the number JE 1, the description Stela, the ruler Seti I and the year 4, and press "Add to the catalog". It's dated 1299, 1291 or 1287 BCE.
+
+For real work, press "Enter a chronology" under Chronologies, and add its reigns one at a time or paste them from a spreadsheet. An object's ruler has to be listed first, under Rulers or by such a paste.
 
 ## Importing a register
 A cataloger or an admin presses Import in the catalog, chooses a file that was saved as "CSV UTF-8", reads what each row would do, and saves it. This file imports once the samples are loaded, or its two rulers are listed:
@@ -16,29 +42,12 @@ Only Number is required, though a new object also needs a description and a rule
 ## Checking the shelves
 As a cataloger or an admin, press "Download all", sort the whole sheet by its Place column, and walk along with the list. Then mend the places that were wrong, save it as "CSV UTF-8", and import it with "Also correct the objects that differ" ticked, once you've checked in the preview that it undoes nothing that a colleague has changed meanwhile.
 
-## Limits
-- An import has up to 10,000 objects and 5,000,000 bytes, so a larger download has to be split first. Its request may use 1 GiB of memory and write 512 MiB, which counts the whole history of each object that it corrects. Past that, it saves nothing.
-- A chronology that's called Place or Note is only told from the object's own column by its "years beyond the reign" column. If you delete just that one from a download, the calendar years are previewed as places or notes, or the file is refused.
-- An admin can't make themselves a chronology's maintainer, but is trusted not to invite a second address of their own and add that. The history shows who was made a maintainer.
-- An object's corrections have no limit, and each one writes the object's whole history to the disk again. That's harmless for dozens, but 600 of the largest size took 4 GB.
-- In a paste of reigns, a year that's written as 1,290 isn't always caught. `Seti I, 1,290, 12 years` is read as a reign of 290 years from 1 BCE. The preview shows how each line was read, so check its years before you save.
-- A chronology's history says that its citation or its note was edited, but doesn't keep the old text.
-- The download's request may use 1 GiB of memory too, and needs about three times the file's size.
-- An import only removes a ' that stands where the download would add one. So one that your edit has left with no purpose stays: if you change the download's `'007` to `'007 b`, that's what is saved. The preview shows it.
-- An inventory number is drawn from right to left if its first letter is Arabic, and otherwise from left to right. One with letters of both scripts may still mislead: its parts can be drawn in another order than they were typed, so two different numbers can look alike.
-- The download doesn't mark an inventory number or a place such as MAR12 as text, so a spreadsheet may open it as a date.
-
-## Starting it
-You need Stet, and Node 22.15 or later.
-
-    ADMIN_EMAIL=you@example.com ADMIN_PASSWORD='a long password' stet run --watch
-
-Open http://127.0.0.1:8081 and sign in. Press "Load the samples" to look around, and invite others under People. Until mail is set up, the server prints each invitation's link. It starts with no settings too, but nobody can sign in before there's an admin.
+## What's proved, and what's tested
+A rule is proved if Stet has shown that it holds for every input, and tested if it has only been tried on examples. In short, the calendar's arithmetic, the flags and the order of two objects are proved. It's also proved who may change an object or a chronology, that the server lets no edit of one overwrite a change unseen, and that only catalogers and admins are told where an object is kept. Signing in, reading a file or a paste, and nearly all of the page are only tested. These commands check both:
 
     stet prove              # proves the claims
     stet test --scripts     # runs the tests, some of them in Chromium
 
-## What's proved, and what's tested
 Two limits apply to all the proofs:
 - The proofs assume that Stet's store and accounts work, and that a call has enough time and memory. A call that's proved to answer can still be refused in a very large storeroom.
 - Apart from Compare's headlines, nothing is proved of the page. It's only tested that it shows the server's answers rightly, that a form sends just what was shown, typed or picked, and that it shows a colleague's change before it replaces one. So are how a year is written out, the direction in which a number is drawn, that a quoted text is drawn in order, and that a search is never called unsaved.
@@ -93,12 +102,43 @@ Neither covers timing, or what an open page is sent. A test shows that it's sent
 
 **Checked on every change, and tested:** each ruler that an object or a chronology is given is listed, no ruler or chronology is given a name or a spelling that's blank or that another has, a chronology has a maintainer, and only an admin sets someone else's name.
 
-**Only tested:** the rest of the page, which names count as the same or as blank, opening an earlier release's storeroom, reading on through a history, the timeline, finding who reigned in a year, that other fair requests are accepted, sign-in and invitations, people acting at once, lost replies and restarts. test/full_storeroom.py tries the built server with 3,000 objects and 8 chronologies. With 20,000, the slowest call that it times took under 0.1 seconds. At that size the catalog works with 60 chronologies, but with 100 it's refused for lack of memory. It also imports the largest files, of 10,000 rows, and each preview or save took under a second. A download of 20,000 objects with their places took under 0.1 seconds.
+**Everything else is only tested.** That includes the rest of the page, which names count as the same or as blank, that a refusal gives the right limit, opening an earlier release's storeroom, reading on through a history, the timeline, finding who reigned in a year, that other fair requests are accepted, sign-in and invitations, people acting at once, lost replies and restarts.
+
+test/full_storeroom.py tries the built server with 3,000 objects and 8 chronologies. With 20,000, the slowest call that it times took under 0.1 seconds. It also imports the largest files, of 10,000 rows, and each preview or save took under a second. A download of 20,000 objects with their places took under 0.1 seconds.
+
+## Limits
+### Size
+- The catalog works with 100,000 objects and 8 chronologies, but with 150,000 it's refused for lack of memory. With 20,000 objects, it works with 60 chronologies, but not with 100.
+- An import has up to 10,000 objects and 5,000,000 bytes, so a larger download has to be split first. Its request may use 1 GiB of memory and write 512 MiB, which counts the whole history of each object that it corrects. Past that, it saves nothing.
+- The download's request may use 1 GiB of memory too, and needs about three times the file's size.
+- An object's corrections have no limit, and each one writes the object's whole history to the disk again. That's harmless for dozens, but 600 of the largest size took 4 GB.
+
+### Importing and downloading
+- Importing an out-of-date download enters a deleted or renumbered object again, even with no tick, since its row counts as new.
+- A file that has been cut short isn't noticed, so a last cell of "Shelf 42" may be read as "Shelf 4".
+- In a preview's new row, a line break that's a lone CR is drawn as nothing, though it's saved.
+- A chronology that's called Place or Note is only told from the object's own column by its "years beyond the reign" column. If you delete just that one from a download, the calendar years are previewed as places or notes, or the file is refused.
+- The download marks a cell such as 007 as text with a ', which an import removes. But if you change `'007` to `'007 b`, which needs no mark, the ' stays and is saved. The preview shows it.
+- The download doesn't mark an inventory number or a place such as MAR12 as text, so a spreadsheet may open it as a date.
+
+### Pasting reigns
+- A year that's written as 1,290 isn't always caught. `Seti I, 1,290, 12 years` is read as a reign of 290 years from 1 BCE. The preview shows each line's years, so check them before you save.
+- The preview doesn't show a new ruler's dynasty. So `Caligula, 37, 5, CE` is saved as a reign from 37 BCE, in the dynasty "CE".
+
+### People and histories
+- Anyone can take another person's name, and their own changes then appear under it.
+- An admin's invitations still work after that admin has been disabled.
+- An admin can't make themselves a chronology's maintainer, but is trusted not to invite a second address of their own and add that. The chronology's history would show it, but that maintainer can delete the chronology, and its history goes with it.
+- A chronology's history says that its citation or its note was edited, but doesn't keep the old text.
+
+### Numbers in two scripts
+- An inventory number with both Arabic and Latin letters may mislead. Its parts can be drawn in another order than they were typed, so two different numbers can look alike.
 
 ## The code
 - share/ has the calendar, the dating, the ordering and the comparing of names, as plain functions. Start there.
 - src/ is the server. state.stet has what's saved, rules.stet how it may change, and access.stet who may do what. Most other files export what one screen calls.
 - site/ is the page, which starts in site/src/app.stet.
+- The tests are in the .tests files, and the helpers that they share are in src/helpers/.
 
 The page uses Stet's look, data_table, combobox, dialog, menus, tabs, uploads' file button, toasts, icons, avatar, drafts and relative_time. It leaves these, which might have fitted:
 - combobox's own field in Compare, since it can't be marked as a search, and Stet would then warn of lost text at each pick. Its list and keys are used there under a search field.
@@ -118,4 +158,4 @@ For a hosting service, run `stet release --verify --target x86_64-linux-gnu` and
 - DATA is the folder that it saves in, which has to be on a disk that lasts. After the first start, set DATA_THERE=1, so that it won't start empty if that disk is missing. Back it up with `out/backup --from FOLDER --to NEW_FOLDER`, and never with cp.
 - ADMIN_EMAIL and ADMIN_PASSWORD add an admin. Use an address that's yours, since its mail can reset the password. If no admin can sign in, a new address adds another.
 - Any admin can demote or disable any other.
-- SMTP is the mail relay's HOST:PORT, and SMTP_LOGIN is user:password@HOST if it needs a login. MAIL_FROM is the sender's address, and SITE_URL is where a mail's links lead.
+- SMTP is the mail relay's HOST:PORT, and SMTP_LOGIN is user:password@HOST if it needs a login. MAIL_FROM is the sender's address, and SITE_URL is where a mail's links lead. With SMTP=log, each mail is printed and not sent.
